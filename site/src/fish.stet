@@ -1,0 +1,12 @@
+import ./curtain { Curtain, Point }
+
+pub type Kind = snapper | wrasse | bream
+
+// Two fish that have the same `pair` are mates.
+pub data Fish { kind: Kind, at: Point, pair: Int? = none }
+
+pub fn Fish.is_mate_of(self, other: Fish) -> Bool { @pair is not none and @pair == other.pair }
+
+pub fn is_clear(school: [Fish], curtain: Curtain) -> Bool {
+  school.all(fish => not curtain.touches_fish_at(fish.at))
+}
