@@ -1,0 +1,67 @@
+import ./conditions { is_parted, wins }
+import ./curtain { Curtain }
+import ./fish { is_clear }
+import ./puzzle { Puzzle }
+
+// A puzzle, and the curtains that the player has left in the water.
+pub type Board { pub readonly puzzle: Puzzle, pub readonly curtains: List<Curtain> }
+  claim every curtain in @curtains {
+    every fish in @puzzle.school { not curtain.touches_fish_at(fish.at) }
+  }
+  claim @curtains.size <= @puzzle.curtains_provided()
+
+pub fn Board.new(take puzzle: Puzzle) -> Board { Board { puzzle, curtains: [] } }
+
+pub fn Board.curtains_left(self) -> Int { @puzzle.curtains_provided() - @curtains.size }
+
+// Returns false if the curtain touches a fish, or if there are none left.
+pub fn Board.lay(edit self, curtain: Curtain) -> Bool {
+  claim result == (old @curtains_left() > 0 and is_clear(@puzzle.school, curtain))
+  claim @curtains == if result { old @curtains + [curtain] } else { old @curtains }
+  claim identical(@puzzle, old @puzzle)
+
+  if @curtains_left() == 0 or not is_clear(@puzzle.school, curtain) { return false }
+  @curtains.push(curtain)
+  true
+}
+
+// Returns false if the curtain would touch a fish there.
+pub fn Board.move(edit self, index: Size, curtain: Curtain) -> Bool {
+  require index < @curtains.size
+  claim result == is_clear(@puzzle.school, curtain)
+  claim @curtains
+    == if result { (old @curtains).with_item_at(index, curtain) } else { old @curtains }
+  claim identical(@puzzle, old @puzzle)
+
+  if not is_clear(@puzzle.school, curtain) { return false }
+  @curtains[index] = curtain
+  true
+}
+
+pub fn Board.remove(edit self, index: Size) {
+  require index < @curtains.size
+
+  _ = @curtains.remove(index)
+}
+
+pub fn Board.clear(edit self) { @curtains.clear() }
+
+pub fn Board.is_won(self) -> Bool {
+  claim result == is_parted(@puzzle.school, @puzzle.head_counts, @curtains)
+
+  wins(@puzzle.school, @puzzle.head_counts, @curtains)
+}
+
+// Every puzzle can be won by moves that the board accepts.
+pub fn Board.solved(take puzzle: Puzzle) -> Board {
+  claim result.is_won()
+
+  var board = Board(puzzle)
+  for laid, curtain in puzzle.solution {
+    invariant identical(board.puzzle, puzzle) and board.curtains == puzzle.solution[..laid]
+
+    _ = board.lay(curtain)
+  }
+
+  board
+}

@@ -1,0 +1,23 @@
+import ./conditions { HeadCounts, is_parted, wins }
+import ./curtain { Curtain }
+import ./fish { Fish, is_clear }
+
+// A school to part. A Puzzle can't exist without a way to win it, and it provides as many curtains
+// as that way takes.
+pub type Puzzle {
+  pub readonly school: List<Fish>,
+  pub readonly head_counts: HeadCounts,
+  pub readonly solution: List<Curtain>,
+}
+  claim is_parted(@school, @head_counts, @solution)
+  claim every curtain in @solution { is_clear(@school, curtain) }
+
+pub fn Puzzle.solved_by(school: [Fish], head_counts: HeadCounts, solution: [Curtain]) -> Puzzle? {
+  if not solution.all(curtain => is_clear(school, curtain)) { return none }
+  if not wins(school, head_counts, solution) { return none }
+  Puzzle { school, head_counts, solution }
+}
+
+pub fn Puzzle.curtains_provided(self) -> Size { @solution.size }
+
+pub fn Puzzle.has_mates(self) -> Bool { @school.any(fish => fish.pair is not none) }
