@@ -1,0 +1,25 @@
+/* The water is as large as it can be while the header and the toolbar still fit in the window. */
+main {
+  display: grid;
+  grid-template-columns: minmax(0, max(560px, (100dvh - 160px) * 1000 / 660)) 290px;
+  place-content: center;
+  gap: 14px 22px;
+  min-height: 100dvh;
+  padding: 12px 22px;
+  outline: none;
+  background: radial-gradient(120% 70% at 40% 0, #0b3352, transparent) var(--deep);
+  color: var(--foam);
+}
+
+header {
+  display: flex;
+  flex-wrap: wrap;
+  grid-column: 1 / -1;
+  align-items: center;
+  gap: 8px 14px;
+}
+
+h1 { margin: 0 auto 0 0; font-size: 1.9rem; white-space: nowrap }
+h1 em { color: var(--mist); font-weight: 400 }
+
+.play { display: grid; align-content: start; gap: 12px }

@@ -1,0 +1,15 @@
+.tank {
+  position: relative;
+  overflow: hidden;
+  border-radius: 18px;
+  box-shadow: 0 0 0 1px #9fe3ff2e, 0 24px 60px #0008;
+}
+
+#water {
+  position: relative;
+  display: block;
+  width: 100%;
+  touch-action: none;
+  user-select: none;
+  -webkit-user-select: none;
+}
