@@ -9,6 +9,8 @@ import ./puzzle { Puzzle }
 import ./scatter
 
 const groups_per_curtain = 2
+const deal_tries = 16
+const neighborhood = 240
 const near_miss_tries = 150
 const near_miss_reach = 130
 
@@ -33,7 +35,8 @@ fn try_hatching(edit rng: Rng, recipe: Recipe) -> Puzzle? {
   }
 
   if groups.size < group_count { return none }
-  var school = stock(edit rng, groups)
+  deals = List.filled_by(deal_tries, _ => stock(edit rng, groups))
+  var school = copy try deals.min_by(deal => like_neighbors(deal))
   if not is_worth_playing(recipe, school, solution) { return none }
 
   // An extra condition has to matter, so there must be a way to part the kinds that breaks it.
@@ -54,6 +57,15 @@ fn stock(edit rng: Rng, groups: [List<Point>]) -> List<Fish> {
   for i, group in groups { school.append(group.map(at => Fish { kind: kinds[i], at })) }
 
   school
+}
+
+// The fewer fish are near one of their own kind, the more jumbled the school looks.
+fn like_neighbors(school: [Fish]) -> Int {
+  school.sum(
+    a => school.count(
+      b => a.kind == b.kind and a.at.squared_distance(b.at) < neighborhood * neighborhood
+    )
+  )
 }
 
 // The school should have no rare kind, and need all of its hidden curtains.
