@@ -1,0 +1,117 @@
+// How a curtain follows a hand. This works in fractions, and rounds to a Curtain at the end.
+import vectors { Vec2, vec2 }
+
+import ./curtain { Curtain, Point, water_height, water_width }
+import ./fish { Fish, is_clear }
+
+// The handles stay this far inside the water, where they can be reached, and this far apart.
+const handle_margin = 14.0
+const least_span = 120.0
+
+// To get off a fish, each end of a curtain may slip this many steps either way.
+const slip_steps = 12
+const slip_step = 4.0
+
+// Unlike a Point, a Spot may be outside the water.
+pub type Spot = Vec2<F64>
+
+pub fn spot_of(point: Point) -> Spot { vec2(F64(point.x), F64(point.y)) }
+
+fn nearest_point(spot: Spot) -> Point {
+  Point {
+    x: spot.x.round().to_int_clamped(0, water_width),
+    y: spot.y.round().to_int_clamped(0, water_height),
+  }
+}
+
+pub fn direction_of(curtain: Curtain) -> Spot {
+  (spot_of(curtain.to) - spot_of(curtain.from)).normalize_or_zero()
+}
+
+pub fn middle_of(curtain: Curtain) -> Spot { spot_of(curtain.from).mix(spot_of(curtain.to), 0.5) }
+
+// This has the same sign as `Curtain.offset`.
+pub fn signed_distance(curtain: Curtain, spot: Spot) -> F64 {
+  direction_of(curtain).cross(spot - spot_of(curtain.from))
+}
+
+// The handles are as near to the two spots as they can be. It's none if the line misses the water.
+pub fn curtain_through(from: Spot, to: Spot) -> Curtain? {
+  direction = try (to - from).normalize()
+  (enters, leaves) = crossing(from, direction)
+  if leaves - enters < least_span { return none }
+
+  first = min(max(0.0, enters), leaves - least_span)
+  second = min(max((to - from).length(), first + least_span), leaves)
+  Curtain.between(nearest_point(from + direction * first), nearest_point(from + direction * second))
+}
+
+// How far along a line it enters the part of the water where handles can be, and leaves it.
+fn crossing(from: Spot, direction: Spot) -> (F64, F64) {
+  across = stretch_within(from.x, direction.x, F64(water_width))
+  down = stretch_within(from.y, direction.y, F64(water_height))
+  (max(across.0, down.0), min(across.1, down.1))
+}
+
+fn stretch_within(start: F64, rate: F64, size: F64) -> (F64, F64) {
+  (low, high) = (handle_margin - start, size - handle_margin - start)
+  if rate != 0.0 {
+    return (min(low / rate, high / rate), max(low / rate, high / rate))
+  }
+
+  if low <= 0.0 <= high { (-F64.infinity(), F64.infinity()) } else { (0.0, 0.0) }
+}
+
+pub fn slid(curtain: Curtain, step: Spot) -> Curtain? {
+  curtain_through(spot_of(curtain.from) + step, spot_of(curtain.to) + step)
+}
+
+// Where a curtain comes to rest when it's let go. If it's on a fish, it slips into the nearest
+// clear lane, and if possible into one that leaves every fish on the side where the player had it.
+pub fn settled(school: [Fish], curtain: Curtain) -> Curtain? {
+  claim if is_clear(school, curtain) { result == curtain }
+  claim if result is some(rest) { is_clear(school, rest) }
+
+  if is_clear(school, curtain) { return curtain }
+  lanes = slips(curtain).filter(lane => is_clear(school, lane))
+  lanes.min_by(lane => school.count(fish => lane.side_of(fish.at) != curtain.side_of(fish.at)))
+}
+
+// The places that a curtain can slip to, with the nearest first.
+fn slips(curtain: Curtain) -> List<Curtain> {
+  var shifts = List<Spot>()
+  for near in -slip_steps..=slip_steps {
+    for far in -slip_steps..=slip_steps { shifts.push(vec2(F64(near), F64(far)) * slip_step) }
+  }
+
+  shifts.sort_by(shift => shift.length_squared())
+  shifts.filter_map(shift => with_ends_shifted(curtain, shift.x, shift.y))
+}
+
+fn with_ends_shifted(curtain: Curtain, near: F64, far: F64) -> Curtain? {
+  (from, to) = (spot_of(curtain.from), spot_of(curtain.to))
+  (enters, leaves) = crossing(from, direction_of(curtain))
+  slope = (far - near) / max(leaves - enters, least_span)
+  sideways = direction_of(curtain).perpendicular()
+  shift = near - enters * slope
+  curtain_through(from + sideways * shift, to + sideways * (shift + (to - from).length() * slope))
+}
+
+// A curtain is held by one handle, and swings about the other, or else it's held by its bubbles.
+pub type Grip = swing(pivot: Spot, handle: Spot) | slide(Curtain)
+
+// Finds which curtain a press takes hold of, and how. Handles come first, and then the nearest.
+pub fn grip_at(curtains: [Curtain], spot: Spot, reach: F64) -> (Size, Grip)? {
+  var handles = List<(Size, Spot, Spot)>()
+  for index, curtain in curtains {
+    handles.push((index, spot_of(curtain.from), spot_of(curtain.to)))
+    handles.push((index, spot_of(curtain.to), spot_of(curtain.from)))
+  }
+
+  (owner, pivot, handle) = try handles.min_by(((_, _, it)) => (it - spot).length())
+  if (handle - spot).length() <= 1.5 * reach { return (owner, :swing(pivot, handle)) }
+
+  nearest = try curtains.find_min_by(curtain => signed_distance(curtain, spot).abs())
+  if signed_distance(curtains[nearest], spot).abs() > reach { return none }
+  (nearest, :slide(curtains[nearest]))
+}

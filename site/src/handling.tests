@@ -1,0 +1,35 @@
+import ./helpers { fish_at, level, line, upright }
+
+test "handles stay in the water and apart, on the line that was asked for" {
+  expect curtain_through(vec2(100.0, 100.0), vec2(300.0, 400.0)) == line(100, 100, 300, 400)
+  expect curtain_through(vec2(-50.0, -50.0), vec2(900.0, 900.0)) == line(14, 14, 646, 646)
+  expect curtain_through(vec2(100.0, 100.0), vec2(110.0, 100.0)) == line(100, 100, 220, 100)
+  expect curtain_through(vec2(950.0, 100.0), vec2(960.0, 100.0)) == line(866, 100, 986, 100)
+}
+
+test "there's no curtain through one spot, or outside the water" {
+  expect curtain_through(vec2(100.0, 100.0), vec2(100.0, 100.0)) is none
+  expect slid(upright(500), vec2(40.0, 0.0)) == upright(540)
+  expect slid(upright(500), vec2(490.0, 0.0)) is none
+  expect slid(line(100, 300, 300, 100), vec2(-200.0, -200.0)) is none
+}
+
+test "a curtain slips off a fish by the shorter way" {
+  school = [fish_at(:bream, 500, 330)]
+  expect settled(school, upright(508)) == upright(524)
+  expect settled(school, upright(492)) == upright(476)
+}
+
+test "a curtain that has no lane nearby doesn't settle" {
+  wall = List.filled_by(9, i => fish_at(:bream, 340 + 40 * i, 330))
+  expect settled(wall, upright(500)) is none
+}
+
+test "a press takes a handle before another curtain's bubbles, and nothing that's out of reach" {
+  curtains = [level(210), upright(500)]
+  expect grip_at(curtains, vec2(505.0, 210.0), 14.0)
+    == some((1, :swing(vec2(500.0, 400.0), vec2(500.0, 200.0))))
+  expect grip_at(curtains, vec2(50.0, 220.0), 14.0) == some((0, :slide(level(210))))
+  expect grip_at(curtains, vec2(50.0, 225.0), 14.0) is none
+  expect grip_at([], vec2(50.0, 225.0), 14.0) is none
+}
