@@ -1,3 +1,4 @@
+import widgets/toasts
 import widgets/tooltips
 
 import ./round_picker { RoundPicker }
@@ -10,6 +11,7 @@ view Page() {
       <RoundPicker/>
     </header>
     <div class="play"><Water/></div>
+    <toasts.ToastList/>
     <tooltips.Tooltips/>
   </main>
 }

@@ -9,7 +9,7 @@ const handle_margin = 14.0
 const least_span = 120.0
 
 // To get off a fish, each end of a curtain may slip this many steps either way.
-const slip_steps = 12
+const slip_steps = 18
 const slip_step = 4.0
 
 // Unlike a Point, a Spot may be outside the water.

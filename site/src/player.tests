@@ -1,5 +1,33 @@
 // What a player sees and does, for the page tests.
-import test_tabs { BrowserTab, css }
+import test_tabs { BrowserTab, css, open_tab }
+
+pub fn open_round(number: Int) -> BrowserTab {
+  tab = open_tab("/")
+  tab.click("Round {number}")
+  tab
+}
+
+pub fn point(tab: BrowserTab, x: Int, y: Int) { tab.point_at(css("#water"), F64(x), F64(y)) }
+
+// Drags from one place to another, and doesn't let go.
+pub fn hold(tab: BrowserTab, x1: Int, y1: Int, x2: Int, y2: Int) {
+  point(tab, x1, y1)
+  tab.pointer_down()
+  point(tab, x2, y2)
+}
+
+pub fn drag(tab: BrowserTab, x1: Int, y1: Int, x2: Int, y2: Int) {
+  hold(tab, x1, y1, x2, y2)
+  tab.pointer_up()
+}
+
+// Where a curtain's two handles are drawn.
+pub fn handles(tab: BrowserTab, number: Int) -> List<Int> {
+  ends = [0, 1].flat_map(end => numbers_in(tab, "#curtain-{number} .end-{end}", "transform"))
+  ends.map(it => it.to_int() else panic("a handle is nowhere"))
+}
+
+pub fn curtain_count(tab: BrowserTab) -> Int { tab.count(css(".curtain")) }
 
 // The numbers in an attribute such as "translate(10 20)" or "1,2 3,4".
 pub fn numbers_in(tab: BrowserTab, selector: Str, attribute: Str) -> List<F64> {

@@ -1,4 +1,5 @@
 import ./game
+import ./hand
 import ./rounds { Round }
 
 pub view RoundPicker() {
@@ -9,7 +10,12 @@ pub view RoundPicker() {
         aria-label="Round {round.number()}"
         aria-current={if round == game.round { "step" } else { "false" }}
         data-tip={round.title}
-        on.click={if round != game.round { game.start(round) }}
+        on.click={
+          if round != game.round {
+            hand.cancel()
+            game.start(round)
+          }
+        }
       >
         "{round.number()}"
       </button>

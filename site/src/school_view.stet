@@ -1,10 +1,15 @@
+import ./curtain { fish_radius }
 import ./fish { Fish }
 import ./fish_art { FishArt }
 import ./game
+import ./hand
 
 pub view School() {
   for i, fish in game.board.puzzle.school key i {
     <g class="fish" data-kind={fish.kind.name} transform="translate({fish.at.x} {fish.at.y})">
+      if hand.curtains.any(curtain => curtain.touches_fish_at(fish.at)) {
+        <circle class="startle" r={fish_radius}/>
+      }
       <g class="pose" style.rotate="{tilt(fish)}deg" style.scale="{facing(fish)} 1">
         <FishArt kind={fish.kind}/>
       </g>

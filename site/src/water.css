@@ -9,7 +9,11 @@
   position: relative;
   display: block;
   width: 100%;
+  cursor: crosshair;
   touch-action: none;
   user-select: none;
   -webkit-user-select: none;
 }
+
+#water.can-grab { cursor: grab }
+#water.holding { cursor: grabbing }

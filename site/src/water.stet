@@ -1,13 +1,52 @@
-// The playing field.
+// The playing field, which turns the pointer's events into the hand's moves.
+import vectors { vec2 }
+
 import ./curtain { water_height, water_width }
+import ./curtain_view { Curtains }
+import ./game
+import ./hand
+import ./handling { Spot, grip_at }
 import ./scenery { Scenery }
 import ./school_view { School }
 
 pub view Water() {
+  var is_over_curtain = false
+
   <div class="tank">
     <Scenery/>
-    <svg id="water" viewBox="0 0 {water_width} {water_height}" role="group" aria-label="The water">
+    <svg
+      id="water"
+      viewBox="0 0 {water_width} {water_height}"
+      role="group"
+      aria-label="The water"
+      class.can-grab={@is_over_curtain}
+      class.holding={hand.is_holding}
+      on.pointerdown={
+        if event.button == 0 { hand.press(event.id, spot_under(event), reach(event)) }
+      }
+      on.pointermove={
+        hand.move(event.id, spot_under(event))
+        @is_over_curtain = slot_under(event) is not none
+      }
+      on.pointerup={hand.release(event.id)}
+      on.pointercancel={hand.interrupt(event.id)}
+    >
       <School/>
+      <Curtains/>
     </svg>
   </div>
+}
+
+fn units_per_pixel(event: PointerEvent) -> F64 { F64(water_width) / event.width }
+
+fn spot_under(event: PointerEvent) -> Spot { vec2(event.x, event.y) * units_per_pixel(event) }
+
+// A finger is less exact than a mouse.
+fn reach(event: PointerEvent) -> F64 {
+  (if event.touch { 18.0 } else { 13.0 }) * units_per_pixel(event)
+}
+
+fn slot_under(event: PointerEvent) -> Size? {
+  (slot, _) = try grip_at(game.board.curtains, spot_under(event), reach(event))
+  slot
 }

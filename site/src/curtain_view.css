@@ -1,0 +1,22 @@
+.bubbles { fill: #ffffff38; stroke: #f0fdffe0; stroke-width: 1 }
+
+.curtain { color: var(--foam); outline: none }
+.curtain.blocked { color: var(--alarm) }
+
+.glow { stroke: currentColor; stroke-width: 14; opacity: 0.1 }
+.thread { stroke: currentColor; stroke-width: 1.2; opacity: 0.5 }
+.blocked .glow { opacity: 0.4 }
+.blocked .rising { opacity: 0.55 }
+
+.float { fill: #072a45cc; stroke: currentColor; stroke-width: 2.5 }
+.pin { fill: currentColor }
+
+@media (prefers-reduced-motion: no-preference) {
+  .rising { animation: rise 1.7s linear infinite }
+  .slowly { animation-duration: 2.9s }
+}
+
+/* Both patterns repeat within this distance, so the loop has no seam. */
+@keyframes rise {
+  to { transform: translateX(72px) }
+}

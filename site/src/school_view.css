@@ -1,0 +1,1 @@
+.startle { fill: #ff8fb82e; stroke: var(--alarm); stroke-width: 2 }
