@@ -2,6 +2,7 @@
 // it's let go.
 import widgets/toasts
 
+import ./census { take_census }
 import ./curtain { Curtain }
 import ./game
 import ./handling { Grip, Spot, curtain_through, grip_at, slid }
@@ -21,6 +22,7 @@ pub live is_holding = @hold is not none
 // Each of the round's curtains as the player sees it, or none if it isn't in the water.
 pub live slots = List.filled_by(game.board.puzzle.curtains_provided(), slot => shown_in(slot))
 pub live curtains = @slots.filter_map(curtain => curtain)
+pub live compartments = take_census(game.school, @curtains)
 
 fn shown_in(slot: Int) -> Curtain? {
   if @hold is some(hold) and hold.slot == slot { hold.draft } else { game.board.curtains.get(slot) }

@@ -1,6 +1,7 @@
 // The playing field, which turns the pointer's events into the hand's moves.
 import vectors { vec2 }
 
+import ./compartment_view { Tags, Tints }
 import ./curtain { water_height, water_width }
 import ./curtain_view { Curtains }
 import ./game
@@ -31,7 +32,9 @@ pub view Water() {
       on.pointerup={hand.release(event.id)}
       on.pointercancel={hand.interrupt(event.id)}
     >
-      <School/>
+      <Tints/>
+      <Tags/>
+      <g><School/></g>
       <Curtains/>
     </svg>
   </div>

@@ -1,0 +1,11 @@
+.tint { opacity: 0.44 }
+.tint.mixed { opacity: 0.16 }
+
+.tag rect { fill: #04182ab8 }
+.tag text { fill: var(--foam); font-size: 14px; font-weight: 700 }
+.pure rect { fill: #04182ae0; stroke: #ffffffa0 }
+.tick { fill: none; stroke: var(--foam); stroke-width: 2; stroke-linecap: round; stroke-linejoin: round }
+
+.dot-snapper { fill: var(--snapper) }
+.dot-wrasse { fill: var(--wrasse) }
+.dot-bream { fill: var(--bream) }

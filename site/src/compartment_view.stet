@@ -1,0 +1,69 @@
+import ./census { Compartment }
+import ./fish { Kind }
+import ./hand
+import ./outline { outline, tag_spot }
+
+table dye(kind: Kind) -> (Int, Int, Int) {
+  :snapper => (240, 50, 70)
+  :wrasse  => (10, 190, 120)
+  :bream   => (255, 165, 0)
+}
+
+// Each fish adds the same amount of its kind's dye to the water.
+fn tint(compartment: Compartment) -> (Int, Int, Int) {
+  dyes = compartment.fish.map(fish => dye(fish.kind))
+  (
+    dyes.sum(it => it.0) / dyes.size,
+    dyes.sum(it => it.1) / dyes.size,
+    dyes.sum(it => it.2) / dyes.size,
+  )
+}
+
+pub view Tints() {
+  <g class="tints">
+    for i, compartment in hand.compartments key i {
+      (red, green, blue) = tint(compartment)
+      corners = outline(hand.curtains, compartment.sides)
+      <polygon
+        class="tint"
+        class.mixed={compartment.is_mixed()}
+        points={corners.map(it => "{it.x.to_fixed(1)},{it.y.to_fixed(1)}").join(" ")}
+        fill="rgb({red} {green} {blue})"
+      />
+    }
+  </g>
+}
+
+pub view Tags() {
+  <g class="tags">
+    for i, compartment in hand.compartments key i { <Tag compartment={compartment}/> }
+  </g>
+}
+
+// A tag has a count for each kind in the compartment, and a tick if there's only one kind.
+view Tag(compartment: Compartment) {
+  live kinds = Kind.all.filter(kind => compartment.count_of(kind) > 0)
+  live spot = tag_spot(hand.curtains, compartment)
+  live pitch = if @kinds.any(kind => compartment.count_of(kind) > 9) { 36 } else { 28 }
+  live width = @kinds.size * @pitch + if compartment.is_mixed() { 10 } else { 26 }
+
+  <g
+    class="tag"
+    class.pure={not compartment.is_mixed()}
+    transform="translate({@spot.x} {@spot.y})"
+    role="img"
+    aria-label={@kinds.map(kind => "{compartment.count_of(kind)} {kind.name}").join(", ")}
+  >
+    <g class="face">
+      <rect x={-@width / 2} y="-12" width={@width} height="24" rx="12"/>
+      for i, kind in @kinds key i {
+        left = -@width / 2 + i * @pitch
+        <circle class="dot-{kind.name}" cx={left + 13} r="4.5"/>
+        <text x={left + 21} y="5">"{compartment.count_of(kind)}"</text>
+      }
+      if not compartment.is_mixed() {
+        <path class="tick" d="M {@width / 2 - 19} 0 l 3.5 4 l 6.5 -8"/>
+      }
+    </g>
+  </g>
+}

@@ -1,0 +1,33 @@
+// Round 2 has 7 snapper, 3 wrasse and 5 bream. The answers here were counted by hand.
+import test_tabs { BrowserTab, css }
+
+import ./player { drag, hold, numbers_in, open_round }
+
+with test_tabs
+
+fn tags(tab: BrowserTab) -> List<Text> {
+  List.filled_by(tab.count(css(".tag")), i => tab.name_of(css(".tag:nth-child({i + 1})")))
+}
+
+test "each compartment's tag counts its fish, even while a curtain is moving" {
+  tab = open_round(2)
+  expect tags(tab) == ["7 snapper, 3 wrasse, 5 bream"]
+  drag(tab, 470, 100, 470, 400)
+  expect tags(tab) == ["3 snapper, 2 wrasse, 2 bream", "4 snapper, 1 wrasse, 3 bream"]
+  expect tab.texts(css(".tag text")) == ["3", "2", "2", "4", "1", "3"]
+  hold(tab, 100, 480, 300, 480)
+  expect tags(tab)
+    == ["2 wrasse", "1 snapper, 1 wrasse", "3 snapper, 3 bream", "3 snapper, 2 bream"]
+  expect tab.count(css(".tag .tick")) == 1 and tab.texts(css(".tag.pure")) == ["2"]
+}
+
+test "a tint fills its compartment, and blends the kinds by their numbers" {
+  tab = open_round(2)
+  drag(tab, 470, 100, 470, 400)
+  drag(tab, 100, 480, 300, 480)
+  (wrasse, mixed) = (".tint:not(.mixed)", ".tint.mixed:nth-child(4)")
+  expect numbers_in(tab, wrasse, "points") == [470.0, 480.0, 470.0, 660.0, 0.0, 660.0, 0.0, 480.0]
+  expect numbers_in(tab, wrasse, "fill") == [10.0, 190.0, 120.0]
+  expect numbers_in(tab, mixed, "points") == [0.0, 0.0, 470.0, 0.0, 470.0, 480.0, 0.0, 480.0]
+  expect numbers_in(tab, mixed, "fill") == [246.0, 96.0, 42.0]
+}
