@@ -22,4 +22,4 @@ header {
 h1 { margin: 0 auto 0 0; font-size: 1.9rem; white-space: nowrap }
 h1 em { color: var(--mist); font-weight: 400 }
 
-.play { display: grid; align-content: start; gap: 12px }
+.play, aside { display: grid; align-content: start; gap: 12px }

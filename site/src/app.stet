@@ -1,7 +1,9 @@
 import widgets/toasts
 import widgets/tooltips
 
+import ./diver { Diver }
 import ./round_picker { RoundPicker }
+import ./slate { Slate }
 import ./water { Water }
 
 view Page() {
@@ -11,6 +13,10 @@ view Page() {
       <RoundPicker/>
     </header>
     <div class="play"><Water/></div>
+    <aside>
+      <Diver/>
+      <Slate/>
+    </aside>
     <toasts.ToastList/>
     <tooltips.Tooltips/>
   </main>

@@ -19,5 +19,3 @@ pub fn Puzzle.solved_by(school: [Fish], head_counts: HeadCounts, solution: [Curt
 }
 
 pub fn Puzzle.curtains_provided(self) -> Size { @solution.size }
-
-pub fn Puzzle.has_mates(self) -> Bool { @school.any(fish => fish.pair is not none) }

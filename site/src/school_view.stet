@@ -1,5 +1,6 @@
+import ./conditions { are_divided }
 import ./curtain { fish_radius }
-import ./fish { Fish }
+import ./fish { Fish, mates_in }
 import ./fish_art { FishArt }
 import ./game
 import ./hand
@@ -12,6 +13,18 @@ pub view School() {
       }
       <g class="pose" style.rotate="{tilt(fish)}deg" style.scale="{facing(fish)} 1">
         <FishArt kind={fish.kind}/>
+      </g>
+    </g>
+  }
+}
+
+pub view Ties() {
+  for i, (a, b) in mates_in(game.school) key i {
+    <g class="tie" class.cut={are_divided(hand.curtains, a, b)}>
+      <path class="cord" d="M {a.at.x} {a.at.y} L {b.at.x} {b.at.y}"/>
+      <g transform="translate({(a.at.x + b.at.x) / 2} {(a.at.y + b.at.y) / 2})">
+        <path class="heart left" d="M 0.3 9 C -17 -2 -7 -14 0.3 -5 L -1.7 -1 L 2.3 2 Z"/>
+        <path class="heart right" d="M 0 9 C 17 -2 7 -14 0 -5 L -2 -1 L 2 2 Z"/>
       </g>
     </g>
   }

@@ -8,7 +8,7 @@ import ./game
 import ./hand
 import ./handling { Spot, grip_at }
 import ./scenery { Scenery }
-import ./school_view { School }
+import ./school_view { School, Ties }
 
 pub view Water() {
   var is_over_curtain = false
@@ -33,6 +33,7 @@ pub view Water() {
       on.pointercancel={hand.interrupt(event.id)}
     >
       <Tints/>
+      <Ties/>
       <Tags/>
       <g><School/></g>
       <Curtains/>

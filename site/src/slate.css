@@ -1,0 +1,49 @@
+.slate {
+  --pencil: #4b6272;
+  display: grid;
+  gap: 14px;
+  padding: 18px 20px 20px;
+  border-radius: 18px;
+  background: #f3f1e7;
+  box-shadow: inset 0 -4px #0000001a, 0 18px 40px #0006;
+  color: #12293b;
+}
+
+hgroup p, h3 {
+  margin: 0;
+  color: var(--pencil);
+  font: 700 0.72rem / 1.5 var(--font-sans);
+  letter-spacing: 0.09em;
+  text-transform: uppercase;
+}
+
+h2 { margin: 0; font: 700 1.75rem / 1.15 var(--font-heading) }
+h3 { margin-bottom: 8px; padding-top: 12px; border-top: 1px dashed #12293b40 }
+ul { display: grid; gap: 8px; margin: 0; padding: 0; list-style: none }
+li { margin: 0 }
+
+.condition { display: flex; gap: 10px; font-size: 0.95rem; line-height: 1.35 }
+.condition small { display: block; color: var(--pencil); font-size: 0.85rem }
+
+.box {
+  display: grid;
+  flex: none;
+  place-content: center;
+  width: 22px;
+  height: 22px;
+  border: 2px solid #7d909c;
+  border-radius: 7px;
+}
+
+.met .box { border-color: #0c7d5c; background: #0c7d5c; color: white }
+
+.tally { display: grid; grid-template-columns: 36px 1fr auto; gap: 0 10px; font-size: 0.92rem }
+.tally svg { grid-row: span 2; width: 36px; border-radius: 50%; background: #0b4570 }
+.name { font-weight: 600; text-transform: capitalize }
+.count { font-variant-numeric: tabular-nums }
+.bar { grid-column: 2 / -1; height: 6px; overflow: hidden; border-radius: 3px; background: #12293b1f }
+.bar span { display: block; height: 100%; background: var(--ink); transition: width 0.2s }
+
+.snapper { --ink: #e5483f }
+.wrasse { --ink: #11a37c }
+.bream { --ink: #dd9c0b }

@@ -1,0 +1,72 @@
+// The diver's slate, which has the round's conditions and the count so far.
+import icons { Icon }
+
+import ./conditions { are_divided, has_equal_groups, has_kinds_apart, has_mates_together }
+import ./fish { Kind, mates_in }
+import ./fish_art { FishArt }
+import ./game
+import ./hand
+import ./rounds { Round }
+
+pub view Slate() {
+  <section class="slate" aria-label="The diver's slate">
+    <hgroup>
+      <p>"Round {game.round.number()} of {Round.all.size}"</p>
+      <h2>{game.round.title}</h2>
+    </hgroup>
+    <Conditions/>
+    <div>
+      <h3>"Sorted so far"</h3>
+      <ul class="tallies">
+        for kind in Kind.all {
+          if game.school.any(fish => fish.kind == kind) { <Tally kind={kind}/> }
+        }
+      </ul>
+    </div>
+  </section>
+}
+
+view Conditions() {
+  live mixed = hand.compartments.count(compartment => compartment.is_mixed())
+  live sizes = hand.compartments.map(compartment => compartment.fish.size).sorted()
+  live pairs = mates_in(game.school)
+  live together = @pairs.count(((a, b)) => not are_divided(hand.curtains, a, b))
+
+  <ul class="conditions">
+    <Condition rule="One kind per compartment" is_met={has_kinds_apart(game.school, hand.curtains)}>
+      if @mixed == 0 { "None is mixed" } else { "{@mixed.with_noun("is", "are")} still mixed" }
+    </Condition>
+    if game.board.puzzle.head_counts == :equal {
+      <Condition rule="Equal head counts" is_met={has_equal_groups(game.school, hand.curtains)}>
+        "Now {@sizes.map(size => "{size}").join(", ")}"
+      </Condition>
+    }
+    if not @pairs.is_empty() {
+      <Condition rule="Mates stay together" is_met={has_mates_together(game.school, hand.curtains)}>
+        "{@together} of {@pairs.size} pairs"
+      </Condition>
+    }
+  </ul>
+}
+
+view Condition(rule: Str, is_met: Bool, children: view()) {
+  <li class="condition" class.met={is_met}>
+    <span class="box" role="img" aria-label={if is_met { "Met" } else { "Not met" }}>
+      if is_met { <Icon name={icons.check}/> }
+    </span>
+    <div><strong>{rule}</strong><small>children()</small></div>
+  </li>
+}
+
+// A fish is sorted once it shares its compartment with no other kind.
+view Tally(kind: Kind) {
+  live total = game.school.count(fish => fish.kind == kind)
+  live sorted = hand.compartments.filter(it => not it.is_mixed()).sum(it => it.count_of(kind))
+
+  <li class="tally {kind.name}">
+    <svg viewBox="-30 -30 60 60" aria-hidden="true"><FishArt kind={kind}/></svg>
+    <span class="name">{kind.name}</span>
+    <span class="count">"{@sorted} of {@total}"</span>
+    <span class="bar"><span style.width="{100 * @sorted / max(@total, 1)}%"></span></span>
+  </li>
+}
