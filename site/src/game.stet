@@ -8,6 +8,7 @@ pub var round = Round.jetty
 pub var board = Board(Round.jetty.puzzle())
 
 pub live school = @board.puzzle.school
+pub live is_won = @board.is_won()
 
 pub fn start(next: Round) {
   @round = next

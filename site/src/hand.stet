@@ -29,6 +29,8 @@ fn shown_in(slot: Int) -> Curtain? {
 }
 
 pub fn press(pointer: Int, start: Spot, reach: F64) {
+  if game.is_won { return }
+
   // A second finger doesn't take over from the first.
   if @hold is some(hold) and hold.drag.pointer != pointer { return }
 

@@ -1,6 +1,8 @@
 // What a player sees and does, for the page tests.
 import test_tabs { BrowserTab, css, open_tab }
 
+import ./puzzle { Puzzle }
+
 pub fn open_round(number: Int) -> BrowserTab {
   tab = open_tab("/")
   tab.click("Round {number}")
@@ -20,6 +22,14 @@ pub fn drag(tab: BrowserTab, x1: Int, y1: Int, x2: Int, y2: Int) {
   hold(tab, x1, y1, x2, y2)
   tab.pointer_up()
 }
+
+pub fn solve(tab: BrowserTab, puzzle: Puzzle) {
+  for curtain in puzzle.solution {
+    drag(tab, curtain.from.x, curtain.from.y, curtain.to.x, curtain.to.y)
+  }
+}
+
+pub fn is_solved(tab: BrowserTab) -> Bool { tab.count(css(".fish.leaving")) > 0 }
 
 // Where a curtain's two handles are drawn.
 pub fn handles(tab: BrowserTab, number: Int) -> List<Int> {

@@ -6,3 +6,17 @@
 .cut .heart { fill: #dde6ec }
 .cut .left { transform: translateX(-4px) rotate(-18deg) }
 .cut .right { transform: translateX(4px) rotate(18deg) }
+
+@media (prefers-reduced-motion: no-preference) {
+  .leaving .pose { transition: translate 1.1s 0.4s ease-in-out, rotate 0.5s 0.4s, scale 0.3s 0.4s }
+  .leaving .swim-off { transition: translate 2.8s 1.8s ease-in }
+  .leaving :global(.tail) { transform-origin: -10px 0; animation: beat 0.18s infinite alternate }
+}
+
+@media (prefers-reduced-motion: reduce) {
+  .swim-off { translate: none !important }
+}
+
+@keyframes beat {
+  to { transform: scaleX(0.55) }
+}

@@ -1,21 +1,42 @@
+import vectors { vec2 }
+
 import ./conditions { are_divided }
 import ./curtain { fish_radius }
 import ./fish { Fish, mates_in }
 import ./fish_art { FishArt }
+import ./formation { departure }
 import ./game
 import ./hand
 
+// This takes any fish out of sight.
+const swimming_distance = 1100
+
 pub view School() {
-  for i, fish in game.board.puzzle.school key i {
-    <g class="fish" data-kind={fish.kind.name} transform="translate({fish.at.x} {fish.at.y})">
-      if hand.curtains.any(curtain => curtain.touches_fish_at(fish.at)) {
-        <circle class="startle" r={fish_radius}/>
-      }
-      <g class="pose" style.rotate="{tilt(fish)}deg" style.scale="{facing(fish)} 1">
+  <g class="school">
+    for i, fish in game.school key i { <Swimmer fish={fish}/> }
+  </g>
+}
+
+// A fish holds still until the round is won. The style sheet then times its leaving.
+view Swimmer(fish: Fish) {
+  live leaving = if game.is_won { departure(hand.compartments, fish) } else { none }
+  live step = @leaving?.step else vec2(0.0, 0.0)
+
+  <g class="fish" class.leaving={game.is_won} transform="translate({fish.at.x} {fish.at.y})">
+    if hand.curtains.any(curtain => curtain.touches_fish_at(fish.at)) {
+      <circle class="startle" r={fish_radius}/>
+    }
+    <g class="swim-off" style.translate="{(@leaving?.heading else 0) * swimming_distance}px">
+      <g
+        class="pose"
+        style.translate="{@step.x}px {@step.y}px"
+        style.rotate="{if game.is_won { 0 } else { tilt(fish) }}deg"
+        style.scale="{@leaving?.heading else facing(fish)} 1"
+      >
         <FishArt kind={fish.kind}/>
       </g>
     </g>
-  }
+  </g>
 }
 
 pub view Ties() {

@@ -17,3 +17,7 @@
 
 #water.can-grab { cursor: grab }
 #water.holding { cursor: grabbing }
+#water.won { cursor: default }
+
+.won .markings { opacity: 0; transition: opacity 0.4s 0.2s }
+.won .curtains { opacity: 0.35; transition: opacity 0.8s 1.2s }

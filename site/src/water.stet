@@ -7,6 +7,7 @@ import ./curtain_view { Curtains }
 import ./game
 import ./hand
 import ./handling { Spot, grip_at }
+import ./result_card { ResultCard }
 import ./scenery { Scenery }
 import ./school_view { School, Ties }
 
@@ -21,6 +22,7 @@ pub view Water() {
       role="group"
       aria-label="The water"
       class.can-grab={@is_over_curtain}
+      class.won={game.is_won}
       class.holding={hand.is_holding}
       on.pointerdown={
         if event.button == 0 { hand.press(event.id, spot_under(event), reach(event)) }
@@ -33,11 +35,11 @@ pub view Water() {
       on.pointercancel={hand.interrupt(event.id)}
     >
       <Tints/>
-      <Ties/>
-      <Tags/>
-      <g><School/></g>
-      <Curtains/>
+      <g class="markings"><Ties/><Tags/></g>
+      <School/>
+      <g class="curtains"><Curtains/></g>
     </svg>
+    if game.is_won { <ResultCard/> }
   </div>
 }
 

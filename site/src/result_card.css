@@ -1,0 +1,25 @@
+.result {
+  position: absolute;
+  top: 50%;
+  left: 50%;
+  display: grid;
+  justify-items: center;
+  gap: 8px;
+  width: min(420px, 92%);
+  padding: 28px 20px;
+  translate: -50% -50%;
+  border: 1px solid #9fe3ff47;
+  border-radius: 20px;
+  background: #061e34f0;
+  box-shadow: 0 20px 60px #0008;
+  text-align: center;
+  animation: surface 0.5s ease-out;
+}
+
+h2 { margin: 0; font: 700 2.1rem / 1.15 var(--font-heading) }
+p { margin: 0; color: var(--mist) }
+.choices { display: flex; flex-wrap: wrap; justify-content: center; gap: 10px; margin-top: 12px }
+
+@keyframes surface {
+  from { opacity: 0 }
+}
