@@ -1,5 +1,6 @@
-.tint { opacity: 0.44 }
-.tint.mixed { opacity: 0.16 }
+.wash { stroke: none; fill-opacity: 0.29 }
+.mixed .wash { fill-opacity: 0.16 }
+.rim { fill: none; stroke-opacity: 0.055; stroke-linejoin: round }
 
 .tag rect { fill: #04182ab8 }
 .tag text { fill: var(--foam); font-size: 14px; font-weight: 700 }

@@ -4,9 +4,9 @@ import ./hand
 import ./outline { outline, tag_spot }
 
 table dye(kind: Kind) -> (Int, Int, Int) {
-  :snapper => (240, 50, 70)
-  :wrasse  => (10, 190, 120)
-  :bream   => (255, 165, 0)
+  :snapper => (255, 75, 110)
+  :wrasse  => (20, 220, 160)
+  :bream   => (255, 190, 20)
 }
 
 // Each fish adds the same amount of its kind's dye to the water.
@@ -21,15 +21,31 @@ fn tint(compartment: Compartment) -> (Int, Int, Int) {
 
 pub view Tints() {
   <g class="tints">
-    for i, compartment in hand.compartments key i {
-      (red, green, blue) = tint(compartment)
-      corners = outline(hand.curtains, compartment.sides)
-      <polygon
-        class="tint"
-        class.mixed={compartment.is_mixed()}
-        points={corners.map(it => "{it.x.to_fixed(1)},{it.y.to_fixed(1)}").join(" ")}
-        fill="rgb({red} {green} {blue})"
-      />
+    for i, compartment in hand.compartments key i { <Tint number={i} compartment={compartment}/> }
+  </g>
+}
+
+// A compartment that holds one kind also glows along the inside of its edges. Faint strokes
+// are layered for that, since a blur would be slow to redraw during a drag.
+view Tint(number: Int, compartment: Compartment) {
+  (red, green, blue) = tint(compartment)
+  corners = outline(hand.curtains, compartment.sides)
+  points = corners.map(it => "{it.x.to_fixed(1)},{it.y.to_fixed(1)}").join(" ")
+
+  <g
+    class="tint"
+    class.mixed={compartment.is_mixed()}
+    fill="rgb({red} {green} {blue})"
+    stroke="rgb({red} {green} {blue})"
+  >
+    <polygon class="wash" points={points}/>
+    if not compartment.is_mixed() {
+      <clipPath id="inside-{number}"><polygon points={points}/></clipPath>
+      <g class="rim" clip-path="url(#inside-{number})">
+        for width in [10, 18, 27, 37, 48, 60, 74, 90] {
+          <polygon points={points} stroke-width={width}/>
+        }
+      </g>
     }
   </g>
 }

@@ -26,8 +26,10 @@ test "a tint fills its compartment, and blends the kinds by their numbers" {
   drag(tab, 470, 100, 470, 400)
   drag(tab, 100, 480, 300, 480)
   (wrasse, mixed) = (".tint:not(.mixed)", ".tint.mixed:nth-child(4)")
-  expect numbers_in(tab, wrasse, "points") == [470.0, 480.0, 470.0, 660.0, 0.0, 660.0, 0.0, 480.0]
-  expect numbers_in(tab, wrasse, "fill") == [10.0, 190.0, 120.0]
-  expect numbers_in(tab, mixed, "points") == [0.0, 0.0, 470.0, 0.0, 470.0, 480.0, 0.0, 480.0]
-  expect numbers_in(tab, mixed, "fill") == [246.0, 96.0, 42.0]
+  expect numbers_in(tab, "{wrasse} .wash", "points")
+    == [470.0, 480.0, 470.0, 660.0, 0.0, 660.0, 0.0, 480.0]
+  expect numbers_in(tab, wrasse, "fill") == [20.0, 220.0, 160.0]
+  expect numbers_in(tab, "{mixed} .wash", "points")
+    == [0.0, 0.0, 470.0, 0.0, 470.0, 480.0, 0.0, 480.0]
+  expect numbers_in(tab, mixed, "fill") == [255.0, 121.0, 74.0]
 }
