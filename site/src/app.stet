@@ -4,6 +4,7 @@ import widgets/tooltips
 import ./diver { Diver }
 import ./round_picker { RoundPicker }
 import ./slate { Slate }
+import ./toolbar { Toolbar }
 import ./water { Water }
 
 view Page() {
@@ -12,7 +13,10 @@ view Page() {
       <h1>"Part " <em>"the"</em> " School"</h1>
       <RoundPicker/>
     </header>
-    <div class="play"><Water/></div>
+    <div class="play">
+      <Water/>
+      <Toolbar/>
+    </div>
     <aside>
       <Diver/>
       <Slate/>

@@ -44,8 +44,6 @@ pub fn Board.remove(edit self, index: Size) {
   _ = @curtains.remove(index)
 }
 
-pub fn Board.clear(edit self) { @curtains.clear() }
-
 pub fn Board.is_won(self) -> Bool {
   claim result == is_parted(@puzzle.school, @puzzle.head_counts, @curtains)
 

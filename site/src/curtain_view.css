@@ -10,6 +10,8 @@
 
 .float { fill: #072a45cc; stroke: currentColor; stroke-width: 2.5 }
 .pin { fill: currentColor }
+.selected .float { fill: currentColor; stroke: #072a45; stroke-width: 1 }
+.selected .pin { fill: #072a45 }
 
 @media (prefers-reduced-motion: no-preference) {
   .rising { animation: rise 1.7s linear infinite }

@@ -38,7 +38,12 @@ pub view Curtains() {
 }
 
 view BubbleCurtain(slot: Size, curtain: Curtain) {
-  <g id="curtain-{slot + 1}" class="curtain" class.blocked={not is_clear(game.school, curtain)}>
+  <g
+    id="curtain-{slot + 1}"
+    class="curtain"
+    class.selected={hand.selected == slot}
+    class.blocked={not is_clear(game.school, curtain)}
+  >
     <g class="stream" transform={along(curtain)}>
       <path class="glow" d="M -1300 0 H 1300"/>
       <path class="thread" d="M -1300 0 H 1300"/>

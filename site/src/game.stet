@@ -1,4 +1,6 @@
 // The round that's being played.
+import extra/undo
+
 import ./board { Board }
 import ./curtain { Curtain }
 import ./handling { settled }
@@ -6,6 +8,7 @@ import ./rounds { Round }
 
 pub var round = Round.jetty
 pub var board = Board(Round.jetty.puzzle())
+pub var history = undo.History<Board>.new(max_steps: 200)
 
 pub live school = @board.puzzle.school
 pub live is_won = @board.is_won()
@@ -13,15 +16,33 @@ pub live is_won = @board.is_won()
 pub fn start(next: Round) {
   @round = next
   @board = Board(next.puzzle())
+  @history.clear()
 }
 
 // Moves the curtain in this slot, or lays a new one if the slot is past the last. Returns false if
 // there's nowhere nearby for it to rest.
 pub fn put(slot: Size, curtain: Curtain) -> Bool {
   rest = settled(@school, curtain) else return false
-  if slot < @board.curtains.size { @board.move(slot, rest) } else { @board.lay(rest) }
+  var next = @board
+  is_accepted = if slot < next.curtains.size { next.move(slot, rest) } else { next.lay(rest) }
+  change_to(next)
+  is_accepted
 }
 
 pub fn remove(slot: Size) {
-  if slot < @board.curtains.size { @board.remove(slot) }
+  var next = @board
+  if slot < next.curtains.size { next.remove(slot) }
+  change_to(next)
 }
+
+pub fn clear() { change_to(Board(@board.puzzle)) }
+
+fn change_to(take next: Board) {
+  if next == @board { return }
+  @history.record(@board)
+  @board = next
+}
+
+pub fn go_back() { @history.undo(edit @board) }
+
+pub fn go_forward() { @history.redo(edit @board) }

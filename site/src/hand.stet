@@ -10,14 +10,25 @@ import ./handling { Grip, Spot, curtain_through, grip_at, slid }
 // A shorter drag in open water is taken for a click.
 const shortest_stroke = 24.0
 
-data Drag { pointer: Int, start: Spot, grip: Grip }
+// A press that moves no further than this only selects a curtain.
+const tremor = 2.0
+
+data Drag { pointer: Int, start: Spot, grip: Grip, has_moved: Bool = false }
 
 // `draft` is none while the curtain is out of the water.
 data Hold { slot: Size, draft: Curtain?, drag: Drag }
 
 var hold: Hold? = none
+var last_touched: Size = 0
 
 pub live is_holding = @hold is not none
+
+// The curtain that the buttons act on. If that one has gone, it's the last that's still there.
+pub live selected: Size? = if game.board.curtains.is_empty() {
+  none
+} else {
+  min(@last_touched, game.board.curtains.size - 1)
+}
 
 // Each of the round's curtains as the player sees it, or none if it isn't in the water.
 pub live slots = List.filled_by(game.board.puzzle.curtains_provided(), slot => shown_in(slot))
@@ -28,6 +39,8 @@ fn shown_in(slot: Int) -> Curtain? {
   if @hold is some(hold) and hold.slot == slot { hold.draft } else { game.board.curtains.get(slot) }
 }
 
+pub fn select(slot: Size) { @last_touched = slot }
+
 pub fn press(pointer: Int, start: Spot, reach: F64) {
   if game.is_won { return }
 
@@ -36,6 +49,7 @@ pub fn press(pointer: Int, start: Spot, reach: F64) {
 
   laid = game.board.curtains
   if grip_at(laid, start, reach) is some((slot, grip)) {
+    select(slot)
     @hold = Hold { slot, draft: laid[slot], drag: Drag { pointer, start, grip } }
   } else if game.board.curtains_left() > 0 {
     @hold = Hold {
@@ -51,6 +65,9 @@ pub fn press(pointer: Int, start: Spot, reach: F64) {
 pub fn move(pointer: Int, spot: Spot) {
   if edit @hold is some(hold) and hold.drag.pointer == pointer {
     step = spot - hold.drag.start
+    if step.length() > tremor { hold.drag.has_moved = true }
+    if not hold.drag.has_moved { return }
+
     hold.draft = match hold.drag.grip {
       :slide(curtain) => slid(curtain, step)
       :swing(pivot, handle) if (handle + step - pivot).length() < shortest_stroke => return
@@ -73,6 +90,7 @@ pub fn cancel() { @hold = none }
 fn let_go() {
   held = @hold.take() else return
   if held.draft is some(draft) {
+    select(held.slot)
     if not game.put(held.slot, draft) {
       tell("A curtain can't rest on a fish, and there's no gap there.")
     }

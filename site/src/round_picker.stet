@@ -1,5 +1,5 @@
+import ./commands
 import ./game
-import ./hand
 import ./rounds { Round }
 
 pub view RoundPicker() {
@@ -10,12 +10,7 @@ pub view RoundPicker() {
         aria-label="Round {round.number()}"
         aria-current={if round == game.round { "step" } else { "false" }}
         data-tip={round.title}
-        on.click={
-          if round != game.round {
-            hand.cancel()
-            game.start(round)
-          }
-        }
+        on.click={if round != game.round { commands.go_to(round) }}
       >
         "{round.number()}"
       </button>

@@ -1,0 +1,15 @@
+.toolbar { display: flex; flex-wrap: wrap; align-items: center; gap: 2px }
+.toolbar button:hover:enabled { background: #9fe3ff1f }
+
+.supply { display: flex; align-items: center; gap: 10px; margin: 0 auto 0 4px; font-weight: 600 }
+.spares { display: flex; gap: 5px }
+
+.spare {
+  width: 18px;
+  height: 18px;
+  border: 1.5px solid var(--foam);
+  border-radius: 50%;
+  background: radial-gradient(circle at 33% 30%, white 12%, #7fdcff66 28%);
+}
+
+.spare.used { border-style: dashed; background: none; opacity: 0.35 }

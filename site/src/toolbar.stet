@@ -1,0 +1,32 @@
+import icons { Icon }
+
+import ./commands { Command }
+import ./hand
+
+pub view Toolbar() {
+  live left = hand.slots.size - hand.curtains.size
+
+  <div class="toolbar">
+    <p class="supply">
+      <span class="spares" aria-hidden="true">
+        for i in 0..hand.slots.size { <span class="spare" class.used={i >= @left}></span> }
+      </span>
+      "{@left} of {hand.slots.size.with_noun("curtain")} left"
+    </p>
+    <Tool command={:remove} label="Remove"><Icon name={icons.minus}/></Tool>
+    <Tool command={:undo} label="Undo"><Icon name={icons.undo_2}/></Tool>
+    <Tool command={:redo} label="Redo"><Icon name={icons.redo_2}/></Tool>
+    <Tool command={:clear} label="Clear"><Icon name={icons.eraser}/></Tool>
+  </div>
+}
+
+view Tool(command: Command, label: Str, children: view()) {
+  <button
+    class="ghost"
+    disabled={not commands.is_available(command)}
+    on.click={commands.run(command)}
+  >
+    children()
+    {label}
+  </button>
+}
