@@ -1,17 +1,35 @@
+import icons { Icon }
+import widgets/shortcuts
 import widgets/toasts
 import widgets/tooltips
 
+import ./commands
 import ./diver { Diver }
+import ./help { Help }
 import ./round_picker { RoundPicker }
 import ./slate { Slate }
 import ./toolbar { Toolbar }
 import ./water { Water }
 
 view Page() {
-  <main class="dark">
+  var listener = shortcuts.Listener()
+  var shows_help = false
+
+  <main
+    class="dark"
+    on.keydown={if @listener.press(event, commands.keys) is some(command) { commands.run(command) }}
+  >
     <header>
       <h1>"Part " <em>"the"</em> " School"</h1>
       <RoundPicker/>
+      <button
+        class="ghost icon"
+        aria-label="How to play"
+        data-tip="How to play"
+        on.click={@shows_help = true}
+      >
+        <Icon name={icons.circle_question_mark}/>
+      </button>
     </header>
     <div class="play">
       <Water/>
@@ -21,6 +39,7 @@ view Page() {
       <Diver/>
       <Slate/>
     </aside>
+    if @shows_help { <Help on.close={@shows_help = false}/> }
     <toasts.ToastList/>
     <tooltips.Tooltips/>
   </main>

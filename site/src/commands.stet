@@ -1,14 +1,37 @@
-// What the buttons do. Each first empties the hand, so that the board never changes under a curtain
-// that's being held.
+// What the buttons and keys do.
+import vectors { vec2 }
+import widgets/shortcuts
+
 import ./game
 import ./hand
 import ./rounds { Round }
 
-pub type Command = remove | undo | redo | clear
+const slide_step = 8.0
+const turn_degrees = 1.5
+
+pub type Command = add | remove | undo | redo | clear | slide(x: Int, y: Int) | turn(Int) | put_back
+
+pub const keys: List<shortcuts.Command<Command>> = [
+  shortcuts.Command { id: :add, label: "Add a curtain", keys: "n" },
+  shortcuts.Command { id: :slide(-1, 0), label: "Slide it left", keys: "left" },
+  shortcuts.Command { id: :slide(1, 0), label: "Slide it right", keys: "right" },
+  shortcuts.Command { id: :slide(0, -1), label: "Slide it up", keys: "up" },
+  shortcuts.Command { id: :slide(0, 1), label: "Slide it down", keys: "down" },
+  shortcuts.Command { id: :turn(-1), label: "Turn it counterclockwise", keys: "q" },
+  shortcuts.Command { id: :turn(1), label: "Turn it clockwise", keys: "e" },
+  shortcuts.Command { id: :put_back, label: "Cancel the move", keys: "escape" },
+  shortcuts.Command { id: :remove, label: "Remove it", keys: "delete" },
+  shortcuts.Command { id: :undo, label: "Undo", keys: "mod+z" },
+  shortcuts.Command { id: :redo, label: "Redo", keys: "mod+shift+z" },
+]
 
 pub fn is_available(command: Command) -> Bool {
-  not game.is_won and match command {
-    :remove => hand.selected is not none
+  if game.is_won { return false }
+
+  match command {
+    :add => game.board.curtains_left() > 0
+    :remove | :slide(_, _) | :turn(_) => hand.selected is not none
+    :put_back => hand.is_holding
     :undo => game.history.can_undo()
     :redo => game.history.can_redo()
     :clear => not game.board.curtains.is_empty()
@@ -16,10 +39,15 @@ pub fn is_available(command: Command) -> Bool {
 }
 
 pub fn run(command: Command) {
-  hand.cancel()
+  // The board must never change under a curtain that's being held.
+  if command is :add | :remove | :undo | :redo | :clear { hand.empty() }
   if not is_available(command) { return }
 
   match command {
+    :add => hand.add()
+    :slide(x, y) => hand.nudge(vec2(F64(x), F64(y)) * slide_step, 0.0)
+    :turn(way) => hand.nudge(vec2(0.0, 0.0), F64(way) * turn_degrees)
+    :put_back => hand.cancel()
     :remove => if hand.selected is some(slot) { game.remove(slot) }
     :undo => game.go_back()
     :redo => game.go_forward()

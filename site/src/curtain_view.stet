@@ -41,6 +41,10 @@ view BubbleCurtain(slot: Size, curtain: Curtain) {
   <g
     id="curtain-{slot + 1}"
     class="curtain"
+    tabindex={if game.is_won { -1 } else { 0 }}
+    role="group"
+    aria-label="Curtain {slot + 1}"
+    on.focus={hand.select(slot)}
     class.selected={hand.selected == slot}
     class.blocked={not is_clear(game.school, curtain)}
   >

@@ -1,11 +1,12 @@
 // The curtain that the player is holding. It may pass over fish, since it isn't on the board until
 // it's let go.
+import vectors { vec2 }
 import widgets/toasts
 
 import ./census { take_census }
 import ./curtain { Curtain }
 import ./game
-import ./handling { Grip, Spot, curtain_through, grip_at, slid }
+import ./handling { Grip, Spot, curtain_through, fitted, grip_at, opening, rounded, slid, spot_of }
 
 // A shorter drag in open water is taken for a click.
 const shortest_stroke = 24.0
@@ -15,13 +16,19 @@ const tremor = 2.0
 
 data Drag { pointer: Int, start: Spot, grip: Grip, has_moved: Bool = false }
 
+// The keys keep their own unrounded handles, so that many small turns don't drift.
+type Holder = pointer(Drag) | keys(from: Spot, to: Spot)
+
 // `draft` is none while the curtain is out of the water.
-data Hold { slot: Size, draft: Curtain?, drag: Drag }
+data Hold { slot: Size, draft: Curtain?, holder: Holder }
 
 var hold: Hold? = none
 var last_touched: Size = 0
 
+live drag: Drag? = if @hold?.holder is some(:pointer(it)) { it } else { none }
+
 pub live is_holding = @hold is not none
+pub live is_dragging = @drag is not none
 
 // The curtain that the buttons act on. If that one has gone, it's the last that's still there.
 pub live selected: Size? = if game.board.curtains.is_empty() {
@@ -39,36 +46,38 @@ fn shown_in(slot: Int) -> Curtain? {
   if @hold is some(hold) and hold.slot == slot { hold.draft } else { game.board.curtains.get(slot) }
 }
 
-pub fn select(slot: Size) { @last_touched = slot }
+pub fn select(slot: Size) {
+  if @hold is some(hold) and hold.slot != slot { empty() }
+  @last_touched = slot
+}
 
 pub fn press(pointer: Int, start: Spot, reach: F64) {
-  if game.is_won { return }
-
   // A second finger doesn't take over from the first.
-  if @hold is some(hold) and hold.drag.pointer != pointer { return }
+  if @drag is some(drag) and drag.pointer != pointer { return }
+  empty()
+  if game.is_won { return }
 
   laid = game.board.curtains
   if grip_at(laid, start, reach) is some((slot, grip)) {
     select(slot)
-    @hold = Hold { slot, draft: laid[slot], drag: Drag { pointer, start, grip } }
+    @hold = Hold { slot, draft: laid[slot], holder: :pointer(Drag { pointer, start, grip }) }
   } else if game.board.curtains_left() > 0 {
-    @hold = Hold {
-      slot: laid.size,
-      draft: none,
-      drag: Drag { pointer, start, grip: :swing(start, start) },
-    }
+    stroke = Drag { pointer, start, grip: :swing(start, start) }
+    @hold = Hold { slot: laid.size, draft: none, holder: :pointer(stroke) }
   } else {
     tell("All your curtains are in the water. Drag one to move it.")
   }
 }
 
 pub fn move(pointer: Int, spot: Spot) {
-  if edit @hold is some(hold) and hold.drag.pointer == pointer {
-    step = spot - hold.drag.start
-    if step.length() > tremor { hold.drag.has_moved = true }
-    if not hold.drag.has_moved { return }
+  if edit @hold is some(hold)
+      and edit hold.holder is :pointer(stroke)
+      and stroke.pointer == pointer {
+    step = spot - stroke.start
+    if step.length() > tremor { stroke.has_moved = true }
+    if not stroke.has_moved { return }
 
-    hold.draft = match hold.drag.grip {
+    hold.draft = match stroke.grip {
       :slide(curtain) => slid(curtain, step)
       :swing(pivot, handle) if (handle + step - pivot).length() < shortest_stroke => return
       :swing(pivot, handle) => curtain_through(pivot, handle + step)
@@ -77,11 +86,47 @@ pub fn move(pointer: Int, spot: Spot) {
 }
 
 pub fn release(pointer: Int) {
-  if @hold?.drag.pointer == pointer { let_go() }
+  if @drag?.pointer == pointer { let_go() }
 }
 
 pub fn interrupt(pointer: Int) {
-  if @hold?.drag.pointer == pointer { cancel() }
+  if @drag?.pointer == pointer { cancel() }
+}
+
+// Lays a curtain without a drag.
+pub fn add() {
+  slot = game.board.curtains.size
+  curtain = opening(game.school, game.board.curtains) else return
+  if game.put(slot, curtain) { select(slot) }
+}
+
+// Slides the selected curtain, and turns it clockwise about its middle. It stays in the hand while
+// the keys keep coming, so that it can cross a fish.
+pub action nudge(step: Spot, degrees: F64) {
+  restart if running
+
+  if @is_dragging { return }
+  slot = @selected else return
+  laid = game.board.curtains[slot]
+  (from, to) = if @hold?.holder is some(:keys(a, b)) {
+    (a, b)
+  } else {
+    (spot_of(laid.from), spot_of(laid.to))
+  }
+
+  middle = from.mix(to, 0.5) + step
+  arm = ((to - from) / 2.0).rotate(vec2(degrees.to_radians().cos(), degrees.to_radians().sin()))
+  if fitted(middle - arm, middle + arm) is some((first, second)) {
+    @hold = Hold { slot, draft: rounded(first, second), holder: :keys(first, second) }
+  }
+
+  await sleep(1200ms)
+  if not @is_dragging { let_go() }
+}
+
+// A move by the keys is kept, but a drag that hasn't been finished is dropped.
+pub fn empty() {
+  if @is_dragging { cancel() } else { let_go() }
 }
 
 // Leaves the held curtain where it was before it was picked up.

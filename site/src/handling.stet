@@ -35,15 +35,25 @@ pub fn signed_distance(curtain: Curtain, spot: Spot) -> F64 {
   direction_of(curtain).cross(spot - spot_of(curtain.from))
 }
 
-// The handles are as near to the two spots as they can be. It's none if the line misses the water.
+pub fn rounded(from: Spot, to: Spot) -> Curtain? {
+  Curtain.between(nearest_point(from), nearest_point(to))
+}
+
 pub fn curtain_through(from: Spot, to: Spot) -> Curtain? {
+  (first, second) = try fitted(from, to)
+  rounded(first, second)
+}
+
+// Moves two handles along their line, until they're apart and in the water. It's none if the line
+// misses the water.
+pub fn fitted(from: Spot, to: Spot) -> (Spot, Spot)? {
   direction = try (to - from).normalize()
   (enters, leaves) = crossing(from, direction)
   if leaves - enters < least_span { return none }
 
   first = min(max(0.0, enters), leaves - least_span)
   second = min(max((to - from).length(), first + least_span), leaves)
-  Curtain.between(nearest_point(from + direction * first), nearest_point(from + direction * second))
+  (from + direction * first, from + direction * second)
 }
 
 // How far along a line it enters the part of the water where handles can be, and leaves it.
@@ -95,6 +105,17 @@ fn with_ends_shifted(curtain: Curtain, near: F64, far: F64) -> Curtain? {
   sideways = direction_of(curtain).perpendicular()
   shift = near - enters * slope
   curtain_through(from + sideways * shift, to + sideways * (shift + (to - from).length() * slope))
+}
+
+// A clear lane down the water, as near its middle as can be, and if possible not one that's in use.
+pub fn opening(school: [Fish], curtains: [Curtain]) -> Curtain? {
+  lanes = List
+    .filled_by(97, i => F64(20 + 10 * i))
+    .filter_map(x => rounded(vec2(x, 180.0), vec2(x, 480.0)))
+  lanes.filter(lane => is_clear(school, lane)).min_by(lane => {
+    is_in_use = curtains.any(it => it.comes_within(30, lane.from) and it.comes_within(30, lane.to))
+    (is_in_use, (lane.from.x - water_width / 2).abs())
+  })
 }
 
 // A curtain is held by one handle, and swings about the other, or else it's held by its bubbles.

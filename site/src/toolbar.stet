@@ -13,6 +13,7 @@ pub view Toolbar() {
       </span>
       "{@left} of {hand.slots.size.with_noun("curtain")} left"
     </p>
+    <Tool command={:add} label="Add"><Icon name={icons.plus}/></Tool>
     <Tool command={:remove} label="Remove"><Icon name={icons.minus}/></Tool>
     <Tool command={:undo} label="Undo"><Icon name={icons.undo_2}/></Tool>
     <Tool command={:redo} label="Redo"><Icon name={icons.redo_2}/></Tool>

@@ -23,7 +23,7 @@ pub view Water() {
       aria-label="The water"
       class.can-grab={@is_over_curtain}
       class.won={game.is_won}
-      class.holding={hand.is_holding}
+      class.holding={hand.is_dragging}
       on.pointerdown={
         if event.button == 0 { hand.press(event.id, spot_under(event), reach(event)) }
       }

@@ -1,0 +1,70 @@
+import test_tabs { BrowserTab, css, open_tab, role, wait }
+
+import ./player { curtain_count, drag, handles, hold, is_solved, open_round }
+
+with test_tabs
+
+fn press_times(tab: BrowserTab, key: Str, times: Int) {
+  for _ in 0..times { tab.press(key) }
+}
+
+test "a round can be won with the keyboard alone" {
+  tab = open_tab("/")
+  tab.press("n")
+  expect handles(tab, 1) == [500, 180, 500, 480]
+  press_times(tab, "q", 30)
+  press_times(tab, "left", 2)
+  press_times(tab, "down", 3)
+  expect handles(tab, 1) == [378, 248, 590, 460]
+  wait(5s)
+  expect is_solved(tab) and tab.is_focused("Next round")
+}
+
+test "keys can't leave a curtain on a fish" {
+  tab = open_tab("/")
+  tab.click("Add")
+  press_times(tab, "right", 5)
+  expect tab.count(css(".startle")) == 1
+  wait(2s)
+  expect curtain_count(tab) == 1 and tab.count(css(".startle")) == 0
+}
+
+test "keys move the curtain that has the focus, and stop at the water's edge" {
+  tab = open_round(2)
+  press_times(tab, "n", 3)
+  second = handles(tab, 2)
+  expect curtain_count(tab) == 2 and second != handles(tab, 1)
+  tab.focus(css("#curtain-1"))
+  press_times(tab, "left", 70)
+  wait(2s)
+  expect handles(tab, 1) == [20, 180, 20, 480] and handles(tab, 2) == second
+}
+
+test "Undo takes back a run of keys that hasn't settled yet, and no more" {
+  tab = open_round(2)
+  tab.press("n")
+  press_times(tab, "left", 3)
+  tab.press("ctrl+z")
+  wait(2s)
+  expect handles(tab, 1) == [500, 180, 500, 480]
+}
+
+test "a key in the middle of a drag ends the drag" {
+  (key, curtains_after) = each(("escape", 1), ("ctrl+z", 0), ("delete", 0))
+  tab = open_round(2)
+  drag(tab, 470, 100, 470, 500)
+  hold(tab, 470, 300, 720, 300)
+  tab.press(key)
+  tab.pointer_up()
+  expect curtain_count(tab) == curtains_after
+  if curtains_after == 1 { expect handles(tab, 1) == [470, 100, 470, 500] }
+}
+
+test "the help keeps the keys from the game while it's open" {
+  tab = open_tab("/")
+  tab.click("How to play")
+  tab.press("n")
+  expect tab.is_visible(role(:dialog)) and curtain_count(tab) == 0
+  tab.click("Close")
+  expect not tab.is_visible(role(:dialog))
+}
