@@ -2,6 +2,7 @@
 import vectors { vec2 }
 import widgets/shortcuts
 
+import ./advice { next_hint }
 import ./game
 import ./hand
 import ./rounds { Round }
@@ -9,7 +10,16 @@ import ./rounds { Round }
 const slide_step = 8.0
 const turn_degrees = 1.5
 
-pub type Command = add | remove | undo | redo | clear | slide(x: Int, y: Int) | turn(Int) | put_back
+pub type Command =
+  | add
+  | remove
+  | undo
+  | redo
+  | clear
+  | slide(x: Int, y: Int)
+  | turn(Int)
+  | put_back
+  | hint
 
 pub const keys: List<shortcuts.Command<Command>> = [
   shortcuts.Command { id: :add, label: "Add a curtain", keys: "n" },
@@ -23,6 +33,7 @@ pub const keys: List<shortcuts.Command<Command>> = [
   shortcuts.Command { id: :remove, label: "Remove it", keys: "delete" },
   shortcuts.Command { id: :undo, label: "Undo", keys: "mod+z" },
   shortcuts.Command { id: :redo, label: "Redo", keys: "mod+shift+z" },
+  shortcuts.Command { id: :hint, label: "Show a hint", keys: "h" },
 ]
 
 pub fn is_available(command: Command) -> Bool {
@@ -32,6 +43,7 @@ pub fn is_available(command: Command) -> Bool {
     :add => game.board.curtains_left() > 0
     :remove | :slide(_, _) | :turn(_) => hand.selected is not none
     :put_back => hand.is_holding
+    :hint => next_hint(game.board, game.hints) is not none
     :undo => game.history.can_undo()
     :redo => game.history.can_redo()
     :clear => not game.board.curtains.is_empty()
@@ -49,6 +61,7 @@ pub fn run(command: Command) {
     :turn(way) => hand.nudge(vec2(0.0, 0.0), F64(way) * turn_degrees)
     :put_back => hand.cancel()
     :remove => if hand.selected is some(slot) { game.remove(slot) }
+    :hint => game.show_hint()
     :undo => game.go_back()
     :redo => game.go_forward()
     :clear => game.clear()

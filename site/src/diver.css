@@ -1,5 +1,29 @@
 .diver { display: block; width: 100%; max-width: 230px; margin-inline: auto }
 
+/* The height is fixed, so that nothing moves when the words change. */
+.speech {
+  position: relative;
+  display: grid;
+  align-items: center;
+  min-height: 4.2em;
+  margin: 6px 0 0;
+  padding: 0 16px;
+  border-radius: 16px;
+  background: #14446a;
+  font-size: 0.94rem;
+  line-height: 1.3;
+}
+
+.speech::before {
+  content: "";
+  position: absolute;
+  inset: -6px 96px auto auto;
+  width: 14px;
+  height: 14px;
+  rotate: 45deg;
+  background: inherit;
+}
+
 path { fill: none; stroke-linecap: round; stroke-linejoin: round }
 
 .breath { fill: #ffffff22; stroke: #d5f5ff }

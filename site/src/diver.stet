@@ -1,4 +1,14 @@
+import ./advice { advice }
+import ./game
+
 pub view Diver() {
+  <div class="buddy">
+    <Portrait/>
+    <p class="speech" role="status">{advice(game.board, game.hints)}</p>
+  </div>
+}
+
+view Portrait() {
   <svg class="diver" viewBox="0 0 260 116" aria-hidden="true">
     <g class="breath">
       <circle cx="216" cy="24" r="3"/>

@@ -1,6 +1,7 @@
 // The round that's being played.
 import extra/undo
 
+import ./advice { next_hint }
 import ./board { Board }
 import ./curtain { Curtain }
 import ./handling { settled }
@@ -8,6 +9,7 @@ import ./rounds { Round }
 
 pub var round = Round.jetty
 pub var board = Board(Round.jetty.puzzle())
+pub var hints: List<Curtain> = []
 pub var history = undo.History<Board>.new(max_steps: 200)
 
 pub live school = @board.puzzle.school
@@ -16,6 +18,7 @@ pub live is_won = @board.is_won()
 pub fn start(next: Round) {
   @round = next
   @board = Board(next.puzzle())
+  @hints = []
   @history.clear()
 }
 
@@ -46,3 +49,7 @@ fn change_to(take next: Board) {
 pub fn go_back() { @history.undo(edit @board) }
 
 pub fn go_forward() { @history.redo(edit @board) }
+
+pub fn show_hint() {
+  if next_hint(@board, @hints) is some(hint) { @hints.push(hint) }
+}

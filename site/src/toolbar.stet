@@ -18,6 +18,7 @@ pub view Toolbar() {
     <Tool command={:undo} label="Undo"><Icon name={icons.undo_2}/></Tool>
     <Tool command={:redo} label="Redo"><Icon name={icons.redo_2}/></Tool>
     <Tool command={:clear} label="Clear"><Icon name={icons.eraser}/></Tool>
+    <Tool command={:hint} label="Hint"><Icon name={icons.lightbulb}/></Tool>
   </div>
 }
 

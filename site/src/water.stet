@@ -7,6 +7,7 @@ import ./curtain_view { Curtains }
 import ./game
 import ./hand
 import ./handling { Spot, grip_at }
+import ./hint_view { Hints }
 import ./result_card { ResultCard }
 import ./scenery { Scenery }
 import ./school_view { School, Ties }
@@ -35,7 +36,7 @@ pub view Water() {
       on.pointercancel={hand.interrupt(event.id)}
     >
       <Tints/>
-      <g class="markings"><Ties/><Tags/></g>
+      <g class="markings"><Hints/><Ties/><Tags/></g>
       <School/>
       <g class="curtains"><Curtains/></g>
     </svg>

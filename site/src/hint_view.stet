@@ -1,0 +1,27 @@
+import ./advice { is_found }
+import ./game
+import ./hand
+import ./handling { direction_of, spot_of }
+
+// From anywhere in the water, this is past its edge.
+const far = 1300.0
+
+pub view Hints() {
+  if game.round == :jetty and hand.curtains.is_empty() and game.hints.is_empty() {
+    <Demonstration/>
+  }
+  for i, hint in game.hints key i {
+    if is_found(game.board, hint) { continue }
+    (from, to) =
+      (spot_of(hint.from) - direction_of(hint) * far, spot_of(hint.from) + direction_of(hint) * far)
+    <path class="hint" d="M {from.x} {from.y} L {to.x} {to.y}"/>
+  }
+}
+
+// Shows a newcomer the gesture, in a place that doesn't give the answer away.
+view Demonstration() {
+  <g class="demonstration">
+    <path class="trail" d="M 440 150 L 480 510" pathLength="100"/>
+    <path class="fingertip" d="M 440 150 L 480 510" pathLength="100"/>
+  </g>
+}

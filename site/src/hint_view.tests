@@ -1,0 +1,26 @@
+import test_tabs { BrowserTab, css }
+
+import ./player { drag, is_solved, numbers_in, open_round }
+
+with test_tabs
+
+// This goes only by the line that's drawn.
+fn follow_hint(tab: BrowserTab) {
+  [x1, y1, x2, y2] = numbers_in(tab, ".hint", "d") else panic("a hint is a line")
+  ys = [200.0, 700.0].map(x => (y1 + (y2 - y1) * (x - x1) / (x2 - x1)).to_int_clamped())
+  drag(tab, 200, ys[0], 700, ys[1])
+}
+
+test "following the hints wins the round" {
+  tab = open_round(2)
+  tab.click("Hint")
+  expect tab.is_visible("Try a curtain along the dashed line.")
+  follow_hint(tab)
+  expect tab.count(css(".hint")) == 0
+  tab.click("Hint")
+  expect tab.is_disabled("Hint")
+  follow_hint(tab)
+  expect is_solved(tab)
+  tab.click("Round 3")
+  expect tab.count(css(".hint")) == 0
+}
