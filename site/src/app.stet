@@ -6,6 +6,7 @@ import widgets/tooltips
 import ./commands
 import ./diver { Diver }
 import ./help { Help }
+import ./open_water { OpenWater }
 import ./round_picker { RoundPicker }
 import ./slate { Slate }
 import ./toolbar { Toolbar }
@@ -22,6 +23,7 @@ view Page() {
     <header>
       <h1>"Part " <em>"the"</em> " School"</h1>
       <RoundPicker/>
+      <OpenWater/>
       <button
         class="ghost icon"
         aria-label="How to play"

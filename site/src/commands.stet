@@ -5,10 +5,11 @@ import widgets/shortcuts
 import ./advice { next_hint }
 import ./game
 import ./hand
-import ./rounds { Round }
+import ./stage { Stage, Wishes }
 
 const slide_step = 8.0
 const turn_degrees = 1.5
+const schools_in_open_water = 99_999
 
 pub type Command =
   | add
@@ -68,7 +69,11 @@ pub fn run(command: Command) {
   }
 }
 
-pub fn go_to(round: Round) {
+pub fn go_to(next: Stage) {
   hand.cancel()
-  game.start(round)
+  game.start(next)
+}
+
+pub fn find_school(wishes: Wishes) {
+  go_to(:open_water(wishes, 1 + Random.below(schools_in_open_water)))
 }

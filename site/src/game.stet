@@ -5,18 +5,18 @@ import ./advice { next_hint }
 import ./board { Board }
 import ./curtain { Curtain }
 import ./handling { settled }
-import ./rounds { Round }
+import ./stage { Stage }
 
-pub var round = Round.jetty
-pub var board = Board(Round.jetty.puzzle())
+pub var stage = Stage.round(:jetty)
+pub var board = Board(@stage.puzzle())
 pub var hints: List<Curtain> = []
 pub var history = undo.History<Board>.new(max_steps: 200)
 
 pub live school = @board.puzzle.school
 pub live is_won = @board.is_won()
 
-pub fn start(next: Round) {
-  @round = next
+pub fn start(next: Stage) {
+  @stage = next
   @board = Board(next.puzzle())
   @hints = []
   @history.clear()

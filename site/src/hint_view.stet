@@ -7,7 +7,7 @@ import ./handling { direction_of, spot_of }
 const far = 1300.0
 
 pub view Hints() {
-  if game.round == :jetty and hand.curtains.is_empty() and game.hints.is_empty() {
+  if game.stage == :round(:jetty) and hand.curtains.is_empty() and game.hints.is_empty() {
     <Demonstration/>
   }
   for i, hint in game.hints key i {

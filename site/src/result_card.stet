@@ -1,7 +1,9 @@
 import icons { Icon }
 
+import ./commands
 import ./fish { Kind }
 import ./game
+import ./stage { Wishes }
 
 // The card waits until the fish are on their way.
 pub view ResultCard() {
@@ -20,15 +22,28 @@ pub view ResultCard() {
         <p>"And with {game.board.curtains_left().with_noun("curtain")} to spare."</p>
       }
       <div class="choices">
-        <button on.click={game.start(game.round)}>"Play again"</button>
-        if game.round.next() is some(next) {
-          <button class="primary" autofocus on.click={game.start(next)}>
-            "Next round" <Icon name={icons.arrow_right}/>
-          </button>
-        }
+        <button on.click={commands.go_to(game.stage)}>"Play again"</button>
+        <WayOn/>
       </div>
     </section>
   }
+}
+
+view WayOn() {
+  match game.stage {
+    :open_water(wishes, _) => <Onward label="Another school" on.go={commands.find_school(wishes)}/>
+    :round(round) => if round.next() is some(next) {
+      <Onward label="Next round" on.go={commands.go_to(:round(next))}/>
+    } else {
+      <Onward label="On to open water" on.go={commands.find_school(Wishes { curtains: 4 })}/>
+    }
+  }
+}
+
+view Onward(label: Str, on.go) {
+  <button class="primary" autofocus on.click={on.go()}>
+    {label}<Icon name={icons.arrow_right}/>
+  </button>
 }
 
 fn count_in_words() -> Text {

@@ -58,4 +58,7 @@ test "all twelve rounds can be won, one after another" {
     expect tab.texts(css(".result h2")) == ["All {round.fish} counted!"]
     if round != :drop_off { tab.click("Next round") }
   }
+
+  tab.click("On to open water")
+  expect tab.is_visible("In open water")
 }

@@ -8,9 +8,9 @@ pub view RoundPicker() {
       <button
         class="plain round"
         aria-label="Round {round.number()}"
-        aria-current={if round == game.round { "step" } else { "false" }}
+        aria-current={if game.stage == :round(round) { "step" } else { "false" }}
         data-tip={round.title}
-        on.click={if round != game.round { commands.go_to(round) }}
+        on.click={if game.stage != :round(round) { commands.go_to(:round(round)) }}
       >
         "{round.number()}"
       </button>

@@ -11,8 +11,16 @@ import ./rounds { Round }
 pub view Slate() {
   <section class="slate" aria-label="The diver's slate">
     <hgroup>
-      <p>"Round {game.round.number()} of {Round.all.size}"</p>
-      <h2>{game.round.title}</h2>
+      match game.stage {
+        :round(round) => {
+          <p>"Round {round.number()} of {Round.all.size}"</p>
+          <h2>{round.title}</h2>
+        }
+        :open_water(_, seed) => {
+          <p>"In open water"</p>
+          <h2>"School no. {seed}"</h2>
+        }
+      }
     </hgroup>
     <Conditions/>
     <div>

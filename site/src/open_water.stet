@@ -1,0 +1,53 @@
+import icons { Icon }
+import widgets/dialog
+
+import ./commands
+import ./game
+import ./stage { Wishes }
+
+pub view OpenWater() {
+  var is_asking = false
+  var wishes = Wishes {}
+
+  fn dive() {
+    @is_asking = false
+    commands.find_school(@wishes)
+  }
+
+  <button
+    class="plain open-water"
+    class.current={game.stage is :open_water(_, _)}
+    on.click={@is_asking = true}
+  >
+    <Icon name={icons.infinity}/>
+    "Open water"
+  </button>
+  if @is_asking {
+    <dialog.Dialog class="wishes" aria-label="Choose a school" on.close={@is_asking = false}>
+      <form on.submit={dive()}>
+        <h2>"Open water"</h2>
+        <p>"There's always another school out here, and each one can be parted."</p>
+        <label>
+          "Curtains"
+          <select value={edit @wishes.curtains}>
+            <option value="2">"Two, for a paddle"</option>
+            <option value="3">"Three, for a swim"</option>
+            <option value="4">"Four, for a dive"</option>
+            <option value="5">"Five, for the deep"</option>
+          </select>
+        </label>
+        <label>
+          <input type="checkbox" role="switch" checked={edit @wishes.wants_equal_counts}/>
+          "Equal groups"
+        </label>
+        <label>
+          <input type="checkbox" role="switch" checked={edit @wishes.wants_mates}/>"Mated pairs"
+        </label>
+        <footer>
+          <button type="button" on.click={@is_asking = false}>"Cancel"</button>
+          <button class="primary">"Find a school"</button>
+        </footer>
+      </form>
+    </dialog.Dialog>
+  }
+}

@@ -1,0 +1,35 @@
+import test_tabs { BrowserTab, css, open_tab, wait }
+
+import ./player { is_solved, solve }
+import ./stage { Stage }
+
+with test_tabs
+
+fn school_number(tab: BrowserTab) -> Int {
+  title = tab.texts(css(".slate h2"))[0]
+  title.replace("School no. ", "").to_int() else panic("this isn't open water")
+}
+
+test "open water gives the school that was asked for, and then another like it" {
+  tab = open_tab("/")
+  tab.click("Open water")
+  tab.type("Curtains", "Two, for a paddle")
+  tab.click("Mated pairs")
+  tab.click("Find a school")
+  first = school_number(tab)
+  solve(tab, Stage.open_water(Wishes { curtains: 2, wants_mates: true }, first).puzzle())
+  wait(3s)
+  tab.click("Another school")
+  expect school_number(tab) != first and not is_solved(tab)
+  expect tab.texts(css(".supply")) == ["2 of 2 curtains left"]
+  expect tab.texts(css(".condition strong")) == ["One kind per compartment", "Mates stay together"]
+}
+
+test "canceling the form leaves the round as it was" {
+  tab = open_tab("/")
+  tab.click("Add")
+  tab.click("Open water")
+  tab.click("Equal groups")
+  tab.click("Cancel")
+  expect tab.is_visible("Off the jetty") and tab.texts(css(".supply")) == ["0 of 1 curtain left"]
+}

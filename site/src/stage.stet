@@ -1,0 +1,30 @@
+// What there is to play: the twelve rounds, and any number of schools in open water.
+import ./hatchery { Recipe, hatch }
+import ./puzzle { Puzzle }
+import ./rounds { Round }
+
+pub type CurtainCount = Int where 2 <= it <= 5
+
+pub data Wishes {
+  curtains: CurtainCount = 3,
+  wants_equal_counts: Bool = false,
+  wants_mates: Bool = false,
+}
+
+pub type Stage = round(Round) | open_water(wishes: Wishes, seed: Int)
+
+fn Wishes.recipe(self) -> Recipe {
+  Recipe {
+    curtains: @curtains,
+    fish: @curtains * if @curtains <= 3 { 8 } else { 6 },
+    head_counts: if @wants_equal_counts { :equal } else { :free },
+    pairs: if @wants_mates { @curtains } else { 0 },
+  }
+}
+
+pub fn Stage.puzzle(self) -> Puzzle {
+  match self {
+    :round(round) => round.puzzle()
+    :open_water(wishes, seed) => hatch(wishes.recipe(), seed)
+  }
+}

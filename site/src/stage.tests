@@ -1,0 +1,19 @@
+import ./board { Board }
+import ./fish { mates_in }
+
+test "every wish hatches a mixed school that can be won" {
+  set_time_limit(2m)
+  wishes = Wishes {
+    curtains: each(2, 3, 4, 5),
+    wants_equal_counts: each(false, true),
+    wants_mates: each(false, true),
+  }
+
+  for seed in 0..50 {
+    puzzle = Stage.open_water(wishes, seed).puzzle()
+    expect puzzle.curtains_provided() == wishes.curtains
+    expect (puzzle.head_counts == :equal) == wishes.wants_equal_counts
+    expect mates_in(puzzle.school).is_empty() != wishes.wants_mates
+    expect not Board(puzzle).is_won() and Board.solved(puzzle).is_won()
+  }
+}
