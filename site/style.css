@@ -15,3 +15,10 @@
   --font-size: 16px;
   --font-heading: "Iowan Old Style", "Palatino Linotype", Palatino, Georgia, serif;
 }
+
+.pearl {
+  aspect-ratio: 1;
+  border-radius: 50%;
+  background: radial-gradient(circle at 35% 30%, white 15%, #f6dff0 50%, #a99bcb);
+  box-shadow: 0 0 0 1px var(--deep), 0 0 8px #ffffff80;
+}

@@ -1,17 +1,24 @@
 // The round that's being played.
+import storage
 import extra/undo
 
 import ./advice { next_hint }
 import ./board { Board }
 import ./curtain { Curtain }
 import ./handling { settled }
+import ./logbook { Bookmark, Logbook }
 import ./stage { Stage }
 
-pub var stage = Stage.round(:jetty)
-pub var board = Board(@stage.puzzle())
-pub var hints: List<Curtain> = []
+live saved_logbook = storage.slot("logbook", Logbook {})
+live bookmark = storage.slot("bookmark", Bookmark {})
+
+// The bookmark is only read as the page opens, so each tab can play a round of its own.
+pub var stage = @bookmark.value.stage
+pub var board = @bookmark.value.board()
+pub var hints = @bookmark.value.hints.filter(hint => @board.puzzle.solution.has(hint))
 pub var history = undo.History<Board>.new(max_steps: 200)
 
+pub live logbook = @saved_logbook.value
 pub live school = @board.puzzle.school
 pub live is_won = @board.is_won()
 
@@ -20,6 +27,7 @@ pub fn start(next: Stage) {
   @board = Board(next.puzzle())
   @hints = []
   @history.clear()
+  save()
 }
 
 // Moves the curtain in this slot, or lays a new one if the slot is past the last. Returns false if
@@ -44,12 +52,28 @@ fn change_to(take next: Board) {
   if next == @board { return }
   @history.record(@board)
   @board = next
+  save()
 }
 
-pub fn go_back() { @history.undo(edit @board) }
+pub fn go_back() {
+  if @history.undo(edit @board) { save() }
+}
 
-pub fn go_forward() { @history.redo(edit @board) }
+pub fn go_forward() {
+  if @history.redo(edit @board) { save() }
+}
 
 pub fn show_hint() {
   if next_hint(@board, @hints) is some(hint) { @hints.push(hint) }
+  save()
+}
+
+fn save() {
+  if not @is_won {
+    return @bookmark.set(Bookmark { stage: @stage, curtains: @board.curtains, hints: @hints })
+  }
+
+  used_hints = not @hints.is_empty()
+  if @stage is :round(round) { @saved_logbook.change(it => it.record(round, used_hints)) }
+  @bookmark.set(Bookmark.after_winning(@stage))
 }

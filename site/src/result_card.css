@@ -18,6 +18,8 @@
 
 h2 { margin: 0; font: 700 2.1rem / 1.15 var(--font-heading) }
 p { margin: 0; color: var(--mist) }
+.prize { display: flex; align-items: center; gap: 10px; margin-top: 6px; color: var(--foam) }
+.pearl { width: 22px }
 .choices { display: flex; flex-wrap: wrap; justify-content: center; gap: 10px; margin-top: 12px }
 
 @keyframes surface {

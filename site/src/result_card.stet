@@ -21,6 +21,9 @@ pub view ResultCard() {
       if game.board.curtains_left() > 0 {
         <p>"And with {game.board.curtains_left().with_noun("curtain")} to spare."</p>
       }
+      if game.stage is :round(_) and game.hints.is_empty() {
+        <p class="prize"><span class="pearl"></span>"A pearl, for needing no hints"</p>
+      }
       <div class="choices">
         <button on.click={commands.go_to(game.stage)}>"Play again"</button>
         <WayOn/>

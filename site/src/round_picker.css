@@ -14,5 +14,8 @@ nav { display: flex; flex-wrap: wrap; align-items: center; gap: 6px }
   font-weight: 600;
 }
 
+.pearl { position: absolute; top: -3px; right: -3px; width: 12px }
+
+.solved { border-color: #45e0b480; background: #0f5a5c; color: var(--foam) }
 .round:hover { border-color: var(--foam) }
 .round[aria-current="step"] { background: var(--foam); color: var(--deep) }

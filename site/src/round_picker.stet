@@ -7,13 +7,20 @@ pub view RoundPicker() {
     for round in Round.all {
       <button
         class="plain round"
-        aria-label="Round {round.number()}"
+        class.solved={game.logbook.solved.has(round)}
+        aria-label="Round {round.number()}{standing(round)}"
         aria-current={if game.stage == :round(round) { "step" } else { "false" }}
         data-tip={round.title}
         on.click={if game.stage != :round(round) { commands.go_to(:round(round)) }}
       >
         "{round.number()}"
+        if game.logbook.pearls.has(round) { <span class="pearl"></span> }
       </button>
     }
   </nav>
+}
+
+fn standing(round: Round) -> Literal {
+  if game.logbook.pearls.has(round) { return ", solved with a pearl" }
+  if game.logbook.solved.has(round) { ", solved" } else { "" }
 }

@@ -1,0 +1,57 @@
+import json
+import test_tabs { css, open_blank_tab, open_tab, wait }
+
+import ./helpers { upright }
+import ./player { curtain_count, drag, handles, hold, open_round, solve }
+import ./rounds { Round }
+
+with test_tabs
+
+test "a reload keeps the round, its curtains and its hints, but not a curtain in the hand" {
+  tab = open_round(2)
+  drag(tab, 470, 100, 470, 500)
+  tab.click("Hint")
+  tab.click("Clear")
+  tab.click("Undo")
+  hold(tab, 547, 100, 547, 500)
+  tab.reload()
+  expect tab.is_visible("Sand flats") and tab.count(css(".hint")) == 1
+  expect curtain_count(tab) == 1 and handles(tab, 1) == [470, 100, 470, 500]
+}
+
+test "only a round that's solved with no hint earns a pearl" {
+  tab = open_tab("/")
+  solve(tab, Round.jetty.puzzle())
+  wait(3s)
+  expect tab.is_visible("A pearl, for needing no hints")
+  tab.click("Next round")
+  tab.click("Hint")
+  solve(tab, Round.sand_flats.puzzle())
+  wait(3s)
+  expect tab.is_visible("Next round") and not tab.is_visible("A pearl, for needing no hints")
+  tab.reload()
+  expect tab.is_visible("Round 1, solved with a pearl") and tab.is_visible("Round 2, solved")
+  expect tab.texts(css(".round[aria-current=step]")) == ["3"]
+}
+
+test "two tabs keep each other's wins" {
+  (one, other) = (open_tab("/"), open_round(2))
+  solve(one, Round.jetty.puzzle())
+  solve(other, Round.sand_flats.puzzle())
+  expect one.texts(css(".round.solved")) == ["1", "2"]
+}
+
+test "a save can't put a curtain on a fish, or add extra ones" {
+  curtains: List<Curtain> = [upright(547), upright(470), upright(720), upright(20)]
+  tab = open_blank_tab()
+  tab.store(:local, "bookmark", json.encode(Bookmark { stage: :round(:sand_flats), curtains }))
+  tab.visit("/")
+  expect curtain_count(tab) == 2 and handles(tab, 1)[0] == 470 and handles(tab, 2)[0] == 720
+}
+
+test "a save that can't be read starts at the first round" {
+  tab = open_blank_tab()
+  tab.store(:local, "bookmark", `{"stage":{"open_water":[{"curtains":90},1]}}`)
+  tab.visit("/")
+  expect tab.is_visible("Off the jetty")
+}
