@@ -23,3 +23,11 @@ h1 { margin: 0 auto 0 0; font-size: 1.9rem; white-space: nowrap }
 h1 em { color: var(--mist); font-weight: 400 }
 
 .play, aside { display: grid; align-content: start; gap: 12px }
+
+@media (max-width: 860px) {
+  main { grid-template-columns: minmax(0, 1fr); align-content: start; gap: 8px; padding: 6px 12px 20px }
+  header { order: -2; gap: 4px }
+  h1 { font-size: clamp(1.1rem, 6vw, 1.9rem) }
+  aside { display: contents }
+  .play { gap: 6px }
+}

@@ -1,6 +1,6 @@
 import test_tabs { css, open_tab }
 
-import ./player { numbers_in }
+import ./player { handles, numbers_in, open_round }
 import ./rounds { Round }
 
 with test_tabs
@@ -14,4 +14,22 @@ test "each fish of the chosen round is drawn in its place, as its own kind" {
     expect numbers_in(tab, drawn, "transform") == [F64(fish.at.x), F64(fish.at.y)]
     expect tab.count(css("{drawn} .{fish.kind.name}")) == 1
   }
+}
+
+test "on a phone the water stands on end, and a curtain is drawn under the finger" {
+  tab = open_round(2)
+  tab.resize(390, 800)
+  expect not tab.overflows_horizontally(css("html"))
+  tab.finger_down(css("#water"), 100.0, 470.0)
+  tab.finger_move(css("#water"), 500.0, 470.0)
+  tab.finger_up()
+  expect handles(tab, 1) == [470, 100, 470, 500]
+  (water, float) = (tab.bounding_box(css("#water")), tab.bounding_box(css(".end-0")))
+  expect ((float.x + float.width / 2.0 - water.x) / water.width * 660.0).is_near(100.0, 1.0)
+  expect ((float.y + float.height / 2.0 - water.y) / water.height * 1000.0).is_near(470.0, 1.0)
+}
+
+test "the page survives random use" {
+  set_time_limit(3m)
+  open_tab("/").run_random_steps(80)
 }

@@ -10,3 +10,7 @@
 .dot-snapper { fill: var(--snapper) }
 .dot-wrasse { fill: var(--wrasse) }
 .dot-bream { fill: var(--bream) }
+
+@media (max-width: 600px) {
+  .face { scale: 1.35 }
+}

@@ -70,7 +70,7 @@ view Tag(compartment: Compartment) {
     role="img"
     aria-label={@kinds.map(kind => "{compartment.count_of(kind)} {kind.name}").join(", ")}
   >
-    <g class="face">
+    <g class="face upright">
       <rect x={-@width / 2} y="-12" width={@width} height="24" rx="12"/>
       for i, kind in @kinds key i {
         left = -@width / 2 + i * @pitch

@@ -42,3 +42,9 @@ path { fill: none; stroke-linecap: round; stroke-linejoin: round }
 .dark-part { fill: #0a2233 }
 .tablet { fill: #f3f1e7 }
 .tally { stroke: #3a5163; stroke-width: 1.4 }
+
+@media (max-width: 860px) {
+  .buddy { display: grid; grid-template-columns: 88px 1fr; order: -1; align-items: center; gap: 8px }
+  .speech { min-height: 3.9em; margin: 0; padding: 0 12px; font-size: 0.84rem }
+  .speech::before { inset: calc(50% - 7px) auto auto -5px }
+}

@@ -19,3 +19,8 @@ nav { display: flex; flex-wrap: wrap; align-items: center; gap: 6px }
 .solved { border-color: #45e0b480; background: #0f5a5c; color: var(--foam) }
 .round:hover { border-color: var(--foam) }
 .round[aria-current="step"] { background: var(--foam); color: var(--deep) }
+
+@media (max-width: 860px) {
+  nav { order: 1; flex-wrap: nowrap; justify-content: center; gap: 3px; width: 100% }
+  .round { flex: 0 1 34px; min-width: 0; height: auto; min-height: 0; aspect-ratio: 1; font-size: 0.78rem }
+}

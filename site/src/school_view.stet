@@ -7,6 +7,7 @@ import ./fish_art { FishArt }
 import ./formation { departure }
 import ./game
 import ./hand
+import ./screen
 
 // This takes any fish out of sight.
 const swimming_distance = 1100
@@ -19,21 +20,28 @@ pub view School() {
 
 // A fish holds still until the round is won. The style sheet then times its leaving.
 view Swimmer(fish: Fish) {
-  live leaving = if game.is_won { departure(hand.compartments, fish) } else { none }
+  live leaving = if game.is_won {
+    departure(hand.compartments, fish, is_tall: screen.is_tall)
+  } else {
+    none
+  }
+
   live step = @leaving?.step else vec2(0.0, 0.0)
 
   <g class="fish" class.leaving={game.is_won} transform="translate({fish.at.x} {fish.at.y})">
     if hand.curtains.any(curtain => curtain.touches_fish_at(fish.at)) {
       <circle class="startle" r={fish_radius}/>
     }
-    <g class="swim-off" style.translate="{(@leaving?.heading else 0) * swimming_distance}px">
-      <g
-        class="pose"
-        style.translate="{@step.x}px {@step.y}px"
-        style.rotate="{if game.is_won { 0 } else { tilt(fish) }}deg"
-        style.scale="{@leaving?.heading else facing(fish)} 1"
-      >
-        <FishArt kind={fish.kind}/>
+    <g class="upright">
+      <g class="swim-off" style.translate="{(@leaving?.heading else 0) * swimming_distance}px">
+        <g
+          class="pose"
+          style.translate="{@step.x}px {@step.y}px"
+          style.rotate="{if game.is_won { 0 } else { tilt(fish) }}deg"
+          style.scale="{@leaving?.heading else facing(fish)} 1"
+        >
+          <FishArt kind={fish.kind}/>
+        </g>
       </g>
     </g>
   </g>
@@ -44,8 +52,10 @@ pub view Ties() {
     <g class="tie" class.cut={are_divided(hand.curtains, a, b)}>
       <path class="cord" d="M {a.at.x} {a.at.y} L {b.at.x} {b.at.y}"/>
       <g transform="translate({(a.at.x + b.at.x) / 2} {(a.at.y + b.at.y) / 2})">
-        <path class="heart left" d="M 0.3 9 C -17 -2 -7 -14 0.3 -5 L -1.7 -1 L 2.3 2 Z"/>
-        <path class="heart right" d="M 0 9 C 17 -2 7 -14 0 -5 L -2 -1 L 2 2 Z"/>
+        <g class="upright">
+          <path class="heart left" d="M 0.3 9 C -17 -2 -7 -14 0.3 -5 L -1.7 -1 L 2.3 2 Z"/>
+          <path class="heart right" d="M 0 9 C 17 -2 7 -14 0 -5 L -2 -1 L 2 2 Z"/>
+        </g>
       </g>
     </g>
   }

@@ -13,3 +13,9 @@
 }
 
 .spare.used { border-style: dashed; background: none; opacity: 0.35 }
+
+@media (max-width: 600px) {
+  .toolbar { gap: 0 }
+  .toolbar button { flex: 1; flex-direction: column; gap: 2px; height: 50px; padding: 0; font-size: 0.75rem }
+  .supply { justify-content: center; width: 100%; margin: 0; font-size: 0.88rem }
+}

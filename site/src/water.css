@@ -21,3 +21,11 @@
 
 .won .markings { opacity: 0; transition: opacity 0.4s 0.2s }
 .won .curtains { opacity: 0.35; transition: opacity 0.8s 1.2s }
+
+.tall .field, .tall :global(.upright) { transform: matrix(0, 1, 1, 0, 0, 0) }
+
+/* A finger on the water can't scroll the page, so the water never fills the window. */
+@media (max-width: 860px) {
+  .tank { width: min(100%, (100svh - 70px) * 1000 / 660); margin-inline: auto }
+  .tall { width: min(100%, max(290px, (100svh - 250px) * 660 / 1000)) }
+}

@@ -11,15 +11,19 @@ import ./hint_view { Hints }
 import ./result_card { ResultCard }
 import ./scenery { Scenery }
 import ./school_view { School, Ties }
+import ./screen
+
+live width = if screen.is_tall { water_height } else { water_width }
+live height = if screen.is_tall { water_width } else { water_height }
 
 pub view Water() {
   var is_over_curtain = false
 
-  <div class="tank">
+  <div class="tank" class.tall={screen.is_tall}>
     <Scenery/>
     <svg
       id="water"
-      viewBox="0 0 {water_width} {water_height}"
+      viewBox="0 0 {@width} {@height}"
       role="group"
       aria-label="The water"
       class.can-grab={@is_over_curtain}
@@ -35,18 +39,23 @@ pub view Water() {
       on.pointerup={hand.release(event.id)}
       on.pointercancel={hand.interrupt(event.id)}
     >
-      <Tints/>
-      <g class="markings"><Hints/><Ties/><Tags/></g>
-      <School/>
-      <g class="curtains"><Curtains/></g>
+      <g class="field">
+        <Tints/>
+        <g class="markings"><Hints/><Ties/><Tags/></g>
+        <School/>
+        <g class="curtains"><Curtains/></g>
+      </g>
     </svg>
     if game.is_won { <ResultCard/> }
   </div>
 }
 
-fn units_per_pixel(event: PointerEvent) -> F64 { F64(water_width) / event.width }
+fn units_per_pixel(event: PointerEvent) -> F64 { F64(@width) / event.width }
 
-fn spot_under(event: PointerEvent) -> Spot { vec2(event.x, event.y) * units_per_pixel(event) }
+fn spot_under(event: PointerEvent) -> Spot {
+  pixels = if screen.is_tall { vec2(event.y, event.x) } else { vec2(event.x, event.y) }
+  pixels * units_per_pixel(event)
+}
 
 // A finger is less exact than a mouse.
 fn reach(event: PointerEvent) -> F64 {
