@@ -16,6 +16,18 @@
   --font-heading: "Iowan Old Style", "Palatino Linotype", Palatino, Georgia, serif;
 }
 
+/* These turn the grays of the dialogs, fields and buttons to the blue of the page. */
+.dark {
+  --background: var(--deep);
+  --card: #071e33;
+  --popover: var(--panel);
+  --secondary: #17456b;
+  --muted: #123a5b;
+  --accent: #1b527e;
+  --border: #24506f;
+  --muted-foreground: var(--mist);
+}
+
 .pearl {
   aspect-ratio: 1;
   border-radius: 50%;

@@ -32,6 +32,7 @@ pub const keys: List<shortcuts.Command<Command>> = [
   shortcuts.Command { id: :turn(1), label: "Turn it clockwise", keys: "e" },
   shortcuts.Command { id: :put_back, label: "Cancel the move", keys: "escape" },
   shortcuts.Command { id: :remove, label: "Remove it", keys: "delete" },
+  shortcuts.Command { id: :remove, label: "Or remove it with", keys: "backspace" },
   shortcuts.Command { id: :undo, label: "Undo", keys: "mod+z" },
   shortcuts.Command { id: :redo, label: "Redo", keys: "mod+shift+z" },
   shortcuts.Command { id: :hint, label: "Show a hint", keys: "h" },

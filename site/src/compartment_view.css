@@ -1,5 +1,6 @@
 .wash { stroke: none; fill-opacity: 0.29 }
 .mixed .wash { fill-opacity: 0.16 }
+.mixed:only-child .wash { fill-opacity: 0.06 }
 .rim { fill: none; stroke-opacity: 0.055; stroke-linejoin: round }
 
 .tag rect { fill: #04182ab8 }

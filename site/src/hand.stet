@@ -8,7 +8,7 @@ import ./curtain { Curtain }
 import ./game
 import ./handling { Grip, Spot, curtain_through, fitted, grip_at, opening, rounded, slid, spot_of }
 
-// A shorter drag in open water is taken for a click.
+// A shorter drag is taken for a click.
 const shortest_stroke = 24.0
 
 // A press that moves no further than this only selects a curtain.

@@ -15,7 +15,7 @@ pub view Help(on.close) {
           <b>"Part the school"</b>
           " so that no compartment holds two kinds of fish. Empty compartments don't count, and you needn't use every curtain."
         </li>
-        <li><b>"Lay a curtain"</b> " by dragging across open water."</li>
+        <li><b>"Lay a curtain"</b> " by dragging across the water."</li>
         <li>
           <b>"Slide it"</b>
           " by its bubbles, or "

@@ -2,7 +2,7 @@
   position: relative;
   overflow: hidden;
   border-radius: 18px;
-  box-shadow: 0 0 0 1px #9fe3ff2e, 0 24px 60px #0008;
+  box-shadow: 0 0 0 1px #9fe3ff2e;
 }
 
 #water {
