@@ -20,5 +20,5 @@ test "the diver names what's still wrong" {
   expect advice(played(:pools, [line(423, 188, 627, 518), line(73, 420, 900, 300)]), [])
     .contains("same size")
   expect advice(played(:sand_flats, [upright(470)]), []).contains("Lay another")
-  expect advice(played(:jetty, [upright(470)]), []).contains("Slide a curtain")
+  expect advice(played(:jetty, [upright(500)]), []).contains("Slide a curtain")
 }

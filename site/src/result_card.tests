@@ -12,8 +12,8 @@ test "an arrangement that isn't the hidden one wins, once it's let go" {
   tab.pointer_up()
   expect is_solved(tab)
   wait(3s)
-  expect tab.texts(css(".result h2")) == ["All 10 counted!"]
-  expect tab.is_visible("4 snapper and 6 wrasse.")
+  expect tab.texts(css(".result h2")) == ["All 18 counted!"]
+  expect tab.is_visible("9 snapper and 9 wrasse.")
 }
 
 test "a solved school can't be disturbed, and playing again brings it back" {
@@ -59,6 +59,7 @@ test "all twelve rounds can be won, one after another" {
     if round != :drop_off { tab.click("Next round") }
   }
 
+  expect tab.is_visible("12 snapper, 9 wrasse and 9 bream.")
   tab.click("On to open water")
   expect tab.is_visible("In open water")
 }

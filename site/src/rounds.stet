@@ -5,10 +5,10 @@ import ./puzzle { Puzzle }
 
 pub table Round | title: Str | curtains: Size | fish: Size | head_counts: HeadCounts | pairs: Size
     | seed: Int {
-  jetty      | "Off the jetty"   | 1 | 10 | :free  | 0 | 1
+  jetty      | "Off the jetty"   | 1 | 18 | :free  | 0 | 1
   sand_flats | "Sand flats"      | 2 | 15 | :free  | 0 | 2
   seagrass   | "Seagrass meadow" | 2 | 22 | :free  | 0 | 3
-  coral      | "Coral garden"    | 3 | 21 | :free  | 0 | 4
+  coral      | "Coral garden"    | 3 | 21 | :free  | 0 | 17
   pools      | "Twin pools"      | 2 | 16 | :equal | 0 | 5
   ledge      | "Urchin ledge"    | 3 | 24 | :equal | 0 | 6
   cove       | "Courting cove"   | 2 | 17 | :free  | 3 | 7
