@@ -22,7 +22,7 @@ fn divide_alike(school: [Fish], a: Curtain, b: Curtain) -> Bool {
 }
 
 pub fn advice(board: Board, hints: [Curtain]) -> Literal {
-  if board.is_won() { return "That's every one of them counted. Off they go!" }
+  if board.is_won() { return "That's all of them. Off they go!" }
   if hints.any(hint => not is_found(board, hint)) { return "Try a curtain along the dashed line." }
   if board.curtains.is_empty() { return briefing(board) }
 

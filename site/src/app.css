@@ -2,10 +2,10 @@
 main {
   display: grid;
   grid-template-columns: minmax(0, max(560px, (100dvh - 160px) * 1000 / 660)) 290px;
-  place-content: center;
+  place-content: start center;
   gap: 14px 22px;
   min-height: 100dvh;
-  padding: 12px 22px;
+  padding: 28px 22px 12px;
   outline: none;
   background: radial-gradient(120% 70% at 40% 0, #0b3352, transparent) var(--deep);
   color: var(--foam);
@@ -25,7 +25,7 @@ h1 em { color: var(--mist); font-weight: 400 }
 .play, aside { display: grid; align-content: start; gap: 12px }
 
 @media (max-width: 860px) {
-  main { grid-template-columns: minmax(0, 1fr); align-content: start; gap: 8px; padding: 6px 12px 20px }
+  main { grid-template-columns: minmax(0, 1fr); gap: 8px; padding: 6px 12px 20px }
   header { order: -2; gap: 4px }
   h1 { font-size: clamp(1.1rem, 6vw, 1.9rem) }
   aside { display: contents }

@@ -20,8 +20,8 @@ pub view Hints() {
 
 // Shows a newcomer the gesture, in a place that doesn't give the answer away.
 view Demonstration() {
-  <g class="demonstration">
-    <path class="trail" d="M 440 150 L 480 510" pathLength="100"/>
-    <path class="fingertip" d="M 440 150 L 480 510" pathLength="100"/>
+  <g class="demonstration" transform="translate(430 150) rotate(5)">
+    <rect class="trail" x="-1.5" width="3" height="360"/>
+    <circle class="fingertip" cy="360" r="15"/>
   </g>
 }

@@ -22,6 +22,11 @@ p { margin: 0; color: var(--mist) }
 .pearl { width: 22px }
 .choices { display: flex; flex-wrap: wrap; justify-content: center; gap: 10px; margin-top: 12px }
 
+@media (max-width: 600px) {
+  .result { padding: 22px 8px; font-size: 0.88rem }
+  h2 { font-size: 1.7rem }
+}
+
 @keyframes surface {
   from { opacity: 0 }
 }

@@ -1,4 +1,4 @@
-.toolbar { display: flex; flex-wrap: wrap; align-items: center; gap: 2px }
+.toolbar { display: flex; flex-wrap: wrap; align-items: center; container-type: inline-size }
 .toolbar button:hover:enabled { background: #9fe3ff1f }
 
 .supply { display: flex; align-items: center; gap: 10px; margin: 0 auto 0 4px; font-weight: 600 }
@@ -14,8 +14,10 @@
 
 .spare.used { border-style: dashed; background: none; opacity: 0.35 }
 
-@media (max-width: 600px) {
-  .toolbar { gap: 0 }
-  .toolbar button { flex: 1; flex-direction: column; gap: 2px; height: 50px; padding: 0; font-size: 0.75rem }
+@container (max-width: 820px) {
+  .toolbar button { flex: 1 0 44px; flex-direction: column; gap: 2px; height: 50px; padding: 0; font-size: 0.75rem }
+}
+
+@container (max-width: 550px) {
   .supply { justify-content: center; width: 100%; margin: 0; font-size: 0.88rem }
 }
