@@ -47,6 +47,8 @@ pub fn take_census(school: [Fish], curtains: [Curtain]) -> List<Compartment> {
   }
 
   var compartments = List<Compartment>()
+
+  // For the proof, this has the compartment that each fish went to.
   spec var homes = List<Int>()
   for done, fish in school {
     invariant every compartment in compartments {
@@ -67,10 +69,6 @@ pub fn take_census(school: [Fish], curtains: [Curtain]) -> List<Compartment> {
       spec homes.push(home)
       compartments[home].fish.push(fish)
     } else {
-      prove every i in 0..done {
-        compartments[homes[i]].sides != sides and sides_of(curtains, school[i].at) != sides
-      }
-
       prove inside(school[..done], curtains, sides).is_empty()
       spec homes.push(compartments.size)
       compartments.push(Compartment { sides, fish: [fish] })

@@ -50,6 +50,8 @@ pub proof fn a_clear_curtain_cuts_no_fish(curtain: Curtain, middle: Point, part:
   (run, rise) = (curtain.to.x - curtain.from.x, curtain.to.y - curtain.from.y)
   (x, y) = (part.x - middle.x, part.y - middle.y)
   (across, along) = (run * y - rise * x, run * x + rise * y)
+
+  // Only going across changes the offset.
   prove curtain.offset(part) == curtain.offset(middle) + across
   a_short_step_falls_short(
     curtain.offset(middle),
