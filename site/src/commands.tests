@@ -68,3 +68,22 @@ test "the help keeps the keys from the game while it's open" {
   tab.click("Close")
   expect not tab.is_visible(role(:dialog))
 }
+
+test "a drag that follows a key isn't cut short when the key's move would have settled" {
+  tab = open_round(2)
+  tab.press("n")
+  tab.press("left")
+  hold(tab, 492, 300, 547, 300)
+  wait(2s)
+  expect handles(tab, 1) == [547, 180, 547, 480]
+}
+
+test "tabbing to another curtain in the middle of a move keeps that move" {
+  tab = open_round(2)
+  drag(tab, 470, 100, 470, 500)
+  drag(tab, 720, 100, 720, 500)
+  tab.focus(css("#curtain-1"))
+  for key in ["left", "tab", "right"] { tab.press(key) }
+  wait(2s)
+  expect handles(tab, 1) == [462, 100, 462, 500] and handles(tab, 2) == [728, 100, 728, 500]
+}

@@ -1,6 +1,8 @@
-import test_tabs { BrowserTab, css, open_tab, wait }
+import json
+import test_tabs { BrowserTab, css, open_blank_tab, open_tab, wait }
 
-import ./player { is_solved, solve }
+import ./logbook { Bookmark }
+import ./player { drag, is_solved, solve }
 import ./stage { Stage }
 
 with test_tabs
@@ -32,4 +34,17 @@ test "canceling the form leaves the round as it was" {
   tab.click("Equal groups")
   tab.click("Cancel")
   expect tab.is_visible("Off the jetty") and tab.texts(css(".supply")) == ["0 of 1 curtain left"]
+}
+
+test "a school that can be parted with fewer curtains is won with fewer" {
+  bookmark = Bookmark { stage: :open_water(Wishes { curtains: 5 }, 115) }
+  tab = open_blank_tab()
+  tab.store(:local, "bookmark", json.encode(bookmark))
+  tab.visit("/")
+  drag(tab, 792, 125, 337, 521)
+  drag(tab, 722, 457, 477, 98)
+  drag(tab, 88, 568, 309, 255)
+  drag(tab, 778, 322, 301, 176)
+  wait(3s)
+  expect tab.is_visible("And with 1 curtain to spare.")
 }

@@ -63,3 +63,10 @@ test "all twelve rounds can be won, one after another" {
   tab.click("On to open water")
   expect tab.is_visible("In open water")
 }
+
+test "the snapper swim off to the left together, and the wrasse to the right" {
+  tab = open_tab("/")
+  solve(tab, Round.jetty.puzzle())
+  expect tab.count(css(".swim-off[style*=' -1100px'] > [style*='scale: -1'] > .snapper")) == 9
+  expect tab.count(css(".swim-off[style*=' 1100px'] > [style*='scale: 1'] > .wrasse")) == 9
+}

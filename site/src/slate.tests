@@ -11,6 +11,7 @@ test "the slate counts only the fish that are with their own kind" {
   drag(tab, 860, 100, 860, 400)
   drag(tab, 100, 480, 300, 480)
   expect tab.texts(css(".tally .count")) == ["2 of 7", "3 of 3", "0 of 5"]
+  expect tab.attribute(css(".snapper .bar span"), "style") == "width: 28%;"
   drag(tab, 860, 600, 470, 600)
   expect tab.texts(css(".condition small")) == ["3 are still mixed"]
   expect tab.count(css(".met")) == 0
