@@ -1,12 +1,48 @@
 # Part the School
 
-A web page, written in Stet. Its tests and `stet run` need Node 22.15 or later.
+A diver wants to count a jumbled school of snapper, wrasse and bream. Lay a few straight curtains of bubbles across the water, so that every compartment holds only one kind. There are twelve rounds, of which the later ones want equal head counts or have mated pairs. Open water makes new schools to order.
 
-    stet run --watch    # serves it at http://127.0.0.1:8080, and shows each change that you save
-    stet test           # checks the code and runs its tests
+- Drag across the water to lay a curtain. Slide it by its bubbles, swing it by either float, or slide it out of the water to take it back.
+- With a keyboard, N adds a curtain, Tab picks one, the arrows slide it, and Q and E turn it. The ? button lists the rest.
+- Hint shows one curtain of a solution. A round that's solved with no hint earns a pearl.
+
+It's HTML and SVG, written in Stet, whose pages are experimental. It has only been tried in Chromium.
+
+    stet run --watch    # serves it, and needs Node 22.15 or later
+    stet test           # needs Chromium too
+    stet prove
     stet release        # writes the site to site/dist
 
-- site/ is the page. There, src/app.stet is its code, src/app.tests has its tests, index.html has its title and style.css has its styles.
-- `stet new src server` adds a server, if you need one. `stet run --watch` then serves the app at http://127.0.0.1:8081, and the release is out/main.
-- package.stet limits what the page can access.
-- AGENTS.md has instructions for coding agents. `stet doc first page` prints the guide to the language and to pages.
+## Where the brief was silent
+
+- An empty compartment doesn't count, even for equal head counts. One kind may fill several compartments, and curtains may be left over.
+- A fish is a circle round its drawing, and a curtain is the line down the middle of its bubbles.
+- A curtain may cross fish while it's held. If it's let go on one, it slips into a gap nearby, or else goes back to where it was. The keys let go 1.2 seconds after the last press.
+- A round is won when the curtains that have been let go meet its conditions. The board is then locked until it's played again.
+- Every round is open from the start. The browser keeps the wins, the pearls and the current board, but going to another round gives up that board.
+
+## The rules, and what's proved
+
+These are proved for every school and every arrangement. They're about calls that return, and not about what the views draw.
+
+| Rule | What's proved | In site/src |
+|-|-|-|
+| Every fish is counted in exactly one compartment. | Each fish is in one compartment's list and in no other. A list has just the fish that no curtain divides, and the counts add up to the school. | census.stet |
+| A curtain can't be left resting on a fish. | No board has a curtain that touches a fish, or more curtains than were provided. A curtain that doesn't touch a fish has every whole-numbered point of that fish's circle on one side. | board.stet, curtain.stet |
+| Any arrangement that meets the conditions wins. | A board is won exactly when the kinds are apart, all mates are together and, if the round asks, the groups are equal. A curtain that's clear of the fish doesn't slip, and the board accepts it unless they've run out. | conditions.stet, board.stet, handling.stet |
+| Each school can be separated with the curtains provided. | Every puzzle holds a solution, and laying it on the board wins. | puzzle.stet, board.stet |
+
+The last rule is checked each time that a puzzle is made: the hatchery proposes schools until one passes. That it finds one is only tested, on the twelve rounds and 800 schools of open water.
+
+## What's only tested
+
+- The tints, tags and slate, which page tests read back and compare with answers that were worked out by hand.
+- Turning a mouse, fingers or keys into a curtain, interrupted moves, and finding a gap to slip into.
+- Hints, Undo, saving, the layout on a phone, and where the groups swim to. The timing of the animations was only looked at.
+- That all twelve rounds can be won by dragging on the page.
+
+A round is hatched from its seed, so a change to hatchery.stet or scatter.stet changes the rounds, and the tests that name their fish.
+
+## Stet's parts
+
+It uses the look, icons, dialog, toasts, tooltips, shortcuts and extra/undo. It leaves extra/gestures, which pans and zooms a whole picture and merges two fingers into a pinch, since a curtain has to follow just the finger that took it.
