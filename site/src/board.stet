@@ -52,7 +52,7 @@ pub fn Board.is_won(self) -> Bool {
 
 // Every puzzle can be won by moves that the board accepts.
 pub fn Board.solved(take puzzle: Puzzle) -> Board {
-  claim result.is_won()
+  claim result.is_won() and identical(result.puzzle, puzzle)
 
   var board = Board(puzzle)
   for laid, curtain in puzzle.solution {
