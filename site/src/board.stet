@@ -10,9 +10,17 @@ pub type Board { pub readonly puzzle: Puzzle, pub readonly curtains: List<Curtai
   }
   claim @curtains.size <= @puzzle.curtains_provided()
 
-pub fn Board.new(take puzzle: Puzzle) -> Board { Board { puzzle, curtains: [] } }
+pub fn Board.new(take puzzle: Puzzle) -> Board {
+  claim result.curtains.is_empty() and identical(result.puzzle, puzzle)
 
-pub fn Board.curtains_left(self) -> Int { @puzzle.curtains_provided() - @curtains.size }
+  Board { puzzle, curtains: [] }
+}
+
+pub fn Board.curtains_left(self) -> Int {
+  claim result >= 0 and result + @curtains.size == @puzzle.solution.size
+
+  @puzzle.curtains_provided() - @curtains.size
+}
 
 // Returns false if the curtain touches a fish, or if there are none left.
 pub fn Board.lay(edit self, curtain: Curtain) -> Bool {
@@ -38,8 +46,12 @@ pub fn Board.move(edit self, index: Size, curtain: Curtain) -> Bool {
   true
 }
 
+// The other curtains stay as they were, and this one can be laid again.
 pub fn Board.remove(edit self, index: Size) {
   require index < @curtains.size
+  claim @curtains == (old @curtains)[..index] + (old @curtains)[index + 1..]
+  claim @curtains_left() == old @curtains_left() + 1
+  claim identical(@puzzle, old @puzzle)
 
   _ = @curtains.remove(index)
 }
@@ -50,16 +62,35 @@ pub fn Board.is_won(self) -> Bool {
   wins(@puzzle.school, @puzzle.head_counts, @curtains)
 }
 
-// Every puzzle can be won by moves that the board accepts.
-pub fn Board.solved(take puzzle: Puzzle) -> Board {
-  claim result.is_won() and identical(result.puzzle, puzzle)
+// Lays the curtains in turn, and leaves out any that the board refuses.
+pub fn Board.with_curtains(puzzle: Puzzle, curtains: [Curtain]) -> Board {
+  claim identical(result.puzzle, puzzle)
+
+  // Any arrangement that's allowed can be laid, and wins exactly when it meets the conditions.
+  claim if is_allowed(puzzle, curtains) {
+    result.curtains == curtains
+      and result.is_won() == is_parted(puzzle.school, puzzle.head_counts, curtains)
+  }
 
   var board = Board(puzzle)
-  for laid, curtain in puzzle.solution {
-    invariant identical(board.puzzle, puzzle) and board.curtains == puzzle.solution[..laid]
+  for laid, curtain in curtains {
+    invariant identical(board.puzzle, puzzle)
+    invariant if is_allowed(puzzle, curtains) { board.curtains == curtains[..laid] }
 
     _ = board.lay(curtain)
   }
 
   board
+}
+
+pub spec fn is_allowed(puzzle: Puzzle, curtains: [Curtain]) -> Bool {
+  curtains.size <= puzzle.curtains_provided()
+    and every curtain in curtains { is_clear(puzzle.school, curtain) }
+}
+
+// Every puzzle can be won by moves that the board accepts.
+pub fn Board.solved(puzzle: Puzzle) -> Board {
+  claim result.is_won() and identical(result.puzzle, puzzle)
+
+  Board.with_curtains(puzzle, puzzle.solution)
 }

@@ -20,5 +20,7 @@ pub fn mates_in(school: [Fish]) -> List<(Fish, Fish)> {
 }
 
 pub fn is_clear(school: [Fish], curtain: Curtain) -> Bool {
+  claim result == every fish in school { not curtain.touches_fish_at(fish.at) }
+
   school.all(fish => not curtain.touches_fish_at(fish.at))
 }

@@ -31,12 +31,7 @@ pub data Bookmark {
 pub Bookmark is Json
 
 // The curtains are laid afresh, so that a stale or edited save can't break the board's rules.
-pub fn Bookmark.board(self) -> Board {
-  var board = Board(@stage.puzzle())
-  for curtain in @curtains { _ = board.lay(curtain) }
-
-  board
-}
+pub fn Bookmark.board(self) -> Board { Board.with_curtains(@stage.puzzle(), @curtains) }
 
 // A solved school has swum off, so the next visit starts with the next round, if there is one.
 pub fn Bookmark.after_winning(stage: Stage) -> Bookmark {

@@ -13,6 +13,12 @@ pub type Puzzle {
   claim every curtain in @solution { is_clear(@school, curtain) }
 
 pub fn Puzzle.solved_by(school: [Fish], head_counts: HeadCounts, solution: [Curtain]) -> Puzzle? {
+  spec rests_on_no_fish = every curtain in solution { is_clear(school, curtain) }
+  claim (result is not none) == (rests_on_no_fish and is_parted(school, head_counts, solution))
+  claim if result is some(puzzle) {
+    puzzle.school == school and puzzle.head_counts == head_counts and puzzle.solution == solution
+  }
+
   if not solution.all(curtain => is_clear(school, curtain)) { return none }
   if not wins(school, head_counts, solution) { return none }
   Puzzle { school, head_counts, solution }
