@@ -5,9 +5,24 @@ import ./fish { Fish, Kind }
 // A compartment is known by which side of each curtain it's on.
 pub data Compartment { sides: List<Bool>, fish: List<Fish> }
 
-pub fn Compartment.count_of(self, kind: Kind) -> Int { @fish.count(fish => fish.kind == kind) }
+pub fn Compartment.count_of(self, kind: Kind) -> Int {
+  claim result == @fish.filter(fish => fish.kind == kind).size
 
-pub fn Compartment.is_mixed(self) -> Bool { @fish.any(fish => fish.kind != @fish[0].kind) }
+  @fish.count(fish => fish.kind == kind)
+}
+
+// A tag has a count for each kind, and between them they have each of its fish once.
+pub proof fn the_kinds_add_up(compartment: Compartment) {
+  claim Kind.all.sum(kind => compartment.count_of(kind)) == compartment.fish.size
+}
+
+pub fn Compartment.is_mixed(self) -> Bool {
+  claim result == any a in @fish {
+    any b in @fish { a.kind != b.kind }
+  }
+
+  @fish.any(fish => fish.kind != @fish[0].kind)
+}
 
 pub fn sides_of(curtains: [Curtain], point: Point) -> List<Bool> {
   curtains.map(curtain => curtain.side_of(point))
@@ -40,6 +55,9 @@ pub fn take_census(school: [Fish], curtains: [Curtain]) -> List<Compartment> {
   }
 
   claim result.sum(compartment => compartment.fish.size) == school.size
+  claim every kind: Kind {
+    result.sum(compartment => compartment.count_of(kind)) == school.count(fish => fish.kind == kind)
+  }
 
   // A compartment holds just the fish that are inside it.
   claim every compartment in result {
