@@ -28,6 +28,12 @@ pub fn Curtain.offset(self, point: Point) -> Int {
   (@to.x - @from.x) * (point.y - @from.y) - (@to.y - @from.y) * (point.x - @from.x)
 }
 
+// A curtain runs through both handles, and drawing it backward only swaps its sides.
+pub proof fn a_curtain_is_the_line_through_its_handles(curtain: Curtain, point: Point) {
+  claim curtain.offset(curtain.from) == 0 and curtain.offset(curtain.to) == 0
+  claim Curtain { from: curtain.to, to: curtain.from }.offset(point) == -curtain.offset(point)
+}
+
 pub fn Curtain.side_of(self, point: Point) -> Bool { @offset(point) > 0 }
 
 pub fn Curtain.comes_within(self, distance: u8, point: Point) -> Bool {
@@ -60,6 +66,40 @@ pub proof fn a_clear_curtain_cuts_no_fish(curtain: Curtain, middle: Point, part:
     run * run + rise * rise,
     x * x + y * y,
   )
+}
+
+// A curtain touches a fish exactly when its nearest point is in the fish's circle. The step from
+// the fish's middle to that point is (x / span, y / span).
+pub proof fn a_curtain_touches_only_a_fish_that_it_meets(curtain: Curtain, middle: Point) {
+  spec run = curtain.to.x - curtain.from.x
+  spec rise = curtain.to.y - curtain.from.y
+  spec span = run * run + rise * rise
+  spec along = run * (middle.x - curtain.from.x) + rise * (middle.y - curtain.from.y)
+  spec x = (curtain.from.x - middle.x) * span + run * along
+  spec y = (curtain.from.y - middle.y) * span + rise * along
+  claim curtain.touches_fish_at(middle)
+    == (x * x + y * y <= fish_radius * fish_radius * span * span)
+
+  // That step goes straight across the curtain.
+  prove x == rise * curtain.offset(middle) and y == -run * curtain.offset(middle)
+  a_step_across_is_as_long_as_the_offset(curtain.offset(middle), run, rise, span, x, y)
+}
+
+proof fn a_step_across_is_as_long_as_the_offset(
+  offset: Int,
+  run: Int,
+  rise: Int,
+  span: Int,
+  x: Int,
+  y: Int,
+) {
+  require span == run * run + rise * rise and span > 0
+  require x == rise * offset and y == -run * offset
+
+  spec limit = fish_radius * fish_radius * span
+  claim (offset * offset <= limit) == (x * x + y * y <= limit * span)
+
+  prove x * x + y * y == offset * offset * span
 }
 
 proof fn a_short_step_falls_short(offset: Int, across: Int, along: Int, span: Int, step: Int) {
