@@ -82,9 +82,36 @@ pub fn settled(school: [Fish], curtain: Curtain) -> Curtain? {
   claim if is_clear(school, curtain) { result == curtain }
   claim if result is some(rest) { is_clear(school, rest) }
 
+  // It goes back only if there's no clear lane, and otherwise crosses as few fish as it can.
+  claim if not is_clear(school, curtain) {
+    every lane in slips(curtain) {
+      if is_clear(school, lane) {
+        result is some(rest)
+          and fish_crossed(school, curtain, rest) <= fish_crossed(school, curtain, lane)
+      }
+    }
+  }
+
+  claim if result is some(rest) and rest != curtain { slips(curtain).has(rest) }
+
+  // A slip never needlessly undoes the player's sorting.
+  claim if result is some(rest) and not keeps_sides(school, curtain, rest) {
+    every lane in slips(curtain) {
+      not (is_clear(school, lane) and keeps_sides(school, curtain, lane))
+    }
+  }
+
   if is_clear(school, curtain) { return curtain }
   lanes = slips(curtain).filter(lane => is_clear(school, lane))
   lanes.min_by(lane => school.count(fish => lane.side_of(fish.at) != curtain.side_of(fish.at)))
+}
+
+spec fn fish_crossed(school: [Fish], from: Curtain, to: Curtain) -> Int {
+  school.count(fish => to.side_of(fish.at) != from.side_of(fish.at))
+}
+
+spec fn keeps_sides(school: [Fish], from: Curtain, to: Curtain) -> Bool {
+  every fish in school { to.side_of(fish.at) == from.side_of(fish.at) }
 }
 
 // The places that a curtain can slip to, with the nearest first.

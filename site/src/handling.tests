@@ -20,6 +20,36 @@ test "a curtain slips off a fish by the shorter way" {
   expect settled(school, upright(492)) == upright(476)
 }
 
+test "a curtain slips further, if that leaves each fish on the side where the player had it" {
+  (right, left) = (fish_at(:bream, 505, 230), fish_at(:wrasse, 490, 430))
+
+  // The lane down x = 532 is nearer, but has both fish on its left.
+  expect slips(upright(500)).has(upright(532)) and is_clear([right, left], upright(532))
+  rest = settled([right, left], upright(500)) else panic("there's a lane between them")
+  expect x_at(rest, 230.0) < 505.0 - 23.0 and x_at(rest, 430.0) > 490.0 + 23.0
+}
+
+test "a curtain crosses a fish only if it must, and then as few as it can" {
+  row = [fish_at(:bream, 450, 330), fish_at(:bream, 490, 330), fish_at(:wrasse, 530, 330)]
+  expect settled(row, upright(494)) == upright(554)
+
+  // Here the way past two fish is shorter than the way past one.
+  huddle = [fish_at(:bream, 495, 300), fish_at(:bream, 495, 360), fish_at(:wrasse, 532, 330)]
+  expect settled(huddle, upright(500)) == upright(556)
+}
+
+test "a slip moves neither end of a curtain more than 72 units, and never turns it round" {
+  lanes = slips(line(500, 14, 500, 646))
+  expect lanes.all(lane => lane.from.y == 14 and lane.to.y == 646)
+  ends = lanes.flat_map(lane => [Int(lane.from.x), Int(lane.to.x)])
+  expect ends.min() == 428 and ends.max() == 572
+}
+
+fn x_at(curtain: Curtain, y: F64) -> F64 {
+  (from, to) = (spot_of(curtain.from), spot_of(curtain.to))
+  from.x + (to.x - from.x) * (y - from.y) / (to.y - from.y)
+}
+
 test "a curtain that has no lane nearby doesn't settle" {
   wall = List.filled_by(9, i => fish_at(:bream, 340 + 40 * i, 330))
   expect settled(wall, upright(500)) is none
