@@ -5,6 +5,7 @@ import widgets/shortcuts
 import ./advice { next_hint }
 import ./game
 import ./hand
+import ./screen
 import ./stage { Stage, Wishes }
 
 const slide_step = 8.0
@@ -59,8 +60,8 @@ pub fn run(command: Command) {
 
   match command {
     :add => hand.add()
-    :slide(x, y) => hand.nudge(vec2(F64(x), F64(y)) * slide_step, 0.0)
-    :turn(way) => hand.nudge(vec2(0.0, 0.0), F64(way) * turn_degrees)
+    :slide(x, y) => slide(F64(x), F64(y))
+    :turn(way) => turn(F64(way))
     :put_back => hand.cancel()
     :remove => if hand.selected is some(slot) { game.remove(slot) }
     :hint => game.show_hint()
@@ -68,6 +69,18 @@ pub fn run(command: Command) {
     :redo => game.go_forward()
     :clear => game.clear()
   }
+}
+
+// The keys go by the screen, where the water may have x and y swapped.
+fn slide(right: F64, down: F64) {
+  way = if screen.is_tall { vec2(down, right) } else { vec2(right, down) }
+  hand.nudge(way * slide_step, 0.0)
+}
+
+// That swap is a mirror, so it reverses a turn too.
+fn turn(clockwise: F64) {
+  way = if screen.is_tall { -clockwise } else { clockwise }
+  hand.nudge(vec2(0.0, 0.0), way * turn_degrees)
 }
 
 pub fn go_to(next: Stage) {
