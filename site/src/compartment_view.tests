@@ -1,7 +1,9 @@
 // Round 2 has 7 snapper, 3 wrasse and 5 bream. The answers here were counted by hand.
 import test_tabs { BrowserTab, css }
+import vectors { vec2 }
 
 import ./player { drag, hold, numbers_in, open_round }
+import ./ruler { Area, Layout, Ruler }
 
 with test_tabs
 
@@ -32,4 +34,25 @@ test "a tint fills its compartment, and blends the kinds by their numbers" {
   expect numbers_in(tab, "{mixed} .wash", "points")
     == [0.0, 0.0, 470.0, 0.0, 470.0, 480.0, 0.0, 480.0]
   expect numbers_in(tab, mixed, "fill") == [255.0, 121.0, 74.0]
+}
+
+test "the screen has each tint over its compartment, and each tag inside it and upright" {
+  layout = each(Layout.wide, Layout.tall)
+  tab = open_round(2)
+  drag(tab, 470, 100, 470, 400)
+  drag(tab, 100, 480, 300, 480)
+  tab.resize(layout.window_width, layout.window_height)
+  (washes, faces) = (Ruler(tab).areas(".wash"), Ruler(tab).areas(".tag rect"))
+  for i, (label, corner) in [
+    ("2 wrasse", vec2(0.0, 660.0)),
+    ("1 snapper, 1 wrasse", vec2(1000.0, 660.0)),
+    ("3 snapper, 3 bream", vec2(1000.0, 0.0)),
+    ("3 snapper, 2 bream", vec2(0.0, 0.0)),
+  ] {
+    quarter = Area.around([layout.turned(corner), layout.turned(vec2(470.0, 480.0))])
+    expect tags(tab)[i] == label and washes[i].matches(quarter)
+    expect quarter.holds(faces[i].low) and quarter.holds(faces[i].high)
+    size = faces[i].high - faces[i].low
+    expect size.x > size.y
+  }
 }

@@ -1,6 +1,8 @@
 import test_tabs { BrowserTab, css }
 
 import ./player { drag, is_solved, numbers_in, open_round }
+import ./rounds { Round }
+import ./ruler { Area, Layout, Ruler }
 
 with test_tabs
 
@@ -23,4 +25,14 @@ test "following the hints wins the round" {
   expect is_solved(tab)
   tab.click("Round 3")
   expect tab.count(css(".hint")) == 0
+}
+
+test "the screen has a hint along the hidden curtain, however the water stands" {
+  layout = each(Layout.wide, Layout.tall)
+  tab = layout.open_round(2)
+  tab.click("Hint")
+  hidden = Round.sand_flats.puzzle().solution[0]
+  (from, to) = (layout.turned(spot_of(hidden.from)), layout.turned(spot_of(hidden.to)))
+  beyond = (to - from).normalize_or_zero() * 1300.0
+  expect Ruler(tab).areas(".hint")[0].matches(Area.around([from - beyond, from + beyond]))
 }

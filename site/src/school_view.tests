@@ -1,8 +1,9 @@
-import test_tabs { BrowserTab, css }
+import test_tabs { BrowserTab, css, wait }
 
+import ./census { take_census }
 import ./fish { Kind }
 import ./handling { Spot, spot_of }
-import ./player { numbers_in, open_round }
+import ./player { numbers_in, open_round, solve }
 import ./rounds { Round }
 import ./ruler { Area, Layout, Ruler }
 
@@ -92,4 +93,20 @@ fn posed(part: Area, fish: Fish, layout: Layout) -> Area {
     faced = vec2(if facing(fish) > 0 { corner.x } else { -corner.x }, corner.y)
     layout.turned(spot_of(fish.at)) + faced.rotate(heading(F64(tilt(fish)).to_radians()))
   }))
+}
+
+test "a solved school swims out of the sides of the screen, with each group together" {
+  layout = each(Layout.wide, Layout.tall)
+  (tab, puzzle) = (open_round(4), Round.coral.puzzle())
+  solve(tab, puzzle)
+  tab.resize(layout.window_width, layout.window_height)
+  wait(5s)
+  drawn = Ruler(tab).areas(".fish-art")
+  width = layout.turned(vec2(1000.0, 660.0)).x
+  expect drawn.size == 21 and drawn.all(it => it.high.x < 0.0 or it.low.x > width)
+  for compartment in take_census(puzzle.school, puzzle.solution) {
+    members = compartment.fish.filter_map(fish => puzzle.school.find(fish))
+    group = Area.around(members.map(i => drawn[i].middle()))
+    expect (group.high - group.low).max_abs_component() < 100.0
+  }
 }

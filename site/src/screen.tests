@@ -1,13 +1,20 @@
 // Every place here is as the screen shows it. On end, the water is 660 across and 1000 down.
-import test_tabs { BrowserTab, css }
+import test_tabs { BrowserTab, css, wait }
 
-import ./player { drag }
+import ./player { drag, is_solved }
+import ./rounds { Round }
 import ./ruler { Layout, Ruler }
 
 with test_tabs
 
 fn floats(tab: BrowserTab) -> List<Int> {
   Ruler(tab).places(".float").flat_map(it => [it.x.to_int_clamped(), it.y.to_int_clamped()])
+}
+
+fn swipe(tab: BrowserTab, x1: Int, y1: Int, x2: Int, y2: Int) {
+  tab.finger_down(css("#water"), F64(x1), F64(y1))
+  tab.finger_move(css("#water"), F64(x2), F64(y2))
+  tab.finger_up()
 }
 
 test "each key moves a curtain the way that the help says, however the water stands" {
@@ -25,4 +32,62 @@ test "each key moves a curtain the way that the help says, however the water sta
     expect floats(tab) == expected
     tab.press("escape")
   }
+}
+
+test "on a phone, a finger slides a curtain, swings it and takes it out" {
+  tab = Layout.tall.open_round(2)
+  swipe(tab, 100, 470, 500, 470)
+
+  // This is 15 pixels off the curtain, which is near enough for a finger but not for a mouse.
+  swipe(tab, 620, 497, 620, 747)
+  expect floats(tab) == [100, 720, 500, 720]
+  swipe(tab, 500, 720, 600, 750)
+  expect floats(tab) == [100, 720, 600, 750]
+  swipe(tab, 350, 735, 350, 1040)
+  expect floats(tab).is_empty()
+}
+
+test "on a phone, the whole water and every tool are in the window, and the tools work" {
+  tab = Layout.tall.open_round(2)
+  (water, tools) = (tab.bounding_box(css("#water")), tab.bounding_boxes(css(".toolbar button")))
+  expect (water.width / water.height).is_near(0.66, 0.001) and water.width > 350.0
+  expect tools.size == 6 and not tools.any(tool => tool.overlaps(water))
+  for box in tools + [water] {
+    expect box.x >= 0.0 and box.x + box.width <= 390.0
+    expect box.y >= 0.0 and box.y + box.height <= 800.0
+  }
+
+  added: List<Int> = [180, 500, 480, 500]
+  for (tool, has_curtain) in [
+    ("Add", true), ("Undo", false), ("Redo", true), ("Remove", false), ("Undo", true),
+    ("Clear", false),
+  ] {
+    tab.tap(tool)
+    expect floats(tab) == if has_curtain { added } else { [] }
+  }
+}
+
+test "turning a phone keeps the curtains, and a finger still lays one where it goes" {
+  tab = Layout.tall.open_round(2)
+  swipe(tab, 100, 470, 500, 470)
+  tab.resize(800, 390)
+  expect floats(tab) == [470, 100, 470, 500]
+  swipe(tab, 720, 100, 720, 300)
+  expect floats(tab) == [470, 100, 470, 500, 720, 100, 720, 300]
+  tab.resize(390, 800)
+  expect floats(tab) == [100, 470, 500, 470, 100, 720, 300, 720]
+  tab.reload()
+  expect floats(tab) == [100, 470, 500, 470, 100, 720, 300, 720]
+}
+
+test "on a phone, a round can be won by finger, and its result fits in the water" {
+  tab = Layout.tall.open_round(7)
+  for it in Round.cove.puzzle().solution { swipe(tab, it.from.y, it.from.x, it.to.y, it.to.x) }
+  expect is_solved(tab)
+  wait(3s)
+  (water, card) = (tab.bounding_box(css("#water")), tab.bounding_box(css(".result")))
+  expect water.x < card.x and card.x + card.width < water.x + water.width
+  expect water.y < card.y and card.y + card.height < water.y + water.height
+  tab.tap("Next round")
+  expect tab.is_visible("Kelp forest")
 }
