@@ -29,6 +29,18 @@ test "keys can't leave a curtain on a fish" {
   expect curtain_count(tab) == 1 and tab.count(css(".startle")) == 0
 }
 
+test "the keys let go 1.2 seconds after the last press" {
+  tab = open_tab("/")
+  tab.press("n")
+  press_times(tab, "right", 4)
+  wait(1s)
+  tab.press("right")
+  wait(1150ms)
+  expect tab.count(css(".startle")) == 1
+  wait(100ms)
+  expect tab.count(css(".startle")) == 0
+}
+
 test "keys move the curtain that has the focus, and stop at the water's edge" {
   tab = open_round(2)
   press_times(tab, "n", 3)

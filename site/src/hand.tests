@@ -58,6 +58,16 @@ test "an interrupted touch puts the curtain back" {
   expect handles(tab, 1) == [470, 100, 470, 500]
 }
 
+test "leaving the window puts back a curtain that's held on a fish" {
+  tab = open_round(2)
+  drag(tab, 470, 100, 470, 500)
+  hold(tab, 470, 300, 547, 300)
+  expect handles(tab, 1) == [547, 100, 547, 500]
+  tab.hide()
+  tab.show()
+  expect handles(tab, 1) == [470, 100, 470, 500]
+}
+
 test "a second finger doesn't disturb the first" {
   tab = open_round(2)
   tab.finger_down(css("#water"), 470.0, 100.0)

@@ -2,7 +2,7 @@ import json
 import test_tabs { BrowserTab, css, open_blank_tab, open_tab, wait }
 
 import ./logbook { Bookmark }
-import ./player { drag, is_solved, solve }
+import ./player { drag, handles, is_solved, solve }
 import ./stage { Stage }
 
 with test_tabs
@@ -25,6 +25,18 @@ test "open water gives the school that was asked for, and then another like it" 
   expect school_number(tab) != first and not is_solved(tab)
   expect tab.texts(css(".supply")) == ["2 of 2 curtains left"]
   expect tab.texts(css(".condition strong")) == ["One kind per compartment", "Mates stay together"]
+}
+
+test "a reload keeps a school in open water, and its curtains" {
+  tab = open_tab("/")
+  tab.click("Open water")
+  tab.click("Equal groups")
+  tab.click("Find a school")
+  tab.click("Add")
+  before = (school_number(tab), handles(tab, 1), tab.texts(css(".tag text, .condition, .tally")))
+  tab.reload()
+  expect (school_number(tab), handles(tab, 1), tab.texts(css(".tag text, .condition, .tally")))
+    == before
 }
 
 test "canceling the form leaves the round as it was" {
