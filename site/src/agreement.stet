@@ -101,8 +101,6 @@ proof fn a_fish_is_with_its_group(
   require compartment.fish.has(fish)
   claim is_group_of(school, curtains, compartment, fish)
 
-  prove sides_of(curtains, fish.at) == compartment.sides
-
   a_group_fills_its_compartment(school, curtains, fish)
   prove every other in school {
     (sides_of(curtains, other.at) == compartment.sides) == are_together(curtains, other, fish)

@@ -73,12 +73,7 @@ pub fn Board.with_curtains(puzzle: Puzzle, curtains: [Curtain]) -> Board {
   }
 
   var board = Board(puzzle)
-  for laid, curtain in curtains {
-    invariant identical(board.puzzle, puzzle)
-    invariant if is_allowed(puzzle, curtains) { board.curtains == curtains[..laid] }
-
-    _ = board.lay(curtain)
-  }
+  for curtain in curtains { _ = board.lay(curtain) }
 
   board
 }

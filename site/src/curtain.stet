@@ -99,6 +99,7 @@ proof fn a_step_across_is_as_long_as_the_offset(
   spec limit = fish_radius * fish_radius * span
   claim (offset * offset <= limit) == (x * x + y * y <= limit * span)
 
+  // So the second comparison is the first, with both sides multiplied by `span`.
   prove x * x + y * y == offset * offset * span
 }
 

@@ -19,9 +19,6 @@ pub fn mates_in(school: [Fish]) -> List<(Fish, Fish)> {
 
   var pairs = List<(Fish, Fish)>()
   for i, fish in school {
-    invariant lists_all_mates(pairs, school[..i])
-    invariant pairs.size == range_list(0, i).sum(done => earlier_mates(school, done))
-
     pairs.append(school[..i].filter(other => other.is_mate_of(fish)).map(mate => (mate, fish)))
   }
 

@@ -6,8 +6,8 @@ import ./handling { Spot }
 import ./player { open_round }
 
 pub table Layout | window_width: Int | window_height: Int {
-  wide | 1280 | 800
-  tall | 390 | 800
+  wide           | 1280              | 800
+  tall           | 390               | 800
 }
 
 pub fn Layout.open_round(self, number: Int) -> BrowserTab {
@@ -25,7 +25,9 @@ pub data Area { low: Spot, high: Spot }
 
 pub fn Area.around(spots: [Spot]) -> Area {
   var area = Area { low: spots[0], high: spots[0] }
-  for spot in spots { area = Area { low: area.low.min(spot), high: area.high.max(spot) } }
+  for spot in spots {
+    area = Area { low: area.low.min(spot), high: area.high.max(spot) }
+  }
 
   area
 }
