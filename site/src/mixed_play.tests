@@ -283,3 +283,19 @@ test "no step leaves a held curtain resting on a fish" {
     if session.layout == :tall { session.play([:turn_the_window]) }
   }
 }
+
+test "a reload straight after each kind of change keeps that change" {
+  set_time_limit(5m)
+  var session = Session(:wide, :sand_flats)
+  changes: List<List<Step>> = [
+    [:add],
+    [:hold(vec2(500.0, 330.0), vec2(720.0, 330.0)), :release],
+    [:nudge("left", 1), :pause],
+    [:add, :undo],
+    [:add, :undo, :redo],
+    [:remove],
+    [:clear],
+    [:add, :next_round],
+  ]
+  for steps in changes { session.play(steps + [:reload]) }
+}
