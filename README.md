@@ -17,7 +17,8 @@ It's HTML and SVG, written in Stet, whose pages are experimental. It has only be
 
 - An empty compartment doesn't count, even for equal head counts. One kind may fill several compartments, and curtains may be left over.
 - A fish is a circle round its drawing, and a curtain is the line down the middle of its bubbles.
-- A curtain may cross fish while it's held. If it's let go on one, it slips into a gap nearby, or else goes back to where it was. The keys let go 1.2 seconds after the last press.
+- A curtain may cross fish while it's held. If it's let go on one, it slips into a gap nearby, crossing as few fish as it can, or else goes back to where it was. The keys let go 1.2 seconds after the last press. Leaving the window, or reloading, puts back a curtain that's still held.
+- In a tall, narrow window the water stands on end. The puzzle is the same, and the keys go by the screen.
 - A round is won when the curtains that have been let go meet its conditions. The board is then locked until it's played again.
 - Every round is open from the start. The browser keeps the wins, the pearls and the current board, but going to another round gives up that board.
 
@@ -27,18 +28,26 @@ These are proved for every school and every arrangement. They're about calls tha
 
 | Rule | What's proved | In site/src |
 |-|-|-|
-| Every fish is counted in exactly one compartment. | Each fish is in one compartment's list and in no other. A list has just the fish that no curtain divides, and the counts add up to the school. | census.stet |
-| A curtain can't be left resting on a fish. | No board has a curtain that touches a fish, or more curtains than were provided. A curtain that doesn't touch a fish has every whole-numbered point of that fish's circle on one side. | board.stet, curtain.stet |
-| Any arrangement that meets the conditions wins. | A board is won exactly when the kinds are apart, all mates are together and, if the round asks, the groups are equal. A curtain that's clear of the fish doesn't slip, and the board accepts it unless they've run out. | conditions.stet, board.stet, handling.stet |
+| Every fish is counted in exactly one compartment. | Each fish is in one compartment's list and in no other. A list has just the fish that no curtain divides. The counts add up to the school, both in all and for each kind. | census.stet |
+| A curtain can't be left resting on a fish. | No board has a curtain that touches a fish, or more curtains than were provided. A curtain touches a fish exactly when its line meets that fish's circle. If it doesn't, every whole-numbered point of the circle is on one side. | board.stet, curtain.stet |
+| Any arrangement that meets the conditions wins. | A board is won exactly when the kinds are apart, all mates are together and, if the round asks, the groups are equal. A curtain that's clear of the fish doesn't slip, and the board accepts any arrangement of them, up to the number provided. | conditions.stet, board.stet, handling.stet |
 | Each school can be separated with the curtains provided. | Every puzzle holds a solution, and laying it on the board wins. | puzzle.stet, board.stet |
+| The count agrees with the win. | A compartment is mixed exactly when it has two kinds or more, and each mated pair is listed once. The three conditions are met exactly when no compartment is mixed, no listed pair is divided, and the compartments' counts are the same. | census.stet, fish.stet, agreement.stet |
+| A move changes only its own curtain. | A new board has no curtains. Laying, moving or removing one leaves the fish and the other curtains as they were. | board.stet |
+| A slip keeps the player's sorting if it can. | Of the lanes that are tried, a curtain takes a clear one that changes the fewest fish's sides. It's refused only if none of them is clear. | handling.stet |
 
-The last rule is checked each time that a puzzle is made: the hatchery proposes schools until one passes. That it finds one is only tested, on the twelve rounds and 800 schools of open water.
+Where the proofs stop:
+
+- That a school can be separated is checked at run time, whenever a puzzle is made: the hatchery proposes schools until one passes. That it finds one is only tested, on the twelve rounds and 800 schools of open water.
+- Which lanes a slip tries, and that the nearest come first, is only tested.
+- Nothing is proved about the page that passes the player's moves to the board, or draws the answers.
 
 ## What's only tested
 
-- The tints, tags and slate, which page tests read back and compare with answers that were worked out by hand.
-- Turning a mouse, fingers or keys into a curtain, interrupted moves, and finding a gap to slip into.
-- Hints, Undo, saving, the layout on a phone, and where the groups swim to. The timing of the animations was only looked at.
+- **The drawing,** as Chromium lays it out, with the water both flat and on end. Each fish is inside its circle, each curtain runs through its floats and right across the water, and the tints, tags, hearts and hints are where they belong. These tests measure shapes and boxes, and not pixels.
+- **Mixed play.** Three seeded runs of forty moves mix drags, keys, Undo, Redo, reloads and turning the window, and each has to end in a win. Two more tests interrupt a held curtain in each way, and reload after each kind of change. After every step, the curtains have to match a plain model, and a referee works out from them what the tints, tags, hearts and slate should show, and whether the round is won. The model takes a held curtain's place from the screen, and a slip from `settled`.
+- Turning a mouse, fingers or keys into a curtain, in both layouts, against answers that were worked out by hand.
+- Hints, pearls, saving, and where the groups swim to. The timing of the animations was only looked at.
 - That all twelve rounds can be won by dragging on the page.
 
 A round is hatched from its seed, so a change to hatchery.stet or scatter.stet changes the rounds, and the tests that name their fish.
