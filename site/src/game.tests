@@ -41,6 +41,39 @@ test "two tabs keep each other's wins" {
   expect one.texts(css(".round.solved")) == ["1", "2"]
 }
 
+test "a look at another round doesn't cost the board" {
+  tab = open_round(2)
+  tab.click("Add")
+  tab.click("Round 3")
+  tab.click("Round 2")
+  expect curtain_count(tab) == 1 and handles(tab, 1) == [500, 180, 500, 480]
+}
+
+test "playing in a second tab doesn't cost the first its board" {
+  one = open_round(2)
+  one.click("Add")
+  open_round(3).click("Add")
+  one.reload()
+  one.click("Round 2")
+  expect curtain_count(one) == 1 and handles(one, 1) == [500, 180, 500, 480]
+}
+
+test "a hint still costs the pearl after a look at another round" {
+  tab = open_tab("/")
+  for button in ["Hint", "Round 2", "Round 1"] { tab.click(button) }
+  solve(tab, Round.jetty.puzzle())
+  expect tab.name_of(css(".round.solved")) == "Round 1, solved"
+}
+
+test "a hint in one tab costs the pearl in another" {
+  (one, other) = (open_tab("/"), open_tab("/"))
+  one.click("Hint")
+  solve(other, Round.jetty.puzzle())
+  wait(3s)
+  expect other.name_of(css(".round.solved")) == "Round 1, solved"
+  expect other.is_visible("Next round") and not other.is_visible("A pearl, for needing no hints")
+}
+
 test "a save can't put a curtain on a fish, or add extra ones" {
   curtains: List<Curtain> = [upright(547), upright(470), upright(720), upright(20)]
   tab = open_blank_tab()
