@@ -28,6 +28,7 @@ type Step =
   | reload
   | turn_the_window
   | next_round
+  | look_away
 
 type Hand = empty | pointer | keys
 
@@ -109,9 +110,18 @@ fn Session.perform(edit self, step: Step) {
     }
     :next_round => {
       @start(@round.next() else :jetty)
-      @tab.press_in(css(".round:nth-child({@round.number()})"), "enter")
+      @choose(@round)
+    }
+    :look_away => {
+      @choose(@round.next() else :jetty)
+      @choose(@round)
+      if @is_won() { @start(@round) } else { @forget_moves() }
     }
   }
+}
+
+fn Session.choose(self, round: Round) {
+  @tab.press_in(css(".round:nth-child({round.number()})"), "enter")
 }
 
 // Returns whether the board is open to change.
@@ -209,7 +219,8 @@ fn Session.any_move(self, edit rng: Rng) -> List<Step> {
     16 | 17 => [:undo]
     18 => [:undo, :undo, :redo]
     19 => [:redo]
-    20 | 21 => [:reload]
+    20 => [:reload]
+    21 => [:reload, :look_away]
     22 => [:turn_the_window]
     23 | 24 => [[Step.escape, :hint, :pause, :clear, :next_round][rng.below(5)]]
     else => @way_to_win()
@@ -275,7 +286,7 @@ test "no step leaves a held curtain resting on a fish" {
   var session = Session(:wide, :sand_flats)
   for step in [
     Step.release, :nudge("e", 1), :pause, :escape, :add, :remove, :undo, :redo, :clear, :hint,
-    :reload, :turn_the_window, :next_round,
+    :reload, :turn_the_window, :look_away, :next_round,
   ] {
     session.play([:add, onto_a_fish])
     expect session.tab.is_visible(css(".startle"))
