@@ -6,28 +6,32 @@ import ./advice { next_hint }
 import ./board { Board }
 import ./curtain { Curtain }
 import ./handling { settled }
-import ./logbook { Bookmark, Logbook }
+import ./logbook { Attempt, Bookmark, Logbook }
 import ./stage { Stage }
 
 live saved_logbook = storage.slot("logbook", Logbook {})
 live bookmark = storage.slot("bookmark", Bookmark {})
 
-// The bookmark is only read as the page opens, so each tab can play a round of its own.
+// These don't follow the bookmark, so each tab can play a round of its own.
 pub var stage = @bookmark.value.stage
-pub var board = @bookmark.value.board()
-pub var hints = @bookmark.value.hints.filter(hint => @board.puzzle.solution.has(hint))
+pub var board = @bookmark.value.attempt_at(@stage).board()
+pub var hints = saved_hints()
 pub var history = undo.History<Board>.new(max_steps: 200)
 
 pub live logbook = @saved_logbook.value
 pub live school = @board.puzzle.school
 pub live is_won = @board.is_won()
 
+// A school that was left unfinished is taken up where it was left.
 pub fn start(next: Stage) {
   @stage = next
-  @board = Board(next.puzzle())
-  @hints = []
+  @board = @bookmark.change(it => it.turn_to(next)).board()
+  @hints = saved_hints()
   @history.clear()
-  save()
+}
+
+fn saved_hints() -> List<Curtain> {
+  @bookmark.value.attempt_at(@stage).hints.filter(hint => @board.puzzle.solution.has(hint))
 }
 
 // Moves the curtain in this slot, or lays a new one if the slot is past the last. Returns false if
@@ -69,11 +73,14 @@ pub fn show_hint() {
 }
 
 fn save() {
-  if not @is_won {
-    return @bookmark.set(Bookmark { stage: @stage, curtains: @board.curtains, hints: @hints })
-  }
+  // A hint that was shown in another tab counts here too.
+  @bookmark.read_again()
+  @hints += saved_hints().filter(hint => not @hints.has(hint))
+
+  attempt = Attempt { stage: @stage, curtains: @board.curtains, hints: @hints }
+  if not @is_won { return @bookmark.change(it => it.keep(attempt)) }
 
   used_hints = not @hints.is_empty()
   if @stage is :round(round) { @saved_logbook.change(it => it.record(round, used_hints)) }
-  @bookmark.set(Bookmark.after_winning(@stage))
+  @bookmark.change(it => it.finish(attempt.stage))
 }

@@ -74,6 +74,34 @@ test "a hint in one tab costs the pearl in another" {
   expect other.is_visible("Next round") and not other.is_visible("A pearl, for needing no hints")
 }
 
+test "winning a round leaves the next one as it was" {
+  tab = open_round(2)
+  for button in ["Add", "Round 1"] { tab.click(button) }
+  solve(tab, Round.jetty.puzzle())
+  tab.reload()
+  expect tab.is_visible("Sand flats") and handles(tab, 1) == [500, 180, 500, 480]
+}
+
+test "boards outlast a change of round even if the browser can't save them" {
+  tab = open_round(2)
+  tab.set_storage_full(true)
+  for button in ["Add", "Round 3", "Add", "Round 2"] { tab.click(button) }
+  expect handles(tab, 1) == [500, 180, 500, 480]
+}
+
+test "a save that has nothing set aside is read, and its board is kept" {
+  curtain = `{"from":{"x":470,"y":200},"to":{"x":470,"y":400}}`
+  tab = open_blank_tab()
+  tab.store(
+    :local,
+    "bookmark",
+    `{"stage":{"round":"sand_flats"},"hints":[],"curtains":[` + curtain + `]}`,
+  )
+  tab.visit("/")
+  for button in ["Round 3", "Round 2"] { tab.click(button) }
+  expect handles(tab, 1) == [470, 200, 470, 400]
+}
+
 test "a save can't put a curtain on a fish, or add extra ones" {
   curtains: List<Curtain> = [upright(547), upright(470), upright(720), upright(20)]
   tab = open_blank_tab()

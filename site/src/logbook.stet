@@ -21,23 +21,62 @@ pub fn Logbook.record(edit self, round: Round, used_hints: Bool) {
   if not used_hints and not @pearls.has(round) { @pearls.push(round) }
 }
 
-// Where the player left off.
+// How far the player has got with one school.
+pub data Attempt { stage: Stage, curtains: List<Curtain> = [], hints: List<Curtain> = [] }
+
+// The curtains are laid afresh, so that a stale or edited save can't break the board's rules.
+pub fn Attempt.board(self) -> Board { Board.with_curtains(@stage.puzzle(), @curtains) }
+
+// The attempt where the player left off, and the others that aren't finished, latest first.
 pub data Bookmark {
   stage: Stage = :round(:jetty),
   curtains: List<Curtain> = [],
   hints: List<Curtain> = [],
+  set_aside: List<Attempt> = [],
 }
 
 pub Bookmark is Json
 
-// The curtains are laid afresh, so that a stale or edited save can't break the board's rules.
-pub fn Bookmark.board(self) -> Board { Board.with_curtains(@stage.puzzle(), @curtains) }
+pub fn Bookmark.attempt_at(self, stage: Stage) -> Attempt {
+  claim result.stage == stage
 
-// A solved school has swum off, so the next visit starts with the next round, if there is one.
-pub fn Bookmark.after_winning(stage: Stage) -> Bookmark {
-  if stage is :round(round) and round.next() is some(next) {
-    return Bookmark { stage: :round(next) }
+  if stage == @stage { return Attempt { stage, curtains: @curtains, hints: @hints } }
+  @set_aside.first_where(it => it.stage == stage) else Attempt { stage }
+}
+
+pub fn Bookmark.keep(edit self, attempt: Attempt) {
+  claim @stage == attempt.stage and @attempt_at(attempt.stage) == attempt
+
+  // Playing one school never loses what was done in another.
+  claim every other: Stage {
+    other == attempt.stage or @attempt_at(other) == old @attempt_at(other)
   }
 
-  Bookmark { stage }
+  last = @attempt_at(@stage)
+  @set_aside.retain(it => it.stage != last.stage and it.stage != attempt.stage)
+  is_begun = last != Attempt { stage: last.stage }
+  if is_begun and last.stage != attempt.stage { @set_aside.insert(0, last) }
+  @stage = attempt.stage
+  @curtains = attempt.curtains
+  @hints = attempt.hints
+}
+
+pub fn Bookmark.turn_to(edit self, stage: Stage) -> Attempt {
+  claim @stage == stage and result == old @attempt_at(stage)
+  claim every any_stage: Stage { @attempt_at(any_stage) == old @attempt_at(any_stage) }
+
+  attempt = @attempt_at(stage)
+  @keep(attempt)
+  attempt
+}
+
+// A solved school has swum off, so the next visit starts with the next round, if there is one.
+pub fn Bookmark.finish(edit self, stage: Stage) {
+  claim @attempt_at(stage) == Attempt { stage }
+  claim every other: Stage {
+    other == stage or @attempt_at(other) == old @attempt_at(other)
+  }
+
+  @keep(Attempt { stage })
+  if stage is :round(round) and round.next() is some(next) { _ = @turn_to(:round(next)) }
 }

@@ -1,13 +1,18 @@
 // Two tabs wander between schools. Whichever arrives at one has to find it as it was last played.
+import random { Rng }
 import test_tabs { BrowserTab, css }
 
 import ./player { curtain_count, handles, open_round }
 
 with test_tabs
 
+type Step = add | remove | undo | hint | reload | go_to(Int)
+
 // Add can't win any of these rounds.
-type RoundNumber = Int where 2 <= it <= 4
-type Step = add | remove | undo | hint | reload | go_to(RoundNumber)
+fn any_step(edit rng: Rng) -> Step {
+  steps = [Step.add, :add, :remove, :undo, :hint, :reload, :go_to(2), :go_to(3), :go_to(4)]
+  steps[rng.below(steps.size)]
+}
 
 data Sight { floats: List<List<Int>> = [], hints: Int = 0 }
 
@@ -29,12 +34,13 @@ fn perform(tab: BrowserTab, step: Step) {
   }
 }
 
-test "no curtain or hint is lost, wherever two tabs go" (steps: List<(Bool, Step)>) {
+test "no curtain or hint is lost, wherever two tabs go" {
   set_time_limit(3m)
   (one, other) = (open_round(2), open_round(3))
-  var played = Map<Text, Sight>()
-  for (is_first, step) in steps {
-    tab = if is_first { one } else { other }
+  var played = Map<Text, Sight>(), rng = random.new(each(1, 2))
+  for _ in 0..80 {
+    (tab, step) = ([one, other][rng.below(2)], any_step(edit rng))
+    Log.line("{step} in tab {tab.number}")
     (old_title, old_sight) = (title_of(tab), sight_of(tab))
     perform(tab, step)
     (title, sight) = (title_of(tab), sight_of(tab))
