@@ -1,6 +1,6 @@
 # Part the School
 
-A diver wants to count a jumbled school of snapper, wrasse and bream. Lay a few straight curtains of bubbles across the water, so that every compartment holds only one kind. There are twelve rounds, of which the later ones want equal head counts or have mated pairs. Open water makes new schools to order.
+A diver wants to count a jumbled school of snapper, wrasse and bream. Lay a few straight curtains of bubbles across the water, so that every compartment holds only one kind. There are twelve rounds, of which the later ones want equal head counts or have mated pairs. Open water makes new schools to order, and lists those that were left unfinished.
 
 - Drag across the water to lay a curtain. Slide it by its bubbles, swing it by either float, or slide it out of the water to take it back.
 - With a keyboard, N adds a curtain, Tab picks one, the arrows slide it, and Q and E turn it. The ? button lists the rest.

@@ -19,6 +19,7 @@ pub var hints = saved_hints()
 pub var history = undo.History<Board>.new(max_steps: 200)
 
 pub live logbook = @saved_logbook.value
+pub live unfinished = @bookmark.value.unfinished()
 pub live school = @board.puzzle.school
 pub live is_won = @board.is_won()
 

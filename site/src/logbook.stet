@@ -24,6 +24,8 @@ pub fn Logbook.record(edit self, round: Round, used_hints: Bool) {
 // How far the player has got with one school.
 pub data Attempt { stage: Stage, curtains: List<Curtain> = [], hints: List<Curtain> = [] }
 
+fn Attempt.is_begun(self) -> Bool { not (@curtains.is_empty() and @hints.is_empty()) }
+
 // The curtains are laid afresh, so that a stale or edited save can't break the board's rules.
 pub fn Attempt.board(self) -> Board { Board.with_curtains(@stage.puzzle(), @curtains) }
 
@@ -44,6 +46,13 @@ pub fn Bookmark.attempt_at(self, stage: Stage) -> Attempt {
   @set_aside.first_where(it => it.stage == stage) else Attempt { stage }
 }
 
+pub fn Bookmark.unfinished(self) -> List<Stage> {
+  claim every stage: Stage { result.has(stage) == @attempt_at(stage).is_begun() }
+
+  stages = [@stage].list() + @set_aside.map(it => it.stage)
+  stages.filter(stage => @attempt_at(stage).is_begun())
+}
+
 pub fn Bookmark.keep(edit self, attempt: Attempt) {
   claim @stage == attempt.stage and @attempt_at(attempt.stage) == attempt
 
@@ -54,8 +63,7 @@ pub fn Bookmark.keep(edit self, attempt: Attempt) {
 
   last = @attempt_at(@stage)
   @set_aside.retain(it => it.stage != last.stage and it.stage != attempt.stage)
-  is_begun = last != Attempt { stage: last.stage }
-  if is_begun and last.stage != attempt.stage { @set_aside.insert(0, last) }
+  if last.is_begun() and last.stage != attempt.stage { @set_aside.insert(0, last) }
   @stage = attempt.stage
   @curtains = attempt.curtains
   @hints = attempt.hints

@@ -3,7 +3,7 @@ import widgets/dialog
 
 import ./commands
 import ./game
-import ./stage { Wishes }
+import ./stage { Stage, Wishes }
 
 pub view OpenWater() {
   var is_asking = false
@@ -12,6 +12,11 @@ pub view OpenWater() {
   fn dive() {
     @is_asking = false
     commands.find_school(@wishes)
+  }
+
+  fn return_to(stage: Stage) {
+    @is_asking = false
+    commands.go_to(stage)
   }
 
   <button
@@ -47,7 +52,22 @@ pub view OpenWater() {
           <button type="button" on.click={@is_asking = false}>"Cancel"</button>
           <button class="primary">"Find a school"</button>
         </footer>
+        <UnfinishedSchools on.choose={return_to(value)}/>
       </form>
     </dialog.Dialog>
+  }
+}
+
+view UnfinishedSchools(on.choose: Stage) {
+  live schools = game.unfinished.filter(stage => stage is :open_water(_, _) and stage != game.stage)
+
+  if not @schools.is_empty() {
+    <p>"Or go back to one that you haven't finished:"</p>
+    <div class="unfinished">
+      for i, stage in @schools key i {
+        :open_water(_, seed) = stage else continue
+        <button type="button" on.click={on.choose(stage)}>"No. {seed}"</button>
+      }
+    </div>
   }
 }

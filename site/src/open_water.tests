@@ -39,6 +39,29 @@ test "a reload keeps a school in open water, and its curtains" {
     == before
 }
 
+test "each school that was begun and left is offered again, until it's won" {
+  tab = open_tab("/")
+  var numbers = List<Int>()
+  for tool in ["Add", "Hint", ""] {
+    for button in ["Open water", "Find a school"] { tab.click(button) }
+    if tool != "" { tab.click(tool) }
+    numbers.push(school_number(tab))
+  }
+
+  tab.click("Round 2")
+  tab.click("Add")
+  tab.click("Round 3")
+  tab.reload()
+  tab.click("Open water")
+  expect tab.texts(css(".unfinished button")) == ["No. {numbers[1]}", "No. {numbers[0]}"]
+  tab.click("No. {numbers[0]}")
+  expect school_number(tab) == numbers[0] and tab.texts(css(".supply")) == ["2 of 3 curtains left"]
+  tab.click("Clear")
+  solve(tab, Stage.open_water(Wishes {}, numbers[0]).puzzle())
+  for button in ["Round 2", "Open water"] { tab.click(button) }
+  expect tab.texts(css(".unfinished button")) == ["No. {numbers[1]}"]
+}
+
 test "canceling the form leaves the round as it was" {
   tab = open_tab("/")
   tab.click("Add")
