@@ -99,3 +99,28 @@ test "tabbing to another curtain in the middle of a move keeps that move" {
   wait(2s)
   expect handles(tab, 1) == [462, 100, 462, 500] and handles(tab, 2) == [728, 100, 728, 500]
 }
+
+test "a move by the keys outlasts leaving the window, or a reload" {
+  tab = open_round(2)
+  tab.press("n")
+  press_times(tab, "left", 3)
+  if each(false, true) {
+    tab.reload()
+  } else {
+    tab.hide()
+    tab.show()
+  }
+
+  expect handles(tab, 1) == [476, 180, 476, 480]
+}
+
+test "a win by the keys counts, even if the player doesn't wait for it" {
+  tab = open_tab("/")
+  for (key, times) in [("n", 1), ("q", 30), ("left", 2), ("down", 3)] {
+    press_times(tab, key, times)
+  }
+
+  tab.click(each("Round 2", "Hint"))
+  wait(2s)
+  expect tab.name_of(css(".round:first-child")) == "Round 1, solved with a pearl"
+}
