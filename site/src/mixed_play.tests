@@ -26,6 +26,7 @@ type Step =
   | clear
   | hint
   | reload
+  | leave_the_window
   | turn_the_window
   | next_round
   | look_away
@@ -65,7 +66,12 @@ fn Session.play(edit self, steps: [Step]) {
 }
 
 fn Session.perform(edit self, step: Step) {
-  if step is :add | :remove | :undo | :redo { @empty_hand() }
+  // Any step that isn't named here has to keep a move by the keys, and drop a drag.
+  match step {
+    :hold(_, _) | :release | :nudge(_, _) | :pause | :escape | :clear | :turn_the_window => {}
+    :hint => if @hand == :keys { @let_go() }
+    else => @empty_hand()
+  }
 
   match step {
     :hold(from, to) => @hold(from, to)
@@ -102,6 +108,10 @@ fn Session.perform(edit self, step: Step) {
     :reload => {
       @tab.reload()
       if @is_won() { @start(@round.next() else @round) } else { @forget_moves() }
+    }
+    :leave_the_window => {
+      @tab.hide()
+      @tab.show()
     }
     :turn_the_window => {
       @release()
@@ -213,7 +223,7 @@ fn Session.any_move(self, edit rng: Rng) -> List<Step> {
     0..=5 => [@any_hold(edit rng), :release]
     6..=8 => [@any_hold(edit rng)]
     9..=11 => [any_nudge(edit rng)]
-    12 => [any_nudge(edit rng), :pause]
+    12 => [any_nudge(edit rng), [Step.pause, :leave_the_window, :look_away][rng.below(3)]]
     13 | 14 => [:add]
     15 => [:remove]
     16 | 17 => [:undo]
@@ -278,19 +288,30 @@ test "the rules hold through mixed play with mates and equal head counts" {
   play_at_random(:wide, :wreck, 3)
 }
 
+const interruptions: List<Step> = [
+  :release, :nudge("e", 1), :pause, :escape, :add, :remove, :undo, :redo, :clear, :hint, :reload,
+  :leave_the_window, :turn_the_window, :look_away, :next_round,
+]
+
 test "no step leaves a held curtain resting on a fish" {
   set_time_limit(5m)
 
   // In round 2, Add lays a curtain down x = 500, and either of these takes it onto a fish.
   onto_a_fish = each(Step.hold(vec2(500.0, 330.0), vec2(540.0, 330.0)), Step.nudge("right", 5))
   var session = Session(:wide, :sand_flats)
-  for step in [
-    Step.release, :nudge("e", 1), :pause, :escape, :add, :remove, :undo, :redo, :clear, :hint,
-    :reload, :turn_the_window, :look_away, :next_round,
-  ] {
+  for step in interruptions {
     session.play([:add, onto_a_fish])
     expect session.tab.is_visible(css(".startle"))
     session.play([step, :release, :pause, :clear])
+    if session.layout == :tall { session.play([:turn_the_window]) }
+  }
+}
+
+test "no step loses a move by the keys, unless it's meant to take the move back" {
+  set_time_limit(5m)
+  var session = Session(:wide, :sand_flats)
+  for step in interruptions {
+    session.play([:add, :nudge("left", 3), step, :pause, :clear])
     if session.layout == :tall { session.play([:turn_the_window]) }
   }
 }
