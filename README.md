@@ -17,7 +17,7 @@ It's HTML and SVG, written in Stet, whose pages are experimental. It has only be
 
 - An empty compartment doesn't count, even for equal head counts. One kind may fill several compartments, and curtains may be left over.
 - A fish is a circle round its drawing, and a curtain is the line down the middle of its bubbles.
-- A curtain may cross fish while it's held. If it's let go on one, it slips into a gap nearby, crossing as few fish as it can, or else goes back to where it was. The keys let go 1.2 seconds after the last press. Leaving the window, or reloading, puts back a curtain that's still held.
+- A curtain may cross fish while it's held. If it's let go on one, it slips into a gap nearby, crossing as few fish as it can, or else goes back to where it was. The keys let go 1.2 seconds after the last press. Leaving the window or the round, or reloading, keeps a move by the keys, and puts back a curtain that's still being dragged.
 - In a tall, narrow window the water stands on end. The puzzle is the same, and the keys go by the screen.
 - A round is won when the curtains that have been let go meet its conditions. The board is then locked until it's played again.
 - Every round is open from the start. The browser keeps the wins, the pearls, and each unfinished school's curtains and hints. Undo doesn't reach back past a reload or a change of round.

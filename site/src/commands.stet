@@ -56,6 +56,9 @@ pub fn is_available(command: Command) -> Bool {
 pub fn run(command: Command) {
   // The board must never change under a curtain that's being held.
   if command is :add | :remove | :undo | :redo | :clear { hand.empty() }
+
+  // A hint goes by the board, which the keys may have just won.
+  if command == :hint { hand.finish_nudging() }
   if not is_available(command) { return }
 
   match command {
@@ -84,7 +87,7 @@ fn turn(clockwise: F64) {
 }
 
 pub fn go_to(next: Stage) {
-  hand.cancel()
+  hand.empty()
   game.start(next)
 }
 

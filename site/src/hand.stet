@@ -121,6 +121,10 @@ pub action nudge(step: Spot, degrees: F64) {
   }
 
   await sleep(1200ms)
+  finish_nudging()
+}
+
+pub fn finish_nudging() {
   if not @is_dragging { let_go() }
 }
 
@@ -152,10 +156,11 @@ action tell(notice: Text) {
   await sleep(4s)
 }
 
-// A button that's let go in another window is never reported.
-task cancel_on_leaving {
+// A button that's let go in another window is never reported, and a page that's closing can't wait
+// for the keys to let go.
+task empty_on_leaving {
   loop {
-    await Window.wait_for(["blur"])
-    cancel()
+    await Window.wait_for(["blur", "pagehide"])
+    empty()
   }
 }
