@@ -61,6 +61,16 @@ test "Undo takes back a run of keys that hasn't settled yet, and no more" {
   expect handles(tab, 1) == [500, 180, 500, 480]
 }
 
+test "Undo takes back no more than the keys, even if they only bumped a fish" {
+  tab = open_round(2)
+  tab.press("n")
+  press_times(tab, "right", 4)
+  wait(2s)
+  expect handles(tab, 1) == [523, 180, 529, 480]
+  for key in ["right", "ctrl+z"] { tab.press(key) }
+  expect handles(tab, 1) == [523, 180, 529, 480]
+}
+
 test "a key in the middle of a drag ends the drag" {
   (key, curtains_after) = each(("escape", 1), ("ctrl+z", 0), ("delete", 0))
   tab = open_round(2)
