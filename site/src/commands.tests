@@ -1,3 +1,4 @@
+import random
 import test_tabs { BrowserTab, css, open_tab, role, wait }
 
 import ./player { curtain_count, drag, handles, hold, is_solved, open_round }
@@ -69,6 +70,24 @@ test "Undo takes back no more than the keys, even if they only bumped a fish" {
   expect handles(tab, 1) == [523, 180, 529, 480]
   for key in ["right", "ctrl+z"] { tab.press(key) }
   expect handles(tab, 1) == [523, 180, 529, 480]
+}
+
+test "wherever a curtain has come to rest, any run of keys and then Undo leaves it there" {
+  set_time_limit(2m)
+  moves = ["left", "right", "up", "down", "q", "e"]
+  tab = open_round(each(2, 9))
+  tab.press("n")
+  var rng = random.new(1)
+  for _ in 0..10 {
+    press_times(tab, moves[rng.below(moves.size)], rng.between(3, 8))
+    wait(2s)
+    rest = handles(tab, 1)
+    for key in moves {
+      press_times(tab, key, rng.between(1, 2))
+      tab.press("ctrl+z")
+      expect curtain_count(tab) == 1 and handles(tab, 1) == rest
+    }
+  }
 }
 
 test "a key in the middle of a drag ends the drag" {

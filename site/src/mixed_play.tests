@@ -66,6 +66,8 @@ fn Session.play(edit self, steps: [Step]) {
 }
 
 fn Session.perform(edit self, step: Step) {
+  before_the_keys = if @hand == :keys { some(@laid) } else { none }
+
   // Any step that isn't named here has to keep a move by the keys, and drop a drag.
   match step {
     :hold(_, _) | :release | :nudge(_, _) | :pause | :escape | :clear | :turn_the_window => {}
@@ -90,7 +92,7 @@ fn Session.perform(edit self, step: Step) {
     }
     :add => if @press("n") and @laid.size < @puzzle.solution.size { @see_count_change(1) }
     :remove => if @press("delete") and @laid.size > 0 { @see_count_change(-1) }
-    :undo => if @press("ctrl+z") and @past.pop() is some(earlier) {
+    :undo => if @press("ctrl+z") and before_the_keys != @laid and @past.pop() is some(earlier) {
       @future.push(replace(edit @laid, earlier))
     }
     :redo => if @press("ctrl+shift+z") and @future.pop() is some(later) {
