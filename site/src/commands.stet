@@ -54,6 +54,13 @@ pub fn is_available(command: Command) -> Bool {
 }
 
 pub fn run(command: Command) {
+  // A curtain that settles back where it was makes no step, and then Undo's work is already done.
+  if command == :undo and hand.is_nudging {
+    before = copy game.board.curtains
+    hand.finish_nudging()
+    if game.board.curtains == before { return }
+  }
+
   // The board must never change under a curtain that's being held.
   if command is :add | :remove | :undo | :redo | :clear { hand.empty() }
 

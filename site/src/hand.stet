@@ -29,6 +29,7 @@ live drag: Drag? = if @hold?.holder is some(:pointer(it)) { it } else { none }
 
 pub live is_holding = @hold is not none
 pub live is_dragging = @drag is not none
+pub live is_nudging = @is_holding and not @is_dragging
 
 // The curtain that the buttons act on. If that one has gone, it's the last that's still there.
 pub live selected: Size? = if game.board.curtains.is_empty() {
@@ -125,7 +126,7 @@ pub action nudge(step: Spot, degrees: F64) {
 }
 
 pub fn finish_nudging() {
-  if not @is_dragging { let_go() }
+  if @is_nudging { let_go() }
 }
 
 // A move by the keys is kept, but a drag that hasn't been finished is dropped.
