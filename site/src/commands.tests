@@ -153,3 +153,12 @@ test "a win by the keys counts, even if the player doesn't wait for it" {
   wait(2s)
   expect tab.name_of(css(".round:first-child")) == "Round 1, solved with a pearl"
 }
+
+test "the focus goes from a curtain to the one that's added, which the keys now move" {
+  tab = open_round(2)
+  tab.press("n")
+  tab.press_in(css("#curtain-1"), "n")
+  expect tab.is_focused(css("#curtain-2"))
+  for key in ["shift+tab", "left"] { tab.press(key) }
+  expect handles(tab, 1) == [492, 180, 492, 480]
+}
