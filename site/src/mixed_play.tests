@@ -19,6 +19,7 @@ type Step =
   | nudge(key: Text, times: Int)
   | pause
   | escape
+  | focus_the_first
   | add
   | remove
   | undo
@@ -72,6 +73,7 @@ fn Session.perform(edit self, step: Step) {
   match step {
     :hold(_, _) | :release | :nudge(_, _) | :pause | :escape | :clear | :turn_the_window => {}
     :hint => if @hand == :keys { @let_go() }
+    :focus_the_first => @play([:release, :pause])
     else => @empty_hand()
   }
 
@@ -90,6 +92,7 @@ fn Session.perform(edit self, step: Step) {
       @tab.press("escape")
       @hand = :empty
     }
+    :focus_the_first => if @laid.size > 0 and not @is_won() { @tab.focus(css("#curtain-1")) }
     :add => if @press("n") and @laid.size < @puzzle.solution.size { @see_count_change(1) }
     :remove => if @press("delete") and @laid.size > 0 { @see_count_change(-1) }
     :undo => if @press("ctrl+z") and before_the_keys != @laid and @past.pop() is some(earlier) {
@@ -226,7 +229,8 @@ fn Session.any_move(self, edit rng: Rng) -> List<Step> {
     6..=8 => [@any_hold(edit rng)]
     9..=11 => [any_nudge(edit rng)]
     12 => [any_nudge(edit rng), [Step.pause, :leave_the_window, :look_away][rng.below(3)]]
-    13 | 14 => [:add]
+    13 => [:add]
+    14 => [:focus_the_first, :add]
     15 => [:remove]
     16 | 17 => [:undo]
     18 => [:undo, :undo, :redo]
@@ -315,6 +319,16 @@ test "no step loses a move by the keys, unless it's meant to take the move back"
   for step in interruptions {
     session.play([:add, :nudge("left", 3), step, :pause, :clear])
     if session.layout == :tall { session.play([:turn_the_window]) }
+  }
+}
+
+test "no step leaves the focus on one curtain and the keys on another" {
+  set_time_limit(5m)
+  var session = Session(:wide, :coral)
+  for step in interruptions {
+    session.play([:add, :add, :focus_the_first])
+    expect session.tab.count(css(".curtain.selected:focus")) == 1
+    session.play([step, :undo, :clear])
   }
 }
 

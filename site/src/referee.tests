@@ -43,6 +43,9 @@ pub fn Referee.expect_fair_play(self, is_holding: Bool) {
   expect is_holding or touched.is_empty()
   expect @ruler.places(".startle") == touched.map(fish => @on_screen(fish))
 
+  // If a curtain has the focus, it's the one that the keys act on.
+  expect @tab.count(css(".curtain:focus:not(.selected)")) == 0
+
   @expect_slate()
   @expect_tints()
   has_won = not is_holding and meets_conditions(@puzzle, @curtains)
