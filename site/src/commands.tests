@@ -162,3 +162,10 @@ test "the focus goes from a curtain to the one that's added, which the keys now 
   for key in ["shift+tab", "left"] { tab.press(key) }
   expect handles(tab, 1) == [492, 180, 492, 480]
 }
+
+test "the Add button keeps the focus" {
+  tab = open_round(4)
+  tab.press_in("Add", "enter")
+  tab.press("enter")
+  expect curtain_count(tab) == 2 and tab.is_focused("Add")
+}

@@ -5,6 +5,14 @@ import ./hand
 import ./handling { direction_of }
 
 pub view Curtains() {
+  // The focus is only taken from another curtain, so that a button can be pressed again.
+  task move_the_focus {
+    restart on hand.selected
+
+    slot = hand.selected else return
+    if not Window.find(".curtain:focus", "id").is_empty() { Window.focus("curtain-{slot + 1}") }
+  }
+
   <defs>
     <pattern
       id="large-bubbles"

@@ -86,3 +86,14 @@ test "a curtain that's dropped in the thick of the school goes back to where it 
   expect handles(tab, 1) == [100, 20, 900, 20]
   expect tab.is_visible("A curtain can't rest on a fish, and there's no gap there.")
 }
+
+test "a curtain can be dragged while another has the focus" {
+  tab = open_round(2)
+  drag(tab, 100, 480, 300, 480)
+  drag(tab, 470, 100, 470, 400)
+  tab.focus(css("#curtain-1"))
+  tab.finger_down(css("#water"), 470.0, 250.0)
+  tab.finger_move(css("#water"), 720.0, 250.0)
+  tab.finger_up()
+  expect handles(tab, 2) == [720, 100, 720, 400] and tab.is_focused(css("#curtain-2"))
+}
