@@ -56,3 +56,14 @@ test "the screen has each tint over its compartment, and each tag inside it and 
     expect size.x > size.y
   }
 }
+
+test "a tag doesn't hide the heart that shows two fish to be mates" {
+  layout = each(Layout.wide, Layout.tall)
+  tab = open_round(7)
+  drag(tab, 721, 192, 218, 354)
+  drag(tab, 475, 111, 695, 596)
+  tab.resize(layout.window_width, layout.window_height)
+  (halves, faces) = (Ruler(tab).middles(".heart"), Ruler(tab).areas(".tag rect"))
+  expect halves.size == 6 and faces.size == 4
+  expect not faces.any(face => halves.any(half => face.holds(half)))
+}
