@@ -1,5 +1,6 @@
 import ./census { Compartment }
 import ./fish { Kind }
+import ./game
 import ./hand
 import ./outline { outline, tag_spot }
 
@@ -59,7 +60,7 @@ pub view Tags() {
 // A tag has a count for each kind in the compartment, and a tick if there's only one kind.
 view Tag(compartment: Compartment) {
   live kinds = Kind.all.filter(kind => compartment.count_of(kind) > 0)
-  live spot = tag_spot(hand.curtains, compartment)
+  live spot = tag_spot(game.school, hand.curtains, compartment)
   live pitch = if @kinds.any(kind => compartment.count_of(kind) > 9) { 36 } else { 28 }
   live width = @kinds.size * @pitch + if compartment.is_mixed() { 10 } else { 26 }
 

@@ -3,6 +3,7 @@ import vectors { vec2 }
 
 import ./census { Compartment }
 import ./curtain { Curtain, fish_radius, water_height, water_width }
+import ./fish { Fish }
 import ./handling { Spot, signed_distance, spot_of }
 
 const width = F64(water_width)
@@ -41,15 +42,16 @@ pub fn average(spots: [Spot]) -> Spot {
 }
 
 // Where a compartment's tag goes: near its middle, but off its fish and its edges.
-pub fn tag_spot(curtains: [Curtain], compartment: Compartment) -> Spot {
+pub fn tag_spot(school: [Fish], curtains: [Curtain], compartment: Compartment) -> Spot {
   corners = outline(curtains, compartment.sides)
   middle = average(corners)
+  obstacles = school.map(fish => spot_of(fish.at))
   var best = middle
   for share in [0.15, 0.3, 0.45, 0.6, 0.75] {
     for i, corner in corners {
       for rim in [corner, corner.mix(corners[(i + 1) % corners.size], 0.5)] {
         spot = middle.mix(rim, share)
-        if room(curtains, compartment, spot) > room(curtains, compartment, best) { best = spot }
+        if room(curtains, obstacles, spot) > room(curtains, obstacles, best) { best = spot }
       }
     }
   }
@@ -57,12 +59,12 @@ pub fn tag_spot(curtains: [Curtain], compartment: Compartment) -> Spot {
   best
 }
 
-fn room(curtains: [Curtain], compartment: Compartment, spot: Spot) -> F64 {
+fn room(curtains: [Curtain], obstacles: [Spot], spot: Spot) -> F64 {
   var least = ample_room
   for edge in [spot.x, spot.y, width - spot.x, height - spot.y] { least = min(least, edge) }
   for curtain in curtains { least = min(least, signed_distance(curtain, spot).abs()) }
-  for fish in compartment.fish {
-    least = min(least, (spot_of(fish.at) - spot).length() - F64(fish_radius))
+  for obstacle in obstacles {
+    least = min(least, (obstacle - spot).length() - F64(fish_radius))
   }
 
   least

@@ -1,6 +1,11 @@
+import random
+
 import ./census { sides_of, take_census }
 import ./curtain { Point }
+import ./fish { mates_in }
+import ./handling { settled }
 import ./rounds { Round }
+import ./scatter { even_curtains }
 
 fn edges(corners: [Spot]) -> List<(Spot, Spot)> {
   List.filled_by(corners.size, i => (corners[i], corners[(i + 1) % corners.size]))
@@ -28,8 +33,27 @@ test "a point is inside the outline of its own compartment" (
 test "in each solved round, a tag is in its compartment and off the fish" {
   puzzle = Round.all[each(0..12)].puzzle()
   for compartment in take_census(puzzle.school, puzzle.solution) {
-    spot = tag_spot(puzzle.solution, compartment)
+    spot = tag_spot(puzzle.school, puzzle.solution, compartment)
     expect encloses(outline(puzzle.solution, compartment.sides), spot)
     expect puzzle.school.all(fish => (spot_of(fish.at) - spot).length() > 35.0)
+  }
+}
+
+test "however the curtains lie, a tag is in its compartment and off the fish and hearts" {
+  set_time_limit(2m)
+  round = Round.all[each(0..12)]
+  school = round.puzzle().school
+  hearts = mates_in(school).map(((a, b)) => average([spot_of(a.at), spot_of(b.at)]))
+  marks = school.map(fish => spot_of(fish.at)) + hearts
+  var rng = random.new(1)
+  for _ in 0..200 {
+    curtains = even_curtains(edit rng, round.curtains).filter_map(it => settled(school, it))
+    for compartment in take_census(school, curtains) {
+      spot = tag_spot(school, curtains, compartment)
+      expect encloses(outline(curtains, compartment.sides), spot)
+
+      // This is half the width of a tag that has one count.
+      expect marks.all(mark => (mark - spot).length() > 27.0)
+    }
   }
 }
