@@ -3,7 +3,7 @@ import vectors { vec2 }
 
 import ./census { Compartment }
 import ./curtain { Curtain, fish_radius, water_height, water_width }
-import ./fish { Fish }
+import ./fish { Fish, mates_in }
 import ./handling { Spot, signed_distance, spot_of }
 
 const width = F64(water_width)
@@ -41,11 +41,12 @@ pub fn average(spots: [Spot]) -> Spot {
   vec2(spots.sum(spot => spot.x), spots.sum(spot => spot.y)) / F64(spots.size)
 }
 
-// Where a compartment's tag goes: near its middle, but off its fish and its edges.
+// Where a compartment's tag goes: near its middle, but off its edges, the fish and their hearts.
 pub fn tag_spot(school: [Fish], curtains: [Curtain], compartment: Compartment) -> Spot {
   corners = outline(curtains, compartment.sides)
   middle = average(corners)
-  obstacles = school.map(fish => spot_of(fish.at))
+  hearts = mates_in(school).map(((a, b)) => spot_of(a.at).mix(spot_of(b.at), 0.5))
+  obstacles = school.map(fish => spot_of(fish.at)) + hearts
   var best = middle
   for share in [0.15, 0.3, 0.45, 0.6, 0.75] {
     for i, corner in corners {
