@@ -34,7 +34,13 @@ pub proof fn a_curtain_is_the_line_through_its_handles(curtain: Curtain, point: 
   claim Curtain { from: curtain.to, to: curtain.from }.offset(point) == -curtain.offset(point)
 }
 
-pub fn Curtain.side_of(self, point: Point) -> Bool { @offset(point) > 0 }
+pub fn Curtain.side_of(self, point: Point) -> Bool {
+  // Seen from one side, the second handle is clockwise of the first, and from the other it isn't.
+  claim result
+    == ((@from.x - point.x) * (@to.y - point.y) > (@from.y - point.y) * (@to.x - point.x))
+
+  @offset(point) > 0
+}
 
 pub fn Curtain.comes_within(self, distance: u8, point: Point) -> Bool {
   @offset(point) * @offset(point) <= Int(distance) * distance * @to.squared_distance(@from)

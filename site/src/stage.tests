@@ -1,5 +1,6 @@
 import ./board { Board }
 import ./fish { mates_in }
+import ./handling { curtain_through, spot_of }
 
 test "every wish hatches a mixed school that can be won" {
   set_time_limit(2m)
@@ -15,5 +16,8 @@ test "every wish hatches a mixed school that can be won" {
     expect (puzzle.head_counts == :equal) == wishes.wants_equal_counts
     expect mates_in(puzzle.school).is_empty() != wishes.wants_mates
     expect not Board(puzzle).is_won() and Board.solved(puzzle).is_won()
+
+    // A Puzzle's claims would allow a solution that no drag can lay.
+    expect puzzle.solution.all(it => curtain_through(spot_of(it.from), spot_of(it.to)) == it)
   }
 }
