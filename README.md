@@ -13,6 +13,13 @@ It's HTML and SVG, written in Stet, whose pages are experimental. It has only be
     stet prove
     stet release        # writes the site to site/dist
 
+## Questions for the owner
+
+- **Should a slip be able to win?** A curtain that's let go on the wrong side of a fish's middle may slip across that fish, and so win. It could go back instead, which would refuse more drops.
+- **Should a hint cost the pearl for good?** It counts until the round is won, so "Play again" and the same curtains then earn the pearl. Otherwise one hint would put that pearl out of reach.
+- **Should the keys wait for Enter?** They let go after 1.2 seconds, so someone who presses more slowly than that, and can't hold a key down, can't take a curtain across a fish. Waiting for Enter would let a curtain hang over a fish for as long as the player left it.
+- **Are equal head counts per compartment?** They are here, among those that have fish. The round could also demand that none be empty, which today's schools aren't made for.
+
 ## Where the brief was silent
 
 - An empty compartment doesn't count, even for equal head counts. One kind may fill several compartments, and curtains may be left over.
@@ -29,25 +36,28 @@ These are proved for every school and every arrangement. They're about calls tha
 
 | Rule | What's proved | In site/src |
 |-|-|-|
-| Every fish is counted in exactly one compartment. | Each fish is in one compartment's list and in no other. A list has just the fish that no curtain divides. The counts add up to the school, both in all and for each kind. | census.stet |
+| Every fish is counted in exactly one compartment. | Each fish is in one compartment's list and in no other. A list has just the fish that no curtain divides. The counts add up to the school, both in all and for each kind. | census.stet, curtain.stet |
 | A curtain can't be left resting on a fish. | No board has a curtain that touches a fish, or more curtains than were provided. A curtain touches a fish exactly when its line meets that fish's circle. If it doesn't, every whole-numbered point of the circle is on one side. | board.stet, curtain.stet |
 | Any arrangement that meets the conditions wins. | A board is won exactly when the kinds are apart, all mates are together and, if the round asks, the groups are equal. A curtain that's clear of the fish doesn't slip, and the board accepts any arrangement of them, up to the number provided. | conditions.stet, board.stet, handling.stet |
 | Each school can be separated with the curtains provided. | Every puzzle holds a solution, and laying it on the board wins. | puzzle.stet, board.stet |
 | The count agrees with the win. | A compartment is mixed exactly when it has two kinds or more, and each mated pair is listed once. The three conditions are met exactly when no compartment is mixed, no listed pair is divided, and the compartments' counts are the same. | census.stet, fish.stet, agreement.stet |
 | A move changes only its own curtain. | A new board has no curtains. Laying, moving or removing one leaves the fish and the other curtains as they were. | board.stet |
 | A slip keeps the player's sorting if it can. | Of the lanes that are tried, a curtain takes a clear one that changes the fewest fish's sides. It's refused only if none of them is clear. | handling.stet |
+| Playing one school costs nothing in another. | The bookmark gives back the curtains and hints that it was given for a school. Saving, turning to or finishing one leaves every other as it was. Recording a win takes away no win or pearl. | logbook.stet |
 
 Where the proofs stop:
 
-- That a school can be separated is checked at run time, whenever a puzzle is made: the hatchery proposes schools until one passes. That it finds one is only tested, on the twelve rounds and 800 schools of open water.
+- That a school can be separated is checked at run time, whenever a puzzle is made: the hatchery proposes schools until one passes. That it finds one, that the school starts out mixed, and that drags can lay its solution are only tested, on the twelve rounds and 800 schools of open water.
 - Which lanes a slip tries, and that the nearest come first, is only tested.
-- Nothing is proved about the page that passes the player's moves to the board, or draws the answers.
+- Nothing is proved about the page that passes the player's moves to the board, saves them, or draws the answers.
 
 ## What's only tested
 
 - **The drawing,** as Chromium lays it out, with the water both flat and on end. Each fish is inside its circle, each curtain runs through its floats and right across the water, and the tints, tags, hearts and hints are where they belong. These tests measure shapes and boxes, and not pixels.
-- **Mixed play.** Three seeded runs of forty moves mix drags, keys, Undo, Redo, reloads and turning the window, and each has to end in a win. Two more tests interrupt a held curtain in each way, and reload after each kind of change. After every step, the curtains have to match a plain model, and a referee works out from them what the tints, tags, hearts and slate should show, and whether the round is won. The model takes a held curtain's place from the screen, and a slip from `settled`.
+- **Mixed play.** Three seeded runs of forty moves mix drags, keys, Undo, Redo, reloads, looking at another round, and leaving or turning the window, and each has to end in a win. Four more tests try each kind of step on a curtain that's held or has the focus, and reload after each kind of change. After every step, the curtains have to match a plain model, and a referee works out from them what the tints, tags, hearts and slate should show, and whether the round is won. The model takes a held curtain's place from the screen, and a slip from `settled`.
 - Turning a mouse, fingers or keys into a curtain, in both layouts, against answers that were worked out by hand.
+- That two tabs lose no curtain or hint as they move between rounds, in two seeded runs of eighty steps.
+- That a tag's middle keeps off the fish and hearts, in 2,400 arrangements. In a tight compartment, its ends may still overlap one.
 - Hints, pearls, saving, and where the groups swim to. The timing of the animations was only looked at.
 - That all twelve rounds can be won by dragging on the page.
 
