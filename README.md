@@ -13,20 +13,14 @@ It's HTML and SVG, written in Stet, whose pages are experimental. It has only be
     stet prove
     stet release        # writes the site to site/dist
 
-## Questions for the owner
-
-- **Should a slip be able to win?** A curtain that's let go on the wrong side of a fish's middle may slip across that fish, and so win. It could go back instead, which would refuse more drops.
-- **Should a hint cost the pearl for good?** It counts until the round is won, so "Play again" and the same curtains then earn the pearl. Otherwise one hint would put that pearl out of reach.
-- **Should the keys wait for Enter?** They let go after 1.2 seconds, so someone who presses more slowly than that, and can't hold a key down, can't take a curtain across a fish. Waiting for Enter would let a curtain hang over a fish for as long as the player left it.
-- **Are equal head counts per compartment?** They are here, among those that have fish. The round could also demand that none be empty, which today's schools aren't made for.
-
 ## Where the brief was silent
 
-- An empty compartment doesn't count, even for equal head counts. One kind may fill several compartments, and curtains may be left over.
+- Equal head counts are per compartment. An empty compartment doesn't count, for that or any other condition. One kind may fill several compartments, and curtains may be left over.
 - A fish is a circle round its drawing, and a curtain is the line down the middle of its bubbles.
 - A curtain may cross fish while it's held. If it's let go on one, it slips into a gap nearby, crossing as few fish as it can, or else goes back to where it was. The keys let go 1.2 seconds after the last press. Leaving the window or the round, or reloading, keeps a move by the keys, and puts back a curtain that's still being dragged.
 - In a tall, narrow window the water stands on end. The puzzle is the same, and the keys go by the screen.
-- A round is won when the curtains that have been let go meet its conditions. The board is then locked until it's played again.
+- A round is won when the curtains that have been let go meet its conditions, even if it was a slip that put one there. The board is then locked until it's played again.
+- A hint counts until its round is won, so playing the round again with no hint earns the pearl.
 - Every round is open from the start. The browser keeps the wins, the pearls, and each unfinished school's curtains and hints. Undo doesn't reach back past a reload or a change of round.
 - If two tabs play the same school, the curtains of the one that played last are kept, and a hint in either counts in both.
 
