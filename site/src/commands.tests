@@ -1,12 +1,20 @@
 import random
 import test_tabs { BrowserTab, css, open_tab, role, wait }
 
-import ./player { curtain_count, drag, handles, hold, is_solved, open_round }
+import ./player { curtain_count, drag, handles, hold, is_solved, open_round, tags }
 
 with test_tabs
 
 fn press_times(tab: BrowserTab, key: Str, times: Int) {
   for _ in 0..times { tab.press(key) }
+}
+
+fn press_slowly(tab: BrowserTab, key: Str, times: Int) {
+  for _ in 0..times {
+    tab.press(key)
+    wait(2s)
+    expect tab.count(css(".startle")) == 0
+  }
 }
 
 test "a round can be won with the keyboard alone" {
@@ -168,4 +176,43 @@ test "the Add button keeps the focus" {
   tab.press_in("Add", "enter")
   tab.press("enter")
   expect curtain_count(tab) == 2 and tab.is_focused("Add")
+}
+
+test "slow presses slide a curtain past the fish" {
+  tab = open_round(1)
+  tab.press("n")
+  press_slowly(tab, "right", 14)
+  expect handles(tab, 1) == [612, 180, 612, 480]
+  expect tags(tab).sorted() == ["6 wrasse", "9 snapper, 3 wrasse"]
+}
+
+test "slow presses turn a curtain past the fish" {
+  tab = open_round(2)
+  tab.press("n")
+  press_slowly(tab, "e", 21)
+  expect handles(tab, 1) == [592, 211, 428, 462]
+  expect tags(tab).sorted() == ["3 snapper, 2 wrasse, 4 bream", "4 snapper, 1 wrasse, 1 bream"]
+}
+
+test "after a pause, a different key starts from where the curtain rests" {
+  tab = open_round(1)
+  tab.press("n")
+  press_slowly(tab, "right", 4)
+  expect handles(tab, 1) == [523, 180, 529, 480]
+  press_slowly(tab, "left", 1)
+  expect handles(tab, 1) == [515, 180, 521, 480]
+}
+
+test "Escape returns a curtain to where it last rested, and the next key starts from there" {
+  tab = open_round(1)
+  tab.press("n")
+  press_slowly(tab, "right", 4)
+  for (key, expected) in [
+    ("right", [540, 180, 540, 480]),
+    ("escape", [523, 180, 529, 480]),
+    ("right", [531, 180, 537, 480]),
+  ] {
+    tab.press(key)
+    expect handles(tab, 1) == expected
+  }
 }

@@ -1,15 +1,11 @@
 // Round 2 has 7 snapper, 3 wrasse and 5 bream. The answers here were counted by hand.
-import test_tabs { BrowserTab, css }
+import test_tabs { css }
 import vectors { vec2 }
 
-import ./player { drag, hold, numbers_in, open_round }
+import ./player { drag, hold, numbers_in, open_round, tags }
 import ./ruler { Area, Layout, Ruler }
 
 with test_tabs
-
-fn tags(tab: BrowserTab) -> List<Text> {
-  List.filled_by(tab.count(css(".tag")), i => tab.name_of(css(".tag:nth-child({i + 1})")))
-}
 
 test "each compartment's tag counts its fish, even while a curtain is moving" {
   tab = open_round(2)

@@ -39,6 +39,10 @@ pub fn handles(tab: BrowserTab, number: Int) -> List<Int> {
 
 pub fn curtain_count(tab: BrowserTab) -> Int { tab.count(css(".curtain")) }
 
+pub fn tags(tab: BrowserTab) -> List<Text> {
+  List.filled_by(tab.count(css(".tag")), i => tab.name_of(css(".tag:nth-child({i + 1})")))
+}
+
 // The numbers in an attribute such as "translate(10 20)" or "1,2 3,4".
 pub fn numbers_in(tab: BrowserTab, selector: Str, attribute: Str) -> List<F64> {
   text = tab.attribute(css(selector), attribute) else panic("it has no such attribute")
