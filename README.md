@@ -18,6 +18,8 @@ It's HTML and SVG, written in Stet, whose pages are experimental. It has only be
 - Equal head counts are per compartment. An empty compartment doesn't count, for that or any other condition. One kind may fill several compartments, and curtains may be left over.
 - A fish is a circle round its drawing, and a curtain is the line down the middle of its bubbles.
 - A curtain may cross fish while it's held. If it's let go on one, it slips into a gap nearby, crossing as few fish as it can, or else goes back to where it was. The keys let go 1.2 seconds after the last press. Leaving the window or the round, or reloading, keeps a move by the keys, and puts back a curtain that's still being dragged.
+- A run of one slide or turn key holds the curtain in the same places at any pace. A pause settles the curtain, which may win, and is one step for Undo if it changed anything. The same key then goes on from where the keys were holding it. Escape returns a held curtain to where it last rested.
+- Any other command ends that run, even one that has nothing to do, and so does a press on the water, picking another curtain, changing round or reloading. Leaving the window, turning it or opening a dialog doesn't.
 - In a tall, narrow window the water stands on end. The puzzle is the same, and the keys go by the screen.
 - A round is won when the curtains that have been let go meet its conditions, even if it was a slip that put one there. The board is then locked until it's played again.
 - A hint counts until its round is won, so playing the round again with no hint earns the pearl.
@@ -50,6 +52,7 @@ Where the proofs stop:
 - **The drawing,** as Chromium lays it out, with the water both flat and on end. Each fish is inside its circle, each curtain runs through its floats and right across the water, and the tints, tags, hearts and hints are where they belong. These tests measure shapes and boxes, and not pixels.
 - **Mixed play.** Three seeded runs of forty moves mix drags, keys, Undo, Redo, reloads, looking at another round, and leaving or turning the window, and each has to end in a win. Four more tests try each kind of step on a curtain that's held or has the focus, and reload after each kind of change. After every step, the curtains have to match a plain model, and a referee works out from them what the tints, tags, hearts and slate should show, and whether the round is won. The model takes a held curtain's place from the screen, and a slip from `settled`.
 - Turning a mouse, fingers or keys into a curtain, in both layouts, against answers that were worked out by hand.
+- That a run of one key goes through the same places at any pace, for 70 presses of each key in three rounds, and what ends a run.
 - That two tabs lose no curtain or hint as they move between rounds, in two seeded runs of eighty steps.
 - That a tag's middle keeps off the fish and hearts, in 2,400 arrangements. In a tight compartment, its ends may still overlap one.
 - Hints, pearls, saving, and where the groups swim to. The timing of the animations was only looked at.

@@ -39,6 +39,8 @@ pub const keys: List<shortcuts.Command<Command>> = [
   shortcuts.Command { id: :hint, label: "Show a hint", keys: "h" },
 ]
 
+var last_command: Command? = none
+
 pub fn is_available(command: Command) -> Bool {
   if game.is_won { return false }
 
@@ -54,6 +56,9 @@ pub fn is_available(command: Command) -> Bool {
 }
 
 pub fn run(command: Command) {
+  if @last_command != command { hand.end_run() }
+  @last_command = command
+
   // A curtain that settles back where it was makes no step, and then Undo's work is already done.
   if command == :undo and hand.is_nudging {
     before = copy game.board.curtains
@@ -95,6 +100,7 @@ fn turn(clockwise: F64) {
 
 pub fn go_to(next: Stage) {
   hand.empty()
+  hand.end_run()
   game.start(next)
 }
 

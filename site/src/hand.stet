@@ -25,6 +25,10 @@ data Hold { slot: Size, draft: Curtain?, holder: Holder }
 var hold: Hold? = none
 var last_touched: Size = 0
 
+// How the keys last held the selected curtain. It's remembered after they let go, until their run
+// ends, so that slow presses can cross a fish too.
+var run: Hold? = none
+
 live drag: Drag? = if @hold?.holder is some(:pointer(it)) { it } else { none }
 
 pub live is_holding = @hold is not none
@@ -49,6 +53,7 @@ fn shown_in(slot: Int) -> Curtain? {
 
 pub fn select(slot: Size) {
   if @hold is some(hold) and hold.slot != slot { empty() }
+  if @selected != slot { end_run() }
   @last_touched = slot
 }
 
@@ -56,6 +61,7 @@ pub fn press(pointer: Int, start: Spot, reach: F64) {
   // A second finger doesn't take over from the first.
   if @drag is some(drag) and drag.pointer != pointer { return }
   empty()
+  end_run()
   if game.is_won { return }
 
   laid = game.board.curtains
@@ -102,12 +108,13 @@ pub fn add() {
 }
 
 // Slides the selected curtain, and turns it clockwise about its middle. It stays in the hand while
-// the keys keep coming, so that it can cross a fish.
+// the keys keep coming, and after a pause their run picks it up where they had it.
 pub action nudge(step: Spot, degrees: F64) {
   restart if running
 
   if @is_dragging { return }
   slot = @selected else return
+  if @hold is none { @hold = @run }
   laid = game.board.curtains[slot]
   (from, to) = if @hold?.holder is some(:keys(a, b)) {
     (a, b)
@@ -121,9 +128,13 @@ pub action nudge(step: Spot, degrees: F64) {
     @hold = Hold { slot, draft: rounded(first, second), holder: :keys(first, second) }
   }
 
+  @run = @hold
   await sleep(1200ms)
   finish_nudging()
 }
+
+// Once the curtain has been let go, the next key starts from where it rests.
+pub fn end_run() { @run = none }
 
 pub fn finish_nudging() {
   if @is_nudging { let_go() }
