@@ -1,8 +1,6 @@
-import json
-import test_tabs { BrowserTab, css, open_blank_tab, open_tab, wait }
+import test_tabs { BrowserTab, css, open_tab, wait }
 
-import ./logbook { Bookmark }
-import ./player { drag, handles, is_solved, solve }
+import ./player { drag, handles, is_solved, open_school, solve }
 import ./stage { Stage }
 
 with test_tabs
@@ -72,10 +70,7 @@ test "canceling the form leaves the round as it was" {
 }
 
 test "a school that can be parted with fewer curtains is won with fewer" {
-  bookmark = Bookmark { stage: :open_water(Wishes { curtains: 5 }, 115) }
-  tab = open_blank_tab()
-  tab.store(:local, "bookmark", json.encode(bookmark))
-  tab.visit("/")
+  tab = open_school(Wishes { curtains: 5 }, 115)
   drag(tab, 792, 125, 337, 521)
   drag(tab, 722, 457, 477, 98)
   drag(tab, 88, 568, 309, 255)

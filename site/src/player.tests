@@ -1,11 +1,21 @@
 // What a player sees and does, for the page tests.
-import test_tabs { BrowserTab, css, open_tab }
+import json
+import test_tabs { BrowserTab, css, open_blank_tab, open_tab }
 
+import ./logbook { Bookmark }
 import ./puzzle { Puzzle }
+import ./stage { Wishes }
 
 pub fn open_round(number: Int) -> BrowserTab {
   tab = open_tab("/")
   tab.click("Round {number}")
+  tab
+}
+
+pub fn open_school(wishes: Wishes, number: Int) -> BrowserTab {
+  tab = open_blank_tab()
+  tab.store(:local, "bookmark", json.encode(Bookmark { stage: :open_water(wishes, number) }))
+  tab.visit("/")
   tab
 }
 

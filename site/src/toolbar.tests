@@ -1,7 +1,8 @@
-import test_tabs { css }
+import test_tabs { BrowserTab, css }
 
-import ./player { curtain_count, drag, handles, hold, open_round, solve }
+import ./player { curtain_count, drag, handles, hold, open_round, open_school, solve }
 import ./rounds { Round }
+import ./stage { Wishes }
 
 with test_tabs
 
@@ -46,4 +47,23 @@ test "a curtain that's held as the round changes isn't laid in the next" {
   tab.press_in("Round 5", "enter")
   tab.pointer_up()
   expect tab.is_visible("Twin pools") and curtain_count(tab) == 0
+}
+
+fn add_five(tab: BrowserTab) -> List<List<Int>> {
+  for _ in 0..5 { tab.click("Add") }
+  expect curtain_count(tab) == 5 and tab.count(css(".startle")) == 0
+  List.filled_by(5, i => handles(tab, i + 1))
+}
+
+fn down(x: Int) -> List<Int> { [x, 180, x, 480] }
+
+test "Add uses the upright lanes that are nearest the middle" {
+  expect add_five(open_round(12)) == [490, 450, 580, 670, 310].map(down)
+}
+
+test "Add hides no curtain under another when the upright lanes run out" {
+  (wants_mates, number) = each((false, 89), (true, 335))
+  added = add_five(open_school(Wishes { curtains: 5, wants_mates }, number))
+  expect Set.of(added).size == 5
+  if number == 89 { expect added[..4] == [370, 780, 960, 30].map(down) }
 }
