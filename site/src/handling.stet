@@ -136,6 +136,13 @@ fn with_ends_shifted(curtain: Curtain, near: F64, far: F64) -> Curtain? {
 
 // A clear lane down the water, as near its middle as can be, and if possible not one that's in use.
 pub fn opening(school: [Fish], curtains: [Curtain]) -> Curtain? {
+  claim if result is some(lane) { has_room(school, curtains, lane) }
+
+  // No curtain is hidden under the new one.
+  claim if result is some(lane) {
+    every laid in curtains { laid.offset(lane.from) != 0 or laid.offset(lane.to) != 0 }
+  }
+
   lanes = List
     .filled_by(97, i => F64(20 + 10 * i))
     .filter_map(x => rounded(vec2(x, 180.0), vec2(x, 480.0)))
@@ -143,6 +150,12 @@ pub fn opening(school: [Fish], curtains: [Curtain]) -> Curtain? {
     is_in_use = curtains.any(it => it.comes_within(30, lane.from) and it.comes_within(30, lane.to))
     (is_in_use, (lane.from.x - water_width / 2).abs())
   })
+}
+
+spec fn has_room(school: [Fish], curtains: [Curtain], lane: Curtain) -> Bool {
+  is_clear(school, lane) and every laid in curtains {
+    not laid.comes_within(30, lane.from) or not laid.comes_within(30, lane.to)
+  }
 }
 
 // A curtain is held by one handle, and swings about the other, or else it's held by its bubbles.

@@ -1,4 +1,5 @@
 import ./helpers { fish_at, level, line, upright }
+import ./stage { Stage, Wishes }
 
 test "handles stay in the water and apart, on the line that was asked for" {
   expect curtain_through(vec2(100.0, 100.0), vec2(300.0, 400.0)) == line(100, 100, 300, 400)
@@ -62,4 +63,26 @@ test "a press takes a handle before another curtain's bubbles, and nothing that'
   expect grip_at(curtains, vec2(50.0, 220.0), 14.0) == some((0, :slide(level(210))))
   expect grip_at(curtains, vec2(50.0, 225.0), 14.0) is none
   expect grip_at([], vec2(50.0, 225.0), 14.0) is none
+}
+
+test "in open water, each of five curtains finds an opening of its own" {
+  set_time_limit(2m)
+  wishes = Wishes {
+    curtains: 5,
+    wants_equal_counts: each(false, true),
+    wants_mates: each(false, true),
+  }
+
+  for number in 1..=400 {
+    school = Stage.open_water(wishes, number).puzzle().school
+    var curtains = List<Curtain>()
+    for _ in 0..5 {
+      lane = opening(school, curtains) else panic("no. {number} has no opening")
+      floats = [spot_of(lane.from), spot_of(lane.to)]
+      expect school.all(fish => signed_distance(lane, spot_of(fish.at)).abs() > 23.0)
+      expect curtains.all(laid => floats.any(float => signed_distance(laid, float).abs() > 30.0))
+      expect floats.all(float => 14.0 <= float.x <= 986.0 and 14.0 <= float.y <= 646.0)
+      curtains.push(lane)
+    }
+  }
 }
