@@ -20,6 +20,7 @@ It's HTML and SVG, written in Stet, whose pages are experimental. It has only be
 - A curtain may cross fish while it's held. If it's let go on one, it slips into a gap nearby, crossing as few fish as it can, or else goes back to where it was. The keys let go 1.2 seconds after the last press. Leaving the window or the round, or reloading, keeps a move by the keys, and puts back a curtain that's still being dragged.
 - A run of one slide or turn key holds the curtain in the same places at any pace. A pause settles the curtain, which may win, and is one step for Undo if it changed anything. The same key then goes on from where the keys were holding it. Escape returns a held curtain to where it last rested.
 - Any other command ends that run, even one that has nothing to do, and so does a press on the water, picking another curtain, changing round or reloading. Leaving the window, turning it or opening a dialog doesn't.
+- Add lays its curtain clear of the fish, and never with both floats within 30 units of one that's already laid. It takes the free upright lane nearest the middle, or else the nearest that leans or lies flat, in steps of 10 units and 5 degrees. If there's none, it lays nothing and says to drag one in.
 - In a tall, narrow window the water stands on end. The puzzle is the same, and the keys go by the screen.
 - A round is won when the curtains that have been let go meet its conditions, even if it was a slip that put one there. The board is then locked until it's played again.
 - A hint counts until its round is won, so playing the round again with no hint earns the pearl.
@@ -39,12 +40,13 @@ These are proved for every school and every arrangement. They're about calls tha
 | The count agrees with the win. | A compartment is mixed exactly when it has two kinds or more, and each mated pair is listed once. The three conditions are met exactly when no compartment is mixed, no listed pair is divided, and the compartments' counts are the same. | census.stet, fish.stet, agreement.stet |
 | A move changes only its own curtain. | A new board has no curtains. Laying, moving or removing one leaves the fish and the other curtains as they were. | board.stet |
 | A slip keeps the player's sorting if it can. | Of the lanes that are tried, a curtain takes a clear one that changes the fewest fish's sides. It's refused only if none of them is clear. | handling.stet |
+| Add never lays a curtain on a fish or on another curtain. | The lane that it picks touches no fish, and no laid curtain is within 30 units of both its floats. Of the lanes that are tried, it picks an upright one if any is free, and none only if none is free. | handling.stet |
 | Playing one school costs nothing in another. | The bookmark gives back the curtains and hints that it was given for a school. Saving, turning to or finishing one leaves every other as it was. Recording a win takes away no win or pearl. | logbook.stet |
 
 Where the proofs stop:
 
 - That a school can be separated is checked at run time, whenever a puzzle is made: the hatchery proposes schools until one passes. That it finds one, that the school starts out mixed, and that drags can lay its solution are only tested, on the twelve rounds and 800 schools of open water.
-- Which lanes a slip tries, and that the nearest come first, is only tested.
+- Which lanes a slip or Add tries, and that the nearest come first, is only tested. So is that Add finds five, in 1,600 schools. No school is known where it finds none, so its notice was only checked by hand.
 - Nothing is proved about the page that passes the player's moves to the board, saves them, or draws the answers.
 
 ## What's only tested

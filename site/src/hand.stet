@@ -103,7 +103,11 @@ pub fn interrupt(pointer: Int) {
 // Lays a curtain without a drag.
 pub fn add() {
   slot = game.board.curtains.size
-  curtain = opening(game.school, game.board.curtains) else return
+  curtain = opening(game.school, game.board.curtains) else {
+    tell("Add can't find a free place for a curtain. Drag one in.")
+    return
+  }
+
   if game.put(slot, curtain) { select(slot) }
 }
 

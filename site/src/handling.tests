@@ -86,3 +86,18 @@ test "in open water, each of five curtains finds an opening of its own" {
     }
   }
 }
+
+test "an opening lies flat if it must, and there's none if fish or curtains fill every lane" {
+  crowd = List.filled_by(26 * 23, i => fish_at(:bream, i % 26 * 40, i / 26 * 30))
+  expect opening(crowd, []) is none
+
+  parted = crowd.filter(fish => fish.at.y != 330)
+  expect opening(parted, []) == line(650, 330, 350, 330)
+  expect opening(parted, [level(360)]) is none
+  expect opening(parted, [level(361)]) == line(650, 330, 350, 330)
+}
+
+test "an opening may have one float near another curtain" {
+  expect opening([], [level(180)]) == line(500, 180, 500, 480)
+  expect opening([], [upright(500)]) == line(460, 180, 460, 480)
+}

@@ -32,7 +32,9 @@ pub view Help(on.close) {
         </li>
       </ul>
       <div>
-        <p>"Tab picks a curtain. It settles a moment after your last key. To pass a fish, keep pressing the same key, at any pace."</p>
+        <p>
+          "Tab picks a curtain. It settles a moment after your last key. To pass a fish, keep pressing the same key, at any pace."
+        </p>
         <shortcuts.Sheet class="keys" commands={commands.keys}/>
       </div>
     </div>
