@@ -1,9 +1,28 @@
 // A phone shows the whole puzzle at once, whichever way it's held. Sizes here are in pixels.
-import test_tabs { BoundingBox, css }
+import random
+import test_tabs { BoundingBox, BrowserTab, css, wait }
 
-import ./player { drag, open_round }
+import ./census { take_census }
+import ./curtain { Curtain }
+import ./handling { settled }
+import ./player { drag, open_round, solve }
+import ./rounds { Round }
+import ./scatter { even_curtains }
 
 with test_tabs
+
+table Phone      | width: Int | height: Int {
+  sideways       | 844        | 390
+  upright        | 390        | 800
+  large_sideways | 932        | 430
+  large_upright  | 430        | 880
+  small_sideways | 667        | 375
+  small_upright  | 375        | 667
+}
+
+fn Phone.window(self) -> BoundingBox {
+  BoundingBox { x: 0.0, y: 0.0, width: F64(@width), height: F64(@height) }
+}
 
 fn is_inside(inner: BoundingBox, outer: BoundingBox) -> Bool {
   outer.x <= inner.x
@@ -13,20 +32,95 @@ fn is_inside(inner: BoundingBox, outer: BoundingBox) -> Bool {
 }
 
 test "a phone shows the water, the buttons and the three conditions of round 10 together" {
-  (width, height) = each((844, 390), (390, 800))
+  phone = each(Phone.sideways, Phone.upright)
   tab = open_round(10)
   drag(tab, 470, 100, 470, 500)
   drag(tab, 100, 330, 800, 330)
-  tab.resize(width, height)
+  tab.resize(phone.width, phone.height)
   expect tab.texts(css(".condition small"))
     == ["3 are still mixed", "Now 4, 5, 7, 8", "4 of 4 pairs"]
 
-  window = BoundingBox { x: 0.0, y: 0.0, width: F64(width), height: F64(height) }
   parts = tab.bounding_boxes(css("#water, .toolbar button, .condition"))
-  expect parts.count(part => is_inside(part, window)) == 10
+  expect parts.count(part => is_inside(part, phone.window())) == 10
 
   marks = tab.bounding_boxes(css("#water .fish-art, .heart, .float"))
   for tag in tab.bounding_boxes(css(".tag rect")) {
     expect is_inside(tag, parts[0]) and not marks.any(mark => mark.overlaps(tag))
   }
+}
+
+fn expect_the_whole_puzzle(tab: BrowserTab, phone: Phone) {
+  controls = "#water, .supply, .toolbar button, header button"
+  conditions = ".condition .box, .condition strong, .condition small"
+  needed = tab.bounding_boxes(css("{controls}, {conditions}"))
+
+  // The toolbar has 6 buttons, and the header has 14.
+  expect needed.size == 22 + 3 * tab.count(css(".condition"))
+  expect needed.filter(part => not is_inside(part, phone.window())) == []
+  expect not tab.overflows_horizontally(css("html, .toolbar button, .condition"))
+
+  parts = needed + tab.bounding_boxes(css("h1, .diver, .speech, hgroup, .tallies"))
+  for i, part in parts {
+    expect parts[..i].filter(other => other.overlaps(part)) == []
+  }
+
+  // A line of text is up to 1.2 times as high as its size.
+  if phone is :small_sideways | :small_upright { return }
+  expect tab.bounding_boxes(css(".tag text")).all(figure => figure.height >= 12.0)
+}
+
+// The more compartments there are, the longer the list of head counts is.
+fn busiest_curtains(round: Round) -> List<Curtain> {
+  school = round.puzzle().school
+  var rng = random.new(1)
+  tries = List.filled_by(200, _ => {
+    even_curtains(edit rng, round.curtains).filter_map(it => settled(school, it))
+  })
+
+  tries.max_by(curtains => take_census(school, curtains).size) else panic("there are tries")
+}
+
+test "every round fits each phone, however busy the board, and the water never moves" {
+  set_time_limit(2m)
+  round = Round.all[each(0..12)]
+  tab = open_round(round.number())
+  var waters = List<BoundingBox>()
+  for phone in Phone.all {
+    tab.resize(phone.width, phone.height)
+    expect_the_whole_puzzle(tab, phone)
+    waters.push(tab.bounding_box(css("#water")))
+  }
+
+  tab.resize(1280, 800)
+  for it in busiest_curtains(round) { drag(tab, it.from.x, it.from.y, it.to.x, it.to.y) }
+  for i, phone in Phone.all {
+    tab.resize(phone.width, phone.height)
+    expect_the_whole_puzzle(tab, phone)
+    expect tab.bounding_box(css("#water")) == waters[i]
+  }
+}
+
+test "the result, the help and open water can be used on each phone" {
+  set_time_limit(2m)
+  phone = Phone.all[each(0..6)]
+  tab = open_round(7)
+  solve(tab, Round.cove.puzzle())
+  tab.resize(phone.width, phone.height)
+  wait(4s)
+  expect is_inside(tab.bounding_box(css(".result")), tab.bounding_box(css("#water")))
+  for button in ["Next round", "How to play", "Close", "Open water", "Find a school"] {
+    tab.tap(button)
+
+    // A quicker tap in the same place would be ignored, as a double press.
+    wait(1s)
+  }
+
+  expect tab.is_visible("In open water")
+}
+
+test "a desktop window has the toolbar under the water, and the diver and the slate beside it" {
+  tab = open_round(10)
+  corners = tab.bounding_boxes(css("#water, .toolbar, .buddy, .slate"))
+    .map(it => (it.x.round(), it.y.round()))
+  expect corners == [(22.0, 76.0), (22.0, 698.0), (968.0, 76.0), (968.0, 260.0)]
 }
