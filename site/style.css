@@ -16,6 +16,11 @@
   --font-heading: "Iowan Old Style", "Palatino Linotype", Palatino, Georgia, serif;
 }
 
+/* At the bottom of an upright phone, a notice would cover the conditions. */
+@media (max-width: 600px) and (orientation: portrait) {
+  .toasts { --toasts-inset: 6px 12px auto auto }
+}
+
 /* These turn the grays of the dialogs, fields and buttons to the blue of the page. */
 .dark {
   --background: var(--deep);

@@ -31,3 +31,16 @@ h1 em { color: var(--mist); font-weight: 400 }
   aside { display: contents }
   .play { gap: 6px }
 }
+
+/* A phone that's held sideways has the water on the left, and all the rest beside it. */
+@media (max-width: 960px) and (max-height: 500px) and (orientation: landscape) {
+  main {
+    grid-template-columns: minmax(0, calc((100svh - 52px) * 1000 / 660)) minmax(276px, 1fr);
+    gap: 6px 10px;
+    padding: 6px 12px;
+  }
+
+  header { flex-wrap: nowrap; order: -2; gap: 8px }
+  h1 { font-size: 1.2rem }
+  .play, aside { display: contents }
+}

@@ -12,6 +12,9 @@
 .dot-wrasse { fill: var(--wrasse) }
 .dot-bream { fill: var(--bream) }
 
-@media (max-width: 600px) {
-  .face { scale: 1.35 }
+/* A phone draws the water at about half size, so these figures come to nearly 11 pixels. */
+@media (max-width: 600px),
+  (max-width: 960px) and (max-height: 500px) and (orientation: landscape) {
+  .face { scale: 1.25 }
+  .tag text { font-size: 17px; translate: 0 1px }
 }

@@ -1,5 +1,6 @@
 .open-water {
   display: flex;
+  flex: none;
   align-items: center;
   gap: 6px;
   height: 34px;

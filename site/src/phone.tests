@@ -64,9 +64,9 @@ fn expect_the_whole_puzzle(tab: BrowserTab, phone: Phone) {
     expect parts[..i].filter(other => other.overlaps(part)) == []
   }
 
-  // A line of text is up to 1.2 times as high as its size.
+  // A line of text is a whole number of pixels high, and up to 1.2 times its size.
   if phone is :small_sideways | :small_upright { return }
-  expect tab.bounding_boxes(css(".tag text")).all(figure => figure.height >= 12.0)
+  expect tab.bounding_boxes(css(".tag text")).all(figure => figure.height.round() >= 12.0)
 }
 
 // The more compartments there are, the longer the list of head counts is.
@@ -98,6 +98,17 @@ test "every round fits each phone, however busy the board, and the water never m
     expect_the_whole_puzzle(tab, phone)
     expect tab.bounding_box(css("#water")) == waters[i]
   }
+}
+
+test "a notice covers none of the buttons or conditions" {
+  phone = each(Phone.sideways, Phone.upright)
+  tab = open_round(12)
+  for _ in 0..5 { tab.press("n") }
+  tab.resize(phone.width, phone.height)
+  drag(tab, 50, 50, 50, 50)
+  notice = tab.bounding_box(css(".toast"))
+  expect is_inside(notice, phone.window())
+  expect not tab.bounding_boxes(css(".toolbar, .condition")).any(part => part.overlaps(notice))
 }
 
 test "the result, the help and open water can be used on each phone" {

@@ -24,3 +24,7 @@ nav { display: flex; flex-wrap: wrap; align-items: center; gap: 6px }
   nav { order: 1; flex-wrap: nowrap; justify-content: center; gap: 3px; width: 100% }
   .round { flex: 0 1 34px; min-width: 0; height: auto; min-height: 0; aspect-ratio: 1; font-size: 0.78rem }
 }
+
+@media (max-width: 960px) and (max-height: 500px) and (orientation: landscape) {
+  nav { order: 0; flex: 1; flex-wrap: nowrap; justify-content: center; gap: 3px; min-width: 0 }
+}

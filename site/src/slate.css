@@ -1,10 +1,11 @@
 .slate {
+  --paper: #f3f1e7;
   --pencil: #4b6272;
   display: grid;
   gap: 14px;
   padding: 18px 20px 20px;
   border-radius: 18px;
-  background: #f3f1e7;
+  background: var(--paper);
   box-shadow: inset 0 -4px #0000001a, 0 18px 40px #0006;
   color: #12293b;
 }
@@ -47,3 +48,23 @@ li { margin: 0 }
 .snapper { --ink: #e5483f }
 .wrasse { --ink: #11a37c }
 .bream { --ink: #dd9c0b }
+
+/* On a phone the conditions come straight after the toolbar, and the rest follows the diver. */
+@media (max-width: 600px) and (orientation: portrait),
+  (max-width: 960px) and (max-height: 500px) and (orientation: landscape) {
+  .slate { display: contents }
+  .slate > * { padding: 7px 12px; border-radius: 14px; background: var(--paper) }
+  .slate > :not(.conditions) { order: 2 }
+
+  h2 { font-size: 1.3rem }
+  h3 { padding: 0; border: none }
+
+  .conditions { gap: 2px }
+  .condition { gap: 8px; font-size: 0.85rem; line-height: 18px }
+  .condition small { font-size: 0.8rem; line-height: inherit }
+  .box { width: 18px; height: 18px; border-radius: 5px }
+}
+
+@media (max-width: 600px) and (orientation: portrait) {
+  .condition div { display: flex; flex: 1; flex-wrap: wrap; justify-content: space-between; gap: 0 8px }
+}

@@ -29,3 +29,12 @@
   .tank { width: min(100%, (100svh - 70px) * 1000 / 660); margin-inline: auto }
   .tall { width: min(100%, max(290px, (100svh - 250px) * 660 / 1000)) }
 }
+
+/* A phone leaves room for the round's conditions too. */
+@media (max-width: 600px) and (orientation: portrait) {
+  .tall { width: min(100%, max(260px, (100svh - 268px) * 660 / 1000)) }
+}
+
+@media (max-width: 960px) and (max-height: 500px) and (orientation: landscape) {
+  .tank { grid-area: 2 / 1 / span 5; align-self: start; width: 100% }
+}
