@@ -1,11 +1,15 @@
 #!/usr/bin/env python3
 """Judges the tints by pictures of the page, since a page test can't read an SVG's pixels."""
+import colorsys
+import math
 import re
 import statistics
 import struct
 import subprocess
 import zlib
 from collections import namedtuple
+
+FISH = {"snapper": (255, 107, 97), "wrasse": (69, 224, 180), "bream": (255, 203, 71)}
 
 # `color` is the water's beside the tag, and `bare` is what was there before any curtain.
 Compartment = namedtuple("Compartment", "tag color bare")
@@ -76,12 +80,43 @@ def warmth(color):
     return red - (green + blue) / 2
 
 
-def check_round_ten():
-    by_tag = {it.tag: it for it in photograph(10)}
+def hue_gap(a, b):
+    turns = abs(colorsys.rgb_to_hsv(*a)[0] - colorsys.rgb_to_hsv(*b)[0])
+    return min(turns, 1 - turns)
+
+
+def contrast(light, dark):
+    def luminance(color):
+        return sum(share * (part / 255) ** 2.2 for share, part in zip((0.21, 0.72, 0.07), color))
+
+    return (luminance(light) + 0.05) / (luminance(dark) + 0.05)
+
+
+def check_compartment(compartment):
+    tag, color, bare = compartment
+    counts = {kind: int(count) for count, kind in re.findall(r"(\d+) (\w+)", tag)}
+    assert math.dist(color, bare) > 50, f"{compartment} looks like bare water"
+
+    commonest = [kind for kind in counts if counts[kind] == max(counts.values())]
+    likest = min(FISH, key=lambda kind: hue_gap(color, FISH[kind]))
+    assert len(commonest) > 1 or commonest == [likest], f"{compartment} leans to {likest}"
+
+    is_bright = max(color) > 100
+    assert is_bright == (len(counts) == 1), f"{compartment} should be bright just if it's finished"
+    for kind in counts:
+        assert contrast(FISH[kind], color) > 2.5, f"{compartment} hides its {kind}"
+
+
+def check_round_ten(compartments):
+    by_tag = {it.tag: it for it in compartments}
     lower_left, upper_left = by_tag["3 snapper, 1 bream"], by_tag["3 wrasse, 4 bream"]
     assert warmth(lower_left.color) > 30, lower_left
     for other in lower_left.bare, upper_left.color:
         assert warmth(lower_left.color) > warmth(other) + 30, (lower_left, other)
 
 
-check_round_ten()
+boards = {number: photograph(number) for number in (3, 5, 10, 12)}
+for board in boards.values():
+    for each in board:
+        check_compartment(each)
+check_round_ten(boards[10])
