@@ -9,7 +9,7 @@ A diver wants to count a jumbled school of snapper, wrasse and bream. Lay a few 
 It's HTML and SVG, written in Stet, whose pages are experimental. It has only been tried in Chromium.
 
     stet run --watch    # serves it, and needs Node 22.15 or later
-    stet test           # needs Chromium too
+    stet test --scripts # needs Chromium and Python 3 too
     stet prove
     stet release        # writes the site to site/dist
 
@@ -23,6 +23,7 @@ It's HTML and SVG, written in Stet, whose pages are experimental. It has only be
 - Add lays its curtain clear of the fish, and never with both floats within 30 units of one that's already laid. It takes the free upright lane nearest the middle, or else the nearest that leans or lies flat, in steps of 10 units and 5 degrees. If there's none, it lays nothing and says to drag one in.
 - In a tall, narrow window the water stands on end. The puzzle is the same, and the keys go by the screen.
 - A phone shows the rounds, the whole water, the toolbar and the conditions together, either way up. The diver, the round's name and the tallies follow, and may need a scroll. A phone is an upright window up to 600 pixels wide, or a sideways one up to 960 by 500. The tags' figures are at least 10 pixels at 390 by 800 and 844 by 390, and shrink with the water in a smaller window.
+- A compartment's tint is a blend of its kinds that leans to the commonest, or evenly to those that tie. One that has a single kind is brighter, and glows at its edges. An empty compartment stays blue, and so does the whole water until there's a curtain.
 - A round is won when the curtains that have been let go meet its conditions, even if it was a slip that put one there. The board is then locked until it's played again.
 - A hint counts until its round is won, so playing the round again with no hint earns the pearl.
 - Every round is open from the start. The browser keeps the wins, the pearls, and each unfinished school's curtains and hints. Undo doesn't reach back past a reload or a change of round.
@@ -53,6 +54,7 @@ Where the proofs stop:
 ## What's only tested
 
 - **The drawing,** as Chromium lays it out, with the water both flat and on end. Each fish is inside its circle, each curtain runs through its floats and right across the water, and the tints, tags, hearts and hints are where they belong. These tests measure shapes and boxes, and not pixels.
+- **The tints' colors,** by the pixels in pictures of four boards, in test/tints.py.
 - **Phones.** In six sizes of window, each round fits and no two parts of the page overlap, on an empty board and a busy one.
 - **Mixed play.** Three seeded runs of forty moves mix drags, keys, Undo, Redo, reloads, looking at another round, and leaving or turning the window, and each has to end in a win. Four more tests try each kind of step on a curtain that's held or has the focus, and reload after each kind of change. After every step, the curtains have to match a plain model, and a referee works out from them what the tints, tags, hearts and slate should show, and whether the round is won. The model takes a held curtain's place from the screen, and a slip from `settled`.
 - Turning a mouse, fingers or keys into a curtain, in both layouts, against answers that were worked out by hand.

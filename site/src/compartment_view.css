@@ -1,7 +1,13 @@
-.wash { stroke: none; fill-opacity: 0.29 }
-.mixed .wash { fill-opacity: 0.16 }
-.mixed:only-child .wash { fill-opacity: 0.06 }
+/* The shade takes out much of the water's blue, which would turn a warm dye gray. */
+.shade { fill: black; fill-opacity: 0.62; stroke: none }
+.wash { stroke: none; fill-opacity: 0.44 }
+.mixed .wash { fill-opacity: 0.3 }
 .rim { fill: none; stroke-opacity: 0.055; stroke-linejoin: round }
+.rim :first-child { stroke-opacity: 0.4 }
+
+/* Until there's a curtain, the water stays blue. */
+.bare .shade { fill-opacity: 0 }
+.bare .wash { fill-opacity: 0.06 }
 
 .tag rect { fill: #04182ab8 }
 .tag text { fill: var(--foam); font-size: 14px; font-weight: 700 }

@@ -5,14 +5,19 @@ import ./hand
 import ./outline { outline, tag_spot }
 
 table dye(kind: Kind) -> (Int, Int, Int) {
-  :snapper => (255, 75, 110)
-  :wrasse  => (20, 220, 160)
+  :snapper => (255, 50, 62)
+  :wrasse  => (20, 235, 70)
   :bream   => (255, 190, 20)
 }
 
-// Each fish adds the same amount of its kind's dye to the water.
+// Each fish adds a measure of its kind's dye to the water. That alone would come out gray, so a
+// fish of the commonest kind adds four.
 fn tint(compartment: Compartment) -> (Int, Int, Int) {
-  dyes = compartment.fish.map(fish => dye(fish.kind))
+  most = Kind.all.map(kind => compartment.count_of(kind)).max()
+  dyes = compartment.fish.flat_map(fish => {
+    List.filled(if compartment.count_of(fish.kind) == most { 4 } else { 1 }, dye(fish.kind))
+  })
+
   (
     dyes.sum(it => it.0) / dyes.size,
     dyes.sum(it => it.1) / dyes.size,
@@ -21,7 +26,7 @@ fn tint(compartment: Compartment) -> (Int, Int, Int) {
 }
 
 pub view Tints() {
-  <g class="tints">
+  <g class="tints" class.bare={hand.curtains.is_empty()}>
     for i, compartment in hand.compartments key i { <Tint number={i} compartment={compartment}/> }
   </g>
 }
@@ -39,6 +44,7 @@ view Tint(number: Int, compartment: Compartment) {
     fill="rgb({red} {green} {blue})"
     stroke="rgb({red} {green} {blue})"
   >
+    <polygon class="shade" points={points}/>
     <polygon class="wash" points={points}/>
     if not compartment.is_mixed() {
       <clipPath id="inside-{number}"><polygon points={points}/></clipPath>

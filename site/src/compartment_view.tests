@@ -19,17 +19,17 @@ test "each compartment's tag counts its fish, even while a curtain is moving" {
   expect tab.count(css(".tag .tick")) == 1 and tab.texts(css(".tag.pure")) == ["2"]
 }
 
-test "a tint fills its compartment, and blends the kinds by their numbers" {
+test "a tint fills its compartment, and is a blend that leans to the commonest kind" {
   tab = open_round(2)
   drag(tab, 470, 100, 470, 400)
   drag(tab, 100, 480, 300, 480)
   (wrasse, mixed) = (".tint:not(.mixed)", ".tint.mixed:nth-child(4)")
   expect numbers_in(tab, "{wrasse} .wash", "points")
     == [470.0, 480.0, 470.0, 660.0, 0.0, 660.0, 0.0, 480.0]
-  expect numbers_in(tab, wrasse, "fill") == [20.0, 220.0, 160.0]
+  expect numbers_in(tab, wrasse, "fill") == [20.0, 235.0, 70.0]
   expect numbers_in(tab, "{mixed} .wash", "points")
     == [0.0, 0.0, 470.0, 0.0, 470.0, 480.0, 0.0, 480.0]
-  expect numbers_in(tab, mixed, "fill") == [255.0, 121.0, 74.0]
+  expect numbers_in(tab, mixed, "fill") == [255.0, 70.0, 56.0]
 }
 
 test "the screen has each tint over its compartment, and each tag inside it and upright" {

@@ -97,18 +97,19 @@ fn Referee.expect_tags(self) {
 fn Referee.expect_tints(self) {
   (groups, washes) = (groups_of(@puzzle, @curtains), @ruler.areas(".wash"))
   expect washes.size == groups.size
+  expect @tab.count(css(".tints.bare")) == if @curtains.is_empty() { 1 } else { 0 }
   for i, group in groups {
     corners = corners_round(@curtains, group[0])
     expect washes[i].matches(Area.around(corners.map(corner => @layout.turned(corner))))
 
-    (snapper, wrasse, bream) = (count(group, :snapper), count(group, :wrasse), count(group, :bream))
+    (snapper, wrasse, bream) = (share(group, :snapper), share(group, :wrasse), share(group, :bream))
     dyes = [
       255 * snapper + 20 * wrasse + 255 * bream,
-      75 * snapper + 220 * wrasse + 190 * bream,
-      110 * snapper + 160 * wrasse + 20 * bream,
+      50 * snapper + 235 * wrasse + 190 * bream,
+      62 * snapper + 70 * wrasse + 20 * bream,
     ]
     tint = ".tint:nth-child({i + 1}){if is_pure(group) { ":not(.mixed)" } else { ".mixed" }}"
-    expect numbers_in(@tab, tint, "fill") == dyes.map(dye => F64(dye / group.size))
+    expect numbers_in(@tab, tint, "fill") == dyes.map(dye => F64(dye / (snapper + wrasse + bream)))
   }
 }
 
@@ -176,6 +177,12 @@ fn groups_of(puzzle: Puzzle, curtains: [Curtain]) -> List<List<Fish>> {
 }
 
 fn count(group: [Fish], kind: Kind) -> Int { group.count(fish => fish.kind == kind) }
+
+// In a tint, a kind that no other outnumbers counts four times over.
+fn share(group: [Fish], kind: Kind) -> Int {
+  is_outnumbered = Kind.all.any(other => count(group, other) > count(group, kind))
+  count(group, kind) * if is_outnumbered { 1 } else { 4 }
+}
 
 fn is_pure(group: [Fish]) -> Bool { Kind.all.any(kind => count(group, kind) == group.size) }
 
