@@ -100,6 +100,15 @@ test "every round fits each phone, however busy the board, and the water never m
   }
 }
 
+test "on a phone, a tag that has three counts keeps its ends off the fish" {
+  phone = each(Phone.sideways, Phone.upright)
+  tab = open_round(12)
+  for it in busiest_curtains(:drop_off)[..3] { drag(tab, it.from.x, it.from.y, it.to.x, it.to.y) }
+  tab.resize(phone.width, phone.height)
+  tag = tab.bounding_box(css(".tag[aria-label='4 snapper, 2 wrasse, 3 bream'] rect"))
+  expect not tab.bounding_boxes(css("#water .fish-art")).any(fish => fish.overlaps(tag))
+}
+
 test "a notice covers none of the buttons or conditions" {
   phone = each(Phone.sideways, Phone.upright)
   tab = open_round(12)
