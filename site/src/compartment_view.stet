@@ -1,8 +1,14 @@
+import vectors { vec2 }
+
 import ./census { Compartment }
 import ./fish { Kind }
 import ./game
 import ./hand
 import ./outline { outline, tag_spot }
+import ./screen
+
+// A tag is given room for the largest size that the style sheet draws it at.
+const largest_tag_scale = 1.25
 
 table dye(kind: Kind) -> (Int, Int, Int) {
   :snapper => (255, 50, 62)
@@ -66,9 +72,11 @@ pub view Tags() {
 // A tag has a count for each kind in the compartment, and a tick if there's only one kind.
 view Tag(compartment: Compartment) {
   live kinds = Kind.all.filter(kind => compartment.count_of(kind) > 0)
-  live spot = tag_spot(game.school, hand.curtains, compartment)
   live pitch = if @kinds.any(kind => compartment.count_of(kind) > 9) { 36 } else { 28 }
   live width = @kinds.size * @pitch + if compartment.is_mixed() { 10 } else { 26 }
+  live across = if screen.is_tall { vec2(0.0, 1.0) } else { vec2(1.0, 0.0) }
+  live arm = @across * F64(@width / 2 - 12) * largest_tag_scale
+  live spot = tag_spot(game.school, hand.curtains, compartment, @arm)
 
   <g
     class="tag"

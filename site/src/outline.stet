@@ -42,7 +42,8 @@ pub fn average(spots: [Spot]) -> Spot {
 }
 
 // Where a compartment's tag goes: near its middle, but off its edges, the fish and their hearts.
-pub fn tag_spot(school: [Fish], curtains: [Curtain], compartment: Compartment) -> Spot {
+// `arm` goes from the tag's middle to the middle of one of its round ends.
+pub fn tag_spot(school: [Fish], curtains: [Curtain], compartment: Compartment, arm: Spot) -> Spot {
   corners = outline(curtains, compartment.sides)
   middle = average(corners)
   hearts = mates_in(school).map(((a, b)) => spot_of(a.at).mix(spot_of(b.at), 0.5))
