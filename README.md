@@ -60,7 +60,7 @@ Where the proofs stop:
 - Turning a mouse, fingers or keys into a curtain, in both layouts, against answers that were worked out by hand.
 - That a run of one key goes through the same places at any pace, for 70 presses of each key in three rounds, and what ends a run.
 - That two tabs lose no curtain or hint as they move between rounds, in two seeded runs of eighty steps.
-- That a tag's middle keeps off the fish and hearts, in 2,400 arrangements. In a tight compartment, its ends may still overlap one.
+- That a tag's middle keeps off the fish and hearts, in 2,400 arrangements. In a tight compartment, its ends may still overlap one. At a phone's size, fewer than one tag in a hundred reaches a fish.
 - Hints, pearls, saving, and where the groups swim to. The timing of the animations was only looked at.
 - That all twelve rounds can be won by dragging on the page.
 

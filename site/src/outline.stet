@@ -48,17 +48,22 @@ pub fn tag_spot(school: [Fish], curtains: [Curtain], compartment: Compartment, a
   middle = average(corners)
   hearts = mates_in(school).map(((a, b)) => spot_of(a.at).mix(spot_of(b.at), 0.5))
   obstacles = school.map(fish => spot_of(fish.at)) + hearts
-  var best = middle
+  var spots: List<Spot> = [middle]
   for share in [0.15, 0.3, 0.45, 0.6, 0.75] {
     for i, corner in corners {
       for rim in [corner, corner.mix(corners[(i + 1) % corners.size], 0.5)] {
-        spot = middle.mix(rim, share)
-        if room(curtains, obstacles, spot) > room(curtains, obstacles, best) { best = spot }
+        spots.push(middle.mix(rim, share))
       }
     }
   }
 
-  best
+  // Each end needs half as much room as the middle.
+  best = spots.max_by(spot => {
+    at_ends = min(room(curtains, obstacles, spot - arm), room(curtains, obstacles, spot + arm))
+    min(room(curtains, obstacles, spot), 2.0 * at_ends)
+  })
+
+  best else middle
 }
 
 fn room(curtains: [Curtain], obstacles: [Spot], spot: Spot) -> F64 {
