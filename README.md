@@ -48,7 +48,7 @@ These are proved for every school and every arrangement. They're about calls tha
 Where the proofs stop:
 
 - That a school can be separated is checked at run time, whenever a puzzle is made: the hatchery proposes schools until one passes. That it finds one, that the school starts out mixed, and that drags can lay its solution are only tested, on the twelve rounds and 800 schools of open water.
-- Which lanes a slip or Add tries, and that the nearest come first, is only tested. So is that Add finds five, in 1,600 schools. No school is known where it finds none, so its notice was only checked by hand.
+- Which lanes a slip or Add tries, and that the nearest come first, is only tested. So is that Add finds five, and measures its 30 units rightly, in 1,600 schools. No school is known where it finds none, so its notice was only checked by hand.
 - Nothing is proved about the page that passes the player's moves to the board, saves them, or draws the answers.
 
 ## What's only tested
