@@ -5,6 +5,7 @@ A diver wants to count a jumbled school of snapper, wrasse and bream. Lay a few 
 - Drag across the water to lay a curtain. Slide it by its bubbles, swing it by either float, or slide it out of the water to take it back.
 - With a keyboard, N adds a curtain, Tab picks one, the arrows slide it, and Q and E turn it. The ? button lists the rest.
 - Hint shows one curtain of a solution. A round that's solved with no hint earns a pearl.
+- Make a school opens your own draft. Share gives a link to it, or to the school that's being played, and My schools lists the made schools that you've shared or opened.
 
 It's HTML and SVG, written in Stet, whose pages are experimental. It has only been tried in Chromium.
 
@@ -23,11 +24,40 @@ It's HTML and SVG, written in Stet, whose pages are experimental. It has only be
 - Add lays its curtain clear of the fish, and never with both floats within 30 units of one that's already laid. It takes the free upright lane nearest the middle, or else the nearest that leans or lies flat, in steps of 10 units and 5 degrees. If there's none, it lays nothing and says to drag one in.
 - In a tall, narrow window the water stands on end. The puzzle is the same, and the keys go by the screen.
 - A phone shows the rounds, the whole water, the toolbar and the conditions together, either way up. The diver, the round's name and the tallies follow, and may need a scroll. A phone is an upright window up to 600 pixels wide, or a sideways one up to 960 by 500. The tags' figures are at least 10 pixels at 390 by 800 and 844 by 390, and shrink with the water in a smaller window.
-- A compartment's tint is a blend of its kinds that leans to the commonest, or evenly to those that tie. One that has a single kind is brighter, and glows at its edges. An empty compartment stays blue, and so does the whole water until there's a curtain.
+- A compartment's tint is a blend of its kinds that leans to the commonest, or evenly to those that tie. It's thin enough that the water's blue, light and weed show through. One that has a single kind is brighter, and has a pale edge. An empty compartment stays blue, and so does the whole water until there's a curtain.
 - A round is won when the curtains that have been let go meet its conditions, even if it was a slip that put one there. The board is then locked until it's played again.
 - A hint counts until its round is won, so playing the round again with no hint earns the pearl.
 - Every round is open from the start. The browser keeps the wins, the pearls, and each unfinished school's curtains and hints. Undo doesn't reach back past a reload or a change of round.
 - If two tabs play the same school, the curtains of the one that played last are kept, and a hint in either counts in both.
+
+## Making, sending and keeping a school
+
+These must always hold:
+
+- No school can be shared or opened unless the curtains provided can part it, and no curtain rests on a fish, even in a draft.
+- A link gives exactly the school that was sent.
+- Making, opening or forgetting one school costs nothing in any other.
+
+**The draft**
+
+- It has up to 40 fish and five curtains. A fish's middle is at least 60 units from every other's and from the edges. Mates are of one kind, and a fish has one at most. A move against those rules changes nothing, and says why.
+- The chosen tool says what a press on empty water does: it places a fish of that kind, or handles curtains as in play. A fish can be dragged with any tool. With Pair, picking two fish pairs them, and picking two mates unpairs them.
+- S, W and B add a fish in the nearest free place, Tab picks one, the arrows move it by 10 units, and P picks it for pairing. The keys hold a fish as they do a curtain, so it can pass what's in its way at any pace. Remove takes the fish or curtain that was touched last.
+- A name has up to 30 Unicode code points, so a flag or a family emoji counts as several. It's kept as it was typed, and a blank one becomes "A school".
+- Undo and Redo cover all but the name. So Start over takes out the fish and curtains and switches equal head counts off, but leaves the name. Undo doesn't reach back past a reload.
+- A tab reads the draft when it opens it. Of two tabs on the draft, the last to change it keeps all of it.
+
+**Links**
+
+- A draft can be shared just when it has two kinds or more, and its curtains meet its conditions. Those curtains are the school's hints, and it provides as many.
+- A link is the page's address with under 1,000 characters after a `#`. It has the whole of a made school, but only the number of a round, or the wishes and number of a school in open water. It has no progress.
+- The page takes the link off its address once it has read it. Anything after a `#` that isn't a whole link to a school that could have been shared gets a notice, and changes nothing.
+
+**My schools**
+
+- Sharing a made school or opening its link puts it at the top of the list. Playing it from the list doesn't move it. Its win and pearl are earned as in a round, even by its maker.
+- Two schools are the same if their names, fish, mates, conditions and curtains' lines are. The order that they were made in doesn't matter, nor does where a curtain's floats are on its line.
+- Forget asks first, and takes the school's win, pearl, curtains and hints too. If it was being played, the player goes to the first round that isn't solved. A move in another tab that's still playing it lists it afresh.
 
 ## The rules, and what's proved
 
