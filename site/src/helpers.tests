@@ -1,4 +1,5 @@
 import ./curtain { Curtain, Point, X, Y }
+import ./draft { Draft }
 import ./fish { Fish, Kind }
 
 pub fn line(x1: X, y1: Y, x2: X, y2: Y) -> Curtain {
@@ -11,4 +12,42 @@ pub fn level(y: Y) -> Curtain { line(400, y, 600, y) }
 
 pub fn fish_at(kind: Kind, x: X, y: Y, pair: Int? = none) -> Fish {
   Fish { kind, at: Point { x, y }, pair }
+}
+
+pub fn at(x: X, y: Y) -> Point { Point { x, y } }
+
+// The ticket's "Four corners". Its two wrasse are mates.
+pub const corner_fish: List<Fish> = [
+  fish_at(:snapper, 200, 150), fish_at(:snapper, 300, 200), fish_at(:snapper, 700, 500),
+  fish_at(:snapper, 800, 450), fish_at(:bream, 200, 500), fish_at(:bream, 300, 450),
+  fish_at(:wrasse, 700, 150, pair: 0), fish_at(:wrasse, 800, 200, pair: 0),
+]
+
+pub const corner_curtains: List<Curtain> = [line(500, 100, 500, 560), line(100, 330, 900, 330)]
+
+pub fn four_corners() -> Draft { equal_draft(corner_fish, corner_curtains) }
+
+// The ticket's forty fish, in ten compartments of four.
+pub fn full_house() -> Draft {
+  kinds = [Kind.snapper, :wrasse, :bream, :snapper, :wrasse]
+  school = List.filled_by(40, i => {
+    fish_at(kinds[i % 10 / 2], 100 + 90 * (i % 10), 120 + 140 * (i / 10), pair: i / 2)
+  })
+
+  uprights = [235, 415, 595, 775].map(x => line(x, 40, x, 620))
+  equal_draft(school, uprights + [line(40, 330, 960, 330)])
+}
+
+// Makes a draft that has equal head counts, a move at a time.
+pub fn equal_draft(school: [Fish], curtains: [Curtain]) -> Draft {
+  var draft = Draft()
+  draft.switch_head_counts()
+  for i, fish in school {
+    draft.place_fish(fish.kind, fish.at)
+    if school[..i].find_where(it => it.is_mate_of(fish)) is some(mate) { draft.pair(mate, i) }
+  }
+
+  for slot, curtain in curtains { expect draft.put_curtain(slot, curtain) }
+
+  draft
 }
