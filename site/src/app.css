@@ -16,7 +16,8 @@ header {
   flex-wrap: wrap;
   grid-column: 1 / -1;
   align-items: center;
-  gap: 8px 14px;
+  gap: 8px;
+  container-type: inline-size;
 }
 
 h1 { margin: 0 auto 0 0; font-size: 1.9rem; white-space: nowrap }
@@ -26,8 +27,8 @@ h1 em { color: var(--mist); font-weight: 400 }
 
 @media (max-width: 860px) {
   main { grid-template-columns: minmax(0, 1fr); gap: 8px; padding: 6px 12px 20px }
-  header { order: -2; gap: 4px }
-  h1 { font-size: clamp(1.1rem, 6vw, 1.9rem) }
+  header { order: -2; gap: 4px 1px }
+  h1 { font-size: clamp(1rem, 4.8vw, 1.9rem) }
   aside { display: contents }
   .play { gap: 6px }
 }
@@ -40,7 +41,7 @@ h1 em { color: var(--mist); font-weight: 400 }
     padding: 6px 12px;
   }
 
-  header { flex-wrap: nowrap; order: -2; gap: 8px }
-  h1 { font-size: 1.2rem }
+  header { flex-wrap: nowrap; order: -2; gap: 2px }
+  h1 { width: 3.8em; font-size: 0.95rem; line-height: 1.1; white-space: normal }
   .play, aside { display: contents }
 }

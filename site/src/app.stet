@@ -5,6 +5,8 @@ import widgets/tooltips
 
 import ./commands
 import ./diver { Diver }
+import ./game
+import ./header_button { HeaderButton }
 import ./help { Help }
 import ./open_water { OpenWater }
 import ./round_picker { RoundPicker }
@@ -24,6 +26,14 @@ view Page() {
       <h1>"Part " <em>"the"</em> " School"</h1>
       <RoundPicker/>
       <OpenWater/>
+      <HeaderButton
+        label="Make a school"
+        short="Make"
+        is_current={game.is_making}
+        on.click={if not game.is_making { commands.go_to_draft() }}
+      >
+        <Icon name={icons.pencil}/>
+      </HeaderButton>
       <button
         class="ghost icon"
         aria-label="How to play"

@@ -3,8 +3,10 @@ import vectors { vec2 }
 import widgets/shortcuts
 
 import ./advice { next_hint }
+import ./draft { Draft }
 import ./game
 import ./hand
+import ./maker
 import ./screen
 import ./stage { Stage, Wishes }
 
@@ -22,6 +24,7 @@ pub type Command =
   | turn(Int)
   | put_back
   | hint
+  | switch_head_counts
 
 pub const keys: List<shortcuts.Command<Command>> = [
   shortcuts.Command { id: :add, label: "Add a curtain", keys: "n" },
@@ -45,13 +48,15 @@ pub fn is_available(command: Command) -> Bool {
   if game.is_won { return false }
 
   match command {
-    :add => game.board.curtains_left() > 0
+    :add => game.has_curtains_left
     :remove | :slide(_, _) | :turn(_) => hand.selected is not none
     :put_back => hand.is_holding
-    :hint => next_hint(game.board, game.hints) is not none
-    :undo => game.history.can_undo()
-    :redo => game.history.can_redo()
-    :clear => not game.board.curtains.is_empty()
+    :hint => not game.is_making and next_hint(game.board, game.hints) is not none
+    :undo => game.can_undo
+    :redo => game.can_redo
+    :clear if game.is_making => maker.draft != Draft()
+    :clear => not game.curtains.is_empty()
+    :switch_head_counts => game.is_making
   }
 }
 
@@ -61,13 +66,13 @@ pub fn run(command: Command) {
 
   // A curtain that settles back where it was makes no step, and then Undo's work is already done.
   if command == :undo and hand.is_nudging {
-    before = copy game.board.curtains
+    before = copy game.curtains
     hand.finish_nudging()
-    if game.board.curtains == before { return }
+    if game.curtains == before { return }
   }
 
   // The board must never change under a curtain that's being held.
-  if command is :add | :remove | :undo | :redo | :clear { hand.empty() }
+  if command is :add | :remove | :undo | :redo | :clear | :switch_head_counts { hand.empty() }
 
   // A hint goes by the board, which the keys may have just won.
   if command == :hint { hand.finish_nudging() }
@@ -83,6 +88,7 @@ pub fn run(command: Command) {
     :undo => game.go_back()
     :redo => game.go_forward()
     :clear => game.clear()
+    :switch_head_counts => maker.switch_head_counts()
   }
 }
 
@@ -102,6 +108,12 @@ pub fn go_to(next: Stage) {
   hand.empty()
   hand.end_run()
   game.start(next)
+}
+
+pub fn go_to_draft() {
+  hand.empty()
+  hand.end_run()
+  game.start_making()
 }
 
 pub fn find_school(wishes: Wishes) {

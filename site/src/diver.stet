@@ -4,7 +4,13 @@ import ./game
 pub view Diver() {
   <div class="buddy">
     <Portrait/>
-    <p class="speech" role="status">{advice(game.board, game.hints)}</p>
+    <p class="speech" role="status">
+      if game.is_making {
+        "Lay the curtains that part your school."
+      } else {
+        {advice(game.board, game.hints)}
+      }
+    </p>
   </div>
 }
 

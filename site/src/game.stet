@@ -1,12 +1,14 @@
-// The round that's being played.
+// The school that's in the water, which is the one that's being played or else the draft.
 import storage
 import extra/undo
 
 import ./advice { next_hint }
 import ./board { Board }
 import ./curtain { Curtain }
+import ./draft { max_curtains }
 import ./handling { settled }
 import ./logbook { Attempt, Bookmark, Logbook }
+import ./maker
 import ./stage { Stage }
 
 live saved_logbook = storage.slot("logbook", Logbook {})
@@ -16,20 +18,39 @@ live bookmark = storage.slot("bookmark", Bookmark {})
 pub var stage = @bookmark.value.stage
 pub var board = @bookmark.value.attempt_at(@stage).board()
 pub var hints = saved_hints()
-pub var history = undo.History<Board>.new(max_steps: 200)
+var history = undo.History<Board>.new(max_steps: 200)
+
+// While this is true, the stage and its board wait out of sight.
+pub var is_making = @bookmark.value.is_making
 
 pub live logbook = @saved_logbook.value
 pub live unfinished = @bookmark.value.unfinished()
-pub live school = @board.puzzle.school
-pub live is_won = @board.is_won()
+pub live playing: Stage? = if @is_making { none } else { @stage }
+pub live school = if @is_making { maker.draft.school } else { @board.puzzle.school }
+pub live head_counts = if @is_making { maker.draft.head_counts } else { @board.puzzle.head_counts }
+pub live curtains = if @is_making { maker.draft.curtains } else { @board.curtains }
+pub live provided = if @is_making { max_curtains } else { @board.puzzle.curtains_provided() }
+pub live has_curtains_left = @curtains.size < @provided
+pub live is_won = not @is_making and @board.is_won()
+pub live can_undo = if @is_making { maker.history.can_undo() } else { @history.can_undo() }
+pub live can_redo = if @is_making { maker.history.can_redo() } else { @history.can_redo() }
 
 // A school that was left unfinished is taken up where it was left.
 pub fn start(next: Stage) {
+  @is_making = false
   @stage = next
   @board = @bookmark.change(it => it.turn_to(next)).board()
   @hints = saved_hints()
   @history.clear()
 }
+
+pub fn start_making() {
+  @is_making = true
+  maker.take_up()
+  bookmark_the_draft()
+}
+
+pub fn bookmark_the_draft() { @bookmark.change(it => it.is_making = true) }
 
 fn saved_hints() -> List<Curtain> {
   @bookmark.value.attempt_at(@stage).hints.filter(hint => @board.puzzle.solution.has(hint))
@@ -39,6 +60,7 @@ fn saved_hints() -> List<Curtain> {
 // there's nowhere nearby for it to rest.
 pub fn put(slot: Size, curtain: Curtain) -> Bool {
   rest = settled(@school, curtain) else return false
+  if @is_making { return maker.put_curtain(slot, rest) }
   var next = @board
   is_accepted = if slot < next.curtains.size { next.move(slot, rest) } else { next.lay(rest) }
   change_to(next)
@@ -46,12 +68,15 @@ pub fn put(slot: Size, curtain: Curtain) -> Bool {
 }
 
 pub fn remove(slot: Size) {
+  if @is_making { return maker.remove_curtain(slot) }
   var next = @board
   if slot < next.curtains.size { next.remove(slot) }
   change_to(next)
 }
 
-pub fn clear() { change_to(Board(@board.puzzle)) }
+pub fn clear() {
+  if @is_making { maker.start_over() } else { change_to(Board(@board.puzzle)) }
+}
 
 fn change_to(take next: Board) {
   if next == @board { return }
@@ -61,10 +86,12 @@ fn change_to(take next: Board) {
 }
 
 pub fn go_back() {
+  if @is_making { return maker.go_back() }
   if @history.undo(edit @board) { save() }
 }
 
 pub fn go_forward() {
+  if @is_making { return maker.go_forward() }
   if @history.redo(edit @board) { save() }
 }
 

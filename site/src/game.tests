@@ -103,9 +103,13 @@ test "a save that has nothing set aside is read, and its board is kept" {
 }
 
 test "a save can't put a curtain on a fish, or add extra ones" {
-  curtains: List<Curtain> = [upright(547), upright(470), upright(720), upright(20)]
+  laid: List<Curtain> = [upright(547), upright(470), upright(720), upright(20)]
   tab = open_blank_tab()
-  tab.store(:local, "bookmark", json.encode(Bookmark { stage: :round(:sand_flats), curtains }))
+  tab.store(:local, "bookmark", json.encode(Bookmark {
+    stage: :round(:sand_flats),
+    curtains: laid,
+  }))
+
   tab.visit("/")
   expect curtain_count(tab) == 2 and handles(tab, 1)[0] == 470 and handles(tab, 2)[0] == 720
 }

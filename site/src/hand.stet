@@ -36,19 +36,19 @@ pub live is_dragging = @drag is not none
 pub live is_nudging = @is_holding and not @is_dragging
 
 // The curtain that the buttons act on. If that one has gone, it's the last that's still there.
-pub live selected: Size? = if game.board.curtains.is_empty() {
+pub live selected: Size? = if game.curtains.is_empty() {
   none
 } else {
-  min(@last_touched, game.board.curtains.size - 1)
+  min(@last_touched, game.curtains.size - 1)
 }
 
 // Each of the round's curtains as the player sees it, or none if it isn't in the water.
-pub live slots = List.filled_by(game.board.puzzle.curtains_provided(), slot => shown_in(slot))
+pub live slots = List.filled_by(game.provided, slot => shown_in(slot))
 pub live curtains = @slots.filter_map(curtain => curtain)
 pub live compartments = take_census(game.school, @curtains)
 
 fn shown_in(slot: Int) -> Curtain? {
-  if @hold is some(hold) and hold.slot == slot { hold.draft } else { game.board.curtains.get(slot) }
+  if @hold is some(hold) and hold.slot == slot { hold.draft } else { game.curtains.get(slot) }
 }
 
 pub fn select(slot: Size) {
@@ -64,11 +64,11 @@ pub fn press(pointer: Int, start: Spot, reach: F64) {
   end_run()
   if game.is_won { return }
 
-  laid = game.board.curtains
+  laid = game.curtains
   if grip_at(laid, start, reach) is some((slot, grip)) {
     select(slot)
     @hold = Hold { slot, draft: laid[slot], holder: :pointer(Drag { pointer, start, grip }) }
-  } else if game.board.curtains_left() > 0 {
+  } else if game.has_curtains_left {
     stroke = Drag { pointer, start, grip: :swing(start, start) }
     @hold = Hold { slot: laid.size, draft: none, holder: :pointer(stroke) }
   } else {
@@ -102,8 +102,8 @@ pub fn interrupt(pointer: Int) {
 
 // Lays a curtain without a drag.
 pub fn add() {
-  slot = game.board.curtains.size
-  curtain = opening(game.school, game.board.curtains) else {
+  slot = game.curtains.size
+  curtain = opening(game.school, game.curtains) else {
     tell("Add can't find a free place for a curtain. Drag one in.")
     return
   }
@@ -119,7 +119,7 @@ pub action nudge(step: Spot, degrees: F64) {
   if @is_dragging { return }
   slot = @selected else return
   if @hold is none { @hold = @run }
-  laid = game.board.curtains[slot]
+  laid = game.curtains[slot]
   (from, to) = if @hold?.holder is some(:keys(a, b)) {
     (a, b)
   } else {

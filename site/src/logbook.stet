@@ -35,6 +35,9 @@ pub data Bookmark {
   curtains: List<Curtain> = [],
   hints: List<Curtain> = [],
   set_aside: List<Attempt> = [],
+
+  // The player has since gone on to the draft.
+  is_making: Bool = false,
 }
 
 pub Bookmark is Json
@@ -67,6 +70,7 @@ pub fn Bookmark.keep(edit self, attempt: Attempt) {
   @stage = attempt.stage
   @curtains = attempt.curtains
   @hints = attempt.hints
+  @is_making = false
 }
 
 pub fn Bookmark.turn_to(edit self, stage: Stage) -> Attempt {

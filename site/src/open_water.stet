@@ -3,6 +3,7 @@ import widgets/dialog
 
 import ./commands
 import ./game
+import ./header_button { HeaderButton }
 import ./stage { Stage, Wishes }
 
 pub view OpenWater() {
@@ -19,14 +20,14 @@ pub view OpenWater() {
     commands.go_to(stage)
   }
 
-  <button
-    class="plain open-water"
-    class.current={game.stage is :open_water(_, _)}
+  <HeaderButton
+    label="Open water"
+    short="Open water"
+    is_current={game.playing is some(:open_water(_, _))}
     on.click={@is_asking = true}
   >
     <Icon name={icons.infinity}/>
-    "Open water"
-  </button>
+  </HeaderButton>
   if @is_asking {
     <dialog.Dialog class="wishes" aria-label="Choose a school" on.close={@is_asking = false}>
       <form on.submit={dive()}>
@@ -59,7 +60,8 @@ pub view OpenWater() {
 }
 
 view UnfinishedSchools(on.choose: Stage) {
-  live schools = game.unfinished.filter(stage => stage is :open_water(_, _) and stage != game.stage)
+  live schools =
+    game.unfinished.filter(stage => stage is :open_water(_, _) and game.playing != stage)
 
   if not @schools.is_empty() {
     <p>"Or go back to one that you haven't finished:"</p>

@@ -19,6 +19,12 @@ pub fn open_school(wishes: Wishes, number: Int) -> BrowserTab {
   tab
 }
 
+pub fn open_draft() -> BrowserTab {
+  tab = open_tab("/")
+  tab.click("Make a school")
+  tab
+}
+
 pub fn point(tab: BrowserTab, x: Int, y: Int) { tab.point_at(css("#water"), F64(x), F64(y)) }
 
 // Drags from one place to another, and doesn't let go.

@@ -9,9 +9,9 @@ pub view RoundPicker() {
         class="plain round"
         class.solved={game.logbook.solved.has(round)}
         aria-label="Round {round.number()}{standing(round)}"
-        aria-current={if game.stage == :round(round) { "step" } else { "false" }}
+        aria-current={if game.playing == :round(round) { "step" } else { "false" }}
         data-tip={round.title}
-        on.click={if game.stage != :round(round) { commands.go_to(:round(round)) }}
+        on.click={if game.playing != :round(round) { commands.go_to(:round(round)) }}
       >
         "{round.number()}"
         if game.logbook.pearls.has(round) { <span class="pearl"></span> }

@@ -20,6 +20,17 @@ hgroup p, h3 {
 
 h2 { margin: 0; font: 700 1.75rem / 1.15 var(--font-heading) }
 h3 { margin-bottom: 8px; padding-top: 12px; border-top: 1px dashed #12293b40 }
+
+input {
+  width: 100%;
+  border-color: #7d909c;
+  background: white;
+  color: inherit;
+  font: 700 1.2rem var(--font-heading);
+}
+
+input::placeholder { color: #6b7f8c }
+
 ul { display: grid; gap: 8px; margin: 0; padding: 0; list-style: none }
 li { margin: 0 }
 

@@ -6,17 +6,28 @@ import ./fish { Kind, mates_in }
 import ./fish_art { FishArt }
 import ./game
 import ./hand
+import ./maker
 import ./rounds { Round }
 
 pub view Slate() {
   <section class="slate" aria-label="The diver's slate">
     <hgroup>
-      match game.stage {
-        :round(round) => {
+      match game.playing {
+        none => {
+          <p>"Your draft"</p>
+          <input
+            aria-label="The school's name"
+            placeholder="A school"
+            autocomplete="off"
+            value={maker.name}
+            on.input={maker.rename(value)}
+          />
+        }
+        some(:round(round)) => {
           <p>"Round {round.number()} of {Round.all.size}"</p>
           <h2>{round.title}</h2>
         }
-        :open_water(_, seed) => {
+        some(:open_water(_, seed)) => {
           <p>"In open water"</p>
           <h2>"School no. {seed}"</h2>
         }
@@ -44,9 +55,13 @@ view Conditions() {
     <Condition rule="One kind per compartment" is_met={has_kinds_apart(game.school, hand.curtains)}>
       if @mixed == 0 { "None is mixed" } else { "{@mixed.with_noun("is", "are")} still mixed" }
     </Condition>
-    if game.board.puzzle.head_counts == :equal {
+    if game.head_counts == :equal {
       <Condition rule="Equal head counts" is_met={has_equal_groups(game.school, hand.curtains)}>
-        "Now {@sizes.map(size => "{size}").join(", ")}"
+        if @sizes.is_empty() {
+          "No fish yet"
+        } else {
+          "Now {@sizes.map(size => "{size}").join(", ")}"
+        }
       </Condition>
     }
     if not @pairs.is_empty() {

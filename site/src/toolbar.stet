@@ -1,6 +1,7 @@
 import icons { Icon }
 
 import ./commands { Command }
+import ./game
 import ./hand
 
 pub view Toolbar() {
@@ -17,8 +18,22 @@ pub view Toolbar() {
     <Tool command={:remove} label="Remove"><Icon name={icons.minus}/></Tool>
     <Tool command={:undo} label="Undo"><Icon name={icons.undo_2}/></Tool>
     <Tool command={:redo} label="Redo"><Icon name={icons.redo_2}/></Tool>
-    <Tool command={:clear} label="Clear"><Icon name={icons.eraser}/></Tool>
-    <Tool command={:hint} label="Hint"><Icon name={icons.lightbulb}/></Tool>
+    if game.is_making {
+      <Tool command={:clear} label="Start over"><Icon name={icons.eraser}/></Tool>
+      <button
+        class="ghost"
+        aria-label="Equal head counts"
+        aria-pressed={game.head_counts == :equal}
+        data-tip="Equal head counts"
+        on.click={commands.run(:switch_head_counts)}
+      >
+        <Icon name={icons.equal}/>
+        "Equal"
+      </button>
+    } else {
+      <Tool command={:clear} label="Clear"><Icon name={icons.eraser}/></Tool>
+      <Tool command={:hint} label="Hint"><Icon name={icons.lightbulb}/></Tool>
+    }
   </div>
 }
 

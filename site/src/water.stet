@@ -41,7 +41,11 @@ pub view Water() {
     >
       <g class="field">
         <Tints/>
-        <g class="markings"><Hints/><Ties/><Tags/></g>
+        <g class="markings">
+          if not game.is_making { <Hints/> }
+          <Ties/>
+          <Tags/>
+        </g>
         <School/>
         <g class="curtains"><Curtains/></g>
       </g>
@@ -63,6 +67,6 @@ fn reach(event: PointerEvent) -> F64 {
 }
 
 fn slot_under(event: PointerEvent) -> Size? {
-  (slot, _) = try grip_at(game.board.curtains, spot_under(event), reach(event))
+  (slot, _) = try grip_at(game.curtains, spot_under(event), reach(event))
   slot
 }

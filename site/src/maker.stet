@@ -1,0 +1,78 @@
+// The player's one draft.
+import json { Json }
+import storage
+import extra/undo
+
+import ./curtain { Curtain }
+import ./draft { Draft }
+import ./game
+
+pub const max_name_length = 30
+
+data SavedDraft is Json { name: Text = "", draft: Draft = Draft() }
+
+live saved = storage.slot("draft", SavedDraft {})
+
+// As with a round, these don't follow what another tab saves. The last to change them keeps them.
+pub var name = @saved.value.name
+pub var draft = @saved.value.draft
+pub var history = undo.History<Draft>.new(max_steps: 200)
+
+pub fn take_up() {
+  @saved.read_again()
+
+  // Undo mustn't erase what was done in another tab.
+  if @saved.value.draft != @draft { @history.clear() }
+  @name = @saved.value.name
+  @draft = @saved.value.draft
+}
+
+pub fn rename(typed: Str) {
+  @name = ""
+  for char in typed.chars {
+    if @name.char_count() < max_name_length { @name.push_char(char) }
+  }
+
+  save()
+}
+
+pub fn put_curtain(slot: Size, curtain: Curtain) -> Bool {
+  var next = @draft
+  is_accepted = next.put_curtain(slot, curtain)
+  change_to(next)
+  is_accepted
+}
+
+pub fn remove_curtain(slot: Size) {
+  var next = @draft
+  if slot < next.curtains.size { next.remove_curtain(slot) }
+  change_to(next)
+}
+
+pub fn switch_head_counts() {
+  var next = @draft
+  next.switch_head_counts()
+  change_to(next)
+}
+
+pub fn start_over() { change_to(Draft()) }
+
+fn change_to(take next: Draft) {
+  if next == @draft { return }
+  @history.record(@draft)
+  @draft = next
+  save()
+}
+
+pub fn go_back() {
+  if @history.undo(edit @draft) { save() }
+}
+
+pub fn go_forward() {
+  if @history.redo(edit @draft) { save() }
+}
+
+fn save() {
+  @saved.set(SavedDraft { name: @name, draft: @draft })
+  game.bookmark_the_draft()
+}

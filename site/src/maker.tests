@@ -1,0 +1,80 @@
+import test_tabs { BrowserTab, css, open_tab, wait }
+
+import ./player { curtain_count, drag, handles, is_solved, open_draft, open_round, solve }
+import ./rounds { Round }
+
+with test_tabs
+
+const name_field = "The school's name"
+
+test "a draft starts as empty water, with five curtains and no hints" {
+  tab = open_tab("/")
+  for button in ["Hint", "Make a school"] { tab.click(button) }
+  tab.press("h")
+  expect tab.count(css(".fish, .hint, .tag, .round[aria-current=step]")) == 0
+  expect tab.texts(css(".supply")) == ["5 of 5 curtains left"] and not tab.is_visible("Hint")
+  expect tab.is_disabled("Start over") and tab.is_disabled("Undo")
+  for _ in 0..6 { tab.press("n") }
+  expect curtain_count(tab) == 5 and tab.is_disabled("Add")
+}
+
+test "the draft outlasts a reload and other schools, and costs them nothing" {
+  tab = open_round(2)
+  for button in ["Add", "Hint", "Make a school", "Equal head counts"] { tab.click(button) }
+  tab.type(name_field, "Nine hens")
+  tab.press_in("Add", "enter")
+  tab.press("left")
+  tab.reload()
+  expect tab.value(name_field) == "Nine hens" and handles(tab, 1) == [492, 180, 492, 480]
+  tab.click("Round 2")
+  tab.reload()
+  expect handles(tab, 1) == [500, 180, 500, 480] and tab.count(css(".hint")) == 1
+  tab.click("Make a school")
+  expect tab.value(name_field) == "Nine hens" and handles(tab, 1) == [492, 180, 492, 480]
+  expect tab.texts(css(".condition small")) == ["None is mixed", "No fish yet"]
+}
+
+test "a round that was just won doesn't lock the draft" {
+  tab = open_tab("/")
+  solve(tab, Round.jetty.puzzle())
+  for button in ["Make a school", "Add"] { tab.click(button) }
+  wait(4s)
+  expect curtain_count(tab) == 1 and tab.count(css(".result")) == 0
+}
+
+test "Undo and Redo cover all but the name" {
+  tab = open_draft()
+  for button in ["Add", "Equal head counts", "Start over"] { tab.click(button) }
+  tab.type(name_field, "Reef")
+  expect curtain_count(tab) == 0 and tab.count(css(".condition")) == 1
+  for (button, curtains, conditions) in [
+    ("Undo", 1, 2), ("Undo", 1, 1), ("Undo", 0, 1), ("Redo", 1, 1), ("Redo", 1, 2), ("Redo", 0, 1),
+  ] {
+    tab.click(button)
+    expect curtain_count(tab) == curtains and tab.count(css(".condition")) == conditions
+    expect tab.value(name_field) == "Reef"
+  }
+}
+
+test "a name stops at 30 characters, however wide they are" {
+  char = each("n", "ë", "🐟")
+  tab = open_draft()
+  tab.type(name_field, char.repeat(32))
+  expect tab.value(name_field) == char.repeat(30) and curtain_count(tab) == 0
+}
+
+test "of two tabs on the draft, the last to change it keeps it" {
+  (one, other) = (open_draft(), open_tab("/"))
+  for _ in 0..2 { one.click("Add") }
+  other.click("Add")
+  for button in ["Round 2", "Make a school"] { one.click(button) }
+  expect curtain_count(one) == 1 and one.is_disabled("Undo")
+  one.click("Equal head counts")
+
+  // Looking away and reloading aren't changes.
+  other.click("Round 3")
+  other.reload()
+  one.click("Add")
+  one.reload()
+  expect curtain_count(one) == 2 and one.count(css(".condition")) == 2
+}
