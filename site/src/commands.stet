@@ -7,6 +7,7 @@ import ./draft { Draft }
 import ./game
 import ./hand
 import ./maker
+import ./net
 import ./screen
 import ./stage { Stage, Wishes }
 
@@ -25,6 +26,7 @@ pub type Command =
   | put_back
   | hint
   | switch_head_counts
+  | choose(net.Tool)
 
 pub const keys: List<shortcuts.Command<Command>> = [
   shortcuts.Command { id: :add, label: "Add a curtain", keys: "n" },
@@ -49,14 +51,15 @@ pub fn is_available(command: Command) -> Bool {
 
   match command {
     :add => game.has_curtains_left
-    :remove | :slide(_, _) | :turn(_) => hand.selected is not none
-    :put_back => hand.is_holding
+    :remove => hand.selected is not none or net.selected is not none
+    :slide(_, _) | :turn(_) => hand.selected is not none
+    :put_back => hand.is_holding or net.is_dragging
     :hint => not game.is_making and next_hint(game.board, game.hints) is not none
     :undo => game.can_undo
     :redo => game.can_redo
     :clear if game.is_making => maker.draft != Draft()
     :clear => not game.curtains.is_empty()
-    :switch_head_counts => game.is_making
+    :switch_head_counts | :choose(_) => game.is_making
   }
 }
 
@@ -79,16 +82,24 @@ pub fn run(command: Command) {
   if not is_available(command) { return }
 
   match command {
-    :add => hand.add()
+    :add => {
+      if game.is_making { net.choose(:curtain) }
+      hand.add()
+    }
     :slide(x, y) => slide(F64(x), F64(y))
     :turn(way) => turn(F64(way))
-    :put_back => hand.cancel()
+    :put_back => {
+      hand.cancel()
+      net.cancel()
+    }
+    :remove if net.selected is some(index) => maker.remove_fish(index)
     :remove => if hand.selected is some(slot) { game.remove(slot) }
     :hint => game.show_hint()
     :undo => game.go_back()
     :redo => game.go_forward()
     :clear => game.clear()
     :switch_head_counts => maker.switch_head_counts()
+    :choose(tool) => net.choose(tool)
   }
 }
 

@@ -2,8 +2,8 @@ import vectors { vec2 }
 
 import ./census { Compartment }
 import ./fish { Kind }
-import ./game
 import ./hand
+import ./net
 import ./outline { outline, tag_spot }
 import ./screen
 
@@ -76,7 +76,7 @@ view Tag(compartment: Compartment) {
   live width = @kinds.size * @pitch + if compartment.is_mixed() { 10 } else { 26 }
   live across = if screen.is_tall { vec2(0.0, 1.0) } else { vec2(1.0, 0.0) }
   live arm = @across * F64(@width / 2 - 12) * largest_tag_scale
-  live spot = tag_spot(game.school, hand.curtains, compartment, @arm)
+  live spot = tag_spot(net.school, hand.curtains, compartment, @arm)
 
   <g
     class="tag"

@@ -3,6 +3,7 @@ import ./fish { is_clear }
 import ./game
 import ./hand
 import ./handling { direction_of }
+import ./net
 
 pub view Curtains() {
   // The focus is only taken from another curtain, so that a button can be pressed again.
@@ -54,7 +55,7 @@ view BubbleCurtain(slot: Size, curtain: Curtain) {
     aria-label="Curtain {slot + 1}"
     on.focus={hand.select(slot)}
     class.selected={hand.selected == slot}
-    class.blocked={not is_clear(game.school, curtain)}
+    class.blocked={not is_clear(net.school, curtain)}
   >
     <g class="stream" transform={along(curtain)}>
       <path class="glow" d="M -1300 0 H 1300"/>

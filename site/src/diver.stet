@@ -1,17 +1,23 @@
 import ./advice { advice }
 import ./game
+import ./net
 
 pub view Diver() {
   <div class="buddy">
     <Portrait/>
     <p class="speech" role="status">
-      if game.is_making {
-        "Lay the curtains that part your school."
-      } else {
-        {advice(game.board, game.hints)}
-      }
+      if game.is_making { {guidance()} } else { {advice(game.board, game.hints)} }
     </p>
   </div>
+}
+
+fn guidance() -> Text {
+  match net.tool {
+    :fish(kind) => "Press the water to place a {kind.name}. Drag any fish to move it."
+    :pair if net.suitor is not none => "Now pick its new mate, or the one that it has."
+    :pair => "Pick two fish of a kind to pair them, or two mates to unpair them."
+    :curtain => "Drag across the water to lay the curtains that part your school."
+  }
 }
 
 view Portrait() {

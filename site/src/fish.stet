@@ -2,6 +2,8 @@ import ./curtain { Curtain, Point }
 
 pub type Kind = snapper | wrasse | bream
 
+pub fn Kind.title(self) -> Text { @name[..1].upper_ascii() + @name[1..] }
+
 // Two fish that have the same `pair` are mates.
 pub data Fish { kind: Kind, at: Point, pair: Int? = none }
 

@@ -7,6 +7,7 @@ import ./census { take_census }
 import ./curtain { Curtain }
 import ./game
 import ./handling { Grip, Spot, curtain_through, fitted, grip_at, opening, rounded, slid, spot_of }
+import ./net
 
 // A shorter drag is taken for a click.
 const shortest_stroke = 24.0
@@ -36,7 +37,7 @@ pub live is_dragging = @drag is not none
 pub live is_nudging = @is_holding and not @is_dragging
 
 // The curtain that the buttons act on. If that one has gone, it's the last that's still there.
-pub live selected: Size? = if game.curtains.is_empty() {
+pub live selected: Size? = if game.curtains.is_empty() or net.selected is not none {
   none
 } else {
   min(@last_touched, game.curtains.size - 1)
@@ -45,7 +46,7 @@ pub live selected: Size? = if game.curtains.is_empty() {
 // Each of the round's curtains as the player sees it, or none if it isn't in the water.
 pub live slots = List.filled_by(game.provided, slot => shown_in(slot))
 pub live curtains = @slots.filter_map(curtain => curtain)
-pub live compartments = take_census(game.school, @curtains)
+pub live compartments = take_census(net.school, @curtains)
 
 fn shown_in(slot: Int) -> Curtain? {
   if @hold is some(hold) and hold.slot == slot { hold.draft } else { game.curtains.get(slot) }
@@ -54,6 +55,7 @@ fn shown_in(slot: Int) -> Curtain? {
 pub fn select(slot: Size) {
   if @hold is some(hold) and hold.slot != slot { empty() }
   if @selected != slot { end_run() }
+  net.deselect()
   @last_touched = slot
 }
 
@@ -146,6 +148,7 @@ pub fn finish_nudging() {
 
 // A move by the keys is kept, but a drag that hasn't been finished is dropped.
 pub fn empty() {
+  net.empty()
   if @is_dragging { cancel() } else { let_go() }
 }
 
@@ -165,7 +168,7 @@ fn let_go() {
 }
 
 // The same notice isn't shown twice at once.
-action tell(notice: Text) {
+pub action tell(notice: Text) {
   skip if running for notice
 
   toasts.show(notice, duration: 4s)

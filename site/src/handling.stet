@@ -17,7 +17,7 @@ pub type Spot = Vec2<F64>
 
 pub fn spot_of(point: Point) -> Spot { vec2(F64(point.x), F64(point.y)) }
 
-fn nearest_point(spot: Spot) -> Point {
+pub fn nearest_point(spot: Spot) -> Point {
   Point {
     x: spot.x.round().to_int_clamped(0, water_width),
     y: spot.y.round().to_int_clamped(0, water_height),

@@ -5,6 +5,7 @@ import extra/undo
 
 import ./curtain { Curtain }
 import ./draft { Draft }
+import ./fish { Fish }
 import ./game
 
 pub const max_name_length = 30
@@ -34,6 +35,30 @@ pub fn rename(typed: Str) {
   }
 
   save()
+}
+
+// Moves the fish that has this index, or places a new one if the index is past the last.
+pub fn put_fish(index: Size, fish: Fish) {
+  var next = @draft
+  if index < next.school.size {
+    next.move_fish(index, fish.at)
+  } else {
+    next.place_fish(fish.kind, fish.at)
+  }
+
+  change_to(next)
+}
+
+pub fn remove_fish(index: Size) {
+  var next = @draft
+  next.remove_fish(index)
+  change_to(next)
+}
+
+pub fn pair_or_unpair(one: Size, other: Size) {
+  var next = @draft
+  if next.school[one].is_mate_of(next.school[other]) { next.unpair(one) } else { next.pair(one, other) }
+  change_to(next)
 }
 
 pub fn put_curtain(slot: Size, curtain: Curtain) -> Bool {

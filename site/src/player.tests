@@ -2,6 +2,8 @@
 import json
 import test_tabs { BrowserTab, css, open_blank_tab, open_tab }
 
+import ./draft { Draft }
+import ./fish { Fish, Kind, mates_in }
 import ./logbook { Bookmark }
 import ./puzzle { Puzzle }
 import ./stage { Wishes }
@@ -44,6 +46,53 @@ pub fn solve(tab: BrowserTab, puzzle: Puzzle) {
     drag(tab, curtain.from.x, curtain.from.y, curtain.to.x, curtain.to.y)
   }
 }
+
+pub fn press_at(tab: BrowserTab, x: Int, y: Int) { drag(tab, x, y, x, y) }
+
+// Makes a draft by the mouse, in water that's empty.
+pub fn make(tab: BrowserTab, name: Str, draft: Draft) {
+  tab.type("The school's name", name)
+  for kind in Kind.all {
+    tab.click(kind.title())
+    for fish in draft.school.filter(it => it.kind == kind) { press_at(tab, fish.at.x, fish.at.y) }
+  }
+
+  tab.click("Pair")
+  for (a, b) in mates_in(draft.school) {
+    for fish in [a, b] { press_at(tab, fish.at.x, fish.at.y) }
+  }
+
+  if draft.head_counts == :equal { tab.click("Equal head counts") }
+  tab.click("Curtain")
+  for it in draft.curtains { drag(tab, it.from.x, it.from.y, it.to.x, it.to.y) }
+}
+
+// Starts from a draft that was saved, which is quicker than making it.
+pub fn open_saved_draft(name: Str, draft: Draft) -> BrowserTab {
+  tab = open_blank_tab()
+  tab.store(:local, "draft", json.fill(`{"name": ?, "draft": ?}`, name, draft))
+  tab.visit("/")
+  tab.click("Make a school")
+  tab
+}
+
+// Each fish that's drawn, as in "bream 200 500".
+pub fn fish_shown(tab: BrowserTab) -> List<Text> {
+  List.filled_by(tab.count(css("#water .fish")), i => {
+    fish = "#water .fish:nth-child({i + 1})"
+    kind = Kind.all.first_where(it => tab.count(css("{fish} .{it.name}")) == 1)
+    place = numbers_in(tab, fish, "transform").map(it => it.to_fixed(0))
+    "{kind?.name else "nothing"} {place.join(" ")}"
+  })
+}
+
+pub fn described(school: [Fish]) -> List<Text> {
+  school.map(fish => "{fish.kind.name} {fish.at.x} {fish.at.y}")
+}
+
+pub fn conditions(tab: BrowserTab) -> List<Text> { tab.texts(css(".condition small")) }
+
+pub fn says(tab: BrowserTab, words: Str) -> Bool { tab.count(css(".toast"), showing: words) == 1 }
 
 pub fn is_solved(tab: BrowserTab) -> Bool { tab.count(css(".fish.leaving")) > 0 }
 

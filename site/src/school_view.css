@@ -1,4 +1,6 @@
 .startle { fill: #ff8fb82e; stroke: var(--alarm); stroke-width: 2 }
+.halo { fill: #e4f9ff14; stroke: var(--foam); stroke-width: 2 }
+.courting { stroke: #ffd3e4; stroke-width: 4; stroke-dasharray: 0 8; stroke-linecap: round }
 
 .cord { stroke: #ffd3e4; stroke-width: 2.5; stroke-dasharray: 0 7; stroke-linecap: round }
 .heart { fill: var(--alarm); transition: transform 0.2s, fill 0.2s }

@@ -7,6 +7,7 @@ import ./fish_art { FishArt }
 import ./formation { departure }
 import ./game
 import ./hand
+import ./net
 import ./screen
 
 // This takes any fish out of sight.
@@ -14,12 +15,12 @@ const swimming_distance = 1100
 
 pub view School() {
   <g class="school">
-    for i, fish in game.school key i { <Swimmer fish={fish}/> }
+    for i, fish in net.school key i { <Swimmer index={i} fish={fish}/> }
   </g>
 }
 
 // A fish holds still until the round is won. The style sheet then times its leaving.
-view Swimmer(fish: Fish) {
+view Swimmer(index: Size, fish: Fish) {
   live leaving = if game.is_won {
     departure(hand.compartments, fish, is_tall: screen.is_tall)
   } else {
@@ -28,8 +29,14 @@ view Swimmer(fish: Fish) {
 
   live step = @leaving?.step else vec2(0.0, 0.0)
 
+  // Its pose would flicker if it followed a fish that's being carried.
+  live is_carried = net.carried == index
+
   <g class="fish" class.leaving={game.is_won} transform="translate({fish.at.x} {fish.at.y})">
-    if hand.curtains.any(curtain => curtain.touches_fish_at(fish.at)) {
+    if net.selected == index or net.suitor == index {
+      <circle class="halo" class.courting={net.suitor == index} r={fish_radius + 5}/>
+    }
+    if (@is_carried and net.is_blocked) or hand.curtains.any(it => it.touches_fish_at(fish.at)) {
       <circle class="startle" r={fish_radius}/>
     }
     <g class="upright">
@@ -37,8 +44,8 @@ view Swimmer(fish: Fish) {
         <g
           class="pose"
           style.translate="{@step.x}px {@step.y}px"
-          style.rotate="{if game.is_won { 0 } else { tilt(fish) }}deg"
-          style.scale="{@leaving?.heading else facing(fish)} 1"
+          style.rotate="{if game.is_won or @is_carried { 0 } else { tilt(fish) }}deg"
+          style.scale="{if @is_carried { 1 } else { @leaving?.heading else facing(fish) }} 1"
         >
           <FishArt kind={fish.kind}/>
         </g>
@@ -48,7 +55,7 @@ view Swimmer(fish: Fish) {
 }
 
 pub view Ties() {
-  for i, (a, b) in mates_in(game.school) key i {
+  for i, (a, b) in mates_in(net.school) key i {
     <g class="tie" class.cut={are_divided(hand.curtains, a, b)}>
       <path class="cord" d="M {a.at.x} {a.at.y} L {b.at.x} {b.at.y}"/>
       <g transform="translate({(a.at.x + b.at.x) / 2} {(a.at.y + b.at.y) / 2})">

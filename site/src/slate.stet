@@ -7,6 +7,7 @@ import ./fish_art { FishArt }
 import ./game
 import ./hand
 import ./maker
+import ./net
 import ./rounds { Round }
 
 pub view Slate() {
@@ -38,7 +39,7 @@ pub view Slate() {
       <h3>"Sorted so far"</h3>
       <ul class="tallies">
         for kind in Kind.all {
-          if game.school.any(fish => fish.kind == kind) { <Tally kind={kind}/> }
+          if net.school.any(fish => fish.kind == kind) { <Tally kind={kind}/> }
         }
       </ul>
     </div>
@@ -48,15 +49,15 @@ pub view Slate() {
 view Conditions() {
   live mixed = hand.compartments.count(compartment => compartment.is_mixed())
   live sizes = hand.compartments.map(compartment => compartment.fish.size).sorted()
-  live pairs = mates_in(game.school)
+  live pairs = mates_in(net.school)
   live together = @pairs.count(((a, b)) => not are_divided(hand.curtains, a, b))
 
   <ul class="conditions">
-    <Condition rule="One kind per compartment" is_met={has_kinds_apart(game.school, hand.curtains)}>
+    <Condition rule="One kind per compartment" is_met={has_kinds_apart(net.school, hand.curtains)}>
       if @mixed == 0 { "None is mixed" } else { "{@mixed.with_noun("is", "are")} still mixed" }
     </Condition>
     if game.head_counts == :equal {
-      <Condition rule="Equal head counts" is_met={has_equal_groups(game.school, hand.curtains)}>
+      <Condition rule="Equal head counts" is_met={has_equal_groups(net.school, hand.curtains)}>
         if @sizes.is_empty() {
           "No fish yet"
         } else {
@@ -65,7 +66,7 @@ view Conditions() {
       </Condition>
     }
     if not @pairs.is_empty() {
-      <Condition rule="Mates stay together" is_met={has_mates_together(game.school, hand.curtains)}>
+      <Condition rule="Mates stay together" is_met={has_mates_together(net.school, hand.curtains)}>
         "{@together} of {@pairs.size} pairs"
       </Condition>
     }
@@ -83,7 +84,7 @@ view Condition(rule: Str, is_met: Bool, children: view()) {
 
 // A fish is sorted once it shares its compartment with no other kind.
 view Tally(kind: Kind) {
-  live total = game.school.count(fish => fish.kind == kind)
+  live total = net.school.count(fish => fish.kind == kind)
   live sorted = hand.compartments.filter(it => not it.is_mixed()).sum(it => it.count_of(kind))
 
   <li class="tally {kind.name}">

@@ -21,3 +21,25 @@
 @container (max-width: 550px) {
   .supply { justify-content: center; width: 100%; margin: 0; font-size: 0.88rem }
 }
+
+/* The draft has twice the buttons, which take two rows if one won't do. */
+.tools { display: flex; flex: 6 0 312px; margin-inline: 10px }
+.making button { flex: 1 0 44px; flex-direction: column; gap: 2px; height: 50px; padding: 0; font-size: 0.75rem }
+.making > button { flex-basis: 52px }
+.making .spares { display: none }
+.making [aria-pressed="true"] { background: #9fe3ff38; box-shadow: inset 0 0 0 1px #9fe3ff80 }
+.sample { flex: none; width: 24px; height: 20px; margin-block: -2px }
+
+@container (max-width: 800px) {
+  .making .supply { font-size: 0.8rem }
+  .tools { margin-inline: 4px }
+}
+
+@container (max-width: 745px) {
+  .making .supply { justify-content: center; width: 100%; margin: 0 }
+}
+
+@container (max-width: 640px) {
+  .tools { flex-basis: 100%; margin: 0 }
+  .making button { flex-basis: 44px; height: 44px; font-size: 0.72rem }
+}

@@ -8,6 +8,7 @@ import ./game
 import ./hand
 import ./handling { Spot, grip_at }
 import ./hint_view { Hints }
+import ./net
 import ./result_card { ResultCard }
 import ./scenery { Scenery }
 import ./school_view { School, Ties }
@@ -17,7 +18,7 @@ live width = if screen.is_tall { water_height } else { water_width }
 live height = if screen.is_tall { water_width } else { water_height }
 
 pub view Water() {
-  var is_over_curtain = false
+  var can_grab = false
 
   <div class="tank" class.tall={screen.is_tall}>
     <Scenery/>
@@ -26,18 +27,23 @@ pub view Water() {
       viewBox="0 0 {@width} {@height}"
       role="group"
       aria-label="The water"
-      class.can-grab={@is_over_curtain}
+      class.can-grab={@can_grab}
       class.won={game.is_won}
-      class.holding={hand.is_dragging}
-      on.pointerdown={
-        if event.button == 0 { hand.press(event.id, spot_under(event), reach(event)) }
-      }
+      class.holding={hand.is_dragging or net.is_dragging}
+      on.pointerdown={if event.button == 0 { press(event) }}
       on.pointermove={
         hand.move(event.id, spot_under(event))
-        @is_over_curtain = slot_under(event) is not none
+        net.move(event.id, spot_under(event))
+        @can_grab = is_over_something(event)
       }
-      on.pointerup={hand.release(event.id)}
-      on.pointercancel={hand.interrupt(event.id)}
+      on.pointerup={
+        hand.release(event.id)
+        net.release(event.id)
+      }
+      on.pointercancel={
+        hand.interrupt(event.id)
+        net.interrupt(event.id)
+      }
     >
       <g class="field">
         <Tints/>
@@ -66,7 +72,14 @@ fn reach(event: PointerEvent) -> F64 {
   (if event.touch { 18.0 } else { 13.0 }) * units_per_pixel(event)
 }
 
-fn slot_under(event: PointerEvent) -> Size? {
-  (slot, _) = try grip_at(game.curtains, spot_under(event), reach(event))
-  slot
+fn press(event: PointerEvent) {
+  spot = spot_under(event)
+  if not net.press(event.id, spot, reach(event)) { hand.press(event.id, spot, reach(event)) }
+}
+
+fn is_over_something(event: PointerEvent) -> Bool {
+  spot = spot_under(event)
+  if net.fish_under(spot, reach(event)) is not none { return true }
+  if game.is_making and net.tool != :curtain { return false }
+  grip_at(game.curtains, spot, reach(event)) is not none
 }

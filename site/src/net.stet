@@ -1,0 +1,158 @@
+// The draft's fish that the player is holding. As with a curtain in the hand, it may pass over
+// anything, since it isn't in the draft until it's let go.
+import ./curtain { fish_radius }
+import ./fish { Fish, Kind }
+import ./game
+import ./hand
+import ./handling { Spot, grip_at, nearest_point, spot_of }
+import ./maker
+
+// What a press on the water does. Any tool can drag a fish.
+pub type Tool = fish(Kind) | pair | curtain
+
+// A press that moves no further than `tremor` only picks the fish.
+data Drag { pointer: Int, start: Spot, home: Spot, tremor: F64, has_moved: Bool = false }
+
+// A new fish has the index that's past the last.
+data Catch { index: Size, fish: Fish, drag: Drag }
+
+pub var tool = Tool.fish(:snapper)
+var held: Catch? = none
+
+// This is none if a curtain has been touched since.
+var last_touched: Size? = none
+
+// The first of two fish to pair. It's dropped if that fish changes.
+var first_pick: Fish? = none
+
+pub live is_dragging = @held is not none
+pub live carried = @held?.index
+pub live suitor = if @first_pick is some(fish) { game.school.find(fish) } else { none }
+
+// The fish that the buttons act on. If that one has gone, it's the last that's still there.
+pub live selected: Size? = if game.is_making and not game.school.is_empty() {
+  @last_touched.map(index => min(index, game.school.size - 1))
+} else {
+  none
+}
+
+pub live is_blocked =
+  @held is some(it) and maker.draft.obstacle(it.fish.at, moving: it.index) is not none
+
+// The school as the player sees it.
+pub live school = shown_school()
+
+fn shown_school() -> List<Fish> {
+  var shown = game.school
+  caught = @held else return shown
+  if caught.index < shown.size {
+    shown[caught.index] = caught.fish
+  } else {
+    shown.push(caught.fish)
+  }
+
+  shown
+}
+
+pub fn choose(next: Tool) {
+  hand.empty()
+  if next == :curtain { deselect() }
+  if next != :pair { @first_pick = none }
+  @tool = next
+}
+
+pub fn select(index: Size) {
+  if @selected == index { return }
+  hand.empty()
+  hand.end_run()
+  @last_touched = index
+}
+
+pub fn deselect() {
+  empty()
+  @last_touched = none
+}
+
+// Returns false if the press is for the curtains.
+pub fn press(pointer: Int, start: Spot, reach: F64) -> Bool {
+  if not game.is_making or hand.is_dragging { return false }
+
+  // A second finger doesn't take over from the first.
+  if @held is some(it) and it.drag.pointer != pointer { return true }
+  hand.empty()
+  hand.end_run()
+
+  if fish_under(start, reach) is some(index) {
+    select(index)
+    fish = game.school[index]
+    tremor = if @tool == :pair { reach } else { reach / 4.0 }
+    @held = Catch { index, fish, drag: Drag { pointer, start, home: spot_of(fish.at), tremor } }
+    return true
+  }
+
+  match @tool {
+    :fish(kind) => @held = Catch {
+      index: game.school.size,
+      fish: Fish { kind, at: nearest_point(start) },
+      drag: Drag { pointer, start, home: start, tremor: 0.0 },
+    }
+    :pair => @first_pick = none
+    :curtain => return false
+  }
+
+  true
+}
+
+// With the curtains' tool, a press that would take a curtain in play still does.
+pub fn fish_under(spot: Spot, reach: F64) -> Size? {
+  if not game.is_making { return none }
+  if @tool == :curtain and grip_at(game.curtains, spot, reach) is not none { return none }
+
+  nearest = try game.school.find_min_by(fish => (spot_of(fish.at) - spot).length())
+  radius = if @tool == :curtain { F64(fish_radius) } else { max(F64(fish_radius), reach) }
+  if (spot_of(game.school[nearest].at) - spot).length() <= radius { nearest } else { none }
+}
+
+pub fn move(pointer: Int, spot: Spot) {
+  if edit @held is some(it) and it.drag.pointer == pointer {
+    step = spot - it.drag.start
+    if step.length() > it.drag.tremor { it.drag.has_moved = true }
+    if it.drag.has_moved { it.fish.at = nearest_point(it.drag.home + step) }
+  }
+}
+
+pub fn release(pointer: Int) {
+  drag = copy @held?.drag else return
+  if drag.pointer != pointer { return }
+  let_go()
+  if @tool == :pair and not drag.has_moved { pick_for_pairing() }
+}
+
+pub fn interrupt(pointer: Int) {
+  if @held?.drag.pointer == pointer { cancel() }
+}
+
+// The second fish that's picked is paired with the first, or unpaired if they're mates.
+fn pick_for_pairing() {
+  index = @selected else return
+  first = copy @suitor else {
+    @first_pick = game.school[index]
+    return
+  }
+
+  @first_pick = none
+  if first != index {
+    maker.pair_or_unpair(first, index) catch e { hand.tell(e.reason) }
+  }
+}
+
+pub fn empty() { cancel() }
+
+// Leaves the held fish where it was before it was picked up.
+pub fn cancel() { @held = none }
+
+fn let_go() {
+  caught = @held.take() else return
+  maker.put_fish(caught.index, caught.fish) catch e { return hand.tell(e.reason) }
+  @last_touched = caught.index
+}

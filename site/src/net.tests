@@ -1,0 +1,150 @@
+import test_tabs { BrowserTab, css, wait }
+
+import ./helpers { corner_fish, four_corners, full_house }
+import ./player {
+  conditions, curtain_count, described, drag, fish_shown, handles, hold, is_solved, make,
+  open_draft, open_saved_draft, press_at, says, tags,
+}
+
+with test_tabs
+
+const parted: List<Text> = ["None is mixed", "Now 2, 2, 2, 2", "1 of 1 pairs"]
+
+fn open_four_corners() -> BrowserTab { open_saved_draft("Four corners", four_corners()) }
+
+fn expect_four_corners(tab: BrowserTab) {
+  expect fish_shown(tab).sorted() == described(corner_fish).sorted() and conditions(tab) == parted
+  expect curtain_count(tab) == 2
+  expect handles(tab, 1) == [500, 100, 500, 560] and handles(tab, 2) == [100, 330, 900, 330]
+}
+
+test "Four corners is made by the mouse, stays put, and outlasts a reload and Start over" {
+  set_time_limit(2m)
+  tab = open_draft()
+  make(tab, "Four corners", four_corners())
+  wait(5s)
+  expect_four_corners(tab)
+  expect not is_solved(tab) and tab.count(css(".result")) == 0
+  tab.click("Undo")
+  expect conditions(tab) == ["2 are still mixed", "Now 4, 4", "1 of 1 pairs"]
+  expect tags(tab) == ["2 snapper, 2 bream", "2 snapper, 2 wrasse"]
+  tab.click("Redo")
+  tab.reload()
+  expect_four_corners(tab)
+  tab.click("Start over")
+  expect tab.count(css(".fish, .curtain, .tie")) == 0 and conditions(tab) == ["None is mixed"]
+  tab.click("Undo")
+  expect_four_corners(tab)
+  expect tab.value("The school's name") == "Four corners"
+}
+
+test "a new fish is refused one unit short of its room, and says why" {
+  set_time_limit(2m)
+  tab = open_four_corners()
+  for (x, y, why) in [(259, 150, "near another"), (59, 400, "edge"), (523, 250, "curtain")] {
+    press_at(tab, x, y)
+    expect says(tab, why) and tab.is_disabled("Undo")
+    expect_four_corners(tab)
+  }
+
+  for (x, y) in [(260, 150), (60, 400), (524, 250)] { press_at(tab, x, y) }
+  expect fish_shown(tab)[8..] == ["snapper 260 150", "snapper 60 400", "snapper 524 250"]
+}
+
+test "with any tool, a fish that's let go on a curtain goes back, and elsewhere it stays" {
+  set_time_limit(2m)
+  tab = open_four_corners()
+  tab.click(each("Bream", "Pair", "Curtain"))
+  hold(tab, 300, 200, 490, 200)
+  expect tab.count(css(".startle")) == 1
+  tab.pointer_up()
+  expect says(tab, "can't touch a curtain") and tab.is_disabled("Undo")
+  expect_four_corners(tab)
+
+  // The count follows a fish that's still held.
+  hold(tab, 310, 200, 610, 250)
+  expect conditions(tab) == ["1 is still mixed", "Now 1, 2, 2, 3", "1 of 1 pairs"]
+  tab.pointer_up()
+  tab.reload()
+  expect fish_shown(tab)[1] == "snapper 600 250"
+}
+
+test "a drag that's cut short leaves the draft as it was" {
+  set_time_limit(2m)
+  tab = open_four_corners()
+  for (x, y) in [(300, 200), (400, 100)] {
+    hold(tab, x, y, 400, 250)
+    tab.press("escape")
+    tab.pointer_up()
+    hold(tab, x, y, 400, 250)
+    for button in ["Round 2", "Make a school"] { tab.press_in(button, "enter") }
+    tab.pointer_up()
+    tab.finger_down(css("#water"), F64(x), F64(y))
+    tab.finger_move(css("#water"), 400.0, 250.0)
+    tab.cancel_touch()
+    expect_four_corners(tab)
+  }
+}
+
+test "a second finger neither takes over a fish nor lays a curtain" {
+  tab = open_four_corners()
+  tab.click("Curtain")
+  tab.finger_down(css("#water"), 300.0, 200.0)
+  tab.finger_down(css("#water"), 600.0, 50.0, finger: 2)
+  tab.finger_move(css("#water"), 600.0, 280.0, finger: 2)
+  tab.finger_up(finger: 2)
+  tab.finger_move(css("#water"), 400.0, 250.0)
+  tab.finger_up()
+  expect fish_shown(tab)[1] == "snapper 400 250" and curtain_count(tab) == 2
+}
+
+test "head counts and hearts follow the draft as fish are added, paired and removed" {
+  set_time_limit(2m)
+  tab = open_four_corners()
+  press_at(tab, 260, 150)
+  expect conditions(tab)[1] == "Now 2, 2, 2, 3"
+  for button in ["Equal head counts", "Undo", "Undo", "Pair"] { tab.click(button) }
+  expect_four_corners(tab)
+
+  for (x, y) in [(300, 200), (300, 450)] { press_at(tab, x, y) }
+  expect says(tab, "of one kind") and conditions(tab) == parted
+  for (x, y) in [(300, 200), (700, 500)] { press_at(tab, x, y) }
+  expect conditions(tab)[2] == "1 of 2 pairs" and tab.count(css(".tie.cut")) == 1
+  for (x, y) in [(200, 150), (700, 500)] { press_at(tab, x, y) }
+  expect says(tab, "only one mate") and conditions(tab)[2] == "1 of 2 pairs"
+
+  tab.click("Remove")
+  expect conditions(tab)[2] == "1 of 1 pairs" and not fish_shown(tab).has("snapper 700 500")
+  for (x, y) in [(800, 200), (700, 150)] { press_at(tab, x, y) }
+  expect tab.count(css(".tie")) == 0
+}
+
+test "Remove takes the fish or the curtain that was touched last" {
+  tab = open_four_corners()
+  tab.click("Curtain")
+  press_at(tab, 500, 250)
+  press_at(tab, 200, 500)
+  tab.click("Remove")
+  expect fish_shown(tab).size == 7 and curtain_count(tab) == 2
+  press_at(tab, 500, 250)
+  tab.click("Remove")
+  expect fish_shown(tab).size == 7 and handles(tab, 1) == [100, 330, 900, 330]
+}
+
+test "a curtain that's let go on a draft's fish slips off it" {
+  tab = open_four_corners()
+  tab.click("Curtain")
+  drag(tab, 500, 250, 310, 250)
+  expect handles(tab, 1)[0] != 500 and tab.count(css(".startle")) == 0
+  expect fish_shown(tab) == described(corner_fish)
+}
+
+test "forty fish can be placed and paired, but not a 41st" {
+  set_time_limit(3m)
+  tab = open_draft()
+  make(tab, "Full", full_house())
+  tab.click("Snapper")
+  press_at(tab, 100, 190)
+  expect says(tab, "40 fish at most") and tab.count(css("#water .fish")) == 40
+  expect conditions(tab) == ["None is mixed", "Now 4, 4, 4, 4, 4, 4, 4, 4, 4, 4", "20 of 20 pairs"]
+}
