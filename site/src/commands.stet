@@ -4,6 +4,7 @@ import widgets/shortcuts
 
 import ./advice { next_hint }
 import ./draft { Draft }
+import ./fish { Kind }
 import ./game
 import ./hand
 import ./maker
@@ -12,6 +13,7 @@ import ./screen
 import ./stage { Stage, Wishes }
 
 const slide_step = 8.0
+const fish_step = 10.0
 const turn_degrees = 1.5
 const schools_in_open_water = 99_999
 
@@ -27,6 +29,8 @@ pub type Command =
   | hint
   | switch_head_counts
   | choose(net.Tool)
+  | add_fish(Kind)
+  | pair
 
 pub const keys: List<shortcuts.Command<Command>> = [
   shortcuts.Command { id: :add, label: "Add a curtain", keys: "n" },
@@ -44,6 +48,15 @@ pub const keys: List<shortcuts.Command<Command>> = [
   shortcuts.Command { id: :hint, label: "Show a hint", keys: "h" },
 ]
 
+pub const making_keys: List<shortcuts.Command<Command>> = [
+  shortcuts.Command { id: :add_fish(:snapper), label: "Add a snapper", keys: "s" },
+  shortcuts.Command { id: :add_fish(:wrasse), label: "Add a wrasse", keys: "w" },
+  shortcuts.Command { id: :add_fish(:bream), label: "Add a bream", keys: "b" },
+  shortcuts.Command { id: :pair, label: "Pick it to pair or unpair", keys: "p" },
+]
+
+pub live keys_in_use = if game.is_making { keys + making_keys } else { keys }
+
 var last_command: Command? = none
 
 pub fn is_available(command: Command) -> Bool {
@@ -51,15 +64,16 @@ pub fn is_available(command: Command) -> Bool {
 
   match command {
     :add => game.has_curtains_left
-    :remove => hand.selected is not none or net.selected is not none
-    :slide(_, _) | :turn(_) => hand.selected is not none
-    :put_back => hand.is_holding or net.is_dragging
+    :remove | :slide(_, _) => hand.selected is not none or net.selected is not none
+    :turn(_) => hand.selected is not none
+    :pair => net.selected is not none
+    :put_back => hand.is_holding or net.is_holding
     :hint => not game.is_making and next_hint(game.board, game.hints) is not none
     :undo => game.can_undo
     :redo => game.can_redo
     :clear if game.is_making => maker.draft != Draft()
     :clear => not game.curtains.is_empty()
-    :switch_head_counts | :choose(_) => game.is_making
+    :switch_head_counts | :choose(_) | :add_fish(_) => game.is_making
   }
 }
 
@@ -68,10 +82,10 @@ pub fn run(command: Command) {
   @last_command = command
 
   // A curtain that settles back where it was makes no step, and then Undo's work is already done.
-  if command == :undo and hand.is_nudging {
-    before = copy game.curtains
-    hand.finish_nudging()
-    if game.curtains == before { return }
+  if command == :undo and (hand.is_nudging or net.is_nudging) {
+    before = (game.school, game.curtains)
+    hand.empty()
+    if (game.school, game.curtains) == before { return }
   }
 
   // The board must never change under a curtain that's being held.
@@ -100,13 +114,21 @@ pub fn run(command: Command) {
     :clear => game.clear()
     :switch_head_counts => maker.switch_head_counts()
     :choose(tool) => net.choose(tool)
+    :add_fish(kind) => {
+      net.choose(:fish(kind))
+      net.add(kind)
+    }
+    :pair => {
+      net.choose(:pair)
+      net.pick_for_pairing()
+    }
   }
 }
 
 // The keys go by the screen, where the water may have x and y swapped.
 fn slide(right: F64, down: F64) {
   way = if screen.is_tall { vec2(down, right) } else { vec2(right, down) }
-  hand.nudge(way * slide_step, 0.0)
+  if net.selected is none { hand.nudge(way * slide_step, 0.0) } else { net.nudge(way * fish_step) }
 }
 
 // That swap is a mirror, so it reverses a turn too.

@@ -6,12 +6,12 @@ import ./handling { direction_of }
 import ./net
 
 pub view Curtains() {
-  // The focus is only taken from another curtain, so that a button can be pressed again.
+  // The focus is only taken from another curtain or a fish, so that a button can be pressed again.
   task move_the_focus {
     restart on hand.selected
 
     slot = hand.selected else return
-    if not Window.find(".curtain:focus", "id").is_empty() { Window.focus("curtain-{slot + 1}") }
+    if not Window.find("#water :focus", "id").is_empty() { Window.focus("curtain-{slot + 1}") }
   }
 
   <defs>

@@ -13,7 +13,7 @@ pub view Diver() {
 
 fn guidance() -> Text {
   match net.tool {
-    :fish(kind) => "Press the water to place a {kind.name}. Drag any fish to move it."
+    :fish(kind) => "Press the water to place a {kind.name}, and drag any fish to move it."
     :pair if net.suitor is not none => "Now pick its new mate, or the one that it has."
     :pair => "Pick two fish of a kind to pair them, or two mates to unpair them."
     :curtain => "Drag across the water to lay the curtains that part your school."

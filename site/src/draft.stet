@@ -81,6 +81,18 @@ pub fn Draft.obstacle(self, at: Point, moving: Int? = none) -> Refusal? {
   if @curtains.any(curtain => curtain.touches_fish_at(at)) { :on_a_curtain } else { none }
 }
 
+// The nearest place, in steps of 10 units, that has room for a fish.
+pub fn Draft.free_place(self, near: Point) -> Point? {
+  claim if result is some(at) { has_room(self, at, none) }
+
+  var places = List<Point>()
+  for y in 0..=water_height by 10 {
+    for x in 0..=water_width by 10 { places.push(Point { x, y }) }
+  }
+
+  places.filter(at => @obstacle(at) is none).min_by(at => at.squared_distance(near))
+}
+
 pub fn Draft.place_fish(edit self, kind: Kind, at: Point) {
   claim succeeds == (old @school.size < 40 and has_room(old self, at, none))
   claim @school == if succeeds { old @school + [Fish { kind, at }] } else { old @school }

@@ -15,6 +15,9 @@ const shortest_stroke = 24.0
 // A press that moves no further than this only selects a curtain.
 const tremor = 2.0
 
+// The keys let go this long after the last press.
+pub const key_pause = 1200ms
+
 data Drag { pointer: Int, start: Spot, grip: Grip, has_moved: Bool = false }
 
 // The keys keep their own unrounded handles, so that many small turns don't drift.
@@ -118,7 +121,7 @@ pub fn add() {
 pub action nudge(step: Spot, degrees: F64) {
   restart if running
 
-  if @is_dragging { return }
+  if @is_dragging or net.is_dragging { return }
   slot = @selected else return
   if @hold is none { @hold = @run }
   laid = game.curtains[slot]
@@ -135,12 +138,15 @@ pub action nudge(step: Spot, degrees: F64) {
   }
 
   @run = @hold
-  await sleep(1200ms)
+  await sleep(key_pause)
   finish_nudging()
 }
 
 // Once the curtain has been let go, the next key starts from where it rests.
-pub fn end_run() { @run = none }
+pub fn end_run() {
+  net.end_run()
+  @run = none
+}
 
 pub fn finish_nudging() {
   if @is_nudging { let_go() }

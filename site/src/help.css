@@ -9,3 +9,4 @@ li, p { color: var(--mist) }
 b { color: var(--foam) }
 p { margin: 0 0 10px }
 p, .keys { font-size: 0.88rem }
+.more { margin-top: 16px }

@@ -30,12 +30,18 @@ pub view Help(on.close) {
           <b>"Later rounds"</b>
           " want the same number of fish in every group, or have mates that mustn't be divided."
         </li>
+        <li>
+          <b>"Make a school"</b>
+          " of your own. Choose a kind, and press the water to place each fish. Then lay the curtains that part them."
+        </li>
       </ul>
       <div>
         <p>
           "Tab picks a curtain. It settles a moment after your last key. To pass a fish, keep pressing the same key, at any pace."
         </p>
         <shortcuts.Sheet class="keys" commands={commands.keys}/>
+        <p class="more">"In a draft, Tab picks a fish too, which you can slide or remove."</p>
+        <shortcuts.Sheet class="keys" commands={commands.making_keys}/>
       </div>
     </div>
   </dialog.Dialog>

@@ -1,6 +1,7 @@
 // The draft's fish that the player is holding. As with a curtain in the hand, it may pass over
 // anything, since it isn't in the draft until it's let go.
-import ./curtain { fish_radius }
+import ./curtain { Point, fish_radius, water_height, water_width }
+import ./draft { Refusal }
 import ./fish { Fish, Kind }
 import ./game
 import ./hand
@@ -13,11 +14,15 @@ pub type Tool = fish(Kind) | pair | curtain
 // A press that moves no further than `tremor` only picks the fish.
 data Drag { pointer: Int, start: Spot, home: Spot, tremor: F64, has_moved: Bool = false }
 
-// A new fish has the index that's past the last.
-data Catch { index: Size, fish: Fish, drag: Drag }
+// A new fish has the index that's past the last. `drag` is none if the keys are holding it.
+data Catch { index: Size, fish: Fish, drag: Drag? = none }
 
 pub var tool = Tool.fish(:snapper)
 var held: Catch? = none
+
+// How the keys last held the selected fish. As with a curtain, it's remembered until their run
+// ends.
+var run: Catch? = none
 
 // This is none if a curtain has been touched since.
 var last_touched: Size? = none
@@ -25,7 +30,11 @@ var last_touched: Size? = none
 // The first of two fish to pair. It's dropped if that fish changes.
 var first_pick: Fish? = none
 
-pub live is_dragging = @held is not none
+live drag = @held?.drag
+
+pub live is_holding = @held is not none
+pub live is_dragging = @drag is not none
+pub live is_nudging = @is_holding and not @is_dragging
 pub live carried = @held?.index
 pub live suitor = if @first_pick is some(fish) { game.school.find(fish) } else { none }
 
@@ -70,6 +79,7 @@ pub fn select(index: Size) {
 
 pub fn deselect() {
   empty()
+  end_run()
   @last_touched = none
 }
 
@@ -78,7 +88,7 @@ pub fn press(pointer: Int, start: Spot, reach: F64) -> Bool {
   if not game.is_making or hand.is_dragging { return false }
 
   // A second finger doesn't take over from the first.
-  if @held is some(it) and it.drag.pointer != pointer { return true }
+  if @drag is some(drag) and drag.pointer != pointer { return true }
   hand.empty()
   hand.end_run()
 
@@ -114,26 +124,63 @@ pub fn fish_under(spot: Spot, reach: F64) -> Size? {
 }
 
 pub fn move(pointer: Int, spot: Spot) {
-  if edit @held is some(it) and it.drag.pointer == pointer {
-    step = spot - it.drag.start
-    if step.length() > it.drag.tremor { it.drag.has_moved = true }
-    if it.drag.has_moved { it.fish.at = nearest_point(it.drag.home + step) }
+  if edit @held is some(it) and edit it.drag is some(stroke) and stroke.pointer == pointer {
+    step = spot - stroke.start
+    if step.length() > stroke.tremor { stroke.has_moved = true }
+    if stroke.has_moved { it.fish.at = nearest_point(stroke.home + step) }
   }
 }
 
 pub fn release(pointer: Int) {
-  drag = copy @held?.drag else return
-  if drag.pointer != pointer { return }
+  stroke = copy @drag else return
+  if stroke.pointer != pointer { return }
   let_go()
-  if @tool == :pair and not drag.has_moved { pick_for_pairing() }
+  if @tool == :pair and not stroke.has_moved { pick_for_pairing() }
 }
 
 pub fn interrupt(pointer: Int) {
-  if @held?.drag.pointer == pointer { cancel() }
+  if @drag?.pointer == pointer { cancel() }
+}
+
+// Places a fish without a press, beside the selected one or else in the middle.
+pub fn add(kind: Kind) {
+  middle = Point { x: water_width / 2, y: water_height / 2 }
+  near = @selected.map(index => game.school[index].at) else middle
+
+  // If no place is free, the draft will refuse it and say why.
+  at = maker.draft.free_place(near) else near
+  @held = Catch { index: game.school.size, fish: Fish { kind, at } }
+  let_go()
+}
+
+// Moves the selected fish, which stays in the net while the keys keep coming.
+pub action nudge(step: Spot) {
+  restart if running
+
+  if @is_dragging or hand.is_dragging { return }
+  index = @selected else return
+  var caught = @held else @run else Catch { index, fish: game.school[index] }
+  next = nearest_point(spot_of(caught.fish.at) + step)
+  if maker.draft.obstacle(next) == :near_the_edge {
+    hand.tell(Refusal.near_the_edge.reason)
+  } else {
+    caught.fish.at = next
+  }
+
+  @held = caught
+  @run = caught
+  await sleep(hand.key_pause)
+  finish_nudging()
+}
+
+pub fn end_run() { @run = none }
+
+pub fn finish_nudging() {
+  if @is_nudging { let_go() }
 }
 
 // The second fish that's picked is paired with the first, or unpaired if they're mates.
-fn pick_for_pairing() {
+pub fn pick_for_pairing() {
   index = @selected else return
   first = copy @suitor else {
     @first_pick = game.school[index]
@@ -146,7 +193,10 @@ fn pick_for_pairing() {
   }
 }
 
-pub fn empty() { cancel() }
+// A move by the keys is kept, but a drag that hasn't been finished is dropped.
+pub fn empty() {
+  if @is_dragging { cancel() } else { let_go() }
+}
 
 // Leaves the held fish where it was before it was picked up.
 pub fn cancel() { @held = none }

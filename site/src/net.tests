@@ -1,4 +1,4 @@
-import test_tabs { BrowserTab, css, wait }
+import test_tabs { BrowserTab, css, open_tab, wait }
 
 import ./helpers { corner_fish, four_corners, full_house }
 import ./player {
@@ -147,4 +147,76 @@ test "forty fish can be placed and paired, but not a 41st" {
   press_at(tab, 100, 190)
   expect says(tab, "40 fish at most") and tab.count(css("#water .fish")) == 40
   expect conditions(tab) == ["None is mixed", "Now 4, 4, 4, 4, 4, 4, 4, 4, 4, 4", "20 of 20 pairs"]
+}
+
+fn press_keys(tab: BrowserTab, keys: Str) {
+  for key in keys.words() { tab.press(key) }
+}
+
+test "a school can be made with the keys alone" {
+  tab = open_tab("/")
+  tab.press_in("Make a school", "enter")
+  tab.press_in("Snapper", "enter")
+  press_keys(tab, "{"left ".repeat(10)} s b {"right ".repeat(20)} w delete")
+  expect fish_shown(tab) == ["snapper 400 330", "snapper 400 270", "bream 600 210"]
+  tab.press_in(css("#fish-1"), "p")
+  press_keys(tab, "tab enter n")
+  expect tab.is_focused(css("#curtain-1"))
+  tab.press_in("Equal head counts", "space")
+  expect conditions(tab) == ["None is mixed", "Now 1, 2", "1 of 1 pairs"]
+
+  // The keys go to whichever has the focus.
+  tab.press_in(css("#curtain-1"), "left")
+  press_keys(tab, "shift+tab down q")
+  wait(2s)
+  expect handles(tab, 1) == [492, 180, 492, 480] and fish_shown(tab)[2] == "bream 600 220"
+  press_keys(tab, "shift+tab p shift+tab p w")
+  expect tab.count(css(".tie")) == 0 and tab.is_focused(css("#fish-4"))
+}
+
+test "the keys take a fish across a curtain at any pace, and never leave it on one" {
+  pause = each(100ms, 2s)
+  tab = open_four_corners()
+  tab.focus(css("#fish-2"))
+  for presses in 1..=23 {
+    tab.press("right")
+    expect fish_shown(tab)[1] == "snapper {300 + 10 * presses} 200"
+    wait(pause)
+    if pause == 2s and presses == 20 {
+      expect fish_shown(tab)[1] == "snapper 470 200" and says(tab, "can't touch a curtain")
+    }
+  }
+
+  tab.reload()
+  expect fish_shown(tab)[1] == "snapper 530 200" and handles(tab, 1) == [500, 100, 500, 560]
+}
+
+test "the keys stop a fish at the edge, and Undo or Escape takes back just their move" {
+  tab = open_four_corners()
+  press_keys(tab, "b")
+  tab.focus(css("#fish-1"))
+  for (keys, back) in [
+    ("up ".repeat(12), "ctrl+z"),
+    ("down", "escape"),
+    ("right ".repeat(10), "ctrl+z"),
+  ] {
+    press_keys(tab, keys)
+    if keys.starts_with("up") {
+      expect fish_shown(tab)[0] == "snapper 200 60" and says(tab, "edge")
+    }
+
+    tab.press(back)
+    wait(2s)
+    expect fish_shown(tab)[0] == "snapper 200 150" and fish_shown(tab).size == 9
+  }
+}
+
+test "the draft's keys do nothing in a round" {
+  tab = open_four_corners()
+  press_keys(tab, "s")
+  tab.click("Round 2")
+  press_keys(tab, "s w b p left delete")
+  expect tab.count(css("#water .fish")) == 15 and tab.count(css(".halo, .fish[tabindex]")) == 0
+  tab.click("Make a school")
+  expect fish_shown(tab).size == 9
 }

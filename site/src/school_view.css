@@ -1,3 +1,7 @@
+/* The water decides which fish a press takes, so a fish gets the focus only by Tab. */
+.fish { outline: none; pointer-events: none }
+.fish:focus-visible .halo { stroke-width: 4 }
+
 .startle { fill: #ff8fb82e; stroke: var(--alarm); stroke-width: 2 }
 .halo { fill: #e4f9ff14; stroke: var(--foam); stroke-width: 2 }
 .courting { stroke: #ffd3e4; stroke-width: 4; stroke-dasharray: 0 8; stroke-linecap: round }

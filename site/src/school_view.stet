@@ -1,5 +1,6 @@
 import vectors { vec2 }
 
+import ./commands
 import ./conditions { are_divided }
 import ./curtain { fish_radius }
 import ./fish { Fish, mates_in }
@@ -14,6 +15,14 @@ import ./screen
 const swimming_distance = 1100
 
 pub view School() {
+  // The keys' focus follows a fish that's added, as it does a curtain.
+  task move_the_focus {
+    restart on net.selected
+
+    index = net.selected else return
+    if not Window.find("#water :focus", "id").is_empty() { Window.focus("fish-{index + 1}") }
+  }
+
   <g class="school">
     for i, fish in net.school key i { <Swimmer index={i} fish={fish}/> }
   </g>
@@ -32,7 +41,17 @@ view Swimmer(index: Size, fish: Fish) {
   // Its pose would flicker if it followed a fish that's being carried.
   live is_carried = net.carried == index
 
-  <g class="fish" class.leaving={game.is_won} transform="translate({fish.at.x} {fish.at.y})">
+  <g
+    id="fish-{index + 1}"
+    class="fish"
+    class.leaving={game.is_won}
+    transform="translate({fish.at.x} {fish.at.y})"
+    tabindex={if game.is_making { 0 }}
+    role={if game.is_making { "img" }}
+    aria-label={if game.is_making { description(fish) }}
+    on.focus={if game.is_making { net.select(index) }}
+    on.keydown.enter={if net.tool == :pair { commands.run(:pair) }}
+  >
     if net.selected == index or net.suitor == index {
       <circle class="halo" class.courting={net.suitor == index} r={fish_radius + 5}/>
     }
@@ -66,6 +85,10 @@ pub view Ties() {
       </g>
     </g>
   }
+}
+
+fn description(fish: Fish) -> Text {
+  "{fish.kind.title()} at {fish.at.x}, {fish.at.y}{if fish.pair is none { "" } else { ", mated" }}"
 }
 
 // A fish's pose comes from its place, so that it looks random but never changes.

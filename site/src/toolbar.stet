@@ -54,7 +54,18 @@ view MakingTools() {
 }
 
 view Choice(tool: net.Tool, label: Str, children: view()) {
-  <button class="ghost" aria-pressed={net.tool == tool} on.click={commands.run(:choose(tool))}>
+  <button
+    class="ghost"
+    aria-pressed={net.tool == tool}
+    on.click={
+      // The keys have no pointer to place a fish with, so they add one straight away.
+      if tool is :fish(kind) and event.click_count == 0 {
+        commands.run(:add_fish(kind))
+      } else {
+        commands.run(:choose(tool))
+      }
+    }
+  >
     children()
     {label}
   </button>
