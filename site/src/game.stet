@@ -9,6 +9,7 @@ import ./draft { max_curtains }
 import ./handling { settled }
 import ./logbook { Attempt, Bookmark, Logbook }
 import ./maker
+import ./rounds { Round }
 import ./stage { Stage }
 
 live saved_logbook = storage.slot("logbook", Logbook {})
@@ -25,6 +26,10 @@ pub var is_making = @bookmark.value.is_making
 
 pub live logbook = @saved_logbook.value
 pub live unfinished = @bookmark.value.unfinished()
+pub live first_unsolved = Stage.round(
+  Round.all.first_where(round => not @logbook.solved.has(round)) else :jetty
+)
+
 pub live playing: Stage? = if @is_making { none } else { @stage }
 pub live school = if @is_making { maker.draft.school } else { @board.puzzle.school }
 pub live head_counts = if @is_making { maker.draft.head_counts } else { @board.puzzle.head_counts }

@@ -4,11 +4,10 @@ import storage
 import extra/undo
 
 import ./curtain { Curtain }
+import ./design { shortened }
 import ./draft { Draft }
 import ./fish { Fish }
 import ./game
-
-pub const max_name_length = 30
 
 data SavedDraft is Json { name: Text = "", draft: Draft = Draft() }
 
@@ -29,11 +28,7 @@ pub fn take_up() {
 }
 
 pub fn rename(typed: Str) {
-  @name = ""
-  for char in typed.chars {
-    if @name.char_count() < max_name_length { @name.push_char(char) }
-  }
-
+  @name = shortened(typed)
   save()
 }
 

@@ -21,7 +21,7 @@ pub view ResultCard() {
       if game.board.curtains_left() > 0 {
         <p>"And with {game.board.curtains_left().with_noun("curtain")} to spare."</p>
       }
-      if game.stage is :round(_) and game.hints.is_empty() {
+      if game.stage is not :open_water(_, _) and game.hints.is_empty() {
         <p class="prize"><span class="pearl"></span>"A pearl, for needing no hints"</p>
       }
       <div class="choices">
@@ -35,6 +35,7 @@ pub view ResultCard() {
 view WayOn() {
   match game.stage {
     :open_water(wishes, _) => <Onward label="Another school" on.go={commands.find_school(wishes)}/>
+    :made(_) => <Onward label="On to the rounds" on.go={commands.go_to(game.first_unsolved)}/>
     :round(round) => if round.next() is some(next) {
       <Onward label="Next round" on.go={commands.go_to(:round(next))}/>
     } else {

@@ -18,7 +18,7 @@ hgroup p, h3 {
   text-transform: uppercase;
 }
 
-h2 { margin: 0; font: 700 1.75rem / 1.15 var(--font-heading) }
+h2 { margin: 0; font: 700 1.75rem / 1.15 var(--font-heading); overflow-wrap: anywhere }
 h3 { margin-bottom: 8px; padding-top: 12px; border-top: 1px dashed #12293b40 }
 
 input {

@@ -2,6 +2,7 @@
 import icons { Icon }
 
 import ./conditions { are_divided, has_equal_groups, has_kinds_apart, has_mates_together }
+import ./design { default_name }
 import ./fish { Kind, mates_in }
 import ./fish_art { FishArt }
 import ./game
@@ -18,7 +19,7 @@ pub view Slate() {
           <p>"Your draft"</p>
           <input
             aria-label="The school's name"
-            placeholder="A school"
+            placeholder={default_name}
             autocomplete="off"
             value={maker.name}
             on.input={maker.rename(value)}
@@ -27,6 +28,10 @@ pub view Slate() {
         some(:round(round)) => {
           <p>"Round {round.number()} of {Round.all.size}"</p>
           <h2>{round.title}</h2>
+        }
+        some(:made(design)) => {
+          <p>"A made school"</p>
+          <h2 dir="auto">{design.name}</h2>
         }
         some(:open_water(_, seed)) => {
           <p>"In open water"</p>

@@ -1,4 +1,6 @@
-// What there is to play: the twelve rounds, and any number of schools in open water.
+// What there is to play: the twelve rounds, any number of schools in open water, and those that
+// players have made.
+import ./design { Design }
 import ./hatchery { Recipe, hatch }
 import ./puzzle { Puzzle }
 import ./rounds { Round }
@@ -11,7 +13,7 @@ pub data Wishes {
   wants_mates: Bool = false,
 }
 
-pub type Stage = round(Round) | open_water(wishes: Wishes, seed: Int)
+pub type Stage = round(Round) | open_water(wishes: Wishes, seed: Int) | made(Design)
 
 fn Wishes.recipe(self) -> Recipe {
   Recipe {
@@ -26,5 +28,6 @@ pub fn Stage.puzzle(self) -> Puzzle {
   match self {
     :round(round) => round.puzzle()
     :open_water(wishes, seed) => hatch(wishes.recipe(), seed)
+    :made(design) => design.puzzle()
   }
 }

@@ -1,0 +1,98 @@
+// A made school that's fit to be sent. It's a copy of the draft, so later changes don't alter it.
+import json { Json }
+import unicode
+
+import ./census { take_census }
+import ./conditions {
+  are_divided, has_equal_groups, has_kinds_apart, has_mates_together, is_parted, wins,
+}
+import ./draft { Draft }
+import ./fish { Fish, mates_in }
+import ./puzzle { Puzzle }
+
+pub const max_name_length = 30
+pub const default_name = "A school"
+
+// These claims are also tested whenever a saved one is read.
+pub type Design { pub readonly name: Text, pub readonly draft: Draft }
+  claim is_a_name(@name)
+  claim has_two_kinds(@draft.school)
+  claim wins(@draft.school, @draft.head_counts, @draft.curtains)
+
+pub Design is Json
+
+pub fn is_a_name(name: Str) -> Bool { name.char_count() <= max_name_length and not is_blank(name) }
+
+fn is_blank(name: Str) -> Bool { unicode.trim(name).is_empty() }
+
+// What a school is called, if this is what's in its name's field.
+pub fn name_from(typed: Str) -> Text {
+  name = shortened(typed)
+  if is_blank(name) { default_name } else { name }
+}
+
+pub fn shortened(typed: Str) -> Text {
+  var name = ""
+  for char in typed.chars {
+    if name.char_count() == max_name_length { break }
+    name.push_char(char)
+  }
+
+  name
+}
+
+fn has_two_kinds(school: [Fish]) -> Bool {
+  claim result == any a in school {
+    any b in school { a.kind != b.kind }
+  }
+
+  school.any(fish => fish.kind != school[0].kind)
+}
+
+pub spec fn can_be_shared(draft: Draft) -> Bool {
+  is_parted(draft.school, draft.head_counts, draft.curtains) and any a in draft.school {
+    any b in draft.school { a.kind != b.kind }
+  }
+}
+
+pub fn Design.of(name: Str, draft: Draft) -> Design? {
+  claim (result is not none) == (is_a_name(name) and can_be_shared(draft))
+  claim if result is some(design) { design.name == name and design.draft == draft }
+
+  if not is_a_name(name) or not lacks(draft).is_empty() { return none }
+  Design { name, draft }
+}
+
+pub type Lack = second_kind | kinds_apart(mixed: Int) | mates_together(divided: Int) | equal_counts
+
+// Everything that keeps a draft from being shared.
+pub fn lacks(draft: Draft) -> List<Lack> {
+  claim result.is_empty() == can_be_shared(draft)
+
+  (school, curtains) = (draft.school, draft.curtains)
+  var found = List<Lack>()
+  if not has_two_kinds(school) { found.push(:second_kind) }
+  if not has_kinds_apart(school, curtains) {
+    found.push(:kinds_apart(take_census(school, curtains).count(it => it.is_mixed())))
+  }
+
+  if not has_mates_together(school, curtains) {
+    found.push(:mates_together(mates_in(school).count(((a, b)) => are_divided(curtains, a, b))))
+  }
+
+  if draft.head_counts == :equal and not has_equal_groups(school, curtains) {
+    found.push(:equal_counts)
+  }
+
+  found
+}
+
+// It provides as many curtains as its maker laid, and those are its hints.
+pub fn Design.puzzle(self) -> Puzzle {
+  claim result.school == @draft.school and result.head_counts == @draft.head_counts
+  claim result.solution == @draft.curtains
+
+  puzzle = Puzzle.solved_by(@draft.school, @draft.head_counts, @draft.curtains)
+  prove puzzle is not none
+  puzzle else panic("a design's curtains part it")
+}
