@@ -10,12 +10,11 @@ import ./hand
 import ./maker
 import ./net
 import ./screen
-import ./stage { Stage, Wishes }
+import ./stage { Stage, Wishes, schools_in_open_water }
 
 const slide_step = 8.0
 const fish_step = 10.0
 const turn_degrees = 1.5
-const schools_in_open_water = 99_999
 
 pub type Command =
   | add

@@ -7,6 +7,7 @@ import ./fish { Fish, Kind, is_clear }
 
 pub const max_fish = 40
 pub const max_curtains = 5
+const max_pairs = max_fish / 2
 
 // A fish's middle is at least this far from every other's, and from the water's edges.
 const spacing = 60
@@ -36,7 +37,9 @@ pub type Draft {
   }
   // A pair's number is on just two fish, which are of one kind.
   claim every fish in @school {
-    fish.pair is none or @school.count(other => other.pair == fish.pair) == 2
+    if fish.pair is some(number) {
+      0 <= number < max_pairs and @school.count(other => other.pair == fish.pair) == 2
+    }
   }
   claim every a in @school {
     every b in @school { not a.is_mate_of(b) or a.kind == b.kind }
@@ -48,6 +51,30 @@ pub fn Draft.new() -> Draft {
   claim result.school.is_empty() and result.curtains.is_empty() and result.head_counts == :free
 
   Draft {}
+}
+
+// For a draft that comes from outside. It's none if it breaks a rule.
+pub fn Draft.of(school: [Fish], head_counts: HeadCounts, curtains: [Curtain]) -> Draft? {
+  claim if result is some(it) {
+    it.school == school and it.head_counts == head_counts and it.curtains == curtains
+  }
+
+  if school.size > max_fish or curtains.size > max_curtains { return none }
+  if not curtains.all(curtain => is_clear(school, curtain)) { return none }
+  for i, fish in school {
+    if not is_off_the_edges(fish.at) { return none }
+    if not school[..i].all(other => are_spaced(fish.at, other.at)) { return none }
+    if school.any(other => other.is_mate_of(fish) and other.kind != fish.kind) { return none }
+    number = fish.pair else continue
+    if not (0 <= number < max_pairs) { return none }
+    if school.count(other => other.pair == fish.pair) != 2 { return none }
+  }
+
+  Draft { school, head_counts, curtains }
+}
+
+pub proof fn no_draft_is_refused(draft: Draft) {
+  claim Draft.of(draft.school, draft.head_counts, draft.curtains) == draft
 }
 
 fn is_off_the_edges(at: Point) -> Bool {
@@ -145,13 +172,13 @@ pub fn Draft.pair(edit self, one: Size, other: Size) {
 }
 
 fn unused_pair(school: [Fish]) -> Int {
-  claim 0 <= result < max_fish and every fish in school { fish.pair != result }
+  claim 0 <= result < max_pairs and every fish in school { fish.pair != result }
 
-  for number in 0..max_fish {
+  for number in 0..max_pairs {
     if school.all(fish => fish.pair != number) { return number }
   }
 
-  panic("there are more numbers than pairs")
+  panic("while two fish are single, a number is free")
 }
 
 pub fn Draft.unpair(edit self, index: Size) {

@@ -5,6 +5,8 @@ import ./hatchery { Recipe, hatch }
 import ./puzzle { Puzzle }
 import ./rounds { Round }
 
+pub const schools_in_open_water = 99_999
+
 pub type CurtainCount = Int where 2 <= it <= 5
 
 pub data Wishes {

@@ -1,0 +1,85 @@
+import ./helpers { corner_curtains, corner_fish, equal_draft, four_corners, full_house, line }
+
+fn made(name: Str, draft: Draft) -> Stage {
+  :made(Design.of(name, draft) else panic("it can't be shared"))
+}
+
+// A well-formed link to Four corners, with one thing changed that no maker could have.
+pub fn forged_link(forgery: Forgery) -> Text {
+  var name = "Four corners", curtains = corner_curtains
+  var school = corner_fish.map(fish => (fish.kind, fish.at.x, fish.at.y, fish.pair))
+  match forgery {
+    :nothing => {}
+    :a_stray_bream => school[0].0 = :bream
+    :a_curtain_on_a_fish => curtains[0] = line(310, 100, 310, 560)
+    :a_spare_on_a_fish => curtains.push(line(0, 520, 1000, 520))
+    :six_curtains => curtains += [10, 20, 30, 40].map(x => line(x, 100, x, 560))
+    :one_kind => school = school[..4].list()
+    :uneven_groups => school.push((:snapper, 100, 100, none))
+    :crowded_fish => school[0].1 = 270
+    :a_fish_at_the_edge => school[0].2 = 59
+    :a_lone_mate => school[0].3 = 1
+    :divided_mates => for i in [1, 2] { school[i].3 = 1 }
+    :a_huge_pair_number => for i in [6, 7] { school[i].3 = 1_000_000 }
+    :a_blank_name => name = " "
+    :a_long_name => name = "x".repeat(31)
+  }
+
+  sealed(bytes.encode(Cargo.made(name, :equal, school, curtains)))
+}
+
+pub type Forgery =
+  | nothing
+  | a_stray_bream
+  | a_curtain_on_a_fish
+  | a_spare_on_a_fish
+  | six_curtains
+  | one_kind
+  | uneven_groups
+  | crowded_fish
+  | a_fish_at_the_edge
+  | a_lone_mate
+  | divided_mates
+  | a_huge_pair_number
+  | a_blank_name
+  | a_long_name
+
+test "a well-formed link is refused if its school couldn't have been shared" {
+  for forgery in Forgery.all {
+    expect (stage_in(forged_link(forgery)) is none) == (forgery != :nothing)
+  }
+
+  for seed in [0, -1, 100_000] {
+    expect stage_in(link_to(:open_water(Wishes {}, seed))) is none
+  }
+}
+
+test "a link that's cut short anywhere, or has a character changed, lost or added, is refused" {
+  stage = each(Stage.round(:arch), Stage.open_water(Wishes {}, 335), made("Reef", four_corners()))
+  link = link_to(stage)
+  expect stage_in(link) == stage
+  for at in 0..link.size {
+    (before, after) = (link[..at], link[at + 1..])
+    expect stage_in(before) is none and stage_in(before + after) is none
+    for char in ["A", "B", "0", "f", "-", "é"] {
+      expect stage_in(before + char + after) is none or before + char + after == link
+      expect stage_in(link[..at + 1] + char + after) is none
+    }
+  }
+}
+
+test "no text makes the reader panic" (text: Text, body: List<u8>) {
+  expect stage_in(text) is none and stage_in(label + text) is none
+  _ = stage_in(sealed(body))
+}
+
+test "the longest link there could be adds under 1,000 characters" {
+  // Every number here takes as many bytes as it ever can.
+  school = List.filled(40, (Kind.wrasse, X(940), Y(600), some(19)))
+  curtains = List.filled(5, line(1000, 660, 999, 659))
+  longest = sealed(bytes.encode(Cargo.made("🐟".repeat(30), :equal, school, curtains)))
+  expect "#{longest}".size < 1000
+
+  full = made("🐟".repeat(30), full_house())
+  expect link_to(full).size < longest.size and stage_in(link_to(full)) == full
+}
