@@ -10,6 +10,7 @@ import ./header_button { HeaderButton }
 import ./help { Help }
 import ./open_water { OpenWater }
 import ./round_picker { RoundPicker }
+import ./sharing { Share }
 import ./slate { Slate }
 import ./toolbar { Toolbar }
 import ./water { Water }
@@ -34,6 +35,7 @@ view Page() {
       >
         <Icon name={icons.pencil}/>
       </HeaderButton>
+      <Share/>
       <button
         class="ghost icon"
         aria-label="How to play"

@@ -1,6 +1,8 @@
 import ./curtain { Curtain, Point, X, Y }
+import ./design { Design }
 import ./draft { Draft }
 import ./fish { Fish, Kind }
+import ./stage { Stage }
 
 pub fn line(x1: X, y1: Y, x2: X, y2: Y) -> Curtain {
   Curtain { from: Point { x: x1, y: y1 }, to: Point { x: x2, y: y2 } }
@@ -50,4 +52,8 @@ pub fn equal_draft(school: [Fish], curtains: [Curtain]) -> Draft {
   for slot, curtain in curtains { expect draft.put_curtain(slot, curtain) }
 
   draft
+}
+
+pub fn made(name: Str, draft: Draft) -> Stage {
+  :made(Design.of(name, draft) else panic("it can't be shared"))
 }

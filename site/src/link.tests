@@ -1,8 +1,4 @@
-import ./helpers { corner_curtains, corner_fish, equal_draft, four_corners, full_house, line }
-
-fn made(name: Str, draft: Draft) -> Stage {
-  :made(Design.of(name, draft) else panic("it can't be shared"))
-}
+import ./helpers { corner_curtains, corner_fish, equal_draft, four_corners, full_house, line, made }
 
 // A well-formed link to Four corners, with one thing changed that no maker could have.
 pub fn forged_link(forgery: Forgery) -> Text {
@@ -82,4 +78,15 @@ test "the longest link there could be adds under 1,000 characters" {
 
   full = made("🐟".repeat(30), full_house())
   expect link_to(full).size < longest.size and stage_in(link_to(full)) == full
+}
+
+test "links that have already been sent go on giving the same schools" {
+  expect stage_in("school=wTCtwMmH8d1df928") == Stage.round(:arch)
+  expect stage_in("school=wsuyg-xFWk_nywEABRlPAQ7a7a608c")
+    == Stage.open_water(Wishes { curtains: 5, wants_mates: true }, 335)
+
+  sent = "school=xOnfTEZvdXIgY29ybmVyc8CaJ2hkwI48GMgYluBkwI48GSwBGMjgZMCOPBm8Ahn0AeBkwI48GSADGcIB4"
+    + "GTAjkUYyBn0AeBkwI5FGSwBGcIB4GTAXIkZvAIYlgBkwFyJGSADGMgAogJhCrgVgout-LIZ9AEZMAKCi634shn0ARhk"
+    + "gout-LIZhAMZSgGCi634shhkGUoBa4239de4"
+  expect stage_in(sent) == made("Four corners", four_corners())
 }

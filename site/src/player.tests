@@ -1,6 +1,6 @@
 // What a player sees and does, for the page tests.
 import json
-import test_tabs { BrowserTab, css, open_blank_tab, open_tab }
+import test_tabs { BrowserTab, css, open_blank_tab, open_tab, role }
 
 import ./draft { Draft }
 import ./fish { Fish, Kind, mates_in }
@@ -93,6 +93,16 @@ pub fn described(school: [Fish]) -> List<Text> {
 pub fn conditions(tab: BrowserTab) -> List<Text> { tab.texts(css(".condition small")) }
 
 pub fn says(tab: BrowserTab, words: Str) -> Bool { tab.count(css(".toast"), showing: words) == 1 }
+
+// Presses Share, and gives the link's path and what follows it, which `open_tab` can take.
+pub fn share(tab: BrowserTab) -> Text {
+  tab.click(role(:button, "Share"))
+  link = tab.value("Link")
+  tab.press("escape")
+  "/#{link.cut('#').1 else panic("the link has no school")}"
+}
+
+pub fn title(tab: BrowserTab) -> Text { tab.texts(css(".slate h2"))[0] }
 
 pub fn is_solved(tab: BrowserTab) -> Bool { tab.count(css(".fish.leaving")) > 0 }
 

@@ -14,29 +14,24 @@ import ./rounds { Round }
 pub view Slate() {
   <section class="slate" aria-label="The diver's slate">
     <hgroup>
-      match game.playing {
-        none => {
-          <p>"Your draft"</p>
-          <input
-            aria-label="The school's name"
-            placeholder={default_name}
-            autocomplete="off"
-            value={maker.name}
-            on.input={maker.rename(value)}
-          />
-        }
-        some(:round(round)) => {
-          <p>"Round {round.number()} of {Round.all.size}"</p>
-          <h2>{round.title}</h2>
-        }
-        some(:made(design)) => {
-          <p>"A made school"</p>
-          <h2 dir="auto">{design.name}</h2>
-        }
-        some(:open_water(_, seed)) => {
-          <p>"In open water"</p>
-          <h2>"School no. {seed}"</h2>
-        }
+      if game.playing is some(stage) {
+        <p>
+          match stage {
+            :round(round) => "Round {round.number()} of {Round.all.size}"
+            :open_water(_, _) => "In open water"
+            :made(_) => "A made school"
+          }
+        </p>
+        <h2 dir="auto">{stage.title()}</h2>
+      } else {
+        <p>"Your draft"</p>
+        <input
+          aria-label="The school's name"
+          placeholder={default_name}
+          autocomplete="off"
+          value={maker.name}
+          on.input={maker.rename(value)}
+        />
       }
     </hgroup>
     <Conditions/>

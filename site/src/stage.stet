@@ -33,3 +33,11 @@ pub fn Stage.puzzle(self) -> Puzzle {
     :made(design) => design.puzzle()
   }
 }
+
+pub fn Stage.title(self) -> Text {
+  match self {
+    :round(round) => round.title
+    :open_water(_, seed) => "School no. {seed}"
+    :made(design) => design.name
+  }
+}
