@@ -1,4 +1,5 @@
 import icons { Icon }
+import widgets/dialog
 import widgets/shortcuts
 import widgets/toasts
 import widgets/tooltips
@@ -8,6 +9,7 @@ import ./diver { Diver }
 import ./game
 import ./header_button { HeaderButton }
 import ./help { Help }
+import ./my_schools { MySchools }
 import ./open_water { OpenWater }
 import ./round_picker { RoundPicker }
 import ./sharing { Share }
@@ -35,6 +37,7 @@ view Page() {
       >
         <Icon name={icons.pencil}/>
       </HeaderButton>
+      <MySchools/>
       <Share/>
       <button
         class="ghost icon"
@@ -54,6 +57,7 @@ view Page() {
       <Slate/>
     </aside>
     if @shows_help { <Help on.close={@shows_help = false}/> }
+    <dialog.ConfirmDialog/>
     <toasts.ToastList/>
     <tooltips.Tooltips/>
   </main>

@@ -3,6 +3,7 @@ import vectors { vec2 }
 import widgets/shortcuts
 
 import ./advice { next_hint }
+import ./design { Design }
 import ./draft { Draft }
 import ./fish { Kind }
 import ./game
@@ -146,6 +147,11 @@ pub fn go_to_draft() {
   hand.empty()
   hand.end_run()
   game.start_making()
+}
+
+pub fn forget(design: Design) {
+  if game.playing == :made(design) { go_to(game.first_unsolved) }
+  game.forget(design)
 }
 
 pub fn find_school(wishes: Wishes) {

@@ -6,6 +6,7 @@ import ./census { take_census }
 import ./conditions {
   are_divided, has_equal_groups, has_kinds_apart, has_mates_together, is_parted, wins,
 }
+import ./curtain { Point }
 import ./draft { Draft }
 import ./fish { Fish, mates_in }
 import ./puzzle { Puzzle }
@@ -85,6 +86,41 @@ pub fn lacks(draft: Draft) -> List<Lack> {
   }
 
   found
+}
+
+// The order that a school was made in doesn't matter, nor where a curtain's floats are on its line.
+pub fn Design.is_same_as(self, other: Design) -> Bool {
+  claim if self == other { result }
+
+  // Whichever of the two is played, it's the school that was sent.
+  claim if result {
+    @name == other.name
+      and @draft.head_counts == other.draft.head_counts
+      and @draft.curtains.size == other.draft.curtains.size
+      and every fish in other.draft.school {
+        any twin in @draft.school { twin.kind == fish.kind and twin.at == fish.at }
+      }
+  }
+
+  @name == other.name
+    and @draft.head_counts == other.draft.head_counts
+    and @draft.curtains.size == other.draft.curtains.size
+    and has_all_of(@draft, other.draft)
+    and has_all_of(other.draft, @draft)
+}
+
+fn has_all_of(whole: Draft, part: Draft) -> Bool {
+  has_its_fish = part.school.all(fish => whole.school.any(twin => {
+    twin.kind == fish.kind and twin.at == fish.at and mate_at(whole, twin) == mate_at(part, fish)
+  }))
+
+  has_its_fish and part.curtains.all(curtain => {
+    whole.curtains.any(twin => twin.offset(curtain.from) == 0 and twin.offset(curtain.to) == 0)
+  })
+}
+
+fn mate_at(draft: Draft, fish: Fish) -> Point? {
+  draft.school.first_where(other => other != fish and other.is_mate_of(fish))?.at
 }
 
 // It provides as many curtains as its maker laid, and those are its hints.

@@ -1,6 +1,6 @@
 import json
 
-import ./helpers { at, corner_curtains, corner_fish, equal_draft, four_corners, upright }
+import ./helpers { at, corner_curtains, corner_fish, equal_draft, four_corners, line, upright }
 
 test "a draft can be shared just when it has two kinds, and its curtains meet its conditions" {
   expect lacks(four_corners()) == []
@@ -40,4 +40,49 @@ test "a saved design is read only if it could have been shared" {
     (`"y":330`, `"y":630`),
   )
   expect saved.contains(good) and json.try_decode<Design>(saved.replace(good, bad)) is none
+}
+
+fn reef(draft: Draft) -> Design { Design.of("Reef", draft) else panic("it's parted") }
+
+test "a school is the same in whatever order it was made, and wherever its floats are" {
+  curtains = [line(800, 330, 200, 330), upright(500)]
+  expect reef(four_corners()).is_same_as(reef(equal_draft(corner_fish.reversed(), curtains)))
+
+  var (one, other) = (four_corners(), four_corners())
+  one.pair(0, 1)
+  other.unpair(6)
+  other.pair(1, 0)
+  other.pair(7, 6)
+  expect one != other and reef(one).is_same_as(reef(other))
+}
+
+test "schools that differ in name, fish, conditions or curtains are separate" {
+  var base = four_corners()
+  base.switch_head_counts()
+  base.place_fish(:snapper, at(100, 100))
+  base.pair(0, 1)
+  var draft = copy base
+  match each(0..8) {
+    0 => draft.move_fish(0, at(201, 150))
+    1 => draft.place_fish(:snapper, at(400, 100))
+    2 => draft.unpair(6)
+    3 => {
+      draft.unpair(0)
+      draft.pair(0, 8)
+    }
+    4 => _ = draft.put_curtain(0, upright(501))
+    5 => _ = draft.put_curtain(2, upright(500))
+    6 => {
+      for _ in 0..2 { draft.remove_fish(4) }
+      for fish in corner_fish[4..6] { draft.place_fish(:wrasse, fish.at) }
+    }
+    else => {
+      base.remove_fish(8)
+      draft.remove_fish(8)
+      draft.switch_head_counts()
+    }
+  }
+
+  expect not reef(draft).is_same_as(reef(base)) and not reef(base).is_same_as(reef(draft))
+  expect Design.of("reef", base)?.is_same_as(reef(base)) == false
 }

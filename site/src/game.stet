@@ -5,11 +5,13 @@ import extra/undo
 import ./advice { next_hint }
 import ./board { Board }
 import ./curtain { Curtain }
+import ./design { Design }
 import ./draft { max_curtains }
 import ./handling { settled }
 import ./logbook { Attempt, Bookmark, Logbook }
 import ./maker
 import ./rounds { Round }
+import ./shelf
 import ./stage { Stage }
 
 live saved_logbook = storage.slot("logbook", Logbook {})
@@ -56,6 +58,12 @@ pub fn start_making() {
 }
 
 pub fn bookmark_the_draft() { @bookmark.change(it => it.is_making = true) }
+
+pub fn forget(design: Design) {
+  (forgotten, instead) = (Stage.made(design), copy @first_unsolved)
+  @bookmark.change(it => it.forget(forgotten, instead))
+  shelf.forget(design)
+}
 
 fn saved_hints() -> List<Curtain> {
   @bookmark.value.attempt_at(@stage).hints.filter(hint => @board.puzzle.solution.has(hint))
@@ -110,10 +118,12 @@ fn save() {
   @bookmark.read_again()
   @hints += saved_hints().filter(hint => not @hints.has(hint))
 
+  if @stage is :made(design) { shelf.keep_listed(design) }
   attempt = Attempt { stage: @stage, curtains: @board.curtains, hints: @hints }
   if not @is_won { return @bookmark.change(it => it.keep(attempt)) }
 
   used_hints = not @hints.is_empty()
   if @stage is :round(round) { @saved_logbook.change(it => it.record(round, used_hints)) }
+  if @stage is :made(design) { shelf.record(design, used_hints) }
   @bookmark.change(it => it.finish(attempt.stage))
 }

@@ -32,7 +32,7 @@ pub view Help(on.close) {
         </li>
         <li>
           <b>"Make a school"</b>
-          " of your own. Choose a kind, and press the water to place each fish. Then lay the curtains that part them."
+          " of your own. Choose a kind, and press the water to place each fish. Then lay the curtains that part them, and Share gives you a link to send."
         </li>
       </ul>
       <div>

@@ -92,3 +92,21 @@ pub fn Bookmark.finish(edit self, stage: Stage) {
   @keep(Attempt { stage })
   if stage is :round(round) and round.next() is some(next) { _ = @turn_to(:round(next)) }
 }
+
+// If the bookmark was at that school, it goes to `instead`.
+pub fn Bookmark.forget(edit self, stage: Stage, instead: Stage) {
+  claim @attempt_at(stage) == Attempt { stage }
+  claim @stage == if old @stage == stage { instead } else { old @stage }
+  claim @is_making == old @is_making
+
+  // Forgetting one school costs nothing in another.
+  claim every other: Stage {
+    other == stage or @attempt_at(other) == old @attempt_at(other)
+  }
+
+  if @stage != stage { return @set_aside.retain(it => it.stage != stage) }
+  was_making = @is_making
+  @keep(Attempt { stage })
+  _ = @turn_to(instead)
+  @is_making = was_making
+}

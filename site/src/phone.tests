@@ -54,8 +54,8 @@ fn expect_the_whole_puzzle(tab: BrowserTab, phone: Phone) {
   conditions = ".condition .box, .condition strong, .condition small"
   needed = tab.bounding_boxes(css("{controls}, {conditions}"))
 
-  // The toolbar has 6 buttons, and the header has 16.
-  expect needed.size == 24 + 3 * tab.count(css(".condition"))
+  // The toolbar has 6 buttons, and the header has 17.
+  expect needed.size == 25 + 3 * tab.count(css(".condition"))
   expect needed.filter(part => not is_inside(part, phone.window())) == []
   expect not tab.overflows_horizontally(css("html, .toolbar button, .condition"))
 

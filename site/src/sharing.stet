@@ -12,6 +12,7 @@ import ./hand
 import ./header_button { HeaderButton }
 import ./link { link_to, stage_in }
 import ./maker
+import ./shelf
 import ./stage { Stage }
 
 // The link is taken off the address, so that a reload goes by the bookmark.
@@ -22,7 +23,7 @@ task open_links {
   if link.is_empty() { return }
   router.replace(Href.on_this_site(router.url.cut('#').0) else "/")
   if stage_in(link) is some(stage) {
-    commands.go_to(stage)
+    commands.go_to(listed(stage))
   } else {
     toasts.show(
       "That link can't be opened. It may have been cut short, so ask for it again.",
@@ -30,6 +31,10 @@ task open_links {
       duration: 10s,
     )
   }
+}
+
+fn listed(stage: Stage) -> Stage {
+  if stage is :made(design) { :made(shelf.put_first(design)) } else { stage }
 }
 
 type Answer = ready(Stage) | lacking(List<Lack>)
@@ -48,6 +53,7 @@ pub view Share() {
     hand.empty()
     stage =
       game.playing else Design.of(name_from(maker.name), maker.draft).map(it => Stage.made(it))
+    if stage is some(:made(design)) { _ = shelf.put_first(design) }
     @answer = if stage is some(it) { :ready(it) } else { :lacking(lacks(maker.draft)) }
   }
 

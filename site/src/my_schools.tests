@@ -1,0 +1,159 @@
+import test_tabs { BrowserTab, css, open_tab, role, wait }
+
+import ./draft { Draft }
+import ./helpers { corner_curtains, corner_fish, equal_draft, four_corners, made, upright }
+import ./link { link_to }
+import ./player { curtain_count, drag, handles, open_round, open_saved_draft, says, share, title }
+
+with test_tabs
+
+fn link(name: Str, draft: Draft? = none) -> Text {
+  "/#{link_to(made(name, draft else four_corners()))}"
+}
+
+fn win(tab: BrowserTab) {
+  drag(tab, 400, 100, 600, 560)
+  drag(tab, 100, 300, 900, 360)
+}
+
+fn listed(tab: BrowserTab, part: Str = "strong") -> List<Text> {
+  tab.click(role(:button, "My schools"))
+  found = tab.texts(css("dialog li {part}"))
+  tab.press("escape")
+  found
+}
+
+fn forget_row(tab: BrowserTab, row: Int, answer: Str = "Forget") {
+  tab.click(role(:button, "My schools"))
+  tab.click(css("dialog li:nth-child({row}) .ghost"))
+  tab.click(css(".confirm button", text: answer))
+  tab.press("escape")
+}
+
+test "each made school that's shared or opened is listed once, latest first" {
+  tab = open_round(3)
+  _ = share(tab)
+  expect listed(tab) == []
+  for name in ["One", "Two", "Three", "Two"] { tab.visit(link(name)) }
+  expect listed(tab) == ["Two", "Three", "One"]
+
+  for button in ["My schools", "Play One"] { tab.click(button) }
+  expect title(tab) == "One" and listed(tab) == ["Two", "Three", "One"]
+  _ = share(tab)
+  tab.reload()
+  expect listed(tab) == ["One", "Two", "Three"]
+}
+
+test "sharing the draft lists it, and changing the draft leaves that school as it was" {
+  tab = open_saved_draft("Mine", four_corners())
+  for _ in 0..2 { _ = share(tab) }
+  tab.click("Start over")
+  tab.type("The school's name", "Other")
+  expect listed(tab, ".about > *") == ["Mine", "8 fish, 2 curtains"]
+  for button in ["My schools", "Play Mine"] { tab.click(button) }
+  expect tab.count(css("#water .fish")) == 8 and curtain_count(tab) == 0
+}
+
+test "the same school, made in another order, is listed once and keeps its progress" {
+  tab = open_tab(link("Reef"))
+  for button in ["Add", "Round 2"] { tab.click(button) }
+  tab.visit(link("Reef", equal_draft(corner_fish.reversed(), corner_curtains.reversed())))
+  expect listed(tab) == ["Reef"] and curtain_count(tab) == 1
+}
+
+test "the list keeps a win and its pearl, which are earned as in a round" {
+  set_time_limit(2m)
+  tab = open_tab(link("Reef"))
+  tab.click("Hint")
+  win(tab)
+  tab.reload()
+  expect listed(tab, ".standing") == ["Solved"]
+  win(tab)
+  expect listed(tab, ".standing") == ["Solved with a pearl"]
+
+  tab.visit(link("Reef"))
+  tab.click("Hint")
+  win(tab)
+  tab.reload()
+  expect listed(tab, ".standing") == ["Solved with a pearl"] and tab.count(css(".solved")) == 0
+}
+
+test "forgetting one of two schools of a name leaves the other's win and pearl" {
+  set_time_limit(2m)
+  tab = open_tab(link("Four corners"))
+  win(tab)
+  tab.visit(link("Four corners", equal_draft(corner_fish, corner_curtains + [upright(950)])))
+  win(tab)
+  expect listed(tab) == ["Four corners", "Four corners"]
+  forget_row(tab, 1)
+  tab.reload()
+  expect listed(tab, ".about > *") == ["Four corners", "8 fish, 2 curtains", "Solved with a pearl"]
+}
+
+test "a school is forgotten with its progress, wherever the player is, and nothing else is" {
+  place = each("Play Gone", "Play Kept", "Round 2", "Make a school")
+  tab = open_round(2)
+  for button in ["Add", "Make a school", "Add"] { tab.click(button) }
+  for name in ["Kept", "Gone"] {
+    tab.visit(link(name))
+    for button in ["Hint", "Add"] { tab.click(button) }
+  }
+
+  if place.starts_with("Play") { tab.click("My schools") }
+  tab.click(place)
+  forget_row(tab, 1, answer: "Cancel")
+  expect listed(tab) == ["Gone", "Kept"]
+  before = tab.texts(css(".slate hgroup"))
+  forget_row(tab, 1)
+  tab.reload()
+  expect listed(tab) == ["Kept"] and not (tab.stored(:local, "bookmark") else "").contains("Gone")
+  if place == "Play Gone" {
+    expect title(tab) == "Off the jetty"
+  } else {
+    expect tab.texts(css(".slate hgroup")) == before
+  }
+
+  tab.visit(link("Gone"))
+  expect tab.count(css(".curtain, .hint")) == 0
+  for button in ["Round 2", "Make a school", "My schools", "Play Kept"] {
+    tab.click(button)
+    expect curtain_count(tab) == 1
+  }
+}
+
+test "a curtain that the keys hold in a forgotten school goes with it" {
+  tab = open_tab(link("Gone"))
+  for key in ["n", "left"] { tab.press(key) }
+  forget_row(tab, 1)
+  wait(2s)
+  expect curtain_count(tab) == 0 and listed(tab) == []
+}
+
+test "two tabs never lose each other's schools" {
+  (one, other) = (open_tab(link("A")), open_tab(link("B")))
+  one.click(role(:button, "My schools"))
+  other.visit(link("C"))
+  expect one.texts(css("dialog li strong")) == ["C", "B", "A"]
+  one.press("escape")
+
+  // This one is saved in the same instant, so the tab hasn't heard of it.
+  one.store(:local, "made/{link_to(made("D", four_corners()))}", `{"rank":4}`, is_heard: false)
+  one.visit(link("E"))
+  forget_row(other, 4)
+  expect listed(one) == ["E", "D", "C", "A"] and listed(other) == listed(one)
+}
+
+test "a move lists a school afresh if another tab has forgotten it" {
+  (one, other) = (open_tab(link("Reef")), open_round(2))
+  forget_row(other, 1)
+  expect listed(one) == []
+  one.click("Add")
+  expect listed(other) == ["Reef"]
+}
+
+test "a link still opens if the browser can't save it, and the player is told" {
+  tab = open_tab("/")
+  tab.set_storage_full(true)
+  tab.visit(link("Reef"))
+  expect title(tab) == "Reef" and says(tab, "couldn't save that in My schools")
+}

@@ -1,0 +1,71 @@
+// The made schools that have been shared or opened. Each is saved under a key of its own, which is
+// its link, so that two tabs never write over each other's schools.
+import json { Json }
+
+import ./design { Design }
+import ./hand
+import ./link { link_to, stage_in }
+
+pub const prefix = "made/"
+
+// The latest school has the highest rank.
+pub data Standing { rank: Int = 0, is_solved: Bool = false, has_pearl: Bool = false }
+Standing is Json { is_saved = true }
+
+pub fn Standing.record(edit self, used_hints: Bool) {
+  // As in a round, playing again never loses what was earned.
+  claim @is_solved and @has_pearl == (old @has_pearl or not used_hints) and @rank == old @rank
+
+  @is_solved = true
+  if not used_hints { @has_pearl = true }
+}
+
+pub data Listing { key link: Text, design: Design, standing: Standing }
+
+// The latest comes first.
+pub fn listings() -> List<Listing> {
+  var found = List<Listing>()
+  for key in Storage.keys(:local) {
+    link = key.strip_prefix(prefix) else continue
+    some(:made(design)) = stage_in(link) else continue
+    found.push(Listing { link, design, standing: standing_of(design) else Standing {} })
+  }
+
+  found.sorted_by(listing => -listing.standing.rank)
+}
+
+// Puts a school at the top of the list. If the same one is there already, made in another order,
+// that one is moved up and returned, since the player's progress is kept under it.
+pub fn put_first(design: Design) -> Design {
+  all = listings()
+  known = all.first_where(listing => listing.design.is_same_as(design))
+  listed = known?.design else design
+  rank = 1 + (all.first()?.standing.rank else 0)
+  write(listed, Standing { ..known?.standing else Standing {}, rank })
+  listed
+}
+
+// Another tab may have forgotten the school that this one is playing.
+pub fn keep_listed(design: Design) {
+  if standing_of(design) is none { _ = put_first(design) }
+}
+
+pub fn record(design: Design, used_hints: Bool) {
+  var standing = standing_of(design) else Standing {}
+  standing.record(used_hints)
+  write(design, standing)
+}
+
+pub fn forget(design: Design) { _ = Storage.set(:local, key_of(design), none) }
+
+fn key_of(design: Design) -> Text { prefix + link_to(:made(design)) }
+
+fn standing_of(design: Design) -> Standing? {
+  json.try_decode<Standing>(try Storage.get(:local, key_of(design)))
+}
+
+fn write(design: Design, standing: Standing) {
+  if not Storage.set(:local, key_of(design), json.encode(standing)) {
+    hand.tell("This browser couldn't save that in My schools.")
+  }
+}
