@@ -39,3 +39,6 @@
   background: radial-gradient(circle at 35% 30%, white 15%, #f6dff0 50%, #a99bcb);
   box-shadow: 0 0 0 1px var(--deep), 0 0 8px #ffffff80;
 }
+
+/* The question may quote a school's name, which needn't have a space in it. */
+.confirm { overflow-wrap: anywhere }

@@ -13,7 +13,6 @@ main {
 
 header {
   display: flex;
-  flex-wrap: wrap;
   grid-column: 1 / -1;
   align-items: center;
   gap: 8px;
@@ -27,7 +26,7 @@ h1 em { color: var(--mist); font-weight: 400 }
 
 @media (max-width: 860px) {
   main { grid-template-columns: minmax(0, 1fr); gap: 8px; padding: 6px 12px 20px }
-  header { order: -2; gap: 4px 1px }
+  header { flex-wrap: wrap; order: -2; gap: 4px 1px }
   h1 { font-size: clamp(1rem, 4.8vw, 1.9rem) }
   aside { display: contents }
   .play { gap: 6px }

@@ -52,7 +52,12 @@ pub fn remove_fish(index: Size) {
 
 pub fn pair_or_unpair(one: Size, other: Size) {
   var next = @draft
-  if next.school[one].is_mate_of(next.school[other]) { next.unpair(one) } else { next.pair(one, other) }
+  if next.school[one].is_mate_of(next.school[other]) {
+    next.unpair(one)
+  } else {
+    next.pair(one, other)
+  }
+
   change_to(next)
 }
 

@@ -1,11 +1,12 @@
 // A phone shows the whole puzzle at once, whichever way it's held. Sizes here are in pixels.
 import random
-import test_tabs { BoundingBox, BrowserTab, css, wait }
+import test_tabs { BoundingBox, BrowserTab, css, open_blank_tab, open_tab, role, wait }
 
 import ./census { take_census }
 import ./curtain { Curtain }
 import ./handling { settled }
-import ./player { drag, open_round, solve }
+import ./helpers { full_house }
+import ./player { conditions, drag, fish_shown, open_round, open_saved_draft, share, solve, title }
 import ./rounds { Round }
 import ./scatter { even_curtains }
 
@@ -49,13 +50,13 @@ test "a phone shows the water, the buttons and the three conditions of round 10 
   }
 }
 
-fn expect_the_whole_puzzle(tab: BrowserTab, phone: Phone) {
+fn expect_the_whole_puzzle(tab: BrowserTab, phone: Phone, is_draft: Bool = false) {
   controls = "#water, .supply, .toolbar button, header button"
-  conditions = ".condition .box, .condition strong, .condition small"
-  needed = tab.bounding_boxes(css("{controls}, {conditions}"))
+  rules = ".condition .box, .condition strong, .condition small"
+  needed = tab.bounding_boxes(css("{controls}, {rules}"))
 
-  // The toolbar has 6 buttons, and the header has 17.
-  expect needed.size == 25 + 3 * tab.count(css(".condition"))
+  // The toolbar has 6 buttons, or 11 in the draft, and the header has 17.
+  expect needed.size == (if is_draft { 30 } else { 25 }) + 3 * tab.count(css(".condition"))
   expect needed.filter(part => not is_inside(part, phone.window())) == []
   expect not tab.overflows_horizontally(css("html, .toolbar button, .condition"))
 
@@ -143,4 +144,71 @@ test "a desktop window has the toolbar under the water, and the diver and the sl
   corners = tab.bounding_boxes(css("#water, .toolbar, .buddy, .slate"))
     .map(it => (it.x.round(), it.y.round()))
   expect corners == [(22.0, 76.0), (22.0, 698.0), (968.0, 76.0), (968.0, 260.0)]
+}
+
+test "forty fish fit each phone, in the draft and in play" {
+  set_time_limit(3m)
+  sender = open_saved_draft("W".repeat(30), full_house())
+  friend = open_tab(share(sender), browser: "friend")
+  for it in full_house().curtains[1..] { drag(friend, it.from.x, it.from.y, it.to.x, it.to.y) }
+  for phone in Phone.all {
+    for tab in [sender, friend] { tab.resize(phone.width, phone.height) }
+    expect_the_whole_puzzle(sender, phone, is_draft: true)
+    expect_the_whole_puzzle(friend, phone)
+  }
+}
+
+// The place is in the puzzle's units, whichever way the water stands.
+fn touch(tab: BrowserTab, phone: Phone, path: [(F64, F64)]) {
+  on_screen = path.map(((x, y)) => if phone.width < phone.height { (y, x) } else { (x, y) })
+  tab.finger_down(css("#water"), on_screen[0].0, on_screen[0].1)
+  for (x, y) in on_screen[1..] { tab.finger_move(css("#water"), x, y) }
+  tab.finger_up()
+}
+
+test "a school can be made, shared, played and forgotten by finger, either way up" {
+  set_time_limit(3m)
+  phone = each(Phone.sideways, Phone.upright)
+  tab = open_blank_tab()
+  tab.add_touch_screen()
+  tab.resize(phone.width, phone.height)
+  tab.visit("/")
+  tab.tap("Make a school")
+  for x in [200.0, 300.0, 400.0] { touch(tab, phone, [(x, 150.0)]) }
+  tab.tap("Remove")
+  tab.tap("Bream")
+  touch(tab, phone, [(700.0, 400.0)])
+  touch(tab, phone, [(700.0, 400.0), (800.0, 500.0)])
+  tab.tap("Pair")
+  for x in [200.0, 300.0] { touch(tab, phone, [(x, 150.0)]) }
+  tab.tap("Curtain")
+  touch(tab, phone, [(500.0, 100.0), (500.0, 560.0)])
+  tab.tap("Equal head counts")
+  expect fish_shown(tab) == ["snapper 200 150", "snapper 300 150", "bream 800 500"]
+  expect conditions(tab) == ["None is mixed", "Now 1, 2", "1 of 1 pairs"]
+  expect_the_whole_puzzle(tab, phone, is_draft: true)
+
+  tab.tap("Undo")
+  name = "W".repeat(30)
+  tab.type("The school's name", name)
+  for button in [
+    role(:button, "Share"), "Close", role(:button, "My schools"), "Play {name}",
+    role(:button, "My schools"), "Forget {name}", css(".confirm .danger"),
+  ] {
+    tab.tap(button)
+    wait(1s)
+    if tab.count(css("dialog")) > 0 {
+      expect tab.bounding_boxes(css("dialog")).all(box => is_inside(box, phone.window()))
+      expect not tab.overflows_horizontally(css("dialog"))
+    }
+  }
+
+  expect title(tab) == "Off the jetty"
+}
+
+test "a narrow desktop window keeps its header to one row" {
+  tab = open_round(10)
+  tab.resize(each(880, 1024, 1280), 700)
+  expect tab.bounding_box(css("#water")).y.round() == 76.0
+  expect not tab.overflows_horizontally(css("html, header"))
 }

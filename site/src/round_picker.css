@@ -1,12 +1,15 @@
-nav { display: flex; flex-wrap: wrap; align-items: center; gap: 6px }
+/* The rounds shrink if the header is short of room. */
+nav { display: flex; flex: 0 1 474px; align-items: center; gap: 6px; min-width: 0 }
 
 .round {
   position: relative;
   display: grid;
-  flex: none;
+  flex: 0 1 34px;
   place-items: center;
-  width: 34px;
-  height: 34px;
+  min-width: 0;
+  height: auto;
+  min-height: 0;
+  aspect-ratio: 1;
   border: 1px solid #9fe3ff3d;
   border-radius: 50%;
   color: var(--mist);
@@ -21,10 +24,10 @@ nav { display: flex; flex-wrap: wrap; align-items: center; gap: 6px }
 .round[aria-current="step"] { background: var(--foam); color: var(--deep) }
 
 @media (max-width: 860px) {
-  nav { order: 1; flex-wrap: nowrap; justify-content: center; gap: 3px; width: 100% }
-  .round { flex: 0 1 34px; min-width: 0; height: auto; min-height: 0; aspect-ratio: 1; font-size: 0.78rem }
+  nav { order: 1; flex-basis: 100%; justify-content: center; gap: 3px }
+  .round { font-size: 0.78rem }
 }
 
 @media (max-width: 960px) and (max-height: 500px) and (orientation: landscape) {
-  nav { order: 0; flex: 1; flex-wrap: nowrap; justify-content: center; gap: 3px; min-width: 0 }
+  nav { order: 0; flex: 1; justify-content: center; gap: 3px }
 }

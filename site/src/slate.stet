@@ -35,7 +35,7 @@ pub view Slate() {
       }
     </hgroup>
     <Conditions/>
-    <div>
+    <div hidden={net.school.is_empty()}>
       <h3>"Sorted so far"</h3>
       <ul class="tallies">
         for kind in Kind.all {

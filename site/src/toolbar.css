@@ -28,6 +28,7 @@
 .making > button { flex-basis: 52px }
 .making .spares { display: none }
 .making [aria-pressed="true"] { background: #9fe3ff38; box-shadow: inset 0 0 0 1px #9fe3ff80 }
+.making .switch[aria-pressed="true"] { background: #0f5a5c; box-shadow: inset 0 0 0 1px var(--wrasse) }
 .sample { flex: none; width: 24px; height: 20px; margin-block: -2px }
 
 @container (max-width: 800px) {

@@ -41,7 +41,7 @@ view MakingTools() {
     <Choice tool={:pair} label="Pair"><Icon name={icons.heart}/></Choice>
     <Choice tool={:curtain} label="Curtain"><Icon name={icons.bubbles}/></Choice>
     <button
-      class="ghost"
+      class="ghost switch"
       aria-label="Equal head counts"
       aria-pressed={game.head_counts == :equal}
       data-tip="Equal head counts"

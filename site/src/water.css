@@ -33,6 +33,9 @@
 /* A phone leaves room for the round's conditions too. */
 @media (max-width: 600px) and (orientation: portrait) {
   .tall { width: min(100%, max(260px, (100svh - 268px) * 660 / 1000)) }
+
+  /* The draft's toolbar has a second row. */
+  .tall.making { width: min(100%, max(220px, (100svh - 304px) * 660 / 1000)) }
 }
 
 @media (max-width: 960px) and (max-height: 500px) and (orientation: landscape) {

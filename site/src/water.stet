@@ -20,7 +20,7 @@ live height = if screen.is_tall { water_width } else { water_height }
 pub view Water() {
   var can_grab = false
 
-  <div class="tank" class.tall={screen.is_tall}>
+  <div class="tank" class.tall={screen.is_tall} class.making={game.is_making}>
     <Scenery/>
     <svg
       id="water"
