@@ -1,6 +1,5 @@
 #!/usr/bin/env python3
 """Judges the tints by pictures of the page, since a page test can't read an SVG's pixels."""
-import colorsys
 import math
 import re
 import statistics
@@ -10,6 +9,10 @@ import zlib
 from collections import namedtuple
 
 FISH = {"snapper": (255, 107, 97), "wrasse": (69, 224, 180), "bream": (255, 203, 71)}
+WEED = bytes((3, 52, 73))
+
+# Which way each kind takes the water's color, in degrees from more red toward more green.
+LEANINGS = {"snapper": -10, "bream": 35, "wrasse": 95}
 
 # `color` is the water's beside the tag, and `bare` is what was there before any curtain.
 Compartment = namedtuple("Compartment", "tag color bare")
@@ -69,6 +72,7 @@ def photograph(round_number):
     assert len(tags) == len(middles) > 1, printed
 
     pictures = read_picture("tints-after"), read_picture("tints-before")
+    check_scenery(*pictures)
     return [
         Compartment(tag, *(color_beside(rows, int(x), int(y)) for rows in pictures))
         for tag, (x, y) in zip(tags, middles)
@@ -80,11 +84,6 @@ def warmth(color):
     return red - (green + blue) / 2
 
 
-def hue_gap(a, b):
-    turns = abs(colorsys.rgb_to_hsv(*a)[0] - colorsys.rgb_to_hsv(*b)[0])
-    return min(turns, 1 - turns)
-
-
 def contrast(light, dark):
     def luminance(color):
         return sum(share * (part / 255) ** 2.2 for share, part in zip((0.21, 0.72, 0.07), color))
@@ -92,25 +91,43 @@ def contrast(light, dark):
     return (luminance(light) + 0.05) / (luminance(dark) + 0.05)
 
 
+def check_scenery(tinted, bare):
+    """Only a curtain hides any weed, and only a finished compartment's pale edge dims a sunbeam."""
+    def weed(rows):
+        return sum(row.count(WEED) for row in rows)
+
+    def sunbeam(rows):
+        row, in_it, beside_it = rows[94], 3 * 313, 3 * 239
+        return sum(row[in_it:in_it + 3]) - sum(row[beside_it:beside_it + 3])
+
+    assert weed(tinted) > 0.9 * weed(bare) > 5000, (weed(tinted), weed(bare))
+    assert sunbeam(tinted) > 0.75 * sunbeam(bare) > 30, (sunbeam(tinted), sunbeam(bare))
+
+
 def check_compartment(compartment):
     tag, color, bare = compartment
     counts = {kind: int(count) for count, kind in re.findall(r"(\d+) (\w+)", tag)}
-    assert math.dist(color, bare) > 50, f"{compartment} looks like bare water"
+    assert math.dist(color, bare) > 25, f"{compartment} looks like bare water"
+    red, green, blue = color
+    assert blue > red + 20 and blue > green - 15, f"{compartment} doesn't look like water"
 
     commonest = [kind for kind in counts if counts[kind] == max(counts.values())]
-    likest = min(FISH, key=lambda kind: hue_gap(color, FISH[kind]))
+    leaning = math.degrees(math.atan2(green - bare[1], red - bare[0]))
+    likest = min(LEANINGS, key=lambda kind: abs(leaning - LEANINGS[kind]))
     assert len(commonest) > 1 or commonest == [likest], f"{compartment} leans to {likest}"
 
-    is_bright = max(color) > 100
+    is_bright = max(color) > max(bare) + 10
     assert is_bright == (len(counts) == 1), f"{compartment} should be bright just if it's finished"
+
+    # In a sunbeam, even bare water gives a snapper less than 2.5.
     for kind in counts:
-        assert contrast(FISH[kind], color) > 2.5, f"{compartment} hides its {kind}"
+        least = min(2.5, 0.85 * contrast(FISH[kind], bare))
+        assert contrast(FISH[kind], color) > least, f"{compartment} hides its {kind}"
 
 
 def check_round_ten(compartments):
     by_tag = {it.tag: it for it in compartments}
     lower_left, upper_left = by_tag["3 snapper, 1 bream"], by_tag["3 wrasse, 4 bream"]
-    assert warmth(lower_left.color) > 30, lower_left
     for other in lower_left.bare, upper_left.color:
         assert warmth(lower_left.color) > warmth(other) + 30, (lower_left, other)
 

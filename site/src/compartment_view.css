@@ -1,13 +1,14 @@
-/* The shade takes out much of the water's blue, which would turn a warm dye gray. */
-.shade { fill: black; fill-opacity: 0.62; stroke: none }
-.wash { stroke: none; fill-opacity: 0.44 }
-.mixed .wash { fill-opacity: 0.3 }
-.rim { fill: none; stroke-opacity: 0.055; stroke-linejoin: round }
-.rim :first-child { stroke-opacity: 0.4 }
+/* A finished compartment is in the sun, and a mixed one is in a light shade. */
+.light { fill: #0078f0; fill-opacity: 0.26 }
+.mixed .light { fill: #020c38; fill-opacity: 0.34 }
+.wash { fill-opacity: 0.27 }
+.mixed .wash { fill-opacity: 0.25 }
+.rim { fill: none; stroke: #c8f6ff; stroke-opacity: 0.035; stroke-linejoin: round }
+.rim :first-child { stroke-opacity: 0.3 }
 
 /* Until there's a curtain, the water stays blue. */
-.bare .shade { fill-opacity: 0 }
-.bare .wash { fill-opacity: 0.06 }
+.bare .wash { fill-opacity: 0.04 }
+.bare .light, .bare .rim { display: none }
 
 .tag rect { fill: #04182ab8 }
 .tag text { fill: var(--foam); font-size: 14px; font-weight: 700 }

@@ -10,10 +10,12 @@ import ./screen
 // A tag is given room for the largest size that the style sheet draws it at.
 const largest_tag_scale = 1.25
 
+// These are chosen for what they make of blue water: violet, teal and sea green. The fish's own
+// red and yellow would turn it to mud.
 table dye(kind: Kind) -> (Int, Int, Int) {
-  :snapper => (255, 50, 62)
-  :wrasse  => (20, 235, 70)
-  :bream   => (255, 190, 20)
+  :snapper => (225, 45, 175)
+  :wrasse  => (0, 215, 95)
+  :bream   => (165, 215, 65)
 }
 
 // Each fish adds a measure of its kind's dye to the water. That alone would come out gray, so a
@@ -37,20 +39,15 @@ pub view Tints() {
   </g>
 }
 
-// A compartment that holds one kind also glows along the inside of its edges. Faint strokes
-// are layered for that, since a blur would be slow to redraw during a drag.
+// A compartment that holds one kind is sunlit, and pale along the inside of its edges. Faint
+// strokes are layered for that, since a blur would be slow to redraw during a drag.
 view Tint(number: Int, compartment: Compartment) {
   (red, green, blue) = tint(compartment)
   corners = outline(hand.curtains, compartment.sides)
   points = corners.map(it => "{it.x.to_fixed(1)},{it.y.to_fixed(1)}").join(" ")
 
-  <g
-    class="tint"
-    class.mixed={compartment.is_mixed()}
-    fill="rgb({red} {green} {blue})"
-    stroke="rgb({red} {green} {blue})"
-  >
-    <polygon class="shade" points={points}/>
+  <g class="tint" class.mixed={compartment.is_mixed()} fill="rgb({red} {green} {blue})">
+    <polygon class="light" points={points}/>
     <polygon class="wash" points={points}/>
     if not compartment.is_mixed() {
       <clipPath id="inside-{number}"><polygon points={points}/></clipPath>

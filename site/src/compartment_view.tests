@@ -26,10 +26,10 @@ test "a tint fills its compartment, and is a blend that leans to the commonest k
   (wrasse, mixed) = (".tint:not(.mixed)", ".tint.mixed:nth-child(4)")
   expect numbers_in(tab, "{wrasse} .wash", "points")
     == [470.0, 480.0, 470.0, 660.0, 0.0, 660.0, 0.0, 480.0]
-  expect numbers_in(tab, wrasse, "fill") == [20.0, 235.0, 70.0]
+  expect numbers_in(tab, wrasse, "fill") == [0.0, 215.0, 95.0]
   expect numbers_in(tab, "{mixed} .wash", "points")
     == [0.0, 0.0, 470.0, 0.0, 470.0, 480.0, 0.0, 480.0]
-  expect numbers_in(tab, mixed, "fill") == [255.0, 70.0, 56.0]
+  expect numbers_in(tab, mixed, "fill") == [216.0, 69.0, 159.0]
 }
 
 test "the screen has each tint over its compartment, and each tag inside it and upright" {

@@ -104,9 +104,9 @@ fn Referee.expect_tints(self) {
 
     (snapper, wrasse, bream) = (share(group, :snapper), share(group, :wrasse), share(group, :bream))
     dyes = [
-      255 * snapper + 20 * wrasse + 255 * bream,
-      50 * snapper + 235 * wrasse + 190 * bream,
-      62 * snapper + 70 * wrasse + 20 * bream,
+      225 * snapper + 0 * wrasse + 165 * bream,
+      45 * snapper + 215 * wrasse + 215 * bream,
+      175 * snapper + 95 * wrasse + 65 * bream,
     ]
     tint = ".tint:nth-child({i + 1}){if is_pure(group) { ":not(.mixed)" } else { ".mixed" }}"
     expect numbers_in(@tab, tint, "fill") == dyes.map(dye => F64(dye / (snapper + wrasse + bream)))

@@ -3,7 +3,6 @@
 
 pub view Scenery() {
   <svg
-    class="scenery"
     viewBox="0 0 1000 660"
     preserveAspectRatio="xMinYMax slice"
     aria-hidden="true"

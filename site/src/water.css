@@ -2,6 +2,7 @@
   position: relative;
   overflow: hidden;
   border-radius: 18px;
+  background: linear-gradient(172deg, #086199, #053a72 45%, #04244f);
   box-shadow: 0 0 0 1px #9fe3ff2e;
 }
 

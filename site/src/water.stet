@@ -21,7 +21,6 @@ pub view Water() {
   var can_grab = false
 
   <div class="tank" class.tall={screen.is_tall} class.making={game.is_making}>
-    <Scenery/>
     <svg
       id="water"
       viewBox="0 0 {@width} {@height}"
@@ -45,8 +44,10 @@ pub view Water() {
         net.interrupt(event.id)
       }
     >
+      // The tints are behind the scenery, so they never dull its light or its weed.
+      <g class="field"><Tints/></g>
+      <Scenery/>
       <g class="field">
-        <Tints/>
         <g class="markings">
           if not game.is_making { <Hints/> }
           <Ties/>
