@@ -1,11 +1,13 @@
 // Plays long, mixed runs against a plain model of the board. After every step, the page has to show
 // the model's curtains and satisfy the referee.
 import random { Rng }
-import test_tabs { BrowserTab, css, wait }
+import test_tabs { BrowserTab, css, role, wait }
 import vectors { vec2 }
 
 import ./curtain { Curtain }
 import ./handling { Spot, middle_of, settled, spot_of }
+import ./helpers { four_corners, made }
+import ./link { link_to }
 import ./puzzle { Puzzle }
 import ./referee { Referee, meets_conditions }
 import ./rounds { Round }
@@ -31,6 +33,9 @@ type Step =
   | turn_the_window
   | next_round
   | look_away
+  | visit_the_draft
+  | visit_a_link
+  | share
 
 type Hand = empty | pointer | keys
 
@@ -129,10 +134,28 @@ fn Session.perform(edit self, step: Step) {
     }
     :look_away => {
       @choose(@round.next() else :jetty)
-      @choose(@round)
-      if @is_won() { @start(@round) } else { @forget_moves() }
+      @come_back()
+    }
+    :visit_the_draft => {
+      @tab.press_in("Make a school", "enter")
+      for key in ["s", "n", "left"] { @tab.press(key) }
+      @come_back()
+    }
+    :visit_a_link => {
+      @tab.visit("/#{link_to(made("Four corners", four_corners()))}")
+      for key in ["n", "left"] { @tab.press(key) }
+      @come_back()
+    }
+    :share => {
+      @tab.press_in(role(:button, "Share"), "enter")
+      @tab.press("escape")
     }
   }
+}
+
+fn Session.come_back(edit self) {
+  @choose(@round)
+  if @is_won() { @start(@round) } else { @forget_moves() }
 }
 
 fn Session.choose(self, round: Round) {
@@ -296,7 +319,8 @@ test "the rules hold through mixed play with mates and equal head counts" {
 
 const interruptions: List<Step> = [
   :release, :nudge("e", 1), :pause, :escape, :add, :remove, :undo, :redo, :clear, :hint, :reload,
-  :leave_the_window, :turn_the_window, :look_away, :next_round,
+  :leave_the_window, :turn_the_window, :look_away, :visit_the_draft, :visit_a_link, :share,
+  :next_round,
 ]
 
 test "no step leaves a held curtain resting on a fish" {

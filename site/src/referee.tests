@@ -3,6 +3,7 @@
 import test_tabs { BrowserTab, css }
 import vectors { vec2 }
 
+import ./conditions { HeadCounts }
 import ./curtain { Curtain, Point }
 import ./fish { Fish, Kind }
 import ./handling { Spot }
@@ -16,11 +17,24 @@ pub type Referee {
   tab: BrowserTab,
   layout: Layout,
   ruler: Ruler,
-  puzzle: Puzzle,
+  school: List<Fish>,
+  head_counts: HeadCounts,
+
+  // A draft has none.
+  puzzle: Puzzle?,
   pub readonly curtains: List<Curtain>,
 }
 
 pub fn Referee.new(tab: BrowserTab, layout: Layout, puzzle: Puzzle) -> Referee {
+  Referee { ..Referee.of_draft(tab, layout, puzzle.school, puzzle.head_counts), puzzle }
+}
+
+pub fn Referee.of_draft(
+  tab: BrowserTab,
+  layout: Layout,
+  school: [Fish],
+  head_counts: HeadCounts,
+) -> Referee {
   ruler = Ruler(tab)
   floats = ruler.places(".float").map(place => {
     at = layout.turned(place)
@@ -29,17 +43,17 @@ pub fn Referee.new(tab: BrowserTab, layout: Layout, puzzle: Puzzle) -> Referee {
 
   curtains =
     List.filled_by(floats.size / 2, i => Curtain { from: floats[2 * i], to: floats[2 * i + 1] })
-  Referee { tab, layout, ruler, puzzle, curtains }
+  Referee { tab, layout, ruler, school, head_counts, puzzle: none, curtains }
 }
 
 // A curtain that's held may be on a fish, and doesn't win yet.
 pub fn Referee.expect_fair_play(self, is_holding: Bool) {
-  provided = @puzzle.solution.size
+  provided = @puzzle?.solution.size else 5
   expect @curtains.size <= provided
   expect @tab.texts(css(".supply"))
     == ["{provided - @curtains.size} of {provided.with_noun("curtain")} left"]
 
-  touched = @puzzle.school.filter(fish => @curtains.any(curtain => touches(curtain, fish)))
+  touched = @school.filter(fish => @curtains.any(curtain => touches(curtain, fish)))
   expect is_holding or touched.is_empty()
   expect @ruler.places(".startle") == touched.map(fish => @on_screen(fish))
 
@@ -48,8 +62,8 @@ pub fn Referee.expect_fair_play(self, is_holding: Bool) {
 
   @expect_slate()
   @expect_tints()
-  has_won = not is_holding and meets_conditions(@puzzle, @curtains)
-  expect @tab.count(css(".fish.leaving")) == if has_won { @puzzle.school.size } else { 0 }
+  has_won = not is_holding and @puzzle is some(it) and meets_conditions(it, @curtains)
+  expect @tab.count(css(".fish.leaving")) == if has_won { @school.size } else { 0 }
   if has_won { return }
 
   @expect_still_fish()
@@ -58,22 +72,22 @@ pub fn Referee.expect_fair_play(self, is_holding: Bool) {
 }
 
 pub fn meets_conditions(puzzle: Puzzle, curtains: [Curtain]) -> Bool {
-  groups = groups_of(puzzle, curtains)
+  groups = groups_of(puzzle.school, curtains)
   groups.all(group => is_pure(group))
     and (puzzle.head_counts == :free or are_equal(groups))
-    and not pairs_of(puzzle).any(pair => is_cut(curtains, pair))
+    and not pairs_of(puzzle.school).any(pair => is_cut(curtains, pair))
 }
 
 fn Referee.expect_still_fish(self) {
   drawn = @ruler.middles(".fish-art")
-  expect drawn.size == @puzzle.school.size
+  expect drawn.size == @school.size
 
   // A drawing isn't quite symmetrical.
-  for i, fish in @puzzle.school { expect (drawn[i] - @on_screen(fish)).length() < 3.0 }
+  for i, fish in @school { expect (drawn[i] - @on_screen(fish)).length() < 3.0 }
 }
 
 fn Referee.expect_tags(self) {
-  groups = groups_of(@puzzle, @curtains)
+  groups = groups_of(@school, @curtains)
   tags = @ruler.middles(".tag rect")
   expect tags.map(tag => sides(@curtains, @layout.turned(tag)))
     == groups.map(group => sides(@curtains, spot(group[0].at)))
@@ -90,12 +104,12 @@ fn Referee.expect_tags(self) {
   }
 
   expect @tab.texts(css(".tag text")) == numbers
-  expect @tab.count(css(marks.join(", "))) == marks.size
+  expect marks.is_empty() or @tab.count(css(marks.join(", "))) == marks.size
   expect @tab.count(css(".tag circle, .tick")) == marks.size
 }
 
 fn Referee.expect_tints(self) {
-  (groups, washes) = (groups_of(@puzzle, @curtains), @ruler.areas(".wash"))
+  (groups, washes) = (groups_of(@school, @curtains), @ruler.areas(".wash"))
   expect washes.size == groups.size
   expect @tab.count(css(".tints.bare")) == if @curtains.is_empty() { 1 } else { 0 }
   for i, group in groups {
@@ -115,7 +129,7 @@ fn Referee.expect_tints(self) {
 
 fn Referee.expect_ties(self) {
   for (tie, is_broken) in [(".tie.cut", true), (".tie:not(.cut)", false)] {
-    pairs = pairs_of(@puzzle).filter(pair => is_cut(@curtains, pair) == is_broken)
+    pairs = pairs_of(@school).filter(pair => is_cut(@curtains, pair) == is_broken)
 
     // Each tie has a cord, and then a heart.
     drawn = @ruler.areas("{tie} > *")
@@ -128,7 +142,7 @@ fn Referee.expect_ties(self) {
 }
 
 fn Referee.expect_slate(self) {
-  (groups, pairs) = (groups_of(@puzzle, @curtains), pairs_of(@puzzle))
+  (groups, pairs) = (groups_of(@school, @curtains), pairs_of(@school))
   mixed = groups.count(group => not is_pure(group))
   var lines: List<(Text, Bool)> = [
     match mixed {
@@ -137,9 +151,10 @@ fn Referee.expect_slate(self) {
       else => ("{mixed} are still mixed", false)
     },
   ]
-  if @puzzle.head_counts == :equal {
+  if @head_counts == :equal {
     sizes = groups.map(group => group.size).sorted().map(size => "{size}")
-    lines.push(("Now {sizes.join(", ")}", are_equal(groups)))
+    words = if sizes.is_empty() { "No fish yet" } else { "Now {sizes.join(", ")}" }
+    lines.push((words, are_equal(groups)))
   }
 
   whole = pairs.count(pair => not is_cut(@curtains, pair))
@@ -151,9 +166,9 @@ fn Referee.expect_slate(self) {
   expect @tab.texts(css(".met small")) == lines.filter(line => line.1).map(line => line.0)
 
   sorted = groups.filter(group => is_pure(group)).flat_map(group => group)
-  kinds = Kind.all.filter(kind => count(@puzzle.school, kind) > 0)
+  kinds = Kind.all.filter(kind => count(@school, kind) > 0)
   expect @tab.texts(css(".tally .count"))
-    == kinds.map(kind => "{count(sorted, kind)} of {count(@puzzle.school, kind)}")
+    == kinds.map(kind => "{count(sorted, kind)} of {count(@school, kind)}")
 }
 
 fn Referee.on_screen(self, fish: Fish) -> Spot { @layout.turned(spot(fish.at)) }
@@ -165,15 +180,15 @@ fn distance(curtain: Curtain, at: Spot) -> F64 {
   run.cross(at - spot(curtain.from)) / run.length()
 }
 
-fn touches(curtain: Curtain, fish: Fish) -> Bool { distance(curtain, spot(fish.at)).abs() <= 23.0 }
+pub fn touches(curtain: Curtain, fish: Fish) -> Bool { distance(curtain, spot(fish.at)).abs() <= 23.0 }
 
 fn sides(curtains: [Curtain], at: Spot) -> List<Bool> {
   curtains.map(curtain => distance(curtain, at) > 0.0)
 }
 
 // The page lists its tints and tags in this order too.
-fn groups_of(puzzle: Puzzle, curtains: [Curtain]) -> List<List<Fish>> {
-  puzzle.school.group_by(fish => sides(curtains, spot(fish.at))).values()
+fn groups_of(school: [Fish], curtains: [Curtain]) -> List<List<Fish>> {
+  school.group_by(fish => sides(curtains, spot(fish.at))).values()
 }
 
 fn count(group: [Fish], kind: Kind) -> Int { group.count(fish => fish.kind == kind) }
@@ -188,10 +203,10 @@ fn is_pure(group: [Fish]) -> Bool { Kind.all.any(kind => count(group, kind) == g
 
 fn are_equal(groups: [List<Fish>]) -> Bool { groups.all(group => group.size == groups[0].size) }
 
-fn pairs_of(puzzle: Puzzle) -> List<(Fish, Fish)> {
+fn pairs_of(school: [Fish]) -> List<(Fish, Fish)> {
   var pairs = List<(Fish, Fish)>()
-  for i, b in puzzle.school {
-    for a in puzzle.school[..i] {
+  for i, b in school {
+    for a in school[..i] {
       if a.pair is not none and a.pair == b.pair { pairs.push((a, b)) }
     }
   }
