@@ -26,6 +26,13 @@ view Schools(on.close) {
   var listings = shelf.listings()
   live other_tabs = storage.watch(shelf.prefix, on.outside_change: @listings = shelf.listings())
 
+  // A link may be pasted into this tab while the list is open.
+  task follow_links {
+    restart on game.playing
+
+    @listings = shelf.listings()
+  }
+
   fn play(design: Design) {
     if game.playing != :made(design) or game.is_won { commands.go_to(:made(design)) }
     on.close()

@@ -157,3 +157,18 @@ test "a link still opens if the browser can't save it, and the player is told" {
   tab.visit(link("Reef"))
   expect title(tab) == "Reef" and says(tab, "couldn't save that in My schools")
 }
+
+test "a fish that was picked for pairing isn't marked when its school is played" {
+  tab = open_saved_draft("Mine", four_corners())
+  tab.press_in(css("#fish-1"), "p")
+  expect tab.count(css(".courting")) == 1
+  tab.visit(share(tab))
+  expect title(tab) == "Mine" and tab.count(css(".halo")) == 0
+}
+
+test "a link that's pasted in while the list is open joins it" {
+  tab = open_tab(link("A"))
+  tab.click(role(:button, "My schools"))
+  tab.visit(link("B"))
+  expect tab.texts(css("dialog li strong")) == ["B", "A"]
+}
