@@ -23,7 +23,9 @@ view Page() {
 
   <main
     class="dark"
-    on.keydown={if @listener.press(event, commands.keys_in_use) is some(command) { commands.run(command) }}
+    on.keydown={
+      if @listener.press(event, commands.keys_in_use) is some(command) { commands.run(command) }
+    }
   >
     <header>
       <h1>"Part " <em>"the"</em> " School"</h1>

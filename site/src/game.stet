@@ -28,9 +28,9 @@ pub var is_making = @bookmark.value.is_making
 
 pub live logbook = @saved_logbook.value
 pub live unfinished = @bookmark.value.unfinished()
-pub live first_unsolved = Stage.round(
-  Round.all.first_where(round => not @logbook.solved.has(round)) else :jetty
-)
+
+pub live first_unsolved =
+  Stage.round(Round.all.first_where(round => not @logbook.solved.has(round)) else :jetty)
 
 pub live playing: Stage? = if @is_making { none } else { @stage }
 pub live school = if @is_making { maker.draft.school } else { @board.puzzle.school }

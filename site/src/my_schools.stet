@@ -23,11 +23,11 @@ pub view MySchools() {
 }
 
 view Schools(on.close) {
-  var listings = shelf.listings()
+  var listings = List<Listing>()
   live other_tabs = storage.watch(shelf.prefix, on.outside_change: @listings = shelf.listings())
 
   // A link may be pasted into this tab while the list is open.
-  task follow_links {
+  task read_the_list {
     restart on game.playing
 
     @listings = shelf.listings()

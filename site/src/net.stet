@@ -36,7 +36,12 @@ pub live is_holding = @held is not none
 pub live is_dragging = @drag is not none
 pub live is_nudging = @is_holding and not @is_dragging
 pub live carried = @held?.index
-pub live suitor = if game.is_making and @first_pick is some(fish) { game.school.find(fish) } else { none }
+
+pub live suitor = if game.is_making and @first_pick is some(fish) {
+  game.school.find(fish)
+} else {
+  none
+}
 
 // The fish that the buttons act on. If that one has gone, it's the last that's still there.
 pub live selected: Size? = if game.is_making and not game.school.is_empty() {

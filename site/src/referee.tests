@@ -180,7 +180,9 @@ fn distance(curtain: Curtain, at: Spot) -> F64 {
   run.cross(at - spot(curtain.from)) / run.length()
 }
 
-pub fn touches(curtain: Curtain, fish: Fish) -> Bool { distance(curtain, spot(fish.at)).abs() <= 23.0 }
+pub fn touches(curtain: Curtain, fish: Fish) -> Bool {
+  distance(curtain, spot(fish.at)).abs() <= 23.0
+}
 
 fn sides(curtains: [Curtain], at: Spot) -> List<Bool> {
   curtains.map(curtain => distance(curtain, at) > 0.0)

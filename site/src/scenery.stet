@@ -2,11 +2,7 @@
 // or a fish.
 
 pub view Scenery() {
-  <svg
-    viewBox="0 0 1000 660"
-    preserveAspectRatio="xMinYMax slice"
-    aria-hidden="true"
-  >
+  <svg viewBox="0 0 1000 660" preserveAspectRatio="xMinYMax slice" aria-hidden="true">
     <defs>
       <radialGradient id="sunbeam">
         <stop offset="0" stop-color="#d8fbff" stop-opacity="0.2"/>

@@ -4,7 +4,8 @@ import json { Json }
 
 import ./design { Design }
 import ./hand
-import ./link { link_to, stage_in }
+import ./link { a_link_gives_the_school_that_was_sent, link_to, stage_in }
+import ./stage { Stage }
 
 pub const prefix = "made/"
 
@@ -38,7 +39,7 @@ pub fn listings() -> List<Listing> {
 // that one is moved up and returned, since the player's progress is kept under it.
 pub fn put_first(design: Design) -> Design {
   all = listings()
-  known = all.first_where(listing => listing.design.is_same_as(design))
+  known = copy all.first_where(listing => listing.design.is_same_as(design))
   listed = known?.design else design
   rank = 1 + (all.first()?.standing.rank else 0)
   write(listed, Standing { ..known?.standing else Standing {}, rank })
@@ -56,9 +57,20 @@ pub fn record(design: Design, used_hints: Bool) {
   write(design, standing)
 }
 
-pub fn forget(design: Design) { _ = Storage.set(:local, key_of(design), none) }
+pub fn forget(design: Design) {
+  claim before Storage.set(_, key, _) { key == key_of(design) }
+
+  _ = Storage.set(:local, key_of(design), none)
+}
 
 fn key_of(design: Design) -> Text { prefix + link_to(:made(design)) }
+
+pub proof fn no_two_schools_share_a_key(a: Design, b: Design) {
+  claim if key_of(a) == key_of(b) { stage_in(link_to(:made(a))) == Stage.made(a) and a == b }
+
+  a_link_gives_the_school_that_was_sent(:made(a))
+  a_link_gives_the_school_that_was_sent(:made(b))
+}
 
 fn standing_of(design: Design) -> Standing? {
   json.try_decode<Standing>(try Storage.get(:local, key_of(design)))
