@@ -57,6 +57,7 @@ These must always hold:
 
 - Sharing a made school or opening its link puts it at the top of the list. Playing it from the list doesn't move it. Its win and pearl are earned as in a round, even by its maker.
 - Two schools are the same if their names, fish, mates, conditions and curtains' lines are. The order that they were made in doesn't matter, nor does where a curtain's floats are on its line.
+- Each school is saved by itself, so two tabs never lose each other's.
 - Forget asks first, and takes the school's win, pearl, curtains and hints too. If it was being played, the player goes to the first round that isn't solved. A move in another tab that's still playing it lists it afresh.
 
 ## The rules, and what's proved
@@ -74,19 +75,29 @@ These are proved for every school and every arrangement. They're about calls tha
 | A slip keeps the player's sorting if it can. | Of the lanes that are tried, a curtain takes a clear one that changes the fewest fish's sides. It's refused only if none of them is clear. | handling.stet |
 | Add never lays a curtain on a fish or on another curtain. | The lane that it picks touches no fish, and no laid curtain is within 30 units of both its floats. Of the lanes that are tried, it picks an upright one if any is free, and none only if none is free. | handling.stet |
 | Playing one school costs nothing in another. | The bookmark gives back the curtains and hints that it was given for a school. Saving, turning to or finishing one leaves every other as it was. Recording a win takes away no win or pearl. | logbook.stet |
+| No curtain rests on a fish, even in a draft. | No draft has a curtain that touches a fish, more than 40 fish or five curtains, or a fish within 60 units of another or of an edge. Mates come in twos of one kind. That holds for one that's read from a save or a link too. | draft.stet |
+| A draft refuses only what breaks its rules. | Placing, moving or pairing a fish, or putting down a curtain, succeeds exactly when the rules allow it, and otherwise changes nothing. Each changes only what it names, and removing a fish leaves its mate single. | draft.stet |
+| No school can be shared or opened unless its curtains can part it. | A draft with a name becomes a made school exactly when it has two kinds or more and its curtains meet its conditions. There's no other sort of made school, however it was read. Its puzzle has the draft's fish and conditions, and the draft's curtains as its solution. | design.stet |
+| A link gives exactly the school that was sent. | Reading the link to any round, made school or number of open water that the page deals gives back that very one. | link.stet |
+| Forgetting one school costs nothing in another. | The bookmark drops that school's curtains and hints, and keeps every other's. The list removes no key but that school's, and no two schools have one key. Recording a made school's win takes away no pearl. | logbook.stet, shelf.stet |
 
 Where the proofs stop:
 
 - That a school can be separated is checked at run time, whenever a puzzle is made: the hatchery proposes schools until one passes. That it finds one, that the school starts out mixed, and that drags can lay its solution are only tested, on the twelve rounds and 800 schools of open water.
 - Which lanes a slip or Add tries, and that the nearest come first, is only tested. So is that Add finds five, and measures its 30 units rightly, in 1,600 schools. No school is known where it finds none, so its notice was only checked by hand.
+- That a link is under 1,000 characters is only tested, on the longest that its layout allows. So is that a damaged one is refused, by cutting three links at each place, and changing, dropping or adding a character there.
+- A link to a school that's already listed, but was made in another order, opens the listed one. It's proved to have the same name, conditions and number of curtains, and each of the link's fish. That it has the same mates and lines, and no other fish, is only tested.
+- What counts as a name, which reason a refusal gives, and what Share says is lacking are only tested.
 - Nothing is proved about the page that passes the player's moves to the board, saves them, or draws the answers.
 
 ## What's only tested
 
 - **The drawing,** as Chromium lays it out, with the water both flat and on end. Each fish is inside its circle, each curtain runs through its floats and right across the water, and the tints, tags, hearts and hints are where they belong. These tests measure shapes and boxes, and not pixels.
-- **The tints' colors,** by the pixels in pictures of four boards, in test/tints.py.
-- **Phones.** In six sizes of window, each round fits and no two parts of the page overlap, on an empty board and a busy one.
+- **The tints' colors,** and that the light and weed show through, by the pixels in pictures of four boards, in test/tints.py.
+- **Phones.** In six sizes of window, each round fits and no two parts of the page overlap, on an empty board and a busy one. So does a school of forty fish, in the draft and in play.
 - **Mixed play.** Three seeded runs of forty moves mix drags, keys, Undo, Redo, reloads, looking at another round, and leaving or turning the window, and each has to end in a win. Four more tests try each kind of step on a curtain that's held or has the focus, and reload after each kind of change. After every step, the curtains have to match a plain model, and a referee works out from them what the tints, tags, hearts and slate should show, and whether the round is won. The model takes a held curtain's place from the screen, and a slip from `settled`.
+- **Mixed making.** Two seeded runs of fifty moves change a draft on a desktop and on a phone. After every step, its fish, mates and Undo have to match a plain model, and the referee checks the drawing. The model takes the curtains from the screen.
+- Sharing, opening, listing and forgetting on the page, in one tab and in two, and that making or opening a school leaves the others as they were. The notice for a browser that won't copy a link hasn't been tried.
 - Turning a mouse, fingers or keys into a curtain, in both layouts, against answers that were worked out by hand.
 - That a run of one key goes through the same places at any pace, for 70 presses of each key in three rounds, and what ends a run.
 - That two tabs lose no curtain or hint as they move between rounds, in two seeded runs of eighty steps.
@@ -94,8 +105,8 @@ Where the proofs stop:
 - Hints, pearls, saving, and where the groups swim to. The timing of the animations was only looked at.
 - That all twelve rounds can be won by dragging on the page.
 
-A round is hatched from its seed, so a change to hatchery.stet or scatter.stet changes the rounds, and the tests that name their fish.
+A round is hatched from its seed, so a change to hatchery.stet or scatter.stet changes the rounds, the tests that name their fish, and what a link that's been sent to a round or to open water gives.
 
 ## Stet's parts
 
-It uses the look, icons, dialog, toasts, tooltips, shortcuts and extra/undo. It leaves extra/gestures, which pans and zooms a whole picture and merges two fingers into a pinch, since a curtain has to follow just the finger that took it.
+It uses the look, icons, dialog, toasts, tooltips, shortcuts and extra/undo. It leaves extra/gestures, which pans and zooms a whole picture and merges two fingers into a pinch, since a curtain has to follow just the finger that took it. It leaves `storage.records` for My schools, since that saves a moment later, and would lose a win that the keys make as the page closes. It leaves extra/data_table too, since that list has no columns and just one order.
