@@ -24,7 +24,7 @@ It's HTML and SVG, written in Stet, whose pages are experimental. It has only be
 - Add lays its curtain clear of the fish, and never with both floats within 30 units of one that's already laid. It takes the free upright lane nearest the middle, or else the nearest that leans or lies flat, in steps of 10 units and 5 degrees. If there's none, it lays nothing and says to drag one in.
 - In a tall, narrow window the water stands on end. The puzzle is the same, and the keys go by the screen.
 - A phone shows the rounds, the whole water, the toolbar and the conditions together, either way up. The diver, the round's name and the tallies follow, and may need a scroll. A phone is an upright window up to 600 pixels wide, or a sideways one up to 960 by 500. The tags' figures are at least 10 pixels at 390 by 800 and 844 by 390, and shrink with the water in a smaller window.
-- A compartment's tint is a blend of its kinds that leans to the commonest, or evenly to those that tie. Snapper turn the water violet, wrasse teal and bream sea green, behind its light and weed. One that has a single kind is brighter, and has a pale edge. An empty compartment stays blue, and so does the whole water until there's a curtain.
+- A compartment's tint is a blend of its kinds that leans to the commonest, or evenly to those that tie. Snapper turn the water violet, wrasse teal and bream sea green, behind its light and weed. Kinds that tie also show in soft streaks. One that has a single kind is brighter, and has a pale edge. An empty compartment stays blue, and so does the whole water until there's a curtain.
 - A round is won when the curtains that have been let go meet its conditions, even if it was a slip that put one there. The board is then locked until it's played again.
 - A hint counts until its round is won, so playing the round again with no hint earns the pearl.
 - Every round is open from the start. The browser keeps the wins, the pearls, and each unfinished school's curtains and hints. Undo doesn't reach back past a reload or a change of round.

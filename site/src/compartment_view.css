@@ -3,12 +3,14 @@
 .mixed .light { fill: #020c38; fill-opacity: 0.34 }
 .wash { fill-opacity: 0.27 }
 .mixed .wash { fill-opacity: 0.25 }
+.mixed .thin { fill-opacity: 0.16 }
+.streaks { fill-opacity: 0.1 }
 .rim { fill: none; stroke: #c8f6ff; stroke-opacity: 0.035; stroke-linejoin: round }
 .rim :first-child { stroke-opacity: 0.3 }
 
 /* Until there's a curtain, the water stays blue. */
 .bare .wash { fill-opacity: 0.04 }
-.bare .light, .bare .rim { display: none }
+.bare .light, .bare .streaks, .bare .rim { display: none }
 
 .tag rect { fill: #04182ab8 }
 .tag text { fill: var(--foam); font-size: 14px; font-weight: 700 }

@@ -18,12 +18,17 @@ table dye(kind: Kind) -> (Int, Int, Int) {
   :bream   => (165, 215, 65)
 }
 
+fn commonest(compartment: Compartment) -> List<Kind> {
+  most = Kind.all.map(kind => compartment.count_of(kind)).max()
+  Kind.all.filter(kind => compartment.count_of(kind) == most)
+}
+
 // Each fish adds a measure of its kind's dye to the water. That alone would come out gray, so a
 // fish of the commonest kind adds four.
 fn tint(compartment: Compartment) -> (Int, Int, Int) {
-  most = Kind.all.map(kind => compartment.count_of(kind)).max()
+  leaders = commonest(compartment)
   dyes = compartment.fish.flat_map(fish => {
-    List.filled(if compartment.count_of(fish.kind) == most { 4 } else { 1 }, dye(fish.kind))
+    List.filled(if leaders.has(fish.kind) { 4 } else { 1 }, dye(fish.kind))
   })
 
   (
@@ -43,12 +48,16 @@ pub view Tints() {
 // strokes are layered for that, since a blur would be slow to redraw during a drag.
 view Tint(number: Int, compartment: Compartment) {
   (red, green, blue) = tint(compartment)
+  leaders = commonest(compartment)
   corners = outline(hand.curtains, compartment.sides)
   points = corners.map(it => "{it.x.to_fixed(1)},{it.y.to_fixed(1)}").join(" ")
 
   <g class="tint" class.mixed={compartment.is_mixed()} fill="rgb({red} {green} {blue})">
     <polygon class="light" points={points}/>
-    <polygon class="wash" points={points}/>
+    <polygon class="wash" class.thin={leaders.size > 1} points={points}/>
+    if leaders.size > 1 {
+      <Streaks number={number} kinds={leaders} points={points}/>
+    }
     if not compartment.is_mixed() {
       <clipPath id="inside-{number}"><polygon points={points}/></clipPath>
       <g class="rim" clip-path="url(#inside-{number})">
@@ -58,6 +67,23 @@ view Tint(number: Int, compartment: Compartment) {
       </g>
     }
   </g>
+}
+
+// An even blend of two dyes can look like plain water, so kinds that tie also show in soft streaks.
+view Streaks(number: Int, kinds: List<Kind>, points: Str) {
+  <linearGradient
+    id="streaks-{number}"
+    gradientUnits="userSpaceOnUse"
+    x2={70 * (kinds.size - 1)}
+    y2={35 * (kinds.size - 1)}
+    spreadMethod="reflect"
+  >
+    for i, kind in kinds key i {
+      (red, green, blue) = dye(kind)
+      <stop offset={F64(i) / F64(kinds.size - 1)} stop-color="rgb({red} {green} {blue})"/>
+    }
+  </linearGradient>
+  <polygon class="streaks" points={points} fill="url(#streaks-{number})"/>
 }
 
 pub view Tags() {

@@ -63,3 +63,14 @@ test "a tag doesn't hide the heart that shows two fish to be mates" {
   expect halves.size == 6 and faces.size == 4
   expect not faces.any(face => halves.any(half => face.holds(half)))
 }
+
+test "only kinds that tie for the commonest show in streaks" {
+  tab = open_round(2)
+  drag(tab, 470, 100, 470, 400)
+  drag(tab, 100, 480, 300, 480)
+  expect tab.count(css(".streaks")) == 2
+
+  // This one has 3 snapper and 3 bream.
+  stops = [1, 2].map(i => numbers_in(tab, ".tint:nth-child(3) stop:nth-child({i})", "stop-color"))
+  expect stops == [[225.0, 45.0, 175.0], [165.0, 215.0, 65.0]]
+}
