@@ -35,7 +35,9 @@ It's HTML and SVG, written in Stet, whose pages are experimental. It has only be
 These must always hold:
 
 - No school can be shared or opened unless the curtains provided can part it, and no curtain rests on a fish, even in a draft.
+- A shared school provides just the number of curtains that its maker chose.
 - A link gives exactly the school that was sent.
+- The rounds and the schools of open water stay as they are, since links name them by number. Each keeps its fish, mates, conditions, hints and number of curtains.
 - Making, opening or forgetting one school costs nothing in any other.
 
 **The draft**
@@ -44,19 +46,22 @@ These must always hold:
 - The chosen tool says what a press on empty water does: it places a fish of that kind, or handles curtains as in play. A fish can be dragged with any tool. With Pair, picking two fish pairs them, and picking two mates unpairs them.
 - S, W and B add a fish in the nearest free place, Tab picks one, the arrows move it by 10 units, and P picks it for pairing. The keys hold a fish as they do a curtain, so it can pass what's in its way at any pace. Remove takes the fish or curtain that was touched last.
 - A name has up to 30 Unicode code points, so a flag or a family emoji counts as several. It's kept as it was typed, and a blank one becomes "A school".
-- Undo and Redo cover all but the name. So Start over takes out the fish and curtains and switches equal head counts off, but leaves the name. Undo doesn't reach back past a reload.
+- "Curtains provided" is "As laid" at first, or else a number from 1 to 5. The maker can lay five curtains whatever it says.
+- With the Curtain tool, the diver says that the draft is ready to share just when Share would give a link.
+- Undo and Redo cover all but the name. So Start over takes out the fish and curtains, switches equal head counts off and goes back to "As laid", but leaves the name. Undo doesn't reach back past a reload.
 - A tab reads the draft when it opens it. Of two tabs on the draft, the last to change it keeps all of it.
 
 **Links**
 
-- A draft can be shared just when it has two kinds or more, and its curtains meet its conditions. Those curtains are the school's hints, and it provides as many.
+- A draft can be shared just when it has two kinds or more, its curtains meet its conditions, and it provides enough. Those curtains are the school's hints. It provides the number that was chosen, or else as many as were laid.
+- A number that's less than was laid is enough only if that many of the maker's curtains, or fewer, meet the conditions by themselves. The fewest that do are then the only hints, so following the hints always wins. Otherwise Share says how many it takes. The page doesn't look for a way that the maker hasn't laid.
 - A link is the page's address with under 1,000 characters after a `#`. It has the whole of a made school, but only the number of a round, or the wishes and number of a school in open water. It has no progress.
 - The page takes the link off its address once it has read it. Anything after a `#` that isn't a whole link to a school that could have been shared gets a notice, and changes nothing.
 
 **My schools**
 
 - Sharing a made school or opening its link puts it at the top of the list. Playing it from the list doesn't move it. Its win and pearl are earned as in a round, even by its maker.
-- Two schools are the same if their names, fish, mates, conditions and curtains' lines are. The order that they were made in doesn't matter, nor does where a curtain's floats are on its line.
+- Two schools are the same if their names, fish, mates, conditions, curtains' lines and numbers provided are. So choosing the very number that's laid gives the same school, and the same link, as "As laid". The order that they were made in doesn't matter, nor does where a curtain's floats are on its line.
 - Each school is saved by itself, so two tabs never lose each other's.
 - Forget asks first, and takes the school's win, pearl, curtains and hints too. If it was being played, the player goes to the first round that isn't solved. A move in another tab that's still playing it lists it afresh.
 
