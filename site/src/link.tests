@@ -90,3 +90,39 @@ test "links that have already been sent go on giving the same schools" {
     + "gout-LIZhAMZSgGCi634shhkGUoBa4239de4"
   expect stage_in(sent) == made("Four corners", four_corners())
 }
+
+// This spells a school out, so that it doesn't depend on how a Puzzle is laid out.
+fn fingerprint(stages: [Stage]) -> Text {
+  var text = ""
+  for stage in stages {
+    puzzle = stage.puzzle()
+    text.add("\n{puzzle.head_counts.name} {puzzle.curtains_provided()}")
+    for it in puzzle.school {
+      text.add(", {it.kind.name} {it.at.x} {it.at.y} {it.pair else -1}")
+    }
+
+    for it in puzzle.solution { text.add(", {it.from.x} {it.from.y} {it.to.x} {it.to.y}") }
+  }
+
+  checksum(text)
+}
+
+// If one of these two fails, links that have been sent would give other schools. Mend the code.
+test "the rounds stay as they are" {
+  expect fingerprint(Round.all.map(round => Stage.round(round))) == "ba0750b8"
+}
+
+test "the schools of open water stay as they are" {
+  set_time_limit(2m)
+  (curtains, expected) = each((2, "20b1d5cc"), (3, "b0eed079"), (4, "d9f37909"), (5, "ea6cf862"))
+  var stages = List<Stage>()
+  for wants_equal_counts in [false, true] {
+    for wants_mates in [false, true] {
+      for seed in [1, 2, 335, 4096, 12_345, 50_000, 77_777, 99_999] {
+        stages.push(:open_water(Wishes { curtains, wants_equal_counts, wants_mates }, seed))
+      }
+    }
+  }
+
+  expect fingerprint(stages) == expected
+}
