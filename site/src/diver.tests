@@ -1,0 +1,27 @@
+import test_tabs { BrowserTab, css }
+
+import ./helpers { four_corners }
+import ./player { open_saved_draft, press_at }
+
+with test_tabs
+
+const ready = "Your school is parted, and it's ready to share."
+const asking = "Drag across the water to lay the curtains that part your school."
+
+fn speech(tab: BrowserTab) -> Text { tab.texts(css(".speech"))[0] }
+
+test "with the Curtain tool, the diver says when the draft is ready to share" {
+  tab = open_saved_draft("Four corners", four_corners())
+  expect speech(tab).starts_with("Press the water to place a snapper")
+  tab.click("Curtain")
+  expect speech(tab) == ready
+  press_at(tab, 350, 330)
+  tab.click("Remove")
+  expect speech(tab) == asking
+  tab.click("Undo")
+  expect speech(tab) == ready
+
+  // Empty water has nothing mixed, but can't be shared.
+  tab.click("Start over")
+  expect speech(tab) == asking
+}
