@@ -17,7 +17,7 @@ pub fn Board.new(take puzzle: Puzzle) -> Board {
 }
 
 pub fn Board.curtains_left(self) -> Int {
-  claim result >= 0 and result + @curtains.size == @puzzle.solution.size
+  claim result >= 0 and result + @curtains.size == @puzzle.curtains_provided()
 
   @puzzle.curtains_provided() - @curtains.size
 }

@@ -6,12 +6,13 @@ const school: List<Fish> = [
 ]
 
 fn new_puzzle() -> Puzzle {
-  Puzzle.solved_by(school, :free, [upright(300), upright(700)]) else panic("that does solve it")
+  Puzzle.solved_by(school, :free, [upright(300), upright(700)], 2) else panic("that does solve it")
 }
 
-test "there's no puzzle whose solution loses, or rests on a fish" {
-  expect Puzzle.solved_by(school, :free, [upright(300)]) is none
-  expect Puzzle.solved_by(school, :free, [upright(300), upright(510)]) is none
+test "there's no puzzle whose solution loses, rests on a fish or takes too many curtains" {
+  expect Puzzle.solved_by(school, :free, [upright(300)], 2) is none
+  expect Puzzle.solved_by(school, :free, [upright(300), upright(510)], 2) is none
+  expect Puzzle.solved_by(school, :free, [upright(300), upright(700)], 1) is none
   expect Board.solved(new_puzzle()).is_won()
 }
 

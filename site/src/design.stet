@@ -6,7 +6,7 @@ import ./census { take_census }
 import ./conditions {
   are_divided, has_equal_groups, has_kinds_apart, has_mates_together, is_parted, wins,
 }
-import ./curtain { Point }
+import ./curtain { Curtain, Point }
 import ./draft { Draft }
 import ./fish { Fish, mates_in }
 import ./puzzle { Puzzle }
@@ -19,6 +19,9 @@ pub type Design { pub readonly name: Text, pub readonly draft: Draft }
   claim is_a_name(@name)
   claim has_two_kinds(@draft.school)
   claim wins(@draft.school, @draft.head_counts, @draft.curtains)
+  claim @draft.supply is none or provides_enough(@draft)
+  // Choosing the number that's laid is kept as "As laid", so that both have one link.
+  claim @draft.supply != @draft.curtains.size
 
 pub Design is Json
 
@@ -50,21 +53,56 @@ fn has_two_kinds(school: [Fish]) -> Bool {
   school.any(fish => fish.kind != school[0].kind)
 }
 
+// The maker's curtains, or as few of them as will do if the school doesn't provide that many.
+fn solution_of(draft: Draft) -> List<Curtain> {
+  if draft.curtains.size <= draft.curtains_provided() { return draft.curtains }
+  selections(draft.curtains)
+      .filter(curtains => wins(draft.school, draft.head_counts, curtains))
+      .min_by(curtains => curtains.size)
+    else draft.curtains
+}
+
+// Leaving out one curtain may upset the head counts where leaving out two wouldn't, so every
+// selection is tried. Five curtains have 32.
+fn selections(curtains: [Curtain]) -> List<List<Curtain>> {
+  var found: List<List<Curtain>> = [[]]
+  for curtain in curtains { found += found.map(others => others + [curtain]) }
+
+  found
+}
+
+fn provides_enough(draft: Draft) -> Bool { solution_of(draft).size <= draft.curtains_provided() }
+
 pub spec fn can_be_shared(draft: Draft) -> Bool {
-  is_parted(draft.school, draft.head_counts, draft.curtains) and any a in draft.school {
-    any b in draft.school { a.kind != b.kind }
-  }
+  is_parted(draft.school, draft.head_counts, draft.curtains)
+    and provides_enough(draft)
+    and any a in draft.school {
+      any b in draft.school { a.kind != b.kind }
+    }
 }
 
 pub fn Design.of(name: Str, draft: Draft) -> Design? {
   claim (result is not none) == (is_a_name(name) and can_be_shared(draft))
-  claim if result is some(design) { design.name == name and design.draft == draft }
+  claim if result is some(design) {
+    design.name == name
+      and design.draft.school == draft.school
+      and design.draft.head_counts == draft.head_counts
+      and design.draft.curtains == draft.curtains
+      and design.draft.curtains_provided() == draft.curtains_provided()
+  }
 
   if not is_a_name(name) or not lacks(draft).is_empty() { return none }
-  Design { name, draft }
+  var kept = draft
+  if draft.supply == draft.curtains.size { kept.provide(none) }
+  Design { name, draft: kept }
 }
 
-pub type Lack = second_kind | kinds_apart(mixed: Int) | mates_together(divided: Int) | equal_counts
+pub type Lack =
+  | second_kind
+  | kinds_apart(mixed: Int)
+  | mates_together(divided: Int)
+  | equal_counts
+  | enough_curtains(needed: Int, provided: Int)
 
 // Everything that keeps a draft from being shared.
 pub fn lacks(draft: Draft) -> List<Lack> {
@@ -85,6 +123,11 @@ pub fn lacks(draft: Draft) -> List<Lack> {
     found.push(:equal_counts)
   }
 
+  // Until the school is parted, there's no telling how many curtains it takes.
+  if found.is_empty() and not provides_enough(draft) {
+    found.push(:enough_curtains(solution_of(draft).size, draft.curtains_provided()))
+  }
+
   found
 }
 
@@ -97,6 +140,7 @@ pub fn Design.is_same_as(self, other: Design) -> Bool {
     @name == other.name
       and @draft.head_counts == other.draft.head_counts
       and @draft.curtains.size == other.draft.curtains.size
+      and @draft.curtains_provided() == other.draft.curtains_provided()
       and every fish in other.draft.school {
         any twin in @draft.school { twin.kind == fish.kind and twin.at == fish.at }
       }
@@ -105,6 +149,7 @@ pub fn Design.is_same_as(self, other: Design) -> Bool {
   @name == other.name
     and @draft.head_counts == other.draft.head_counts
     and @draft.curtains.size == other.draft.curtains.size
+    and @draft.supply == other.draft.supply
     and has_all_of(@draft, other.draft)
     and has_all_of(other.draft, @draft)
 }
@@ -123,12 +168,19 @@ fn mate_at(draft: Draft, fish: Fish) -> Point? {
   draft.school.first_where(other => other != fish and other.is_mate_of(fish))?.at
 }
 
-// It provides as many curtains as its maker laid, and those are its hints.
+// Its solution gives the hints.
 pub fn Design.puzzle(self) -> Puzzle {
   claim result.school == @draft.school and result.head_counts == @draft.head_counts
-  claim result.solution == @draft.curtains
+  claim result.curtains_provided() == (@draft.supply else @draft.curtains.size)
+  claim if @draft.curtains.size <= result.curtains_provided() { result.solution == @draft.curtains }
+  claim every hint in result.solution { @draft.curtains.has(hint) }
 
-  puzzle = Puzzle.solved_by(@draft.school, @draft.head_counts, @draft.curtains)
+  puzzle = Puzzle.solved_by(
+    @draft.school,
+    @draft.head_counts,
+    solution_of(@draft),
+    @draft.curtains_provided(),
+  )
   prove puzzle is not none
   puzzle else panic("a design's curtains part it")
 }

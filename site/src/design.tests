@@ -1,6 +1,10 @@
 import json
 
-import ./helpers { at, corner_curtains, corner_fish, equal_draft, four_corners, line, upright }
+import ./draft { Supply }
+import ./helpers {
+  at, corner_curtains, corner_fish, equal_draft, fish_at, four_corners, full_house, level, line,
+  providing, upright,
+}
 
 test "a draft can be shared just when it has two kinds, and its curtains meet its conditions" {
   expect lacks(four_corners()) == []
@@ -19,6 +23,48 @@ test "a draft can be shared just when it has two kinds, and its curtains meet it
 test "a curtain that isn't needed is still provided" {
   draft = equal_draft(corner_fish, corner_curtains + [upright(950)])
   expect Design.of("Reef", draft)?.puzzle().curtains_provided() == 3
+}
+
+test "a school provides the number that was chosen, and its hints are its maker's curtains" {
+  supply: Supply = each(2, 3, 4, 5)
+  puzzle = reef(providing(supply, four_corners())).puzzle()
+  expect puzzle.curtains_provided() == supply and puzzle.solution == corner_curtains
+}
+
+test "a draft can't provide fewer curtains than it takes" {
+  expect lacks(providing(1, four_corners())) == [:enough_curtains(2, 1)]
+  expect lacks(providing(3, full_house())) == [:enough_curtains(4, 3)]
+  expect Design.of("Reef", providing(1, four_corners())) is none
+  expect lacks(providing(1, equal_draft(corner_fish, [upright(950)] + corner_curtains)))
+    == [:enough_curtains(2, 1)]
+
+  // Plenty of curtains doesn't excuse the maker from laying them.
+  expect lacks(providing(5, equal_draft(corner_fish, corner_curtains[..1]))) == [:kinds_apart(2)]
+}
+
+test "a school that provides fewer than were laid has only the hints that it needs" {
+  curtains = [upright(950), corner_curtains[0], upright(60), corner_curtains[1], level(620)]
+  supply: Supply = each(2, 3, 4, 5)
+  puzzle = reef(providing(supply, equal_draft(corner_fish, curtains))).puzzle()
+  expect puzzle.curtains_provided() == supply
+  expect puzzle.solution == if supply == 5 { curtains.list() } else { corner_curtains }
+}
+
+test "one curtain may do where no two of the three would" {
+  school = [
+    fish_at(:snapper, 100, 100), fish_at(:snapper, 300, 100),
+    fish_at(:bream, 500, 100), fish_at(:bream, 700, 100),
+  ]
+  draft = equal_draft(school, [upright(200), upright(400), upright(600)])
+  expect reef(providing(each(1, 2), draft)).puzzle().solution == [upright(400)]
+}
+
+test "schools that provide different numbers are separate, but the number laid is As laid" {
+  (as_laid, four) = (reef(four_corners()), reef(providing(4, four_corners())))
+  expect reef(providing(2, four_corners())) == as_laid
+  expect not four.is_same_as(as_laid) and not as_laid.is_same_as(four)
+  expect not four.is_same_as(reef(providing(5, four_corners())))
+  expect four.is_same_as(reef(providing(4, equal_draft(corner_fish.reversed(), corner_curtains))))
 }
 
 test "a blank name becomes A school, and any other is kept" {
@@ -40,6 +86,13 @@ test "a saved design is read only if it could have been shared" {
     (`"y":330`, `"y":630`),
   )
   expect saved.contains(good) and json.try_decode<Design>(saved.replace(good, bad)) is none
+}
+
+test "a saved design keeps its number, and is read only if that's enough" {
+  design = reef(providing(4, four_corners()))
+  saved = json.encode(design)
+  expect json.try_decode<Design>(saved) == design
+  expect json.try_decode<Design>(saved.replace(`"supply":4`, "\"supply\":{each(0, 1, 6)}")) is none
 }
 
 fn reef(draft: Draft) -> Design { Design.of("Reef", draft) else panic("it's parted") }

@@ -12,6 +12,9 @@ const max_pairs = max_fish / 2
 // A fish's middle is at least this far from every other's, and from the water's edges.
 const spacing = 60
 
+// How many curtains a maker may choose to provide.
+pub type Supply = Int where 1 <= it <= max_curtains
+
 pub table Refusal | reason: Str {
   full            | "A school has 40 fish at most."
   near_the_edge   | "A fish can't be that near the edge of the water."
@@ -26,6 +29,9 @@ pub type Draft {
   pub readonly school: List<Fish> = [],
   pub readonly head_counts: HeadCounts = :free,
   pub readonly curtains: List<Curtain> = [],
+
+  // It's none for "As laid".
+  pub readonly supply: Supply? = none,
 } where school.size <= max_fish and curtains.size <= max_curtains
   claim @school.size <= max_fish and @curtains.size <= max_curtains
   claim every fish in @school { is_off_the_edges(fish.at) }
@@ -49,14 +55,23 @@ pub Draft is Json
 
 pub fn Draft.new() -> Draft {
   claim result.school.is_empty() and result.curtains.is_empty() and result.head_counts == :free
+  claim result.supply is none
 
   Draft {}
 }
 
 // For a draft that comes from outside. It's none if it breaks a rule.
-pub fn Draft.of(school: [Fish], head_counts: HeadCounts, curtains: [Curtain]) -> Draft? {
+pub fn Draft.of(
+  school: [Fish],
+  head_counts: HeadCounts,
+  curtains: [Curtain],
+  supply: Supply?,
+) -> Draft? {
   claim if result is some(it) {
-    it.school == school and it.head_counts == head_counts and it.curtains == curtains
+    it.school == school
+      and it.head_counts == head_counts
+      and it.curtains == curtains
+      and it.supply == supply
   }
 
   if school.size > max_fish or curtains.size > max_curtains { return none }
@@ -70,11 +85,11 @@ pub fn Draft.of(school: [Fish], head_counts: HeadCounts, curtains: [Curtain]) ->
     if school.count(other => other.pair == fish.pair) != 2 { return none }
   }
 
-  Draft { school, head_counts, curtains }
+  Draft { school, head_counts, curtains, supply }
 }
 
 pub proof fn no_draft_is_refused(draft: Draft) {
-  claim Draft.of(draft.school, draft.head_counts, draft.curtains) == draft
+  claim Draft.of(draft.school, draft.head_counts, draft.curtains, draft.supply) == draft
 }
 
 fn is_off_the_edges(at: Point) -> Bool {
@@ -123,7 +138,7 @@ pub fn Draft.free_place(self, near: Point) -> Point? {
 pub fn Draft.place_fish(edit self, kind: Kind, at: Point) {
   claim succeeds == (old @school.size < 40 and has_room(old self, at, none))
   claim @school == if succeeds { old @school + [Fish { kind, at }] } else { old @school }
-  claim @curtains == old @curtains and @head_counts == old @head_counts
+  claim @curtains == old @curtains and @head_counts == old @head_counts and @supply == old @supply
 
   if @school.size == max_fish { fail Refusal.full }
   if @obstacle(at) is some(refusal) { fail refusal }
@@ -135,7 +150,7 @@ pub fn Draft.move_fish(edit self, index: Size, at: Point) {
   spec moved = Fish { ..old @school[index], at }
   claim succeeds == has_room(old self, at, index)
   claim @school == if succeeds { (old @school).with_item_at(index, moved) } else { old @school }
-  claim @curtains == old @curtains and @head_counts == old @head_counts
+  claim @curtains == old @curtains and @head_counts == old @head_counts and @supply == old @supply
 
   if @obstacle(at, moving: index) is some(refusal) { fail refusal }
   @school[index].at = at
@@ -146,7 +161,7 @@ pub fn Draft.remove_fish(edit self, index: Size) {
   require index < @school.size
   spec gone = old @school[index]
   claim @school == (old @school).map(fish => unpaired_from(gone, fish)).without(index)
-  claim @curtains == old @curtains and @head_counts == old @head_counts
+  claim @curtains == old @curtains and @head_counts == old @head_counts and @supply == old @supply
 
   @unpair(index)
   _ = @school.remove(index)
@@ -162,7 +177,7 @@ pub fn Draft.pair(edit self, one: Size, other: Size) {
     @school[i] == if i == one or i == other { Fish { ..was, pair: @school[i].pair } } else { was }
   }
 
-  claim @curtains == old @curtains and @head_counts == old @head_counts
+  claim @curtains == old @curtains and @head_counts == old @head_counts and @supply == old @supply
 
   if @school[one].kind != @school[other].kind { fail Refusal.unlike }
   if @school[one].pair is not none or @school[other].pair is not none { fail Refusal.already_mated }
@@ -184,7 +199,7 @@ fn unused_pair(school: [Fish]) -> Int {
 pub fn Draft.unpair(edit self, index: Size) {
   require index < @school.size
   claim @school == (old @school).map(fish => unpaired_from(old @school[index], fish))
-  claim @curtains == old @curtains and @head_counts == old @head_counts
+  claim @curtains == old @curtains and @head_counts == old @head_counts and @supply == old @supply
 
   one = copy @school[index]
   @school = @school.map(fish => unpaired_from(one, fish))
@@ -199,8 +214,22 @@ fn unpaired_from(one: Fish, fish: Fish) -> Fish {
 
 pub fn Draft.switch_head_counts(edit self) {
   claim @head_counts != old @head_counts and @school == old @school and @curtains == old @curtains
+  claim @supply == old @supply
 
   @head_counts = if @head_counts == :free { :equal } else { :free }
+}
+
+pub fn Draft.provide(edit self, supply: Supply?) {
+  claim @supply == supply
+  claim @school == old @school and @head_counts == old @head_counts and @curtains == old @curtains
+
+  @supply = supply
+}
+
+pub fn Draft.curtains_provided(self) -> Size {
+  claim if @supply is some(chosen) { result == chosen } else { result == @curtains.size }
+
+  @supply else @curtains.size
 }
 
 // Moves the curtain in this slot, or lays a new one if the slot is past the last. Returns false if
@@ -213,7 +242,7 @@ pub fn Draft.put_curtain(edit self, slot: Size, curtain: Curtain) -> Bool {
     @curtains == if slot < laid.size { laid.with_item_at(slot, curtain) } else { laid + [curtain] }
   }
 
-  claim @school == old @school and @head_counts == old @head_counts
+  claim @school == old @school and @head_counts == old @head_counts and @supply == old @supply
 
   if not is_clear(@school, curtain) { return false }
   if slot < @curtains.size {
@@ -230,7 +259,7 @@ pub fn Draft.put_curtain(edit self, slot: Size, curtain: Curtain) -> Bool {
 pub fn Draft.remove_curtain(edit self, slot: Size) {
   require slot < @curtains.size
   claim @curtains == (old @curtains).without(slot)
-  claim @school == old @school and @head_counts == old @head_counts
+  claim @school == old @school and @head_counts == old @head_counts and @supply == old @supply
 
   _ = @curtains.remove(slot)
 }

@@ -46,7 +46,7 @@ fn try_hatching(edit rng: Rng, recipe: Recipe) -> Puzzle? {
     if not pair_up(edit school, recipe.pairs, solution, near_miss) { return none }
   }
 
-  Puzzle.solved_by(school, recipe.head_counts, solution)
+  Puzzle.solved_by(school, recipe.head_counts, solution, solution.size)
 }
 
 // Deals out the kinds in turn, so that each has about as many groups as the others.

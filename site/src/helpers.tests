@@ -1,6 +1,6 @@
 import ./curtain { Curtain, Point, X, Y }
 import ./design { Design }
-import ./draft { Draft }
+import ./draft { Draft, Supply }
 import ./fish { Fish, Kind }
 import ./stage { Stage }
 
@@ -52,6 +52,12 @@ pub fn equal_draft(school: [Fish], curtains: [Curtain]) -> Draft {
   for slot, curtain in curtains { expect draft.put_curtain(slot, curtain) }
 
   draft
+}
+
+pub fn providing(supply: Supply?, take draft: Draft) -> Draft {
+  var changed = draft
+  changed.provide(supply)
+  changed
 }
 
 pub fn made(name: Str, draft: Draft) -> Stage {

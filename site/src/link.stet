@@ -6,7 +6,7 @@ import crc
 import ./conditions { HeadCounts }
 import ./curtain { Curtain, Point, X, Y }
 import ./design { Design }
-import ./draft { Draft, no_draft_is_refused }
+import ./draft { Draft, Supply, no_draft_is_refused }
 import ./fish { Fish, Kind }
 import ./rounds { Round }
 import ./stage { Stage, Wishes, schools_in_open_water }
@@ -17,11 +17,19 @@ const checksum_size = 8
 // As records, forty fish would make too long a link.
 type PackedFish = (Kind, X, Y, Int?)
 
-// Links that have been sent depend on this type's layout.
+// Links that have been sent depend on this type's layout. My schools saves each school under its
+// link, so one that's provided as laid has to go on being written as `made`.
 type Cargo =
   | round(Round)
   | open_water(wishes: Wishes, seed: Int)
   | made(name: Text, head_counts: HeadCounts, school: List<PackedFish>, curtains: List<Curtain>)
+  | supplied(
+    name: Text,
+    head_counts: HeadCounts,
+    school: List<PackedFish>,
+    curtains: List<Curtain>,
+    supply: Supply,
+  )
 
 Cargo is Bytes
 
@@ -50,8 +58,13 @@ fn packed(stage: Stage) -> Cargo {
     :round(round) => :round(round)
     :open_water(wishes, seed) => :open_water(wishes, seed)
     :made(design) => {
-      school = design.draft.school.map(fish => (fish.kind, fish.at.x, fish.at.y, fish.pair))
-      :made(design.name, design.draft.head_counts, school, design.draft.curtains)
+      draft = design.draft
+      school = draft.school.map(fish => (fish.kind, fish.at.x, fish.at.y, fish.pair))
+      if draft.supply is some(supply) {
+        :supplied(design.name, draft.head_counts, school, draft.curtains, supply)
+      } else {
+        :made(design.name, draft.head_counts, school, draft.curtains)
+      }
     }
   }
 }
@@ -60,11 +73,15 @@ fn unpacked(cargo: Cargo) -> Stage? {
   match cargo {
     :round(round) => Stage.round(round)
     :open_water(wishes, seed) => Stage.open_water(wishes, seed)
-    :made(name, head_counts, packed_school, curtains) => {
-      school = packed_school.map(((kind, x, y, pair)) => Fish { kind, at: Point { x, y }, pair })
-      Stage.made(try Design.of(name, try Draft.of(school, head_counts, curtains)))
-    }
+    :made(name, head_counts, school, curtains) =>
+      Stage.made(try Design.of(name, try Draft.of(fish_in(school), head_counts, curtains, none)))
+    :supplied(name, head_counts, school, curtains, supply) =>
+      Stage.made(try Design.of(name, try Draft.of(fish_in(school), head_counts, curtains, supply)))
   }
+}
+
+fn fish_in(school: [PackedFish]) -> List<Fish> {
+  school.map(((kind, x, y, pair)) => Fish { kind, at: Point { x, y }, pair })
 }
 
 // Without the checksum, one wrong character could give a slightly different school. It also ends

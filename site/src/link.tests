@@ -1,4 +1,6 @@
-import ./helpers { corner_curtains, corner_fish, equal_draft, four_corners, full_house, line, made }
+import ./helpers {
+  corner_curtains, corner_fish, equal_draft, four_corners, full_house, line, made, providing,
+}
 
 // A well-formed link to Four corners, with one thing changed that no maker could have.
 pub fn forged_link(forgery: Forgery) -> Text {
@@ -50,8 +52,32 @@ test "a well-formed link is refused if its school couldn't have been shared" {
   }
 }
 
+// Cargo's own type can't hold a number that's out of range.
+type LooseCargo = supplied(
+  name: Text,
+  head_counts: HeadCounts,
+  school: List<PackedFish>,
+  curtains: List<Curtain>,
+  supply: Int,
+)
+
+LooseCargo is Bytes
+
+test "a well-formed link is refused if it provides too few curtains, or too many" {
+  school = corner_fish.map(fish => (fish.kind, fish.at.x, fish.at.y, fish.pair))
+  supply = each(-1..8)
+  link = sealed(bytes.encode(LooseCargo.supplied("Reef", :equal, school, corner_curtains, supply)))
+  provided = stage_in(link).map(stage => Int(stage.puzzle().curtains_provided()))
+  expect provided == if 2 <= supply <= 5 { some(supply) } else { none }
+}
+
 test "a link that's cut short anywhere, or has a character changed, lost or added, is refused" {
-  stage = each(Stage.round(:arch), Stage.open_water(Wishes {}, 335), made("Reef", four_corners()))
+  stage = each(
+    Stage.round(:arch),
+    Stage.open_water(Wishes {}, 335),
+    made("Reef", four_corners()),
+    made("Reef", providing(4, four_corners())),
+  )
   link = link_to(stage)
   expect stage_in(link) == stage
   for at in 0..link.size {
@@ -73,7 +99,7 @@ test "the longest link there could be adds under 1,000 characters" {
   // Every number here takes as many bytes as it ever can.
   school = List.filled(40, (Kind.wrasse, X(940), Y(600), some(19)))
   curtains = List.filled(5, line(1000, 660, 999, 659))
-  longest = sealed(bytes.encode(Cargo.made("🐟".repeat(30), :equal, school, curtains)))
+  longest = sealed(bytes.encode(Cargo.supplied("🐟".repeat(30), :equal, school, curtains, 5)))
   expect "#{longest}".size < 1000
 
   full = made("🐟".repeat(30), full_house())

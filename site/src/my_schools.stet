@@ -77,7 +77,7 @@ view Row(listing: Listing, on.play, on.forget) {
   <li>
     <div class="about">
       <strong dir="auto">{name}</strong>
-      <small>"{draft.school.size} fish, {draft.curtains.size.with_noun("curtain")}"</small>
+      <small>"{draft.school.size} fish, {draft.curtains_provided().with_noun("curtain")}"</small>
       if listing.standing.has_pearl {
         <small class="standing"><span class="pearl"></span>"Solved with a pearl"</small>
       } else if listing.standing.is_solved {

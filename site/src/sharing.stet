@@ -115,5 +115,7 @@ fn in_words(lack: Lack) -> Text {
     :mates_together(divided) =>
       "{divided.with_noun("pair of mates is", "pairs of mates are")} divided."
     :equal_counts => "The head counts aren't equal."
+    :enough_curtains(needed, provided) =>
+      "It takes {needed} of your curtains to part this school, but it provides only {provided}."
   }
 }
