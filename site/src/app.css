@@ -44,3 +44,9 @@ h1 em { color: var(--mist); font-weight: 400 }
   h1 { width: 3.8em; font-size: 0.95rem; line-height: 1.1; white-space: normal }
   .play, aside { display: contents }
 }
+
+/* A touch screen would make the ? button taller than the rest, and push the puzzle off a phone. */
+@media (max-width: 600px) and (orientation: portrait),
+  (max-width: 960px) and (max-height: 500px) and (orientation: landscape) {
+  header > .icon { min-height: 0; max-height: 34px }
+}

@@ -4,7 +4,7 @@ import widgets/shortcuts
 
 import ./advice { next_hint }
 import ./design { Design }
-import ./draft { Draft }
+import ./draft { Draft, Supply }
 import ./fish { Kind }
 import ./game
 import ./hand
@@ -28,6 +28,7 @@ pub type Command =
   | put_back
   | hint
   | switch_head_counts
+  | provide(Supply?)
   | choose(net.Tool)
   | add_fish(Kind)
   | pair
@@ -73,7 +74,7 @@ pub fn is_available(command: Command) -> Bool {
     :redo => game.can_redo
     :clear if game.is_making => maker.draft != Draft()
     :clear => not game.curtains.is_empty()
-    :switch_head_counts | :choose(_) | :add_fish(_) => game.is_making
+    :switch_head_counts | :provide(_) | :choose(_) | :add_fish(_) => game.is_making
   }
 }
 
@@ -89,7 +90,7 @@ pub fn run(command: Command) {
   }
 
   // The board must never change under a curtain that's being held.
-  if command is :add | :remove | :undo | :redo | :clear | :switch_head_counts { hand.empty() }
+  if command is :add | :remove | :undo | :redo | :clear | :switch_head_counts | :provide(_) { hand.empty() }
 
   // A hint goes by the board, which the keys may have just won.
   if command == :hint { hand.finish_nudging() }
@@ -113,6 +114,7 @@ pub fn run(command: Command) {
     :redo => game.go_forward()
     :clear => game.clear()
     :switch_head_counts => maker.switch_head_counts()
+    :provide(supply) => maker.provide(supply)
     :choose(tool) => net.choose(tool)
     :add_fish(kind) => {
       net.choose(:fish(kind))

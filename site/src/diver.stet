@@ -18,8 +18,11 @@ fn guidance() -> Text {
     :fish(kind) => "Press the water to place a {kind.name}, and drag any fish to move it."
     :pair if net.suitor is not none => "Now pick its new mate, or the one that it has."
     :pair => "Pick two fish of a kind to pair them, or two mates to unpair them."
-    :curtain if lacks(maker.draft).is_empty() => "Your school is parted, and it's ready to share."
-    :curtain => "Drag across the water to lay the curtains that part your school."
+    :curtain => match lacks(maker.draft).first() {
+      none => "Your school is parted, and it's ready to share."
+      some(:enough_curtains(_, _)) => "Provide more curtains, or part your school with fewer."
+      else => "Drag across the water to lay the curtains that part your school."
+    }
   }
 }
 

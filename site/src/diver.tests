@@ -1,7 +1,7 @@
 import test_tabs { BrowserTab, css }
 
 import ./helpers { four_corners }
-import ./player { open_saved_draft, press_at }
+import ./player { open_saved_draft, press_at, choose_supply }
 
 with test_tabs
 
@@ -13,6 +13,7 @@ fn speech(tab: BrowserTab) -> Text { tab.texts(css(".speech"))[0] }
 test "with the Curtain tool, the diver says when the draft is ready to share" {
   tab = open_saved_draft("Four corners", four_corners())
   expect speech(tab).starts_with("Press the water to place a snapper")
+  choose_supply(tab, each("As laid", "4"))
   tab.click("Curtain")
   expect speech(tab) == ready
   press_at(tab, 350, 330)
@@ -24,4 +25,13 @@ test "with the Curtain tool, the diver says when the draft is ready to share" {
   // Empty water has nothing mixed, but can't be shared.
   tab.click("Start over")
   expect speech(tab) == asking
+}
+
+test "the diver doesn't call a draft ready if it provides too few curtains" {
+  tab = open_saved_draft("Four corners", four_corners())
+  tab.click("Curtain")
+  choose_supply(tab, "1")
+  expect speech(tab) == "Provide more curtains, or part your school with fewer."
+  choose_supply(tab, "2")
+  expect speech(tab) == ready
 }

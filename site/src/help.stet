@@ -33,7 +33,7 @@ pub view Help(on.close) {
           </li>
           <li>
             <b>"Make a school"</b>
-            " of your own. Choose a kind, and press the water to place each fish. Then lay the curtains that part them, and Share gives you a link to send."
+            " of your own. Choose a kind, and press the water to place each fish. Then lay the curtains that part them, choose how many to provide, and Share gives you a link to send."
           </li>
         </ul>
         <p class="more">"In a draft, Tab picks a fish too, which you can slide or remove."</p>

@@ -5,7 +5,7 @@ import extra/undo
 
 import ./curtain { Curtain }
 import ./design { shortened }
-import ./draft { Draft }
+import ./draft { Draft, Supply }
 import ./fish { Fish }
 import ./game
 
@@ -77,6 +77,12 @@ pub fn remove_curtain(slot: Size) {
 pub fn switch_head_counts() {
   var next = @draft
   next.switch_head_counts()
+  change_to(next)
+}
+
+pub fn provide(supply: Supply?) {
+  var next = @draft
+  next.provide(supply)
   change_to(next)
 }
 

@@ -1,6 +1,10 @@
 import test_tabs { BrowserTab, css, open_tab, wait }
 
-import ./player { curtain_count, drag, handles, is_solved, open_draft, open_round, solve }
+import ./helpers { corner_fish, four_corners }
+import ./player {
+  curtain_count, described, drag, fish_shown, handles, is_solved, open_draft, open_round,
+  open_saved_draft, choose_supply, provided, solve,
+}
 import ./rounds { Round }
 
 with test_tabs
@@ -54,6 +58,59 @@ test "Undo and Redo cover all but the name" {
     expect curtain_count(tab) == curtains and tab.count(css(".condition")) == conditions
     expect tab.value(name_field) == "Reef"
   }
+}
+
+test "Undo, Redo, a reload and Start over cover the curtains provided" {
+  tab = open_saved_draft("Four corners", four_corners())
+  for choice in ["3", "5"] { choose_supply(tab, choice) }
+  for (button, shown) in [("Undo", "3"), ("Undo", "As laid"), ("Redo", "3")] {
+    tab.click(button)
+    expect provided(tab) == shown
+  }
+
+  tab.reload()
+  expect provided(tab) == "3"
+  tab.click("Start over")
+  expect provided(tab) == "As laid" and tab.count(css("#water .fish, .curtain")) == 0
+  tab.click("Undo")
+  expect provided(tab) == "3" and fish_shown(tab) == described(corner_fish)
+  expect curtain_count(tab) == 2
+  choose_supply(tab, "As laid")
+  tab.reload()
+  expect provided(tab) == "As laid"
+}
+
+test "the number provided doesn't limit the maker, and only a draft has the setting" {
+  tab = open_draft()
+  choose_supply(tab, "1")
+  expect not tab.is_disabled("Start over")
+  for _ in 0..5 { tab.click("Add") }
+  expect curtain_count(tab) == 5 and provided(tab) == "1" and tab.is_visible("Curtains provided")
+  tab.click("Round 2")
+  expect not tab.is_visible("Curtains provided")
+}
+
+test "the keys choose the number provided, and leave the selected curtain where it is" {
+  tab = open_saved_draft("Four corners", four_corners())
+
+  // This moves the test to Chromium, which works a select by the keys.
+  expect not tab.overflows_horizontally(css(".slate"))
+  tab.press_in(name_field, "tab")
+  for key in ["down", "down", "down", "up"] { tab.press(key) }
+  expect provided(tab) == "2"
+  tab.press("5")
+  wait(2s)
+  expect provided(tab) == "5" and handles(tab, 1) == [500, 100, 500, 560]
+  tab.press("ctrl+z")
+  expect provided(tab) == "2" and tab.is_focused("Curtains provided")
+}
+
+test "choosing a number lets go of a curtain that the keys hold, as a step of its own" {
+  tab = open_saved_draft("Four corners", four_corners())
+  tab.press("left")
+  choose_supply(tab, "4")
+  tab.click("Undo")
+  expect provided(tab) == "As laid" and handles(tab, 1) == [492, 100, 492, 560]
 }
 
 test "a name stops at 30 characters, however wide they are" {

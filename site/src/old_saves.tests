@@ -2,7 +2,7 @@
 // program's types can change it too.
 import test_tabs { BrowserTab, css, open_blank_tab, role }
 
-import ./player { conditions, fish_shown, handles, share, title }
+import ./player { conditions, fish_shown, handles, provided, share, title }
 
 with test_tabs
 
@@ -60,7 +60,7 @@ test "an old draft opens whole, and shares the link that it did" {
   tab.click("Make a school")
   expect tab.value("The school's name") == "Four corners" and fish_shown(tab).size == 8
   expect conditions(tab) == ["None is mixed", "Now 2, 2, 2, 2", "1 of 1 pairs"]
-  expect share(tab) == "/#{link}"
+  expect provided(tab) == "As laid" and share(tab) == "/#{link}"
   tab.visit("/#{link}")
   expect_one_school_with_a_pearl(tab)
 }

@@ -5,8 +5,11 @@ import test_tabs { BoundingBox, BrowserTab, css, open_blank_tab, open_tab, role,
 import ./census { take_census }
 import ./curtain { Curtain }
 import ./handling { settled }
-import ./helpers { full_house }
-import ./player { conditions, drag, fish_shown, open_round, open_saved_draft, share, solve, title }
+import ./helpers { four_corners, full_house }
+import ./player {
+  choose_supply, conditions, drag, fish_shown, open_round, open_saved_draft, provided, share, solve,
+  title,
+}
 import ./rounds { Round }
 import ./scatter { even_curtains }
 
@@ -60,7 +63,7 @@ fn expect_the_whole_puzzle(tab: BrowserTab, phone: Phone, is_draft: Bool = false
   expect needed.filter(part => not is_inside(part, phone.window())) == []
   expect not tab.overflows_horizontally(css("html, .toolbar button, .condition"))
 
-  parts = needed + tab.bounding_boxes(css("h1, .diver, .speech, hgroup, .tallies"))
+  parts = needed + tab.bounding_boxes(css("h1, .diver, .speech, hgroup, .provided, .tallies"))
   for i, part in parts {
     expect parts[..i].filter(other => other.overlaps(part)) == []
   }
@@ -204,6 +207,25 @@ test "a school can be made, shared, played and forgotten by finger, either way u
   }
 
   expect title(tab) == "Off the jetty"
+}
+
+test "the curtains provided can be chosen on a phone, where the setting sits by the name" {
+  set_time_limit(2m)
+  phone = Phone.all[each(0..6)]
+  tab = open_saved_draft("Four corners", four_corners(), has_touch_screen: true)
+  tab.resize(phone.width, phone.height)
+  column = tab.bounding_boxes(css("hgroup, .provided, .slate > div"))
+  expect column.size == 3 and column.all(it => it.x == column[0].x)
+
+  // The list that a tap opens is the browser's own, which a test can't touch.
+  tab.tap(css(".provided select"))
+  expect tab.is_focused("Curtains provided")
+  choose_supply(tab, "5")
+  expect provided(tab) == "5"
+  tab.scroll_by(css("main"), 0.0, -1000.0)
+  expect_the_whole_puzzle(tab, phone, is_draft: true)
+  friend = open_tab(share(tab), browser: "friend")
+  expect friend.texts(css(".supply")) == ["5 of 5 curtains left"]
 }
 
 test "a narrow desktop window keeps its header to one row" {

@@ -67,9 +67,18 @@ pub fn make(tab: BrowserTab, name: Str, draft: Draft) {
   for it in draft.curtains { drag(tab, it.from.x, it.from.y, it.to.x, it.to.y) }
 }
 
+// Sets "Curtains provided" to "As laid" or a number.
+pub fn choose_supply(tab: BrowserTab, choice: Str) { tab.type("Curtains provided", choice) }
+
+pub fn provided(tab: BrowserTab) -> Text {
+  value = tab.value("Curtains provided")
+  tab.texts(css(".provided option[value='{value}']"))[0]
+}
+
 // Starts from a draft that was saved, which is quicker than making it.
-pub fn open_saved_draft(name: Str, draft: Draft) -> BrowserTab {
+pub fn open_saved_draft(name: Str, draft: Draft, has_touch_screen: Bool = false) -> BrowserTab {
   tab = open_blank_tab()
+  if has_touch_screen { tab.add_touch_screen() }
   tab.store(:local, "draft", json.fill(`{"name": ?, "draft": ?}`, name, draft))
   tab.visit("/")
   tab.click("Make a school")

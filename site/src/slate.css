@@ -21,15 +21,12 @@ hgroup p, h3 {
 h2 { margin: 0; font: 700 1.75rem / 1.15 var(--font-heading); overflow-wrap: anywhere }
 h3 { margin-bottom: 8px; padding-top: 12px; border-top: 1px dashed #12293b40 }
 
-input {
-  width: 100%;
-  border-color: #7d909c;
-  background: white;
-  color: inherit;
-  font: 700 1.2rem var(--font-heading);
-}
-
+input, select, option { border-color: #7d909c; background-color: white; color: inherit }
+input { width: 100%; font: 700 1.2rem var(--font-heading) }
 input::placeholder { color: #6b7f8c }
+
+.provided { display: flex; align-items: center; justify-content: space-between; gap: 8px; font-weight: 700 }
+.provided select { --muted-foreground: var(--pencil); width: auto; color-scheme: light }
 
 ul { display: grid; gap: 8px; margin: 0; padding: 0; list-style: none }
 li { margin: 0 }

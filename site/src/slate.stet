@@ -1,8 +1,10 @@
 // The diver's slate, which has the round's conditions and the count so far.
 import icons { Icon }
 
+import ./commands
 import ./conditions { are_divided, has_equal_groups, has_kinds_apart, has_mates_together }
 import ./design { default_name }
+import ./draft { max_curtains }
 import ./fish { Kind, mates_in }
 import ./fish_art { FishArt }
 import ./game
@@ -34,6 +36,7 @@ pub view Slate() {
         />
       }
     </hgroup>
+    if game.is_making { <CurtainsProvided/> }
     <Conditions/>
     <div hidden={net.school.is_empty()}>
       <h3>"Sorted so far"</h3>
@@ -44,6 +47,16 @@ pub view Slate() {
       </ul>
     </div>
   </section>
+}
+
+view CurtainsProvided() {
+  <label class="provided">
+    "Curtains provided"
+    <select value={maker.draft.supply} on.change={commands.run(:provide(value))}>
+      <option value="">"As laid"</option>
+      for number in 1..=max_curtains { <option value="{number}">"{number}"</option> }
+    </select>
+  </label>
 }
 
 view Conditions() {

@@ -41,4 +41,7 @@
 
 @media (max-width: 960px) and (max-height: 500px) and (orientation: landscape) {
   .tank { grid-area: 2 / 1 / span 5; align-self: start; width: 100% }
+
+  /* The draft has one more row beside it, for the curtains provided. */
+  .tank.making { grid-row-end: span 6 }
 }
