@@ -115,6 +115,14 @@ test "links that have already been sent go on giving the same schools" {
     + "GTAjkUYyBn0AeBkwI5FGSwBGcIB4GTAXIkZvAIYlgBkwFyJGSADGMgAogJhCrgVgout-LIZ9AEZMAKCi634shn0ARhk"
     + "gout-LIZhAMZSgGCi634shhkGUoBa4239de4"
   expect stage_in(sent) == made("Four corners", four_corners())
+
+  with_four = "school=xeO9TEZvdXIgY29ybmVyc8CaJ2hkwI48GMgYluBkwI48GSwBGMjgZMCOPBm8Ahn0AeBkwI48GSADG"
+    + "cIB4GTAjkUYyBn0AeBkwI5FGSwBGcIB4GTAXIkZvAIYlgBkwFyJGSADGMgAogJhCrgVgout-LIZ9AEZMAKCi634shn0A"
+    + "Rhkgout-LIZhAMZSgGCi634shhkGUoBBAa7159204"
+  expect stage_in(with_four) == made("Four corners", providing(4, four_corners()))
+
+  // My schools saves each school under its link, so the links that are written can't change either.
+  for link in [sent, with_four] { expect stage_in(link).map(stage => link_to(stage)) == link }
 }
 
 // This spells a school out, so that it doesn't depend on how a Puzzle is laid out.

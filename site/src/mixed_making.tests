@@ -8,7 +8,7 @@ import ./conditions { HeadCounts }
 import ./curtain { Curtain, Point }
 import ./fish { Fish, Kind }
 import ./helpers { at, corner_curtains, corner_fish, four_corners }
-import ./player { described, fish_shown, open_saved_draft }
+import ./player { choose_supply, described, fish_shown, open_saved_draft, provided }
 import ./referee { Referee, touches }
 import ./ruler { Layout }
 
@@ -18,6 +18,7 @@ data Model {
   school: List<Fish> = [],
   head_counts: HeadCounts = :free,
   curtains: List<Curtain> = [],
+  supply: Text = "As laid",
 }
 
 fn Model.has_room(self, fish: Fish, moving: Int) -> Bool {
@@ -43,6 +44,7 @@ type Step =
   | pair(Int, Int)
   | drag_curtain(from: Point, to: Point)
   | switch_head_counts
+  | provide(Text)
   | start_over
   | undo
   | redo
@@ -59,6 +61,9 @@ type Session {
 
 fn Session.stroke(self, from: Point, to: Point) {
   [start, end] = [from, to].map(it => @layout.turned(vec2(F64(it.x), F64(it.y)))) else return
+
+  // On an upright phone, a notice covers the top of the water until it goes.
+  if @layout == :tall and @tab.count(css(".toast")) > 0 { wait(5s) }
   @tab.point_at(css("#water"), start.x, start.y)
   @tab.pointer_down()
   @tab.point_at(css("#water"), end.x, end.y)
@@ -120,6 +125,10 @@ fn Session.perform(edit self, step: Step) -> Model {
       @tab.click("Equal head counts")
       next.head_counts = if next.head_counts == :free { :equal } else { :free }
     }
+    :provide(choice) => {
+      choose_supply(@tab, choice)
+      next.supply = choice
+    }
     :start_over => if next != Model {} {
       @tab.click("Start over")
       next = Model {}
@@ -159,7 +168,7 @@ fn Session.any_steps(self, edit rng: Rng) -> List<Step> {
 
   (i, j) = (rng.below(@model.school.size), rng.below(@model.school.size))
   alike = @model.school.find_last_where(it => it.kind == @model.school[i].kind) else j
-  match rng.below(20) {
+  match rng.below(22) {
     0..=3 => [:place(Kind.all[rng.below(3)], place)]
     4..=6 => [:drag(i, place)]
     7 | 8 => [:nudge(i)]
@@ -170,6 +179,7 @@ fn Session.any_steps(self, edit rng: Rng) -> List<Step> {
     15 => [:switch_head_counts]
     16 => [:start_over, :undo]
     17 | 18 => [:undo, :undo, :redo]
+    19 | 20 => [:provide(["As laid", "1", "2", "3", "4", "5"][rng.below(6)])]
     else => [[Step.reload, :look_away][rng.below(2)]]
   }
 }
@@ -192,7 +202,7 @@ test "the rules hold through mixed making, on a desktop and on a phone" {
       }
 
       referee = session.referee()
-      expect referee.curtains == session.model.curtains
+      expect referee.curtains == session.model.curtains and provided(tab) == session.model.supply
       expect tab.is_disabled("Undo") == session.past.is_empty()
       referee.expect_fair_play(false)
     }

@@ -3,7 +3,9 @@ import test_tabs { BrowserTab, css, open_tab, role, wait }
 import ./draft { Draft }
 import ./helpers { corner_curtains, corner_fish, equal_draft, four_corners, made, upright }
 import ./link { link_to }
-import ./player { curtain_count, drag, handles, open_round, open_saved_draft, says, share, title }
+import ./player {
+  choose_supply, curtain_count, drag, handles, open_round, open_saved_draft, says, share, title,
+}
 
 with test_tabs
 
@@ -88,6 +90,32 @@ test "forgetting one of two schools of a name leaves the other's win and pearl" 
   forget_row(tab, 1)
   tab.reload()
   expect listed(tab, ".about > *") == ["Four corners", "8 fish, 2 curtains", "Solved with a pearl"]
+}
+
+test "schools that provide different numbers are listed apart, each with its own progress" {
+  set_time_limit(2m)
+  sender = open_saved_draft("Four corners", four_corners())
+  var links = List<Text>()
+  for choice in ["As laid", "2", "4"] {
+    choose_supply(sender, choice)
+    links.push(share(sender))
+  }
+
+  tab = open_tab("/", browser: "friend")
+  for it in links { tab.visit(it) }
+  expect listed(tab, "small") == ["8 fish, 4 curtains", "8 fish, 2 curtains"]
+  tab.visit(links[0])
+  drag(tab, 450, 100, 450, 560)
+  tab.visit(links[2])
+  expect curtain_count(tab) == 0
+  win(tab)
+  expect listed(tab, "small") == ["8 fish, 4 curtains", "Solved with a pearl", "8 fish, 2 curtains"]
+  tab.visit(links[1])
+  expect handles(tab, 1) == [450, 100, 450, 560]
+
+  forget_row(tab, 2)
+  tab.reload()
+  expect listed(tab, "small") == ["8 fish, 2 curtains"] and handles(tab, 1) == [450, 100, 450, 560]
 }
 
 test "a school is forgotten with its progress, wherever the player is, and nothing else is" {

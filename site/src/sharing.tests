@@ -1,11 +1,13 @@
 import test_tabs { BrowserTab, css, open_tab, role, wait }
 
 import ./draft { Draft }
-import ./helpers { at, corner_curtains, corner_fish, equal_draft, four_corners, full_house, made }
+import ./helpers {
+  at, corner_curtains, corner_fish, equal_draft, four_corners, full_house, made, providing,
+}
 import ./link { Forgery, forged_link }
 import ./player {
-  conditions, curtain_count, described, drag, fish_shown, handles, is_solved, numbers_in,
-  open_round, open_saved_draft, open_school, says, share, solve, title,
+  choose_supply, conditions, curtain_count, described, drag, fish_shown, handles, is_solved,
+  numbers_in, open_round, open_saved_draft, open_school, press_at, says, share, solve, title,
 }
 import ./rounds { Round }
 import ./stage { Wishes }
@@ -96,6 +98,75 @@ test "a third curtain makes a new link, and leaves the old one as it was" {
   expect tab.is_visible("And with 1 curtain to spare.")
   tab.visit(first)
   expect tab.texts(css(".supply")) == ["2 of 2 curtains left"]
+}
+
+fn share_four_corners(choice: Str) -> Text {
+  sender = open_saved_draft("Four corners", four_corners())
+  choose_supply(sender, choice)
+  share(sender)
+}
+
+fn supply(tab: BrowserTab) -> Text { tab.texts(css(".supply"))[0] }
+
+fn show_every_hint(tab: BrowserTab) -> Int {
+  while not tab.is_disabled("Hint") { tab.click("Hint") }
+  tab.count(css(".hint"))
+}
+
+test "a school provides the number that was chosen, also when it's shared on" {
+  set_time_limit(2m)
+  tab = open_tab(share_four_corners("4"), browser: "friend")
+  expect supply(tab) == "4 of 4 curtains left"
+  win_four_corners(tab)
+  expect tab.is_visible("A pearl, for needing no hints")
+  expect tab.is_visible("And with 2 curtains to spare.")
+  expect supply(open_tab(share(tab), browser: "third")) == "4 of 4 curtains left"
+}
+
+test "all the curtains provided can be laid and kept, but only the maker's are hints" {
+  set_time_limit(2m)
+  tab = open_tab(share_four_corners("4"), browser: "friend")
+  expect show_every_hint(tab) == 2
+  expect numbers_in(tab, ".hint:nth-of-type(1)", "d") == [500.0, -1200.0, 500.0, 1400.0]
+  expect numbers_in(tab, ".hint:nth-of-type(2)", "d") == [-1200.0, 330.0, 1400.0, 330.0]
+  for x in [60, 950, 400, 600] { drag(tab, x, 100, x, 560) }
+  expect supply(tab) == "0 of 4 curtains left" and tab.is_disabled("Add")
+  expect conditions(tab)[0] == "2 are still mixed"
+
+  tab.reload()
+  expect [1, 2, 3, 4].map(number => handles(tab, number)[0]) == [60, 950, 400, 600]
+  press_at(tab, 600, 250)
+  tab.click("Remove")
+  drag(tab, 150, 330, 850, 330)
+  wait(3s)
+  expect tab.is_visible("All 8 counted!") and not tab.has_text(css(".result"), "to spare")
+  expect not tab.is_visible("A pearl, for needing no hints")
+}
+
+test "a third curtain is a third hint, unless the school provides only two" {
+  set_time_limit(2m)
+  sender = open_saved_draft("Four corners", providing(4, four_corners()))
+  first = share(sender)
+  sender.click("Curtain")
+  drag(sender, 950, 100, 950, 560)
+  for (choice, provided, hints) in [("As laid", 3, 3), ("5", 5, 3), ("2", 2, 2)] {
+    choose_supply(sender, choice)
+    tab = open_tab(share(sender), browser: "friend")
+    expect supply(tab) == "{provided} of {provided} curtains left" and show_every_hint(tab) == hints
+    tab.close()
+  }
+
+  expect supply(open_tab(first, browser: "friend")) == "4 of 4 curtains left"
+}
+
+test "Share says when too few curtains are provided, or laid" {
+  tab = open_saved_draft("Four corners", four_corners())
+  choose_supply(tab, "1")
+  expect what_is_lacking(tab)
+    == ["It takes 2 of your curtains to part this school, but it provides only 1."]
+  choose_supply(tab, "4")
+  tab.press_in(css("#curtain-2"), "delete")
+  expect what_is_lacking(tab) == ["2 compartments are still mixed."]
 }
 
 test "a link keeps the receiver's own progress, and a reload doesn't bring it back" {
