@@ -90,7 +90,9 @@ pub fn run(command: Command) {
   }
 
   // The board must never change under a curtain that's being held.
-  if command is :add | :remove | :undo | :redo | :clear | :switch_head_counts | :provide(_) { hand.empty() }
+  if command is :add | :remove | :undo | :redo | :clear | :switch_head_counts | :provide(_) {
+    hand.empty()
+  }
 
   // A hint goes by the board, which the keys may have just won.
   if command == :hint { hand.finish_nudging() }

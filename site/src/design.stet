@@ -8,7 +8,7 @@ import ./conditions {
 }
 import ./curtain { Curtain, Point }
 import ./draft { Draft }
-import ./fish { Fish, mates_in }
+import ./fish { Fish, is_clear, mates_in }
 import ./puzzle { Puzzle }
 
 pub const max_name_length = 30
@@ -55,6 +55,14 @@ fn has_two_kinds(school: [Fish]) -> Bool {
 
 // The maker's curtains, or as few of them as will do if the school doesn't provide that many.
 fn solution_of(draft: Draft) -> List<Curtain> {
+  claim every curtain in result {
+    draft.curtains.has(curtain) and is_clear(draft.school, curtain)
+  }
+
+  claim if wins(draft.school, draft.head_counts, draft.curtains) {
+    wins(draft.school, draft.head_counts, result)
+  }
+
   if draft.curtains.size <= draft.curtains_provided() { return draft.curtains }
   selections(draft.curtains)
       .filter(curtains => wins(draft.school, draft.head_counts, curtains))
@@ -65,6 +73,12 @@ fn solution_of(draft: Draft) -> List<Curtain> {
 // Leaving out one curtain may upset the head counts where leaving out two wouldn't, so every
 // selection is tried. Five curtains have 32.
 fn selections(curtains: [Curtain]) -> List<List<Curtain>> {
+  claim every selection in result {
+    every curtain in selection { curtains.has(curtain) }
+  }
+
+  claim every kept: List<Curtain> { result.has(curtains.filter(it => kept.has(it))) }
+
   var found: List<List<Curtain>> = [[]]
   for curtain in curtains { found += found.map(others => others + [curtain]) }
 
@@ -72,6 +86,16 @@ fn selections(curtains: [Curtain]) -> List<List<Curtain>> {
 }
 
 fn provides_enough(draft: Draft) -> Bool { solution_of(draft).size <= draft.curtains_provided() }
+
+// A number is never refused if the maker could meet it just by taking curtains out.
+pub proof fn any_curtains_that_will_do_are_enough(draft: Draft, kept: List<Curtain>) {
+  spec left = draft.curtains.filter(it => kept.has(it))
+  claim if draft.curtains.size <= draft.curtains_provided() { provides_enough(draft) }
+  claim if left.size <= draft.curtains_provided()
+      and is_parted(draft.school, draft.head_counts, left) {
+    provides_enough(draft)
+  }
+}
 
 pub spec fn can_be_shared(draft: Draft) -> Bool {
   is_parted(draft.school, draft.head_counts, draft.curtains)
