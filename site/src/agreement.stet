@@ -34,6 +34,7 @@ pub proof fn mates_are_together_when_no_heart_is_broken(school: [Fish], curtains
       if a.pair is not none and a.pair == b.pair { are_together(curtains, a, b) }
     }
   } by {
+    // Any two mates are in the list of hearts, one way round or the other.
     mates_with_a_whole_heart_are_together(school, curtains, a, b)
   }
 }

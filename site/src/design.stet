@@ -19,6 +19,7 @@ pub type Design { pub readonly name: Text, pub readonly draft: Draft }
   claim is_a_name(@name)
   claim has_two_kinds(@draft.school)
   claim wins(@draft.school, @draft.head_counts, @draft.curtains)
+  // "As laid" is always enough.
   claim @draft.supply is none or provides_enough(@draft)
   // Choosing the number that's laid is kept as "As laid", so that both have one link.
   claim @draft.supply != @draft.curtains.size
@@ -205,6 +206,8 @@ pub fn Design.puzzle(self) -> Puzzle {
     solution_of(@draft),
     @draft.curtains_provided(),
   )
+
+  // So every made school can be played, and the panic can't happen.
   prove puzzle is not none
   puzzle else panic("a design's curtains part it")
 }

@@ -68,6 +68,7 @@ fn key_of(design: Design) -> Text { prefix + link_to(:made(design)) }
 pub proof fn no_two_schools_share_a_key(a: Design, b: Design) {
   claim if key_of(a) == key_of(b) { stage_in(link_to(:made(a))) == Stage.made(a) and a == b }
 
+  // Each key reads back as its own school, so one key can't stand for two.
   a_link_gives_the_school_that_was_sent(:made(a))
   a_link_gives_the_school_that_was_sent(:made(b))
 }
