@@ -5,7 +5,7 @@ A diver wants to count a jumbled school of snapper, wrasse and bream. Lay a few 
 - Drag across the water to lay a curtain. Slide it by its bubbles, swing it by either float, or slide it out of the water to take it back.
 - With a keyboard, N adds a curtain, Tab picks one, the arrows slide it, and Q and E turn it. The ? button lists the rest.
 - Hint shows one curtain of a solution. A round that's solved with no hint earns a pearl.
-- Make a school opens your own draft. Share gives a link to it, or to the school that's being played, and My schools lists the made schools that you've shared or opened.
+- Make a school opens your own draft, where Curtains provided says how many its players get. Share gives a link to it, or to the school that's being played, and My schools lists the made schools that you've shared or opened.
 
 It's HTML and SVG, written in Stet, whose pages are experimental. It has only been tried in Chromium.
 
@@ -74,7 +74,7 @@ These are proved for every school and every arrangement. They're about calls tha
 | Every fish is counted in exactly one compartment. | Each fish is in one compartment's list and in no other. A list has just the fish that no curtain divides. The counts add up to the school, both in all and for each kind. | census.stet, curtain.stet |
 | A curtain can't be left resting on a fish. | No board has a curtain that touches a fish, or more curtains than were provided. A curtain touches a fish exactly when its line meets that fish's circle. If it doesn't, every whole-numbered point of the circle is on one side. | board.stet, curtain.stet |
 | Any arrangement that meets the conditions wins. | A board is won exactly when the kinds are apart, all mates are together and, if the round asks, the groups are equal. A curtain that's clear of the fish doesn't slip, and the board accepts any arrangement of them, up to the number provided. | conditions.stet, board.stet, handling.stet |
-| Each school can be separated with the curtains provided. | Every puzzle holds a solution, and laying it on the board wins. | puzzle.stet, board.stet |
+| Each school can be separated with the curtains provided. | Every puzzle holds a solution that takes no more curtains than it provides, and laying it on the board wins. | puzzle.stet, board.stet |
 | The count agrees with the win. | A compartment is mixed exactly when it has two kinds or more, and each mated pair is listed once. The three conditions are met exactly when no compartment is mixed, no listed pair is divided, and the compartments' counts are the same. | census.stet, fish.stet, agreement.stet |
 | A move changes only its own curtain. | A new board has no curtains. Laying, moving or removing one leaves the fish and the other curtains as they were. | board.stet |
 | A slip keeps the player's sorting if it can. | Of the lanes that are tried, a curtain takes a clear one that changes the fewest fish's sides. It's refused only if none of them is clear. | handling.stet |
@@ -82,7 +82,8 @@ These are proved for every school and every arrangement. They're about calls tha
 | Playing one school costs nothing in another. | The bookmark gives back the curtains and hints that it was given for a school. Saving, turning to or finishing one leaves every other as it was. Recording a win takes away no win or pearl. | logbook.stet |
 | No curtain rests on a fish, even in a draft. | No draft has a curtain that touches a fish, more than 40 fish or five curtains, or a fish within 60 units of another or of an edge. Mates come in twos of one kind. That holds for one that's read from a save or a link too. | draft.stet |
 | A draft refuses only what breaks its rules. | Placing, moving or pairing a fish, or putting down a curtain, succeeds exactly when the rules allow it, and otherwise changes nothing. Each changes only what it names, and removing a fish leaves its mate single. | draft.stet |
-| No school can be shared or opened unless its curtains can part it. | A draft with a name becomes a made school exactly when it has two kinds or more and its curtains meet its conditions. There's no other sort of made school, however it was read. Its puzzle has the draft's fish and conditions, and the draft's curtains as its solution. | design.stet |
+| No school can be shared or opened unless its curtains can part it. | A draft with a name becomes a made school exactly when it has two kinds or more, its curtains meet its conditions, and it provides enough. There's no other sort of made school, however it was read. Its puzzle has the draft's fish and conditions. | design.stet |
+| A shared school provides just the number that its maker chose. | Its puzzle provides the number chosen, or else as many as were laid. Each hint is one of the maker's curtains, and all of them are hints if it provides that many. A number is enough if it covers the curtains laid, or if taking some out would leave few enough that still part the school. No other change to the draft alters the choice. | design.stet, draft.stet |
 | A link gives exactly the school that was sent. | Reading the link to any round, made school or number of open water that the page deals gives back that very one. | link.stet |
 | Forgetting one school costs nothing in another. | The bookmark drops that school's curtains and hints, and keeps every other's. The list removes no key but that school's, and no two schools have one key. Recording a made school's win takes away no pearl. | logbook.stet, shelf.stet |
 
@@ -90,18 +91,20 @@ Where the proofs stop:
 
 - That a school can be separated is checked at run time, whenever a puzzle is made: the hatchery proposes schools until one passes. That it finds one, that the school starts out mixed, and that drags can lay its solution are only tested, on the twelve rounds and 800 schools of open water.
 - Which lanes a slip or Add tries, and that the nearest come first, is only tested. So is that Add finds five, and measures its 30 units rightly, in 1,600 schools. No school is known where it finds none, so its notice was only checked by hand.
-- That a link is under 1,000 characters is only tested, on the longest that its layout allows. So is that a damaged one is refused, by cutting three links at each place, and changing, dropping or adding a character there.
-- A link to a school that's already listed, but was made in another order, opens the listed one. It's proved to have the same name, conditions and number of curtains, and each of the link's fish. That it has the same mates and lines, and no other fish, is only tested.
-- What counts as a name, which reason a refusal gives, and what Share says is lacking are only tested.
+- That a link is under 1,000 characters is only tested, on the longest that its layout allows. So is that a damaged one is refused, by cutting four links at each place, and changing, dropping or adding a character there.
+- A link to a school that's already listed, but was made in another order, opens the listed one. It's proved to have the same name and conditions, as many curtains laid and provided, and each of the link's fish. That it has the same mates and lines, and no other fish, is only tested. If it provides fewer than were laid, and two sets of the maker's curtains would do equally well, its hints may be the other set.
+- That the fewest curtains become the hints, when fewer are provided than were laid, is only tested.
+- That the rounds and open water stay as they are is only tested, by checksums of the twelve rounds and of 128 schools of open water. So is that earlier links and saves still open, on Four corners.
+- What counts as a name, which reason a refusal gives, what Share says is lacking, and what the diver says are only tested.
 - Nothing is proved about the page that passes the player's moves to the board, saves them, or draws the answers.
 
 ## What's only tested
 
 - **The drawing,** as Chromium lays it out, with the water both flat and on end. Each fish is inside its circle, each curtain runs through its floats and right across the water, and the tints, tags, hearts and hints are where they belong. These tests measure shapes and boxes, and not pixels.
 - **The tints' colors,** and that the light and weed show through, by the pixels in pictures of four boards, in test/tints.py.
-- **Phones.** In six sizes of window, each round fits and no two parts of the page overlap, on an empty board and a busy one. So does a school of forty fish, in the draft and in play.
+- **Phones.** In six sizes of window, each round fits and no two parts of the page overlap, on an empty board and a busy one. So does a school of forty fish, in the draft and in play, and a draft on a touch screen. A test taps Curtains provided, but can't touch the list that the browser then opens, so it sets the number directly.
 - **Mixed play.** Three seeded runs of forty moves mix drags, keys, Undo, Redo, reloads, looking at another round, and leaving or turning the window, and each has to end in a win. Four more tests try each kind of step on a curtain that's held or has the focus, and reload after each kind of change. After every step, the curtains have to match a plain model, and a referee works out from them what the tints, tags, hearts and slate should show, and whether the round is won. The model takes a held curtain's place from the screen, and a slip from `settled`.
-- **Mixed making.** Two seeded runs of fifty moves change a draft on a desktop and on a phone. After every step, its fish, mates and Undo have to match a plain model, and the referee checks the drawing. The model takes the curtains from the screen.
+- **Mixed making.** Two seeded runs of fifty moves change a draft on a desktop and on a phone. After every step, its fish, mates, curtains provided and Undo have to match a plain model, and the referee checks the drawing. The model takes the curtains from the screen.
 - Sharing, opening, listing and forgetting on the page, in one tab and in two, and that making or opening a school leaves the others as they were. The notice for a browser that won't copy a link hasn't been tried.
 - Turning a mouse, fingers or keys into a curtain, in both layouts, against answers that were worked out by hand.
 - That a run of one key goes through the same places at any pace, for 70 presses of each key in three rounds, and what ends a run.
@@ -110,8 +113,8 @@ Where the proofs stop:
 - Hints, pearls, saving, and where the groups swim to. The timing of the animations was only looked at.
 - That all twelve rounds can be won by dragging on the page.
 
-A round is hatched from its seed, so a change to hatchery.stet or scatter.stet changes the rounds, the tests that name their fish, and what a link that's been sent to a round or to open water gives.
+A round or a school of open water is hatched from its seed, and has to stay as it is. So no change to hatchery.stet, scatter.stet, the recipes in rounds.stet and stage.stet, or Stet's own `random` may alter what's hatched. If a checksum in link.tests stops matching, mend the code and leave the checksum.
 
 ## Stet's parts
 
-It uses the look, icons, dialog, toasts, tooltips, shortcuts and extra/undo. It leaves extra/gestures, which pans and zooms a whole picture and merges two fingers into a pinch, since a curtain has to follow just the finger that took it. It leaves `storage.records` for My schools, since that saves a moment later, and would lose a win that the keys make as the page closes. It leaves extra/data_table too, since that list has no columns and just one order.
+It uses the look, icons, dialog, toasts, tooltips, shortcuts and extra/undo. It leaves extra/gestures, which pans and zooms a whole picture and merges two fingers into a pinch, since a curtain has to follow just the finger that took it. It leaves `storage.records` for My schools, since that saves a moment later, and would lose a win that the keys make as the page closes. It leaves extra/data_table too, since that list has no columns and just one order. Curtains provided is the browser's own select, since widgets/menus is for options that need markup.
