@@ -93,7 +93,7 @@ Where the proofs stop:
 - Which lanes a slip or Add tries, and that the nearest come first, is only tested. So is that Add finds five, and measures its 30 units rightly, in 1,600 schools. No school is known where it finds none, so its notice was only checked by hand.
 - That a link is under 1,000 characters is only tested, on the longest that its layout allows. So is that a damaged one is refused, by cutting four links at each place, and changing, dropping or adding a character there.
 - A link to a school that's already listed, but was made in another order, opens the listed one. It's proved to have the same name and conditions, as many curtains laid and provided, and each of the link's fish. That it has the same mates and lines, and no other fish, is only tested. If it provides fewer than were laid, and two sets of the maker's curtains would do equally well, its hints may be the other set.
-- That the fewest curtains become the hints, when fewer are provided than were laid, is only tested.
+- That the fewest curtains become the hints, when fewer are provided than were laid, is only tested. So is that just one of two identical curtains can be left out.
 - That the rounds and open water stay as they are is only tested, by checksums of the twelve rounds and of 128 schools of open water. So is that earlier links and saves still open, on Four corners.
 - What counts as a name, which reason a refusal gives, what Share says is lacking, and what the diver says are only tested.
 - Nothing is proved about the page that passes the player's moves to the board, saves them, or draws the answers.

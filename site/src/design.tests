@@ -50,6 +50,11 @@ test "a school that provides fewer than were laid has only the hints that it nee
   expect puzzle.solution == if supply == 5 { curtains.list() } else { corner_curtains }
 }
 
+test "a curtain that's laid twice is needed only once" {
+  draft = equal_draft(corner_fish, corner_curtains[..1].list() + corner_curtains)
+  expect reef(providing(2, draft)).puzzle().solution == corner_curtains
+}
+
 test "one curtain may do where no two of the three would" {
   school = [
     fish_at(:snapper, 100, 100), fish_at(:snapper, 300, 100),
