@@ -67,36 +67,40 @@ These must always hold:
 
 ## The rules, and what's proved
 
-These are proved for every school and every arrangement. They're about calls that return, and not about what the views draw.
+Each rule is on the left, and beside it is the part that's proved, for every school and every arrangement. The proofs say that the game's logic answers rightly, but not that it can never crash or hang. The page that passes it the player's moves, saves them in the browser and draws the answers is only tested.
+
+A board is a school in play, with the curtains that have been let go. A lane is a place where a curtain could lie.
 
 | Rule | What's proved | In site/src |
 |-|-|-|
 | Every fish is counted in exactly one compartment. | Each fish is in one compartment's list and in no other. A list has just the fish that no curtain divides. The counts add up to the school, both in all and for each kind. | census.stet, curtain.stet |
 | A curtain can't be left resting on a fish. | No board has a curtain that touches a fish, or more curtains than were provided. A curtain touches a fish exactly when its line meets that fish's circle. If it doesn't, every whole-numbered point of the circle is on one side. | board.stet, curtain.stet |
 | Any arrangement that meets the conditions wins. | A board is won exactly when the kinds are apart, all mates are together and, if the round asks, the groups are equal. A curtain that's clear of the fish doesn't slip, and the board accepts any arrangement of them, up to the number provided. | conditions.stet, board.stet, handling.stet |
-| Each school can be separated with the curtains provided. | Every puzzle holds a solution that takes no more curtains than it provides, and laying it on the board wins. | puzzle.stet, board.stet |
+| Each school can be separated with the curtains provided. | Every school that can be played has a solution that takes no more curtains than it provides, and laying exactly that solution wins. | puzzle.stet, board.stet |
 | The count agrees with the win. | A compartment is mixed exactly when it has two kinds or more, and each mated pair is listed once. The three conditions are met exactly when no compartment is mixed, no listed pair is divided, and the compartments' counts are the same. | census.stet, fish.stet, agreement.stet |
 | A move changes only its own curtain. | A new board has no curtains. Laying, moving or removing one leaves the fish and the other curtains as they were. | board.stet |
 | A slip keeps the player's sorting if it can. | Of the lanes that are tried, a curtain takes a clear one that changes the fewest fish's sides. It's refused only if none of them is clear. | handling.stet |
 | Add never lays a curtain on a fish or on another curtain. | The lane that it picks touches no fish, and no laid curtain is within 30 units of both its floats. Of the lanes that are tried, it picks an upright one if any is free, and none only if none is free. | handling.stet |
-| Playing one school costs nothing in another. | The bookmark gives back the curtains and hints that it was given for a school. Saving, turning to or finishing one leaves every other as it was. Recording a win takes away no win or pearl. | logbook.stet |
+| Playing one school costs nothing in another. | The record of unfinished schools gives back the curtains and hints that it was given for each. Playing, turning to or finishing one leaves every other as it was. Recording a win takes away no win or pearl. | logbook.stet |
 | No curtain rests on a fish, even in a draft. | No draft has a curtain that touches a fish, more than 40 fish or five curtains, or a fish within 60 units of another or of an edge. Mates come in twos of one kind. That holds for one that's read from a save or a link too. | draft.stet |
 | A draft refuses only what breaks its rules. | Placing, moving or pairing a fish, or putting down a curtain, succeeds exactly when the rules allow it, and otherwise changes nothing. Each changes only what it names, and removing a fish leaves its mate single. | draft.stet |
-| No school can be shared or opened unless its curtains can part it. | A draft with a name becomes a made school exactly when it has two kinds or more, its curtains meet its conditions, and it provides enough. There's no other sort of made school, however it was read. Its puzzle has the draft's fish and conditions. | design.stet |
-| A shared school provides just the number that its maker chose. | Its puzzle provides the number chosen, or else as many as were laid. Each hint is one of the maker's curtains, and all of them are hints if it provides that many. A number is enough if it covers the curtains laid, or if taking some out would leave few enough that still part the school. No other change to the draft alters the choice. | design.stet, draft.stet |
-| A link gives exactly the school that was sent. | Reading the link to any round, made school or number of open water that the page deals gives back that very one. | link.stet |
-| Forgetting one school costs nothing in another. | The bookmark drops that school's curtains and hints, and keeps every other's. The list removes no key but that school's, and no two schools have one key. Recording a made school's win takes away no pearl. | logbook.stet, shelf.stet |
+| No school can be shared or opened unless its curtains can part it. | A draft with a name becomes a made school exactly when it has two kinds or more, its curtains meet its conditions, and it provides enough. A school that's read from a link or a save meets those rules too. It's played with the draft's fish and conditions. | design.stet |
+| A shared school provides just the number that its maker chose. | It provides the number chosen, or else as many as were laid. Its solution has only the maker's curtains, and has them all if it provides at least that many. A number is enough if that many of the maker's curtains, or fewer, part the school. Changing the draft's fish, curtains or head counts leaves the choice alone. | design.stet, draft.stet |
+| A link gives exactly the school that was sent. | A made school's link reads back as that very school. Any other link reads back as the same round, or the same wishes and number in open water. | link.stet |
+| Forgetting one school costs nothing in another. | Forgetting a school drops its curtains and hints, and keeps every other's. It takes no other school out of My schools. Recording a made school's win takes away no pearl. | logbook.stet, shelf.stet |
 
 Where the proofs stop:
 
-- That a school can be separated is checked at run time, whenever a puzzle is made: the hatchery proposes schools until one passes. That it finds one, that the school starts out mixed, and that drags can lay its solution are only tested, on the twelve rounds and 800 schools of open water.
-- Which lanes a slip or Add tries, and that the nearest come first, is only tested. So is that Add finds five, and measures its 30 units rightly, in 1,600 schools. No school is known where it finds none, so its notice was only checked by hand.
+- For a round or open water, that the school can be separated is checked each time it's made: the page tries random schools until one passes. That it finds one, that the school starts out mixed, and that drags can lay its solution are only tested, on the twelve rounds and 800 schools of open water.
+- Nothing proves that a player's drags or keys can reach a made school's solution. A slip tries only some of the lanes nearby, so it can miss a very narrow gap and cross fish that it needn't (REVIEWS.md, bug 2).
+- That Hint shows the solution's curtains, and no others, is only tested. It skips any that divides the fish just as one of the player's does.
+- Which lanes a slip or Add tries, and that the nearest come first, is only tested. So is that Add finds room for five curtains, and measures its 30 units rightly, in 1,600 schools. No school is known where it finds none, so its notice was only checked by hand.
 - That a link is under 1,000 characters is only tested, on the longest that its layout allows. So is that a damaged one is refused, by cutting four links at each place, and changing, dropping or adding a character there.
-- A link to a school that's already listed, but was made in another order, opens the listed one. It's proved to have the same name and conditions, as many curtains laid and provided, and each of the link's fish. That it has the same mates and lines, and no other fish, is only tested. If it provides fewer than were laid, and two sets of the maker's curtains would do equally well, its hints may be the other set.
+- That My schools lists a school once, and keeps its win and pearl when it's shared or opened again, is only tested. Two tabs can list it twice (REVIEWS.md, bug 3).
+- A link to a school that's already listed, but was made in another order, opens the listed one. It's proved that two schools count as the same only if they agree in name, in the rule on head counts and in how many curtains are laid and provided, and the listed one has each of the link's fish. That it has the same mates and lines, and no other fish, is only tested. If it provides fewer than were laid, and two sets of the maker's curtains would do equally well, its hints may be the other set.
 - That the fewest curtains become the hints, when fewer are provided than were laid, is only tested. So is that just one of two identical curtains can be left out.
 - That the rounds and open water stay as they are is only tested, by checksums of the twelve rounds and of 128 schools of open water. So is that earlier links and saves still open, on Four corners.
 - What counts as a name, which reason a refusal gives, what Share says is lacking, and what the diver says are only tested.
-- Nothing is proved about the page that passes the player's moves to the board, saves them, or draws the answers.
 
 ## What's only tested
 
