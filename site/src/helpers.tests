@@ -40,6 +40,23 @@ pub fn full_house() -> Draft {
   equal_draft(school, uprights + [line(40, 330, 960, 330)])
 }
 
+// Its fish are as near to its curtain as a draft allows.
+pub fn tight() -> Draft {
+  snapper = [80, 330, 580].map(y => fish_at(:snapper, 479, y))
+  bream = [140, 270, 520].map(y => fish_at(:bream, 527, y))
+  free_draft(snapper + bream, [line(503, 100, 503, 560)])
+}
+
+pub fn slant() -> Draft {
+  snapper = [(268, 180), (508, 360), (748, 540)].map(((x, y)) => fish_at(:snapper, x, y))
+  bream = [(212, 80), (452, 260), (692, 440)].map(((x, y)) => fish_at(:bream, x, y))
+  free_draft(snapper + bream, [line(200, 100, 800, 550)])
+}
+
+pub fn free_draft(school: [Fish], curtains: [Curtain]) -> Draft {
+  Draft.of(school, :free, curtains, none) else panic("it breaks a draft's rules")
+}
+
 // Makes a draft that has equal head counts, a move at a time.
 pub fn equal_draft(school: [Fish], curtains: [Curtain]) -> Draft {
   var draft = Draft()

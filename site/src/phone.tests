@@ -1,14 +1,14 @@
 // A phone shows the whole puzzle at once, whichever way it's held. Sizes here are in pixels.
 import random
-import test_tabs { BoundingBox, BrowserTab, css, open_blank_tab, open_tab, role, wait }
+import test_tabs { BoundingBox, BrowserTab, css, open_tab, role, wait }
 
 import ./census { take_census }
 import ./curtain { Curtain }
 import ./handling { settled }
 import ./helpers { four_corners, full_house }
 import ./player {
-  choose_supply, conditions, drag, fish_shown, open_round, open_saved_draft, provided, share, solve,
-  title,
+  choose_supply, conditions, drag, fish_shown, open_on_phone, open_round, open_saved_draft, provided, share, solve,
+  title, touch,
 }
 import ./rounds { Round }
 import ./scatter { even_curtains }
@@ -161,31 +161,20 @@ test "forty fish fit each phone, in the draft and in play" {
   }
 }
 
-// The place is in the puzzle's units, whichever way the water stands.
-fn touch(tab: BrowserTab, phone: Phone, path: [(F64, F64)]) {
-  on_screen = path.map(((x, y)) => if phone.width < phone.height { (y, x) } else { (x, y) })
-  tab.finger_down(css("#water"), on_screen[0].0, on_screen[0].1)
-  for (x, y) in on_screen[1..] { tab.finger_move(css("#water"), x, y) }
-  tab.finger_up()
-}
-
 test "a school can be made, shared, played and forgotten by finger, either way up" {
   set_time_limit(3m)
   phone = each(Phone.sideways, Phone.upright)
-  tab = open_blank_tab()
-  tab.add_touch_screen()
-  tab.resize(phone.width, phone.height)
-  tab.visit("/")
+  tab = open_on_phone("/", phone.width, phone.height)
   tab.tap("Make a school")
-  for x in [200.0, 300.0, 400.0] { touch(tab, phone, [(x, 150.0)]) }
+  for x in [200, 300, 400] { touch(tab, [(x, 150)]) }
   tab.tap("Remove")
   tab.tap("Bream")
-  touch(tab, phone, [(700.0, 400.0)])
-  touch(tab, phone, [(700.0, 400.0), (800.0, 500.0)])
+  touch(tab, [(700, 400)])
+  touch(tab, [(700, 400), (800, 500)])
   tab.tap("Pair")
-  for x in [200.0, 300.0] { touch(tab, phone, [(x, 150.0)]) }
+  for x in [200, 300] { touch(tab, [(x, 150)]) }
   tab.tap("Curtain")
-  touch(tab, phone, [(500.0, 100.0), (500.0, 560.0)])
+  touch(tab, [(500, 100), (500, 560)])
   tab.tap("Equal head counts")
   expect fish_shown(tab) == ["snapper 200 150", "snapper 300 150", "bream 800 500"]
   expect conditions(tab) == ["None is mixed", "Now 1, 2", "1 of 1 pairs"]

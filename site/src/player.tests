@@ -21,6 +21,15 @@ pub fn open_school(wishes: Wishes, number: Int) -> BrowserTab {
   tab
 }
 
+// Opens a page in a window of this size, which has a touch screen.
+pub fn open_on_phone(address: Str, width: Int, height: Int) -> BrowserTab {
+  tab = open_blank_tab()
+  tab.add_touch_screen()
+  tab.resize(width, height)
+  tab.visit(address)
+  tab
+}
+
 pub fn open_draft() -> BrowserTab {
   tab = open_tab("/")
   tab.click("Make a school")
@@ -39,6 +48,15 @@ pub fn hold(tab: BrowserTab, x1: Int, y1: Int, x2: Int, y2: Int) {
 pub fn drag(tab: BrowserTab, x1: Int, y1: Int, x2: Int, y2: Int) {
   hold(tab, x1, y1, x2, y2)
   tab.pointer_up()
+}
+
+// The places are in the puzzle's units, whichever way the water stands.
+pub fn touch(tab: BrowserTab, path: [(Int, Int)]) {
+  is_tall = tab.count(css(".tank.tall")) == 1
+  on_screen = path.map(((x, y)) => if is_tall { (F64(y), F64(x)) } else { (F64(x), F64(y)) })
+  tab.finger_down(css("#water"), on_screen[0].0, on_screen[0].1)
+  for (x, y) in on_screen[1..] { tab.finger_move(css("#water"), x, y) }
+  tab.finger_up()
 }
 
 pub fn solve(tab: BrowserTab, puzzle: Puzzle) {
