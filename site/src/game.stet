@@ -42,6 +42,9 @@ pub live is_won = not @is_making and @board.is_won()
 pub live can_undo = if @is_making { maker.history.can_undo() } else { @history.can_undo() }
 pub live can_redo = if @is_making { maker.history.can_redo() } else { @history.can_redo() }
 
+// A draft has no hints yet.
+live solution: List<Curtain> = if @is_making { [] } else { @board.puzzle.solution }
+
 // A school that was left unfinished is taken up where it was left.
 pub fn start(next: Stage) {
   @is_making = false
@@ -72,7 +75,7 @@ fn saved_hints() -> List<Curtain> {
 // Moves the curtain in this slot, or lays a new one if the slot is past the last. Returns false if
 // there's nowhere nearby for it to rest.
 pub fn put(slot: Size, curtain: Curtain) -> Bool {
-  rest = settled(@school, curtain) else return false
+  rest = settled(@school, curtain, hints: @solution) else return false
   if @is_making { return maker.put_curtain(slot, rest) }
   var next = @board
   is_accepted = if slot < next.curtains.size { next.move(slot, rest) } else { next.lay(rest) }

@@ -78,7 +78,7 @@ pub fn slid(curtain: Curtain, step: Spot) -> Curtain? {
 
 // Where a curtain comes to rest when it's let go. If it's on a fish, it slips into the nearest
 // clear lane, and if possible into one that leaves every fish on the side where the player had it.
-pub fn settled(school: [Fish], curtain: Curtain) -> Curtain? {
+pub fn settled(school: [Fish], curtain: Curtain, hints: [Curtain] = []) -> Curtain? {
   claim if is_clear(school, curtain) { result == curtain }
   claim if result is some(rest) { is_clear(school, rest) }
 
@@ -101,6 +101,13 @@ pub fn settled(school: [Fish], curtain: Curtain) -> Curtain? {
     }
   }
 
+  // However narrow the gap, following a hint roughly is as good as laying it.
+  claim every hint in hints {
+    if is_clear(school, hint) and follows(curtain, hint) {
+      result is some(rest) and (keeps_sides(school, hint, rest) or swaps_sides(school, hint, rest))
+    }
+  }
+
   if is_clear(school, curtain) { return curtain }
   lanes = slips(curtain).filter(lane => is_clear(school, lane))
   lanes.min_by(lane => school.count(fish => lane.side_of(fish.at) != curtain.side_of(fish.at)))
@@ -112,6 +119,20 @@ spec fn fish_crossed(school: [Fish], from: Curtain, to: Curtain) -> Int {
 
 spec fn keeps_sides(school: [Fish], from: Curtain, to: Curtain) -> Bool {
   every fish in school { to.side_of(fish.at) == from.side_of(fish.at) }
+}
+
+spec fn swaps_sides(school: [Fish], from: Curtain, to: Curtain) -> Bool {
+  every fish in school { to.side_of(fish.at) != from.side_of(fish.at) }
+}
+
+// A curtain that's within 20 units of a hint from edge to edge has its floats that near, and has
+// all the water that's further off on the same sides as the hint does, or else all on the other.
+spec fn follows(curtain: Curtain, hint: Curtain) -> Bool {
+  hint.comes_within(20, curtain.from) and hint.comes_within(20, curtain.to) and any is_same: Bool {
+    every point: Point {
+      hint.comes_within(20, point) or (curtain.side_of(point) == hint.side_of(point)) == is_same
+    }
+  }
 }
 
 // The places that a curtain can slip to, with the nearest first.

@@ -1,4 +1,7 @@
+import random { Rng }
+
 import ./helpers { fish_at, level, line, upright }
+import ./rounds { Round }
 import ./stage { Stage, Wishes }
 
 test "handles stay in the water and apart, on the line that was asked for" {
@@ -54,6 +57,67 @@ fn x_at(curtain: Curtain, y: F64) -> F64 {
 test "a curtain that has no lane nearby doesn't settle" {
   wall = List.filled_by(9, i => fish_at(:bream, 340 + 40 * i, 330))
   expect settled(wall, upright(500)) is none
+}
+
+fn any_spot(edit rng: Rng) -> Spot { vec2(F64(rng.between(0, 1000)), F64(rng.between(0, 660))) }
+
+// Each fish is as near to the hint as it can be, on one side or the other.
+fn hemming_in(edit rng: Rng, hint: Curtain) -> List<Fish> {
+  places = List.filled_by(20_000, _ => nearest_point(any_spot(edit rng)))
+  near = places.filter(at => 23.0 < signed_distance(hint, spot_of(at)).abs() < 23.5)
+  near.map(at => Fish { kind: :bream, at })
+}
+
+// Where a curtain meets the edges of the water.
+fn ends_of(curtain: Curtain) -> List<Spot> {
+  (from, run) = (spot_of(curtain.from), spot_of(curtain.to) - spot_of(curtain.from))
+  alongs = [-from.x / run.x, (1000.0 - from.x) / run.x, -from.y / run.y, (660.0 - from.y) / run.y]
+  ends = alongs.map(along => from + run * along)
+  ends.filter(end => -0.001 < end.x < 1000.001 and -0.001 < end.y < 660.001)
+}
+
+// It may be long or short, and drawn either way.
+fn any_drag_along(edit rng: Rng, hint: Curtain) -> Curtain {
+  ends = ends_of(hint)
+  loop {
+    floats = List.filled_by(2, _ => {
+      aside = direction_of(hint).perpendicular() * F64(rng.between(-20, 20))
+      ends[0].mix(ends[ends.size - 1], rng.float()) + aside
+    })
+
+    drag = curtain_through(floats[0], floats[1]) else continue
+    if ends_of(drag).all(end => signed_distance(hint, end).abs() <= 20.0) { return drag }
+  }
+}
+
+fn expect_rough_drags_to_do(edit rng: Rng, school: [Fish], hints: [Curtain]) {
+  for hint in hints {
+    for _ in 0..10 {
+      drag = any_drag_along(edit rng, hint)
+      rest = settled(school, drag, hints: hints) else panic("{drag} found no rest by {hint}")
+      agreeing = school.count(fish => rest.side_of(fish.at) == hint.side_of(fish.at))
+      expect agreeing == 0 or agreeing == school.size
+    }
+  }
+}
+
+test "a drag within 20 units of a hint at any slant divides the fish as it does, however tight" {
+  set_time_limit(2m)
+  var rng = random.new(1)
+  for _ in 0..100 {
+    hint = curtain_through(any_spot(edit rng), any_spot(edit rng)) else continue
+    school = hemming_in(edit rng, hint)
+    expect_rough_drags_to_do(edit rng, school, [hint])
+  }
+}
+
+test "a drag within 20 units of any round's hint divides the fish as it does" {
+  set_time_limit(2m)
+  var rng = random.new(2)
+  for round in Round.all {
+    puzzle = round.puzzle()
+    expect_rough_drags_to_do(edit rng, puzzle.school, puzzle.solution)
+  }
 }
 
 test "a press takes a handle before another curtain's bubbles, and nothing that's out of reach" {
