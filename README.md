@@ -19,6 +19,7 @@ It's HTML and SVG, written in Stet, whose pages are experimental. It has only be
 - Equal head counts are per compartment. An empty compartment doesn't count, for that or any other condition. One kind may fill several compartments, and curtains may be left over.
 - A fish is a circle round its drawing, and a curtain is the line down the middle of its bubbles.
 - A curtain may cross fish while it's held. If it's let go on one, it slips into a gap nearby, crossing as few fish as it can, or else goes back to where it was. The keys let go 1.2 seconds after the last press. Leaving the window or the round, or reloading, keeps a move by the keys, and puts back a curtain that's still being dragged.
+- A curtain that's let go within 20 units of a hint's line, from edge to edge, comes to rest dividing the fish as that hint does, whether or not it's showing. If no other gap keeps every fish on its side, a slip takes a hint that does, provided that it's within 72 units of both floats. In the tightest gaps, the floats go to where the maker had them.
 - A run of one slide or turn key holds the curtain in the same places at any pace. A pause settles the curtain, which may win, and is one step for Undo if it changed anything. The same key then goes on from where the keys were holding it. Escape returns a held curtain to where it last rested.
 - Any other command ends that run, even one that has nothing to do, and so does a press on the water, picking another curtain, changing round or reloading. Leaving the window, turning it or opening a dialog doesn't.
 - Add lays its curtain clear of the fish, and never with both floats within 30 units of one that's already laid. It takes the free upright lane nearest the middle, or else the nearest that leans or lies flat, in steps of 10 units and 5 degrees. If there's none, it lays nothing and says to drag one in.
@@ -80,6 +81,7 @@ A board is a school in play, with the curtains that have been let go. A lane is 
 | The count agrees with the win. | A compartment is mixed exactly when it has two kinds or more, and each mated pair is listed once. The three conditions are met exactly when no compartment is mixed, no listed pair is divided, and the compartments' counts are the same. | census.stet, fish.stet, agreement.stet |
 | A move changes only its own curtain. | A new board has no curtains. Laying, moving or removing one leaves the fish and the other curtains as they were. | board.stet |
 | A slip keeps the player's sorting if it can. | Of the lanes that are tried, a curtain takes a clear one that changes the fewest fish's sides. It's refused only if none of them is clear. | handling.stet |
+| Following a hint roughly is as good as laying it. | A curtain whose floats are within 20 units of a hint, and which divides all the water that's further off as the hint does, comes to rest dividing the fish as the hint does. A slip never takes a hint that would change a fish's side. | handling.stet |
 | Add never lays a curtain on a fish or on another curtain. | The lane that it picks touches no fish, and no laid curtain is within 30 units of both its floats. Of the lanes that are tried, it picks an upright one if any is free, and none only if none is free. | handling.stet |
 | Playing one school costs nothing in another. | The record of unfinished schools gives back the curtains and hints that it was given for each. Playing, turning to or finishing one leaves every other as it was. Recording a win takes away no win or pearl. | logbook.stet |
 | No curtain rests on a fish, even in a draft. | No draft has a curtain that touches a fish, more than 40 fish or five curtains, or a fish within 60 units of another or of an edge. Mates come in twos of one kind. That holds for one that's read from a save or a link too. | draft.stet |
@@ -92,7 +94,8 @@ A board is a school in play, with the curtains that have been let go. A lane is 
 Where the proofs stop:
 
 - For a round or open water, that the school can be separated is checked each time it's made: the page tries random schools until one passes. That it finds one, that the school starts out mixed, and that drags can lay its solution are only tested, on the twelve rounds and 800 schools of open water.
-- Nothing proves that a player's drags or keys can reach a made school's solution. A slip tries only some of the lanes nearby, so it can miss a very narrow gap and cross fish that it needn't (REVIEWS.md, bug 2).
+- That the page gives a slip the school's hints, and that a mouse, a finger or the keys can bring a curtain that near one, are only tested, on two tight schools. Drags that are measured from edge to edge are tested along every round's hints, and 100 tight ones at random slants.
+- Apart from the hints, a slip tries only some of the lanes nearby. So it can miss a very narrow gap that isn't a hint's, or any in a draft, and cross fish that it needn't.
 - That Hint shows the solution's curtains, and no others, is only tested. It skips any that divides the fish just as one of the player's does.
 - Which lanes a slip or Add tries, and that the nearest come first, is only tested. So is that Add finds room for five curtains, and measures its 30 units rightly, in 1,600 schools. No school is known where it finds none, so its notice was only checked by hand.
 - That a link is under 1,000 characters is only tested, on the longest that its layout allows. So is that a damaged one is refused, by cutting four links at each place, and changing, dropping or adding a character there.

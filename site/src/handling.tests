@@ -1,6 +1,6 @@
 import random { Rng }
 
-import ./helpers { fish_at, level, line, upright }
+import ./helpers { fish_at, level, line, tight, upright }
 import ./rounds { Round }
 import ./stage { Stage, Wishes }
 
@@ -57,6 +57,22 @@ fn x_at(curtain: Curtain, y: F64) -> F64 {
 test "a curtain that has no lane nearby doesn't settle" {
   wall = List.filled_by(9, i => fish_at(:bream, 340 + 40 * i, 330))
   expect settled(wall, upright(500)) is none
+}
+
+test "a slip takes a hint only if it's near, keeps every fish's side, and nothing nearer does" {
+  (school, hints) = (tight().school, tight().curtains)
+  expect settled(school, upright(502), hints: hints) == upright(503)
+  expect settled(school, line(502, 400, 502, 200), hints: hints) == line(503, 400, 503, 200)
+
+  // This has the snapper on the wrong side.
+  expect settled(school, upright(478), hints: hints) == upright(454)
+
+  // Here the steps of a slip find a gap that's nearer than the hint.
+  expect settled([fish_at(:bream, 500, 330)], upright(508), hints: [upright(527)]) == upright(524)
+
+  pair = [fish_at(:snapper, 479, 330), fish_at(:bream, 527, 330)]
+  expect onto_hint(pair, line(431, 14, 570, 646), hints[0]) == line(503, 14, 503, 646)
+  expect onto_hint(pair, line(430, 14, 570, 646), hints[0]) is none
 }
 
 fn any_spot(edit rng: Rng) -> Spot { vec2(F64(rng.between(0, 1000)), F64(rng.between(0, 660))) }

@@ -7,8 +7,8 @@ import ./curtain { Curtain }
 import ./handling { settled }
 import ./helpers { four_corners, full_house }
 import ./player {
-  choose_supply, conditions, drag, fish_shown, open_on_phone, open_round, open_saved_draft, provided, share, solve,
-  title, touch,
+  choose_supply, conditions, drag, fish_shown, open_on_phone, open_round, open_saved_draft,
+  provided, share, solve, title, touch,
 }
 import ./rounds { Round }
 import ./scatter { even_curtains }
