@@ -1,9 +1,10 @@
 // Tab stops only on what the keys can use. These need Chromium, which has rules of its own for
 // which parts of an SVG can have the focus.
-import test_tabs { BrowserTab, css }
+import test_tabs { BrowserTab, css, wait }
 
 import ./helpers { four_corners }
-import ./player { drag, handles, open_round, open_saved_draft }
+import ./player { drag, handles, open_round, open_saved_draft, share, solve }
+import ./rounds { Round }
 
 with test_tabs
 
@@ -31,4 +32,33 @@ test "in the draft, Tab picks each fish, and shows which" {
     expect tab.is_focused(css("#fish-{number}")) and tab.count(css(".halo")) == 1
     expect tab.bounding_box(css("#fish-{number}:focus-visible .halo")).width > 40.0
   }
+}
+
+// Walks from the page's first control to its last, and expects every stop to show.
+fn expect_stops(tab: BrowserTab, in_the_water: Int) {
+  controls = "button:enabled, input, select"
+  stops = tab.bounding_boxes(css(controls)).size + in_the_water
+  tab.focus("Round 1")
+  var seen_in_the_water = 0
+  for _ in 1..stops {
+    tab.press("tab")
+    expect tab.count(css(":is({controls}, .curtain.selected, .fish:has(.halo)):focus")) == 1
+    seen_in_the_water += tab.count(css("#water :focus"))
+  }
+
+  expect seen_in_the_water == in_the_water
+}
+
+test "every stop of Tab shows, in the draft, a made school, a round and a result" {
+  set_time_limit(2m)
+  tab = open_saved_draft("Four corners", four_corners())
+  expect_stops(tab, 10)
+  tab.visit(share(tab))
+  expect_stops(tab, 0)
+  for button in ["Round 7", "Hint", "Add", "Add"] { tab.click(button) }
+  expect_stops(tab, 2)
+  tab.click("Clear")
+  solve(tab, Round.cove.puzzle())
+  wait(3s)
+  expect_stops(tab, 0)
 }
