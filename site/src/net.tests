@@ -216,7 +216,8 @@ test "the draft's keys do nothing in a round" {
   press_keys(tab, "s")
   tab.click("Round 2")
   press_keys(tab, "s w b p left delete")
-  expect tab.count(css("#water .fish")) == 15 and tab.count(css(".halo, .fish[tabindex]")) == 0
+  expect tab.count(css("#water .fish")) == 15 and tab.count(css(".halo")) == 0
+  expect tab.count(css(".fish[tabindex='-1']")) == 15
   tab.click("Make a school")
   expect fish_shown(tab).size == 9
 }

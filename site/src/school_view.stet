@@ -46,7 +46,8 @@ view Swimmer(index: Size, fish: Fish) {
     class="fish"
     class.leaving={game.is_won}
     transform="translate({fish.at.x} {fish.at.y})"
-    tabindex={if game.is_making { 0 }}
+    // With no tabindex at all, Tab would stop here in play too, because of the focus handler.
+    tabindex={if game.is_making { 0 } else { -1 }}
     role={if game.is_making { "img" }}
     aria-label={if game.is_making { description(fish) }}
     on.focus={if game.is_making { net.select(index) }}
