@@ -24,9 +24,16 @@ table Phone      | width: Int | height: Int {
   small_upright  | 375        | 667
 }
 
-fn Phone.window(self) -> BoundingBox {
-  BoundingBox { x: 0.0, y: 0.0, width: F64(@width), height: F64(@height) }
+// The room that small phones have inside their browsers' bars.
+const short_phones: List<(Int, Int)> = [
+  (320, 550), (320, 568), (360, 560), (375, 553), (375, 629), (360, 640),
+]
+
+fn window_of(width: Int, height: Int) -> BoundingBox {
+  BoundingBox { x: 0.0, y: 0.0, width: F64(width), height: F64(height) }
 }
+
+fn Phone.window(self) -> BoundingBox { window_of(@width, @height) }
 
 fn is_inside(inner: BoundingBox, outer: BoundingBox) -> Bool {
   outer.x <= inner.x
@@ -53,20 +60,24 @@ test "a phone shows the water, the buttons and the three conditions of round 10 
   }
 }
 
-fn expect_the_whole_puzzle(tab: BrowserTab, phone: Phone, is_draft: Bool = false) {
+fn expect_it_all_in(window: BoundingBox, tab: BrowserTab, is_draft: Bool = false) {
   controls = "#water, .supply, .toolbar button, header button"
   rules = ".condition .box, .condition strong, .condition small"
   needed = tab.bounding_boxes(css("{controls}, {rules}"))
 
   // The toolbar has 6 buttons, or 11 in the draft, and the header has 17.
   expect needed.size == (if is_draft { 30 } else { 25 }) + 3 * tab.count(css(".condition"))
-  expect needed.filter(part => not is_inside(part, phone.window())) == []
+  expect needed.filter(part => not is_inside(part, window)) == []
   expect not tab.overflows_horizontally(css("html, .toolbar button, .condition"))
 
   parts = needed + tab.bounding_boxes(css("h1, .diver, .speech, hgroup, .provided, .tallies"))
   for i, part in parts {
     expect parts[..i].filter(other => other.overlaps(part)) == []
   }
+}
+
+fn expect_the_whole_puzzle(tab: BrowserTab, phone: Phone, is_draft: Bool = false) {
+  expect_it_all_in(phone.window(), tab, is_draft: is_draft)
 
   // A line of text is a whole number of pixels high, and up to 1.2 times its size.
   if phone is :small_sideways | :small_upright { return }
@@ -102,6 +113,30 @@ test "every round fits each phone, however busy the board, and the water never m
     expect_the_whole_puzzle(tab, phone)
     expect tab.bounding_box(css("#water")) == waters[i]
   }
+}
+
+test "every round fits a short phone" {
+  set_time_limit(2m)
+  (width, height) = short_phones[each(0..6)]
+  tab = open_on_phone("/", width, height)
+  for round in Round.all {
+    tab.tap("Round {round.number()}")
+    expect_it_all_in(window_of(width, height), tab)
+  }
+}
+
+test "Four corners fits a short phone, in the draft and in play, and a finger can win it" {
+  set_time_limit(2m)
+  (width, height) = short_phones[each(0..6)]
+  tab = open_saved_draft("Four corners", four_corners(), has_touch_screen: true)
+  tab.resize(width, height)
+  expect_it_all_in(window_of(width, height), tab, is_draft: true)
+  tab.visit(share(tab))
+  expect_it_all_in(window_of(width, height), tab)
+  touch(tab, [(500, 100), (500, 560)])
+  touch(tab, [(100, 330), (900, 330)])
+  wait(4s)
+  expect tab.is_visible("All 8 counted!")
 }
 
 test "on a phone, a tag that has three counts keeps its ends off the fish" {
