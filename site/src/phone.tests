@@ -4,8 +4,10 @@ import test_tabs { BoundingBox, BrowserTab, css, open_tab, role, wait }
 
 import ./census { take_census }
 import ./curtain { Curtain }
+import ./draft { Draft }
 import ./handling { settled }
-import ./helpers { four_corners, full_house }
+import ./helpers { equal_draft, fish_at, four_corners, full_house, line, made, providing, upright }
+import ./link { link_to }
 import ./player {
   choose_supply, conditions, drag, fish_shown, open_on_phone, open_round, open_saved_draft,
   provided, share, solve, title, touch,
@@ -137,6 +139,80 @@ test "Four corners fits a short phone, in the draft and in play, and a finger ca
   touch(tab, [(100, 330), (900, 330)])
   wait(4s)
   expect tab.is_visible("All 8 counted!")
+}
+
+// These make 16 compartments, which is as many as five curtains can.
+const star: List<Curtain> = [
+  line(300, 270, 700, 270), line(700, 270, 380, 490), line(380, 490, 500, 140),
+  line(500, 140, 620, 490), line(620, 490, 300, 270),
+]
+
+// Forty mated fish, which a curtain down x = 470 parts. The star leaves no compartment empty, and
+// has ten or more in two of them, so no list of head counts is longer.
+fn wordiest(curtains: [Curtain]) -> Draft {
+  var places = List.filled_by(15, i => (60 + 60 * (i / 5), 340 + 60 * (i % 5)))
+  places += [(310, 210), (100, 240), (310, 570), (410, 300), (440, 410)]
+  places += List.filled_by(11, i => (940 - 60 * (i / 5), 340 + 60 * (i % 5)))
+  places += [(500, 60), (500, 230), (500, 340), (500, 520), (560, 410), (600, 300), (690, 90)]
+  places += [(700, 580), (900, 170)]
+  school = List.filled_by(40, i => {
+    fish_at(if i < 20 { :snapper } else { :bream }, places[i].0, places[i].1, pair: i / 2)
+  })
+
+  equal_draft(school, curtains)
+}
+
+// It tries both sides of each size where the layout changes, and others at random.
+fn upright_windows() -> List<(Int, Int)> {
+  var rng = random.new(1), windows = List<(Int, Int)>()
+  for width in [320, 359, 360, 390, 574, 575, 600] {
+    for height in [550, 661, 662, 760] { windows.push((width, max(width, height))) }
+  }
+
+  for _ in 0..20 {
+    width = rng.between(320, 600)
+    windows.push((width, rng.between(max(width, 550), 900)))
+  }
+
+  windows
+}
+
+test "upright phones from 320 by 550 fit the longest conditions, in the draft and in play" {
+  set_time_limit(3m)
+  is_draft = each(true, false)
+  tab = open_saved_draft("Star", wordiest(star), has_touch_screen: true)
+  if not is_draft {
+    tab.visit("/#{link_to(made("Star", providing(5, wordiest([upright(470)]))))}")
+
+    // A drag that started on an earlier curtain would take hold of it.
+    for it in star {
+      (x, y) = (it.from.x + (it.to.x - it.from.x) / 5, it.from.y + (it.to.y - it.from.y) / 5)
+      drag(tab, x, y, it.to.x, it.to.y)
+    }
+  }
+
+  expect conditions(tab)[1] == "Now {"1, ".repeat(14)}11, 15"
+  for (width, height) in upright_windows() {
+    tab.resize(width, height)
+    expect_it_all_in(window_of(width, height), tab, is_draft: is_draft)
+  }
+}
+
+// Most of these are the shortest window of their width that had room for water of this size.
+test "the water is no smaller than it has always been, wherever there was room for it" {
+  set_time_limit(2m)
+  tab = open_saved_draft("Four corners", four_corners(), has_touch_screen: true)
+  for (button, width, height, water) in [
+    ("Make a school", 375, 627, 333.0), ("Make a school", 390, 606, 333.0),
+    ("Make a school", 390, 800, 495.0), ("Round 1", 390, 590, 393.0), ("Round 5", 390, 610, 393.0),
+    ("Round 12", 320, 735, 448.0), ("Round 12", 340, 649, 393.0), ("Round 12", 375, 651, 393.0),
+    ("Round 12", 390, 630, 393.0), ("Round 12", 600, 616, 393.0), ("Round 12", 390, 800, 531.0),
+  ] {
+    tab.resize(width, height)
+    tab.press_in(button, "enter")
+    expect_it_all_in(window_of(width, height), tab, is_draft: button == "Make a school")
+    expect tab.bounding_box(css("#water")).height >= water
+  }
 }
 
 test "on a phone, a tag that has three counts keeps its ends off the fish" {
