@@ -32,6 +32,25 @@ h1 em { color: var(--mist); font-weight: 400 }
   .play { gap: 6px }
 }
 
+/* The title takes two lines if it must, so that the buttons beside it never need a second row. */
+@media (max-width: 600px) and (orientation: portrait) {
+  h1 { flex: 1 1 0; min-width: 0; line-height: 1; white-space: normal }
+}
+
+@media (max-width: 389px) and (orientation: portrait) {
+  h1 { font-size: 4.6vw }
+  header > .icon { min-width: 0; width: 34px }
+}
+
+/* A short or narrow phone closes up its gaps before its water has to shrink. */
+@media (max-width: 600px) and (max-height: 661px) and (orientation: portrait),
+  (max-width: 359px) and (orientation: portrait) {
+  main { gap: 4px }
+  .play { gap: 2px }
+  main :global(.toolbar .supply) { line-height: 16px }
+  main :global(.slate .conditions) { padding: 4px 8px }
+}
+
 /* A phone that's held sideways has the water on the left, and all the rest beside it. */
 @media (max-width: 960px) and (max-height: 500px) and (orientation: landscape) {
   main {

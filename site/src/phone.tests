@@ -70,6 +70,7 @@ fn expect_it_all_in(window: BoundingBox, tab: BrowserTab, is_draft: Bool = false
   // The toolbar has 6 buttons, or 11 in the draft, and the header has 17.
   expect needed.size == (if is_draft { 30 } else { 25 }) + 3 * tab.count(css(".condition"))
   expect needed.filter(part => not is_inside(part, window)) == []
+  expect is_inside(tab.bounding_box(css(".conditions")), window)
   expect not tab.overflows_horizontally(css("html, .toolbar button, .condition"))
 
   parts = needed + tab.bounding_boxes(css("h1, .diver, .speech, hgroup, .provided, .tallies"))
@@ -251,6 +252,21 @@ test "the result, the help and open water can be used on each phone" {
   }
 
   expect tab.is_visible("In open water")
+}
+
+test "the longest result fits in a short phone's water" {
+  set_time_limit(2m)
+  tab = open_saved_draft("Four corners", providing(5, four_corners()), has_touch_screen: true)
+  tab.visit(share(tab))
+  for it in four_corners().curtains { drag(tab, it.from.x, it.from.y, it.to.x, it.to.y) }
+  wait(4s)
+  expect tab.count(css(".result p")) == 3
+  for (width, height) in short_phones {
+    tab.resize(width, height)
+    card = tab.bounding_box(css(".result"))
+    expect is_inside(card, tab.bounding_box(css("#water")))
+    expect tab.bounding_boxes(css(".result *")).all(part => is_inside(part, card))
+  }
 }
 
 test "a desktop window has the toolbar under the water, and the diver and the slate beside it" {

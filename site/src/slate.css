@@ -76,3 +76,8 @@ li { margin: 0 }
 @media (max-width: 600px) and (orientation: portrait) {
   .condition div { display: flex; flex: 1; flex-wrap: wrap; justify-content: space-between; gap: 0 8px }
 }
+
+/* The longest list of head counts still fits on one line. */
+@media (max-width: 359px) and (orientation: portrait) {
+  .condition small { font-size: 0.74rem }
+}
