@@ -13,6 +13,7 @@ import ./player {
   provided, share, solve, title, touch,
 }
 import ./rounds { Round }
+import ./ruler { is_inside, window_of }
 import ./scatter { even_curtains }
 
 with test_tabs
@@ -31,18 +32,7 @@ const short_phones: List<(Int, Int)> = [
   (320, 550), (320, 568), (360, 560), (375, 553), (375, 629), (360, 640),
 ]
 
-fn window_of(width: Int, height: Int) -> BoundingBox {
-  BoundingBox { x: 0.0, y: 0.0, width: F64(width), height: F64(height) }
-}
-
 fn Phone.window(self) -> BoundingBox { window_of(@width, @height) }
-
-fn is_inside(inner: BoundingBox, outer: BoundingBox) -> Bool {
-  outer.x <= inner.x
-    and inner.x + inner.width <= outer.x + outer.width
-    and outer.y <= inner.y
-    and inner.y + inner.height <= outer.y + outer.height
-}
 
 test "a phone shows the water, the buttons and the three conditions of round 10 together" {
   phone = each(Phone.sideways, Phone.upright)

@@ -21,6 +21,17 @@ pub fn Layout.turned(self, spot: Spot) -> Spot {
   if self == :tall { vec2(spot.y, spot.x) } else { spot }
 }
 
+pub fn window_of(width: Int, height: Int) -> BoundingBox {
+  BoundingBox { x: 0.0, y: 0.0, width: F64(width), height: F64(height) }
+}
+
+pub fn is_inside(inner: BoundingBox, outer: BoundingBox) -> Bool {
+  outer.x <= inner.x
+    and inner.x + inner.width <= outer.x + outer.width
+    and outer.y <= inner.y
+    and inner.y + inner.height <= outer.y + outer.height
+}
+
 pub data Area { low: Spot, high: Spot }
 
 pub fn Area.around(spots: [Spot]) -> Area {
