@@ -61,9 +61,6 @@ type Session {
 
 fn Session.stroke(self, from: Point, to: Point) {
   [start, end] = [from, to].map(it => @layout.turned(vec2(F64(it.x), F64(it.y)))) else return
-
-  // On an upright phone, a notice covers the top of the water until it goes.
-  if @layout == :tall and @tab.count(css(".toast")) > 0 { wait(5s) }
   @tab.point_at(css("#water"), start.x, start.y)
   @tab.pointer_down()
   @tab.point_at(css("#water"), end.x, end.y)

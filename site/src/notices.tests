@@ -42,3 +42,36 @@ test "three quick refusals leave the puzzle in view, and the next touch places a
   touch(tab, [(150, 250)])
   expect fish_shown(tab)[8..] == ["snapper 150 250"]
 }
+
+// The page is scrolled to each side of where the notice changes ends, and then back to the top.
+fn expect_notice_at_any_scroll(tab: BrowserTab, window: BoundingBox, words: Str) {
+  for step in [22.0, 1.0, 12.0, 1.0, 80.0, -1000.0] {
+    tab.scroll_by(css("main"), 0.0, step)
+    expect_notice(tab, window, words)
+  }
+}
+
+test "the latest notice of any kind can be read, and is off the puzzle, on any phone at any scroll" {
+  set_time_limit(2m)
+  (width, height) = each((320, 550), (390, 800), (600, 700), (568, 320), (844, 390), (960, 500))
+  (tab, window) = (open_four_corners(width, height), window_of(width, height))
+
+  // This is the longest, and outlasts those that follow.
+  tab.visit("/#school=")
+  expect_notice_at_any_scroll(tab, window, "link can't be opened")
+
+  // One that has given way may be the latest again.
+  for (place, words) in [((970, 150), "edge"), ((900, 330), "curtain"), ((970, 150), "edge")] {
+    touch(tab, [place])
+    expect_notice(tab, window, words)
+  }
+
+  // Stet draws this one itself, and it stays until it's dismissed.
+  tab.set_storage_full(true)
+  touch(tab, [(150, 250)])
+  expect_notice_at_any_scroll(tab, window, "couldn't be saved")
+  touch(tab, [(700, 195)])
+  expect_notice(tab, window, "near another")
+  wait(11s)
+  expect_notice(tab, window, "couldn't be saved")
+}
