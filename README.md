@@ -25,6 +25,7 @@ It's HTML and SVG, written in Stet, whose pages are experimental. It has only be
 - Add lays its curtain clear of the fish, and never with both floats within 30 units of one that's already laid. It takes the free upright lane nearest the middle, or else the nearest that leans or lies flat, in steps of 10 units and 5 degrees. If there's none, it lays nothing and says to drag one in.
 - In a tall, narrow window the water stands on end. The puzzle is the same, and the keys go by the screen.
 - A phone shows the rounds, the whole water, the toolbar and the conditions together, either way up. The diver, the round's name and the tallies follow, and may need a scroll. A phone is an upright window up to 600 pixels wide, or a sideways one up to 960 by 500. Every upright one from 320 by 550 up fits, in play and in the draft. A short one closes up its gaps, and then shrinks the water to leave room for the school's conditions, or for all three in the draft. The tags' figures are at least 10 pixels at 390 by 800 and 844 by 390, and shrink with the water in a smaller window.
+- On a phone, no notice hides a fish, the toolbar or the conditions, or takes a press on the water. Only the latest shows, in a strip over the header, or at the foot of the window once the page has been scrolled. A press passes through it, except on its own button. The notice for a save that failed comes back after the others, until it's dismissed.
 - A compartment's tint is a blend of its kinds that leans to the commonest, or evenly to those that tie. Snapper turn the water violet, wrasse teal and bream sea green, behind its light and weed. Kinds that tie also show in soft streaks. One that has a single kind is brighter, and has a pale edge. An empty compartment stays blue, and so does the whole water until there's a curtain.
 - A round is won when the curtains that have been let go meet its conditions, even if it was a slip that put one there. The board is then locked until it's played again.
 - A hint counts until its round is won, so playing the round again with no hint earns the pearl.
@@ -44,7 +45,7 @@ These must always hold:
 **The draft**
 
 - It has up to 40 fish and five curtains. A fish's middle is at least 60 units from every other's and from the edges. Mates are of one kind, and a fish has one at most. A move against those rules changes nothing, and says why.
-- The chosen tool says what a press on empty water does: it places a fish of that kind, or handles curtains as in play. A fish can be dragged with any tool. With Pair, picking two fish pairs them, and picking two mates unpairs them.
+- The chosen tool says what a press on empty water does: it places a fish of that kind, or handles curtains as in play. A fish can be dragged with any tool. A finger that just misses a fish still takes it with Pair or a kind's tool, from up to 18 pixels, though a kind's tool never reaches past 44 units. With Pair, picking two fish pairs them, and picking two mates unpairs them.
 - S, W and B add a fish in the nearest free place, Tab picks one, the arrows move it by 10 units, and P picks it for pairing. Tab stops on fish only in the draft. The keys hold a fish as they do a curtain, so it can pass what's in its way at any pace. Remove takes the fish or curtain that was touched last.
 - A name has up to 30 Unicode code points, so a flag or a family emoji counts as several. It's kept as it was typed, and a blank one becomes "A school".
 - "Curtains provided" is "As laid" at first, or else a number from 1 to 5. The maker can lay five curtains whatever it says.
@@ -110,6 +111,7 @@ Where the proofs stop:
 - **The drawing,** as Chromium lays it out, with the water both flat and on end. Each fish is inside its circle, each curtain runs through its floats and right across the water, and the tints, tags, hearts and hints are where they belong. These tests measure shapes and boxes, and not pixels.
 - **The tints' colors,** and that the light and weed show through, by the pixels in pictures of four boards, in test/tints.py.
 - **Phones.** In six sizes of window, each round fits and no two parts of the page overlap, on an empty board and a busy one. So does a school of forty fish, in the draft and in play, and a draft on a touch screen. Six short upright phones fit each round, Four corners and a result, and 48 upright windows from 320 by 550 up fit the longest conditions that a school can have. All of that is with one machine's fonts. A test taps Curtains provided, but can't touch the list that the browser then opens, so it sets the number directly.
+- **Notices.** On six phones, the latest can be read and is off the puzzle. That's tried with refusals, and at six amounts of scroll with the longest notice and the one for full storage.
 - **Mixed play.** Three seeded runs of forty moves mix drags, keys, Undo, Redo, reloads, looking at another round, and leaving or turning the window, and each has to end in a win. Four more tests try each kind of step on a curtain that's held or has the focus, and reload after each kind of change. After every step, the curtains have to match a plain model, and a referee works out from them what the tints, tags, hearts and slate should show, and whether the round is won. The model takes a held curtain's place from the screen, and a slip from `settled`.
 - **Mixed making.** Two seeded runs of fifty moves change a draft on a desktop and on a phone. After every step, its fish, mates, curtains provided and Undo have to match a plain model, and the referee checks the drawing. The model takes the curtains from the screen.
 - Sharing, opening, listing and forgetting on the page, in one tab and in two, and that making or opening a school leaves the others as they were. The notice for a browser that won't copy a link hasn't been tried.

@@ -12,6 +12,7 @@ import ./help { Help }
 import ./my_schools { MySchools }
 import ./open_water { OpenWater }
 import ./round_picker { RoundPicker }
+import ./screen
 import ./sharing { Share }
 import ./slate { Slate }
 import ./toolbar { Toolbar }
@@ -23,6 +24,7 @@ view Page() {
 
   <main
     class="dark"
+    class.scrolled={screen.is_scrolled}
     on.keydown={
       if @listener.press(event, commands.keys_in_use) is some(command) { commands.run(command) }
     }

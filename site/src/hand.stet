@@ -1,5 +1,6 @@
 // The curtain that the player is holding. It may pass over fish, since it isn't on the board until
 // it's let go.
+import notices
 import vectors { vec2 }
 import widgets/toasts
 
@@ -8,6 +9,7 @@ import ./curtain { Curtain }
 import ./game
 import ./handling { Grip, Spot, curtain_through, fitted, grip_at, opening, rounded, slid, spot_of }
 import ./net
+import ./screen
 
 // A shorter drag is taken for a click.
 const shortest_stroke = 24.0
@@ -17,6 +19,8 @@ const tremor = 2.0
 
 // The keys let go this long after the last press.
 pub const key_pause = 1200ms
+
+const notice_time = 4s
 
 data Drag { pointer: Int, start: Spot, grip: Grip, has_moved: Bool = false }
 
@@ -173,12 +177,24 @@ fn let_go() {
   }
 }
 
+// A phone shows only the latest notice, so there one that has given way has to come again.
+pub fn tell(notice: Text) {
+  if screen.is_phone { toasts.show(notice, duration: notice_time) } else { tell_once(notice) }
+}
+
 // The same notice isn't shown twice at once.
-pub action tell(notice: Text) {
+action tell_once(notice: Text) {
   skip if running for notice
 
-  toasts.show(notice, duration: 4s)
-  await sleep(4s)
+  toasts.show(notice, duration: notice_time)
+  await sleep(notice_time)
+}
+
+// On a phone, Stet's own notices wait behind the toasts, so a new one has to be a toast at first.
+task tell_stets_notices {
+  restart on notices.all
+
+  if screen.is_phone and notices.all.last() is some(notice) { tell(notice.text) }
 }
 
 // A button that's let go in another window is never reported, and a page that's closing can't wait

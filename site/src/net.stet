@@ -8,6 +8,10 @@ import ./hand
 import ./handling { Spot, grip_at, nearest_point, spot_of }
 import ./maker
 
+// In the smallest water a finger's reach passes 60 units, and would take a fish from a press that
+// was meant to place another beside it.
+const placing_reach = 44.0
+
 // What a press on the water does. Any tool can drag a fish.
 pub type Tool = fish(Kind) | pair | curtain
 
@@ -124,7 +128,12 @@ pub fn fish_under(spot: Spot, reach: F64) -> Size? {
   if @tool == :curtain and grip_at(game.curtains, spot, reach) is not none { return none }
 
   nearest = try game.school.find_min_by(fish => (spot_of(fish.at) - spot).length())
-  radius = if @tool == :curtain { F64(fish_radius) } else { max(F64(fish_radius), reach) }
+  radius = match @tool {
+    :fish(_) => reach.clamp(F64(fish_radius), placing_reach)
+    :pair => max(F64(fish_radius), reach)
+    :curtain => F64(fish_radius)
+  }
+
   if (spot_of(game.school[nearest].at) - spot).length() <= radius { nearest } else { none }
 }
 

@@ -3,7 +3,7 @@ import test_tabs { BrowserTab, css, open_tab, wait }
 import ./helpers { corner_fish, four_corners, full_house }
 import ./player {
   conditions, curtain_count, described, drag, fish_shown, handles, hold, is_solved, make,
-  open_draft, open_saved_draft, press_at, says, tags,
+  open_draft, open_saved_draft, press_at, says, tags, touch,
 }
 
 with test_tabs
@@ -49,6 +49,14 @@ test "a new fish is refused one unit short of its room, and says why" {
 
   for (x, y) in [(260, 150), (60, 400), (524, 250)] { press_at(tab, x, y) }
   expect fish_shown(tab)[8..] == ["snapper 260 150", "snapper 60 400", "snapper 524 250"]
+}
+
+test "in the smallest water, a finger takes a fish from 43 units off, and places one at 60" {
+  tab = open_saved_draft("Four corners", four_corners(), has_touch_screen: true)
+  tab.resize(320, 550)
+  touch(tab, [(243, 150), (143, 150)])
+  touch(tab, [(160, 150)])
+  expect fish_shown(tab)[0] == "snapper 100 150" and fish_shown(tab)[8..] == ["snapper 160 150"]
 }
 
 test "with any tool, a fish that's let go on a curtain goes back, and elsewhere it stays" {

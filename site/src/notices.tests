@@ -23,8 +23,8 @@ fn expect_notice(tab: BrowserTab, window: BoundingBox, words: Str) {
   expect is_inside(box, window) and notices.any(notice => is_inside(box, notice))
   expect not tab.overflows_horizontally(text)
 
-  // This fails if anything lies over the words.
-  tab.point_at(text, box.width / 2.0, box.height / 2.0)
+  // So no other can lie over it.
+  expect tab.texts(css(".toast span, #notices span")).size == 1
 }
 
 test "three quick refusals leave the puzzle in view, and the next touch places a fish" {
@@ -45,8 +45,9 @@ test "three quick refusals leave the puzzle in view, and the next touch places a
 
 // The page is scrolled to each side of where the notice changes ends, and then back to the top.
 fn expect_notice_at_any_scroll(tab: BrowserTab, window: BoundingBox, words: Str) {
-  for step in [22.0, 1.0, 12.0, 1.0, 80.0, -1000.0] {
-    tab.scroll_by(css("main"), 0.0, step)
+  for scroll in [22.0, 23.0, 35.0, 36.0, 100.0, 0.0] {
+    tab.scroll_by(css("main"), 0.0, scroll + tab.bounding_box(css("main")).y)
+    expect tab.bounding_box(css("main")).y == -scroll
     expect_notice(tab, window, words)
   }
 }
@@ -74,4 +75,15 @@ test "the latest notice of any kind can be read, and is off the puzzle, on any p
   expect_notice(tab, window, "near another")
   wait(11s)
   expect_notice(tab, window, "couldn't be saved")
+}
+
+test "the header takes a touch through a notice, and the notice can be dismissed" {
+  (width, height) = each((390, 800), (844, 390))
+  tab = open_four_corners(width, height)
+  touch(tab, [(970, 150)])
+  tab.tap("Open water")
+  tab.tap("Find a school")
+  expect tab.is_visible("In open water") and tab.count(css(".toast")) == 1
+  tab.tap("Dismiss")
+  expect tab.count(css(".toast")) == 0
 }
