@@ -3,7 +3,7 @@ import test_tabs { BrowserTab, css, open_tab, wait }
 import ./helpers { corner_fish, four_corners, full_house }
 import ./player {
   conditions, curtain_count, described, drag, fish_shown, handles, hold, is_solved, make,
-  open_draft, open_saved_draft, press_at, says, tags, touch,
+  open_draft, open_on_phone, open_saved_draft, press_at, says, tags, touch,
 }
 
 with test_tabs
@@ -228,4 +228,23 @@ test "the draft's keys do nothing in a round" {
   expect tab.count(css(".fish[tabindex='-1']")) == 15
   tab.click("Make a school")
   expect fish_shown(tab).size == 9
+}
+
+test "on a phone, the Curtain tool drags a fish that's beside a curtain, and still takes the curtain" {
+  set_time_limit(2m)
+  (width, height) = each((390, 800), (844, 390))
+  tab = open_on_phone("/", width, height)
+  tab.tap("Make a school")
+  for place in [(545, 100), (530, 330)] { touch(tab, [place]) }
+  tab.tap("Curtain")
+  touch(tab, [(500, 100), (500, 560)])
+  touch(tab, [(545, 100), (745, 100)])
+  touch(tab, [(530, 330), (730, 330)])
+  expect fish_shown(tab) == ["snapper 745 100", "snapper 730 330"]
+  expect handles(tab, 1) == [500, 100, 500, 560]
+
+  for _ in 0..2 { tab.tap("Undo") }
+  touch(tab, [(500, 330), (400, 330)])
+  expect fish_shown(tab) == ["snapper 545 100", "snapper 530 330"]
+  expect handles(tab, 1) == [400, 100, 400, 560]
 }
