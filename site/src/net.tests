@@ -1,6 +1,6 @@
 import test_tabs { BrowserTab, css, open_tab, wait }
 
-import ./helpers { corner_fish, four_corners, full_house }
+import ./helpers { corner_curtains, corner_fish, fish_at, four_corners, free_draft, full_house }
 import ./player {
   conditions, curtain_count, described, drag, fish_shown, handles, hold, is_solved, make,
   open_draft, open_on_phone, open_saved_draft, press_at, says, tags, touch,
@@ -247,4 +247,30 @@ test "on a phone, the Curtain tool drags a fish that's beside a curtain, and sti
   touch(tab, [(500, 330), (400, 330)])
   expect fish_shown(tab) == ["snapper 545 100", "snapper 530 330"]
   expect handles(tab, 1) == [400, 100, 400, 560]
+}
+
+test "with any tool, a press anywhere in a fish's circle takes it, however near a curtain is" {
+  set_time_limit(3m)
+
+  // The first fish is as near as can be to a float, and the second to where the curtains cross.
+  hemmed_in = [fish_at(:bream, 524, 100), fish_at(:wrasse, 476, 354)]
+  (width, height, is_phone) = each((1400, 820, false), (320, 550, true), (844, 390, true))
+  tab = open_saved_draft("Reef", free_draft(hemmed_in, corner_curtains), has_touch_screen: is_phone)
+  tab.resize(width, height)
+  for tool in ["Snapper", "Pair", "Curtain"] {
+    tab.click(tool)
+    for i, fish in hemmed_in {
+      for (right, down) in [(0, 0), (22, 0), (-22, 0), (0, 22), (15, -15)] {
+        (x, y) = (fish.at.x + right, fish.at.y + down)
+        if is_phone { touch(tab, [(x, y), (x + 200, y)]) } else { drag(tab, x, y, x + 200, y) }
+        var expected = described(hemmed_in)
+        expected[i] = "{fish.kind.name} {fish.at.x + 200} {fish.at.y}"
+        expect fish_shown(tab) == expected
+
+        // So nothing else has changed.
+        tab.press("ctrl+z")
+        expect tab.is_disabled("Undo")
+      }
+    }
+  }
 }
