@@ -45,7 +45,7 @@ These must always hold:
 **The draft**
 
 - It has up to 40 fish and five curtains. A fish's middle is at least 60 units from every other's and from the edges. Mates are of one kind, and a fish has one at most. A move against those rules changes nothing, and says why.
-- The chosen tool says what a press on empty water does: it places a fish of that kind, or handles curtains as in play. A fish can be dragged with any tool. A finger that just misses a fish still takes it with Pair or a kind's tool, from up to 18 pixels, though a kind's tool never reaches past 44 units. With Pair, picking two fish pairs them, and picking two mates unpairs them.
+- The chosen tool says what a press on empty water does: it places a fish of that kind, or handles curtains as in play. A press inside a fish's circle takes that fish, with any tool, however near a curtain is. A finger that just misses a fish still takes it with Pair or a kind's tool, from up to 18 pixels, though a kind's tool never reaches past 44 units. With Pair, picking two fish pairs them, and picking two mates unpairs them.
 - S, W and B add a fish in the nearest free place, Tab picks one, the arrows move it by 10 units, and P picks it for pairing. Tab stops on fish only in the draft. The keys hold a fish as they do a curtain, so it can pass what's in its way at any pace. Remove takes the fish or curtain that was touched last.
 - A name has up to 30 Unicode code points, so a flag or a family emoji counts as several. It's kept as it was typed, and a blank one becomes "A school".
 - "Curtains provided" is "As laid" at first, or else a number from 1 to 5. The maker can lay five curtains whatever it says.
@@ -116,6 +116,7 @@ Where the proofs stop:
 - **Mixed making.** Two seeded runs of fifty moves change a draft on a desktop and on a phone. After every step, its fish, mates, curtains provided and Undo have to match a plain model, and the referee checks the drawing. The model takes the curtains from the screen.
 - Sharing, opening, listing and forgetting on the page, in one tab and in two, and that making or opening a school leaves the others as they were. The notice for a browser that won't copy a link hasn't been tried.
 - Turning a mouse, fingers or keys into a curtain, in both layouts, against answers that were worked out by hand.
+- That a press in a fish's circle takes it, at five places in each of two fish that curtains hem in, by mouse and by finger.
 - That every stop of Tab is a control, a curtain or a draft's fish, and shows, in a draft, a made school, a round and a result.
 - That a run of one key goes through the same places at any pace, for 70 presses of each key in three rounds, and what ends a run.
 - That two tabs lose no curtain or hint as they move between rounds, in two seeded runs of eighty steps.

@@ -5,7 +5,7 @@ import ./draft { Refusal }
 import ./fish { Fish, Kind }
 import ./game
 import ./hand
-import ./handling { Spot, grip_at, nearest_point, spot_of }
+import ./handling { Spot, nearest_point, spot_of }
 import ./maker
 
 // In the smallest water a finger's reach passes 60 units, and would take a fish from a press that
@@ -122,10 +122,9 @@ pub fn press(pointer: Int, start: Spot, reach: F64) -> Bool {
   true
 }
 
-// With the curtains' tool, a press that would take a curtain in play still does.
+// A fish's own circle comes before any curtain. The curtains' tool leaves them all the rest.
 pub fn fish_under(spot: Spot, reach: F64) -> Size? {
   if not game.is_making { return none }
-  if @tool == :curtain and grip_at(game.curtains, spot, reach) is not none { return none }
 
   nearest = try game.school.find_min_by(fish => (spot_of(fish.at) - spot).length())
   radius = match @tool {
