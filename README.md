@@ -16,6 +16,13 @@ It's HTML and SVG, written in Stet, whose pages are experimental. It has only be
 
 ## Where the brief was silent
 
+These must always hold:
+
+- Every school can be won by following its hints roughly, by mouse, touch or keys, and no curtain rests on a fish.
+- On a phone, a player can always see and touch the whole puzzle.
+
+**Play**
+
 - Equal head counts are per compartment. An empty compartment doesn't count, for that or any other condition. One kind may fill several compartments, and curtains may be left over.
 - A fish is a circle round its drawing, and a curtain is the line down the middle of its bubbles.
 - A curtain may cross fish while it's held. If it's let go on one, it slips into a gap nearby, crossing as few fish as it can, or else goes back to where it was. The keys let go 1.2 seconds after the last press. Leaving the window or the round, or reloading, keeps a move by the keys, and puts back a curtain that's still being dragged.
@@ -31,6 +38,13 @@ It's HTML and SVG, written in Stet, whose pages are experimental. It has only be
 - A hint counts until its round is won, so playing the round again with no hint earns the pearl.
 - Every round is open from the start. The browser keeps the wins, the pearls, and each unfinished school's curtains and hints. Undo doesn't reach back past a reload or a change of round.
 - If two tabs play the same school, the curtains of the one that played last are kept, and a hint in either counts in both.
+
+## Limits
+
+- Forced colors, as in Windows' contrast themes, aren't supported.
+- The letter keys don't work on a keyboard that isn't Latin, so it can't add or turn a curtain by them.
+- Two tabs can list one school twice in My schools (REVIEWS.md, bug 3).
+- A small sideways phone, such as 568 by 320, cuts off the top of a made school's result, though not its buttons (REVIEWS.md, bug 6).
 
 ## Making, sending and keeping a school
 
@@ -128,4 +142,4 @@ A round or a school of open water is hatched from its seed, and has to stay as i
 
 ## Stet's parts
 
-It uses the look, icons, dialog, toasts, tooltips, shortcuts and extra/undo. It leaves extra/gestures, which pans and zooms a whole picture and merges two fingers into a pinch, since a curtain has to follow just the finger that took it. It leaves `storage.records` for My schools, since that saves a moment later, and would lose a win that the keys make as the page closes. It leaves extra/data_table too, since that list has no columns and just one order. Curtains provided is the browser's own select, since widgets/menus is for options that need markup.
+It uses the look, icons, dialog, toasts, notices, tooltips, shortcuts and extra/undo. It leaves extra/gestures, which pans and zooms a whole picture and merges two fingers into a pinch, since a curtain has to follow just the finger that took it. It leaves `storage.records` for My schools, since that saves a moment later, and would lose a win that the keys make as the page closes. It leaves extra/data_table too, since that list has no columns and just one order. Curtains provided is the browser's own select, since widgets/menus is for options that need markup.
