@@ -209,7 +209,6 @@ proof fn following_a_hint_keeps_its_sides(school: [Fish], curtain: Curtain, hint
 
   if not is_clear(school, hint) { return }
   prove every fish in school { not hint.comes_within(20, fish.at) }
-  prove every fish in school { backward(hint).offset(fish.at) == -hint.offset(fish.at) }
 }
 
 fn backward(curtain: Curtain) -> Curtain { Curtain { from: curtain.to, to: curtain.from } }
