@@ -1,5 +1,5 @@
 // Following a hint roughly wins, even where the fish leave room for nothing but the hint.
-import test_tabs { BrowserTab, open_tab, wait }
+import test_tabs { BrowserTab, css, open_tab, wait }
 
 import ./draft { Draft }
 import ./helpers { made, slant, tight }
@@ -62,5 +62,21 @@ test "a drag near Slant's hint wins, in either direction" {
   (x1, y1, x2, y2) = each((205, 95, 795, 555), (200, 110, 800, 560), (800, 545, 200, 105))
   tab = open_on_desktop(slant())
   drag(tab, x1, y1, x2, y2)
+  expect is_solved(tab)
+}
+
+test "the keys can turn a curtain to Slant's hint, and slide it in" {
+  tab = open_on_desktop(slant())
+  for key in "n {"q ".repeat(35)}".words() { tab.press(key) }
+  [x1, y1, x2, y2] = handles(tab, 1) else panic("a curtain has two floats")
+
+  // The hint passes through (500, 325), and falls by 3 in 4.
+  gap = (y1 + y2) / 2 - (325 + ((x1 + x2) / 2 - 500) * 3 / 4)
+  for _ in 0..gap.abs() / 8 {
+    tab.press(if gap > 0 { "up" } else { "down" })
+  }
+
+  expect tab.count(css(".startle")) > 0
+  wait(2s)
   expect is_solved(tab)
 }
