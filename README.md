@@ -14,6 +14,10 @@ It's HTML and SVG, written in Stet, whose pages are experimental. It has only be
     stet prove
     stet release        # writes the site to site/dist
 
+## An open question
+
+Is 44 units the right limit on how far a kind's tool reaches for a fish? At 375 by 553, a touch 45 units from a fish has to be refused as too near, but a finger's 18 pixels would take that fish. The limit holds in every window, and makes a difference wherever the water is under 410 pixels long.
+
 ## Where the brief was silent
 
 These must always hold:
@@ -26,7 +30,7 @@ These must always hold:
 - Equal head counts are per compartment. An empty compartment doesn't count, for that or any other condition. One kind may fill several compartments, and curtains may be left over.
 - A fish is a circle round its drawing, and a curtain is the line down the middle of its bubbles.
 - A curtain may cross fish while it's held. If it's let go on one, it slips into a gap nearby, crossing as few fish as it can, or else goes back to where it was. The keys let go 1.2 seconds after the last press. Leaving the window or the round, or reloading, keeps a move by the keys, and puts back a curtain that's still being dragged.
-- A curtain that's let go within 20 units of a hint's line, from edge to edge, comes to rest dividing the fish as that hint does, whether or not it's showing. If no other gap keeps every fish on its side, a slip takes a hint that does, provided that it's within 72 units of both floats. In the tightest gaps, the floats go to where the maker had them.
+- A curtain that's let go within 20 units of a hint's line, from edge to edge, comes to rest dividing the fish as that hint does, whether or not it's showing. If no other gap keeps every fish on its side, a slip takes a hint that does, provided that it's within 72 units of both floats. In the tightest gaps, the floats go to where the maker had them. A drag that starts within reach of a laid curtain takes that one, so for a hint that runs close beside it, start further off or slide a curtain in.
 - A run of one slide or turn key holds the curtain in the same places at any pace. A pause settles the curtain, which may win, and is one step for Undo if it changed anything. The same key then goes on from where the keys were holding it. Escape returns a held curtain to where it last rested.
 - Any other command ends that run, even one that has nothing to do, and so does a press on the water, picking another curtain, changing round or reloading. Leaving the window, turning it or opening a dialog doesn't.
 - Add lays its curtain clear of the fish, and never with both floats within 30 units of one that's already laid. It takes the free upright lane nearest the middle, or else the nearest that leans or lies flat, in steps of 10 units and 5 degrees. If there's none, it lays nothing and says to drag one in.
@@ -42,7 +46,7 @@ These must always hold:
 ## Limits
 
 - Forced colors, as in Windows' contrast themes, aren't supported.
-- The letter keys don't work on a keyboard that isn't Latin, so it can't add or turn a curtain by them.
+- The letter keys, such as N, Q and E, don't work on a keyboard that isn't Latin.
 - Two tabs can list one school twice in My schools (REVIEWS.md, bug 3).
 - A small sideways phone, such as 568 by 320, cuts off the top of a made school's result, though not its buttons (REVIEWS.md, bug 6).
 
@@ -59,7 +63,7 @@ These must always hold:
 **The draft**
 
 - It has up to 40 fish and five curtains. A fish's middle is at least 60 units from every other's and from the edges. Mates are of one kind, and a fish has one at most. A move against those rules changes nothing, and says why.
-- The chosen tool says what a press on empty water does: it places a fish of that kind, or handles curtains as in play. A press inside a fish's circle takes that fish, with any tool, however near a curtain is. A finger that just misses a fish still takes it with Pair or a kind's tool, from up to 18 pixels, though a kind's tool never reaches past 44 units. With Pair, picking two fish pairs them, and picking two mates unpairs them.
+- The chosen tool says what a press on empty water does: it places a fish of that kind, or handles curtains as in play. A press inside a fish's circle takes that fish, with any tool, however near a curtain is. A finger that just misses a fish still takes it with Pair or a kind's tool, from up to 18 pixels off its middle, though a kind's tool never reaches past 44 units. With Pair, picking two fish pairs them, and picking two mates unpairs them.
 - S, W and B add a fish in the nearest free place, Tab picks one, the arrows move it by 10 units, and P picks it for pairing. Tab stops on fish only in the draft. The keys hold a fish as they do a curtain, so it can pass what's in its way at any pace. Remove takes the fish or curtain that was touched last.
 - A name has up to 30 Unicode code points, so a flag or a family emoji counts as several. It's kept as it was typed, and a blank one becomes "A school".
 - "Curtains provided" is "As laid" at first, or else a number from 1 to 5. The maker can lay five curtains whatever it says.
@@ -96,7 +100,7 @@ A board is a school in play, with the curtains that have been let go. A lane is 
 | The count agrees with the win. | A compartment is mixed exactly when it has two kinds or more, and each mated pair is listed once. The three conditions are met exactly when no compartment is mixed, no listed pair is divided, and the compartments' counts are the same. | census.stet, fish.stet, agreement.stet |
 | A move changes only its own curtain. | A new board has no curtains. Laying, moving or removing one leaves the fish and the other curtains as they were. | board.stet |
 | A slip keeps the player's sorting if it can. | Of the lanes that are tried, a curtain takes a clear one that changes the fewest fish's sides. It's refused only if none of them is clear. | handling.stet |
-| Following a hint roughly is as good as laying it. | A curtain whose floats are within 20 units of a hint, and which divides all the water that's further off as the hint does, comes to rest dividing the fish as the hint does. A slip never takes a hint that would change a fish's side. | handling.stet |
+| Following a hint roughly is as good as laying it. | A curtain whose floats are within 20 units of a hint, and which divides all the water that's further off as the hint does, comes to rest dividing the fish as the hint does. A slip leaves its usual lanes for a hint only if that changes no fish's side. | handling.stet |
 | Add never lays a curtain on a fish or on another curtain. | The lane that it picks touches no fish, and no laid curtain is within 30 units of both its floats. Of the lanes that are tried, it picks an upright one if any is free, and none only if none is free. | handling.stet |
 | Playing one school costs nothing in another. | The record of unfinished schools gives back the curtains and hints that it was given for each. Playing, turning to or finishing one leaves every other as it was. Recording a win takes away no win or pearl. | logbook.stet |
 | No curtain rests on a fish, even in a draft. | No draft has a curtain that touches a fish, more than 40 fish or five curtains, or a fish within 60 units of another or of an edge. Mates come in twos of one kind. That holds for one that's read from a save or a link too. | draft.stet |
