@@ -33,8 +33,9 @@
     pointer-events: none;
   }
 
-  :root:has(main.scrolled) :is(.toasts, #notices) { --toasts-inset: auto 0 0 }
-  .toast:not(:first-child), #notices p:not(:last-child), :root:has(.toast) #notices { display: none }
+  .scrolled .toasts, .scrolled ~ #notices { --toasts-inset: auto 0 0 }
+  .toast:not(:first-child), #notices p:not(:last-child) { display: none }
+  main:has(.toast) ~ #notices { display: none }
 
   .toast, #notices p {
     width: auto;
