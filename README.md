@@ -14,10 +14,6 @@ It's HTML and SVG, written in Stet, whose pages are experimental. It has only be
     stet prove
     stet release        # writes the site to site/dist
 
-## An open question
-
-Is 44 units the right limit on how far a kind's tool reaches for a fish? At 375 by 553, a touch 45 units from a fish has to be refused as too near, but a finger's 18 pixels would take that fish. The limit holds in every window, and makes a difference wherever the water is under 410 pixels long.
-
 ## Where the brief was silent
 
 These must always hold:
@@ -63,8 +59,9 @@ These must always hold:
 **The draft**
 
 - It has up to 40 fish and five curtains. A fish's middle is at least 60 units from every other's and from the edges. Mates are of one kind, and a fish has one at most. A move against those rules changes nothing, and says why.
-- The chosen tool says what a press on empty water does: it places a fish of that kind, or handles curtains as in play. A press inside a fish's circle takes that fish, with any tool, however near a curtain is. A finger that just misses a fish still takes it with Pair or a kind's tool, from up to 18 pixels off its middle, though a kind's tool never reaches past 44 units. With Pair, picking two fish pairs them, and picking two mates unpairs them.
+- The chosen tool says what a press on empty water does: it places a fish of that kind, or handles curtains as in play. A press inside a fish's circle takes that fish, with any tool, however near a curtain is. A finger that just misses a fish still takes it with Pair or a kind's tool, from up to 18 pixels off its middle, though a kind's tool never reaches past 44 units, in any window. With Pair, picking two fish pairs them, and picking two mates unpairs them.
 - S, W and B add a fish in the nearest free place, Tab picks one, the arrows move it by 10 units, and P picks it for pairing. Tab stops on fish only in the draft. The keys hold a fish as they do a curtain, so it can pass what's in its way at any pace. Remove takes the fish or curtain that was touched last.
+- The draft has no hints, so a maker's curtain has none to slip onto.
 - A name has up to 30 Unicode code points, so a flag or a family emoji counts as several. It's kept as it was typed, and a blank one becomes "A school".
 - "Curtains provided" is "As laid" at first, or else a number from 1 to 5. The maker can lay five curtains whatever it says.
 - With the Curtain tool, the diver says that the draft is ready to share just when Share would give a link.
