@@ -1,13 +1,9 @@
 import random
 import test_tabs { BrowserTab, css, open_tab, role, wait }
 
-import ./player { curtain_count, drag, handles, hold, is_solved, open_round, tags }
+import ./player { curtain_count, drag, handles, hold, is_solved, open_round, press_keys, tags }
 
 with test_tabs
-
-fn press_times(tab: BrowserTab, key: Str, times: Int) {
-  for _ in 0..times { tab.press(key) }
-}
 
 fn press_slowly(tab: BrowserTab, key: Str, times: Int) {
   for _ in 0..times {
@@ -21,9 +17,9 @@ test "a round can be won with the keyboard alone" {
   tab = open_tab("/")
   tab.press("n")
   expect handles(tab, 1) == [500, 180, 500, 480]
-  press_times(tab, "q", 30)
-  press_times(tab, "left", 2)
-  press_times(tab, "down", 3)
+  press_keys(tab, "q", times: 30)
+  press_keys(tab, "left", times: 2)
+  press_keys(tab, "down", times: 3)
   expect handles(tab, 1) == [378, 248, 590, 460]
   wait(5s)
   expect is_solved(tab) and tab.is_focused("Next round")
@@ -32,7 +28,7 @@ test "a round can be won with the keyboard alone" {
 test "keys can't leave a curtain on a fish" {
   tab = open_tab("/")
   tab.click("Add")
-  press_times(tab, "right", 5)
+  press_keys(tab, "right", times: 5)
   expect tab.count(css(".startle")) == 1
   wait(2s)
   expect curtain_count(tab) == 1 and tab.count(css(".startle")) == 0
@@ -41,7 +37,7 @@ test "keys can't leave a curtain on a fish" {
 test "the keys let go 1.2 seconds after the last press" {
   tab = open_tab("/")
   tab.press("n")
-  press_times(tab, "right", 4)
+  press_keys(tab, "right", times: 4)
   wait(1s)
   tab.press("right")
   wait(1150ms)
@@ -52,11 +48,11 @@ test "the keys let go 1.2 seconds after the last press" {
 
 test "keys move the curtain that has the focus, and stop at the water's edge" {
   tab = open_round(2)
-  press_times(tab, "n", 3)
+  press_keys(tab, "n", times: 3)
   second = handles(tab, 2)
   expect curtain_count(tab) == 2 and second != handles(tab, 1)
   tab.focus(css("#curtain-1"))
-  press_times(tab, "left", 70)
+  press_keys(tab, "left", times: 70)
   wait(2s)
   expect handles(tab, 1) == [20, 180, 20, 480] and handles(tab, 2) == second
 }
@@ -64,7 +60,7 @@ test "keys move the curtain that has the focus, and stop at the water's edge" {
 test "Undo takes back a run of keys that hasn't settled yet, and no more" {
   tab = open_round(2)
   tab.press("n")
-  press_times(tab, "left", 3)
+  press_keys(tab, "left", times: 3)
   tab.press("ctrl+z")
   wait(2s)
   expect handles(tab, 1) == [500, 180, 500, 480]
@@ -73,10 +69,10 @@ test "Undo takes back a run of keys that hasn't settled yet, and no more" {
 test "Undo takes back no more than the keys, even if they only bumped a fish" {
   tab = open_round(2)
   tab.press("n")
-  press_times(tab, "right", 4)
+  press_keys(tab, "right", times: 4)
   wait(2s)
   expect handles(tab, 1) == [523, 180, 529, 480]
-  for key in ["right", "ctrl+z"] { tab.press(key) }
+  press_keys(tab, "right ctrl+z")
   expect handles(tab, 1) == [523, 180, 529, 480]
 }
 
@@ -87,11 +83,11 @@ test "wherever a curtain has come to rest, any run of keys and then Undo leaves 
   tab.press("n")
   var rng = random.new(1)
   for _ in 0..10 {
-    press_times(tab, moves[rng.below(moves.size)], rng.between(3, 8))
+    press_keys(tab, moves[rng.below(moves.size)], times: rng.between(3, 8))
     wait(2s)
     rest = handles(tab, 1)
     for key in moves {
-      press_times(tab, key, rng.between(1, 2))
+      press_keys(tab, key, times: rng.between(1, 2))
       tab.press("ctrl+z")
       expect curtain_count(tab) == 1 and handles(tab, 1) == rest
     }
@@ -132,7 +128,7 @@ test "tabbing to another curtain in the middle of a move keeps that move" {
   drag(tab, 470, 100, 470, 500)
   drag(tab, 720, 100, 720, 500)
   tab.focus(css("#curtain-1"))
-  for key in ["left", "tab", "right"] { tab.press(key) }
+  press_keys(tab, "left tab right")
   wait(2s)
   expect handles(tab, 1) == [462, 100, 462, 500] and handles(tab, 2) == [728, 100, 728, 500]
 }
@@ -140,7 +136,7 @@ test "tabbing to another curtain in the middle of a move keeps that move" {
 test "a move by the keys outlasts leaving the window, or a reload" {
   tab = open_round(2)
   tab.press("n")
-  press_times(tab, "left", 3)
+  press_keys(tab, "left", times: 3)
   if each(false, true) {
     tab.reload()
   } else {
@@ -154,7 +150,7 @@ test "a move by the keys outlasts leaving the window, or a reload" {
 test "a win by the keys counts, even if the player doesn't wait for it" {
   tab = open_tab("/")
   for (key, times) in [("n", 1), ("q", 30), ("left", 2), ("down", 3)] {
-    press_times(tab, key, times)
+    press_keys(tab, key, times: times)
   }
 
   tab.click(each("Round 2", "Hint"))
@@ -167,7 +163,7 @@ test "the focus goes from a curtain to the one that's added, which the keys now 
   tab.press("n")
   tab.press_in(css("#curtain-1"), "n")
   expect tab.is_focused(css("#curtain-2"))
-  for key in ["shift+tab", "left"] { tab.press(key) }
+  press_keys(tab, "shift+tab left")
   expect handles(tab, 1) == [492, 180, 492, 480]
 }
 

@@ -1,7 +1,6 @@
 import test_tabs { BrowserTab, css }
 
-import ./helpers { four_corners }
-import ./player { open_saved_draft, press_at, choose_supply }
+import ./player { choose_supply, open_four_corners, press_at }
 
 with test_tabs
 
@@ -11,7 +10,7 @@ const asking = "Drag across the water to lay the curtains that part your school.
 fn speech(tab: BrowserTab) -> Text { tab.texts(css(".speech"))[0] }
 
 test "with the Curtain tool, the diver says when the draft is ready to share" {
-  tab = open_saved_draft("Four corners", four_corners())
+  tab = open_four_corners()
   expect speech(tab).starts_with("Press the water to place a snapper")
   choose_supply(tab, each("As laid", "4"))
   tab.click("Curtain")
@@ -28,7 +27,7 @@ test "with the Curtain tool, the diver says when the draft is ready to share" {
 }
 
 test "the diver doesn't call a draft ready if it provides too few curtains" {
-  tab = open_saved_draft("Four corners", four_corners())
+  tab = open_four_corners()
   tab.click("Curtain")
   choose_supply(tab, "1")
   expect speech(tab) == "Provide more curtains, or part your school with fewer."

@@ -18,7 +18,7 @@ pub fn fish_at(kind: Kind, x: X, y: Y, pair: Int? = none) -> Fish {
 
 pub fn at(x: X, y: Y) -> Point { Point { x, y } }
 
-// The ticket's "Four corners". Its two wrasse are mates.
+// Four corners has two fish in each quarter of the water, and its two wrasse are mates.
 pub const corner_fish: List<Fish> = [
   fish_at(:snapper, 200, 150), fish_at(:snapper, 300, 200), fish_at(:snapper, 700, 500),
   fish_at(:snapper, 800, 450), fish_at(:bream, 200, 500), fish_at(:bream, 300, 450),
@@ -29,7 +29,7 @@ pub const corner_curtains: List<Curtain> = [line(500, 100, 500, 560), line(100, 
 
 pub fn four_corners() -> Draft { equal_draft(corner_fish, corner_curtains) }
 
-// The ticket's forty fish, in ten compartments of four.
+// As many fish and curtains as a draft can have: twenty pairs, in ten compartments of four.
 pub fn full_house() -> Draft {
   kinds = [Kind.snapper, :wrasse, :bream, :snapper, :wrasse]
   school = List.filled_by(40, i => {

@@ -2,7 +2,7 @@
 import random { Rng }
 import test_tabs { BrowserTab, css }
 
-import ./player { curtain_count, handles, open_round }
+import ./player { curtain_count, handles, open_round, title }
 
 with test_tabs
 
@@ -20,8 +20,6 @@ fn sight_of(tab: BrowserTab) -> Sight {
   floats = List.filled_by(curtain_count(tab), i => handles(tab, i + 1))
   Sight { floats, hints: tab.count(css(".hint")) }
 }
-
-fn title_of(tab: BrowserTab) -> Text { tab.texts(css(".slate h2"))[0] }
 
 fn perform(tab: BrowserTab, step: Step) {
   match step {
@@ -41,15 +39,15 @@ test "no curtain or hint is lost, wherever two tabs go" {
   for _ in 0..80 {
     (tab, step) = ([one, other][rng.below(2)], any_step(edit rng))
     Log.line("{step} in tab {tab.number}")
-    (old_title, old_sight) = (title_of(tab), sight_of(tab))
+    (old_title, old_sight) = (title(tab), sight_of(tab))
     perform(tab, step)
-    (title, sight) = (title_of(tab), sight_of(tab))
-    last = played.get(title) else Sight {}
-    if step == :reload or title != old_title {
+    (new_title, sight) = (title(tab), sight_of(tab))
+    last = played.get(new_title) else Sight {}
+    if step == :reload or new_title != old_title {
       expect sight == last
     } else if sight != old_sight {
       expect sight.hints >= last.hints
-      played[title] = sight
+      played[new_title] = sight
     }
   }
 }

@@ -1,9 +1,9 @@
 import test_tabs { BrowserTab, css, open_tab, wait }
 
-import ./helpers { corner_fish, four_corners }
+import ./helpers { corner_fish }
 import ./player {
-  curtain_count, described, drag, fish_shown, handles, is_solved, open_draft, open_round,
-  open_saved_draft, choose_supply, provided, solve,
+  choose_supply, curtain_count, described, fish_shown, handles, open_draft, open_four_corners,
+  open_round, press_keys, provided, solve,
 }
 import ./rounds { Round }
 
@@ -18,7 +18,7 @@ test "a draft starts as empty water, with five curtains and no hints" {
   expect tab.count(css(".fish, .hint, .tag, .round[aria-current=step]")) == 0
   expect tab.texts(css(".supply")) == ["5 of 5 curtains left"] and not tab.is_visible("Hint")
   expect tab.is_disabled("Start over") and tab.is_disabled("Undo")
-  for _ in 0..6 { tab.press("n") }
+  press_keys(tab, "n", times: 6)
   expect curtain_count(tab) == 5 and tab.is_disabled("Add")
 }
 
@@ -61,7 +61,7 @@ test "Undo and Redo cover all but the name" {
 }
 
 test "Undo, Redo, a reload and Start over cover the curtains provided" {
-  tab = open_saved_draft("Four corners", four_corners())
+  tab = open_four_corners()
   for choice in ["3", "5"] { choose_supply(tab, choice) }
   for (button, shown) in [("Undo", "3"), ("Undo", "As laid"), ("Redo", "3")] {
     tab.click(button)
@@ -91,12 +91,12 @@ test "the number provided doesn't limit the maker, and only a draft has the sett
 }
 
 test "the keys choose the number provided, and leave the selected curtain where it is" {
-  tab = open_saved_draft("Four corners", four_corners())
+  tab = open_four_corners()
 
   // This moves the test to Chromium, which works a select by the keys.
   expect not tab.overflows_horizontally(css(".slate"))
   tab.press_in(name_field, "tab")
-  for key in ["down", "down", "down", "up"] { tab.press(key) }
+  press_keys(tab, "down down down up")
   expect provided(tab) == "2"
   tab.press("5")
   wait(2s)
@@ -106,7 +106,7 @@ test "the keys choose the number provided, and leave the selected curtain where 
 }
 
 test "choosing a number lets go of a curtain that the keys hold, as a step of its own" {
-  tab = open_saved_draft("Four corners", four_corners())
+  tab = open_four_corners()
   tab.press("left")
   choose_supply(tab, "4")
   tab.click("Undo")

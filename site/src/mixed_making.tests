@@ -1,4 +1,4 @@
-// Makes drafts at random against a plain model, which takes its rules from the ticket and never
+// Makes drafts at random against a plain model, which takes its rules from README.md and never
 // from `Draft`. After every step, the page has to show the model's draft and satisfy the referee.
 import random { Rng }
 import test_tabs { BrowserTab, css, wait }
@@ -7,8 +7,8 @@ import vectors { vec2 }
 import ./conditions { HeadCounts }
 import ./curtain { Curtain, Point }
 import ./fish { Fish, Kind }
-import ./helpers { at, corner_curtains, corner_fish, four_corners }
-import ./player { choose_supply, described, fish_shown, open_saved_draft, provided }
+import ./helpers { at, corner_curtains, corner_fish }
+import ./player { choose_supply, described, drag, fish_shown, open_four_corners, provided }
 import ./referee { Referee, touches }
 import ./ruler { Layout }
 
@@ -184,7 +184,7 @@ fn Session.any_steps(self, edit rng: Rng) -> List<Step> {
 test "the rules hold through mixed making, on a desktop and on a phone" {
   set_time_limit(5m)
   (layout, seed) = each((Layout.wide, 1), (Layout.tall, 2))
-  tab = open_saved_draft("Four corners", four_corners())
+  tab = open_four_corners()
   tab.resize(layout.window_width, layout.window_height)
   model = Model { school: corner_fish, head_counts: :equal, curtains: corner_curtains }
   var session = Session { tab, layout, model }, rng = random.new(seed)

@@ -6,8 +6,7 @@ import vectors { vec2 }
 
 import ./curtain { Curtain }
 import ./handling { Spot, middle_of, settled, spot_of }
-import ./helpers { four_corners, made }
-import ./link { link_to }
+import ./player { address_of, hold, press_keys }
 import ./puzzle { Puzzle }
 import ./referee { Referee, meets_conditions }
 import ./rounds { Round }
@@ -138,12 +137,12 @@ fn Session.perform(edit self, step: Step) {
     }
     :visit_the_draft => {
       @tab.press_in("Make a school", "enter")
-      for key in ["s", "n", "left"] { @tab.press(key) }
+      press_keys(@tab, "s n left")
       @come_back()
     }
     :visit_a_link => {
-      @tab.visit("/#{link_to(made("Four corners", four_corners()))}")
-      for key in ["n", "left"] { @tab.press(key) }
+      @tab.visit(address_of("Four corners"))
+      press_keys(@tab, "n left")
       @come_back()
     }
     :share => {

@@ -3,14 +3,13 @@ import test_tabs { BrowserTab, css, open_tab, wait }
 import ./helpers { corner_curtains, corner_fish, fish_at, four_corners, free_draft, full_house }
 import ./player {
   conditions, curtain_count, described, drag, fish_shown, handles, hold, is_solved, make,
-  open_draft, open_on_phone, open_saved_draft, press_at, says, tags, touch,
+  open_draft, open_four_corners, open_on_phone, open_saved_draft, press_at, press_keys, says, tags,
+  touch,
 }
 
 with test_tabs
 
 const parted: List<Text> = ["None is mixed", "Now 2, 2, 2, 2", "1 of 1 pairs"]
-
-fn open_four_corners() -> BrowserTab { open_saved_draft("Four corners", four_corners()) }
 
 fn expect_four_corners(tab: BrowserTab) {
   expect fish_shown(tab).sorted() == described(corner_fish).sorted() and conditions(tab) == parted
@@ -52,7 +51,7 @@ test "a new fish is refused one unit short of its room, and says why" {
 }
 
 test "in the smallest water, a finger takes a fish from 43 units off, and places one at 60" {
-  tab = open_saved_draft("Four corners", four_corners(), has_touch_screen: true)
+  tab = open_four_corners(has_touch_screen: true)
   tab.resize(320, 550)
   touch(tab, [(243, 150), (143, 150)])
   touch(tab, [(160, 150)])
@@ -155,10 +154,6 @@ test "forty fish can be placed and paired, but not a 41st" {
   press_at(tab, 100, 190)
   expect says(tab, "40 fish at most") and tab.count(css("#water .fish")) == 40
   expect conditions(tab) == ["None is mixed", "Now 4, 4, 4, 4, 4, 4, 4, 4, 4, 4", "20 of 20 pairs"]
-}
-
-fn press_keys(tab: BrowserTab, keys: Str) {
-  for key in keys.words() { tab.press(key) }
 }
 
 test "a school can be made with the keys alone" {

@@ -1,17 +1,10 @@
 // On a phone, a notice keeps out of the puzzle's way. Sizes here are in pixels.
 import test_tabs { BoundingBox, BrowserTab, css, wait }
 
-import ./helpers { four_corners }
-import ./player { fish_shown, open_saved_draft, touch }
+import ./player { fish_shown, open_four_corners, touch }
 import ./ruler { is_inside, window_of }
 
 with test_tabs
-
-fn open_four_corners(width: Int, height: Int) -> BrowserTab {
-  tab = open_saved_draft("Four corners", four_corners(), has_touch_screen: true)
-  tab.resize(width, height)
-  tab
-}
 
 fn expect_notice(tab: BrowserTab, window: BoundingBox, words: Str) {
   puzzle = tab.bounding_boxes(css("#water, .toolbar, .conditions"))
@@ -29,7 +22,8 @@ fn expect_notice(tab: BrowserTab, window: BoundingBox, words: Str) {
 
 test "three quick refusals leave the puzzle in view, and the next touch places a fish" {
   (width, height) = each((390, 800), (375, 553), (844, 390))
-  tab = open_four_corners(width, height)
+  tab = open_four_corners(has_touch_screen: true)
+  tab.resize(width, height)
   for place in [(900, 330), (970, 150), (700, 195)] {
     touch(tab, [place])
     wait(300ms)
@@ -55,7 +49,8 @@ fn expect_notice_at_any_scroll(tab: BrowserTab, window: BoundingBox, words: Str)
 test "the latest notice of any kind can be read, and is off the puzzle, on any phone at any scroll" {
   set_time_limit(2m)
   (width, height) = each((320, 550), (390, 800), (600, 700), (568, 320), (844, 390), (960, 500))
-  (tab, window) = (open_four_corners(width, height), window_of(width, height))
+  (tab, window) = (open_four_corners(has_touch_screen: true), window_of(width, height))
+  tab.resize(width, height)
 
   // This is the longest, and outlasts those that follow.
   tab.visit("/#school=")
@@ -79,7 +74,8 @@ test "the latest notice of any kind can be read, and is off the puzzle, on any p
 
 test "the header takes a touch through a notice, and the notice can be dismissed" {
   (width, height) = each((390, 800), (844, 390))
-  tab = open_four_corners(width, height)
+  tab = open_four_corners(has_touch_screen: true)
+  tab.resize(width, height)
   touch(tab, [(970, 150)])
   tab.tap("Open water")
   tab.tap("Find a school")

@@ -1,13 +1,12 @@
 import test_tabs { BrowserTab, css, open_tab, wait }
 
-import ./player { drag, handles, is_solved, open_school, solve }
+import ./player { drag, handles, is_solved, open_school, solve, title }
 import ./stage { Stage }
 
 with test_tabs
 
 fn school_number(tab: BrowserTab) -> Int {
-  title = tab.texts(css(".slate h2"))[0]
-  title.replace("School no. ", "").to_int() else panic("this isn't open water")
+  title(tab).replace("School no. ", "").to_int() else panic("this isn't open water")
 }
 
 test "open water gives the school that was asked for, and then another like it" {

@@ -2,7 +2,7 @@
 import random
 import test_tabs { BrowserTab, css, wait }
 
-import ./player { drag, handles, is_solved, open_round }
+import ./player { drag, handles, is_solved, open_round, press_keys }
 
 with test_tabs
 
@@ -16,14 +16,14 @@ test "a run of one key holds a curtain in the same places at any pace, until the
 
   // This many presses slide a curtain to the water's edge, and some go on against it.
   var places = List<List<Int>>()
-  start_over(tab, lead_in)
+  add_afresh(tab, lead_in)
   for _ in 0..70 {
     tab.press(keys[choice])
     places.push(handles(tab, 1))
   }
 
   tab.press("escape")
-  start_over(tab, lead_in)
+  add_afresh(tab, lead_in)
   for place in places {
     tab.press(keys[choice])
     expect handles(tab, 1) == place
@@ -34,15 +34,16 @@ test "a run of one key holds a curtain in the same places at any pace, until the
   }
 }
 
-fn start_over(tab: BrowserTab, lead_in: [Str]) {
-  for key in ["delete", "n"] { tab.press(key) }
+// Replaces the curtain with a new one, and presses these keys on it.
+fn add_afresh(tab: BrowserTab, lead_in: [Str]) {
+  press_keys(tab, "delete n")
   for key in lead_in { tab.press(key) }
 }
 
 // The keys last held curtain 1 down x = 532, and it has since slipped back off a fish.
 fn paused_run() -> BrowserTab {
   tab = open_round(2)
-  for _ in 0..2 { tab.press("n") }
+  press_keys(tab, "n", times: 2)
   for _ in 0..4 { tab.press_in(css("#curtain-1"), "right") }
   wait(2s)
   expect handles(tab, 1) == [523, 180, 529, 480]
@@ -58,7 +59,7 @@ fn expect_a_fresh_start(tab: BrowserTab) {
 test "any other command ends a run, even one that has nothing to do" {
   tab = paused_run()
   keys = each("escape", "h", "n", "ctrl+shift+z", "ctrl+z", "delete ctrl+z", "up", "q")
-  for key in keys.split(' ') { tab.press(key) }
+  press_keys(tab, keys)
   wait(2s)
   expect_a_fresh_start(tab)
 }
@@ -114,7 +115,7 @@ test "each pause that changes the curtain is one step for Undo" {
 
 test "a pause that wins the round wins it, and the run goes no further" {
   tab = open_round(1)
-  start_over(tab, List.filled(30, "q") + ["left", "left", "down", "down", "down"])
+  add_afresh(tab, List.filled(30, "q") + ["left", "left", "down", "down", "down"])
   wait(2s)
   tab.press("down")
   expect is_solved(tab) and handles(tab, 1) == [378, 248, 590, 460]

@@ -6,11 +6,10 @@ import ./census { take_census }
 import ./curtain { Curtain }
 import ./draft { Draft }
 import ./handling { settled }
-import ./helpers { equal_draft, fish_at, four_corners, full_house, line, made, providing, upright }
-import ./link { link_to }
+import ./helpers { equal_draft, fish_at, four_corners, full_house, line, providing, upright }
 import ./player {
-  choose_supply, conditions, drag, fish_shown, open_on_phone, open_round, open_saved_draft,
-  provided, share, solve, title, touch,
+  address_of, choose_supply, conditions, drag, fish_shown, open_four_corners, open_on_phone,
+  open_round, open_saved_draft, press_keys, provided, share, solve, title, touch,
 }
 import ./rounds { Round }
 import ./ruler { is_inside, window_of }
@@ -121,7 +120,7 @@ test "every round fits a short phone" {
 test "Four corners fits a short phone, in the draft and in play, and a finger can win it" {
   set_time_limit(2m)
   (width, height) = short_phones[each(0..6)]
-  tab = open_saved_draft("Four corners", four_corners(), has_touch_screen: true)
+  tab = open_four_corners(has_touch_screen: true)
   tab.resize(width, height)
   expect_it_all_in(window_of(width, height), tab, is_draft: true)
   tab.visit(share(tab))
@@ -173,7 +172,7 @@ test "upright phones from 320 by 550 fit the longest conditions, in the draft an
   is_draft = each(true, false)
   tab = open_saved_draft("Star", wordiest(star), has_touch_screen: true)
   if not is_draft {
-    tab.visit("/#{link_to(made("Star", providing(5, wordiest([upright(470)]))))}")
+    tab.visit(address_of("Star", draft: providing(5, wordiest([upright(470)]))))
 
     // A drag that started on an earlier curtain would take hold of it.
     for it in star {
@@ -192,7 +191,7 @@ test "upright phones from 320 by 550 fit the longest conditions, in the draft an
 // Most of these are the shortest window of their width that had room for water of this size.
 test "the water is no smaller than it has always been, wherever there was room for it" {
   set_time_limit(2m)
-  tab = open_saved_draft("Four corners", four_corners(), has_touch_screen: true)
+  tab = open_four_corners(has_touch_screen: true)
   for (button, width, height, water) in [
     ("Make a school", 375, 627, 333.0), ("Make a school", 390, 606, 333.0),
     ("Make a school", 390, 800, 495.0), ("Round 1", 390, 590, 393.0), ("Round 5", 390, 610, 393.0),
@@ -218,7 +217,7 @@ test "on a phone, a tag that has three counts keeps its ends off the fish" {
 test "a notice covers none of the buttons or conditions" {
   phone = each(Phone.sideways, Phone.upright)
   tab = open_round(12)
-  for _ in 0..5 { tab.press("n") }
+  press_keys(tab, "n", times: 5)
   tab.resize(phone.width, phone.height)
   drag(tab, 50, 50, 50, 50)
   notice = tab.bounding_box(css(".toast"))
@@ -318,7 +317,7 @@ test "a school can be made, shared, played and forgotten by finger, either way u
 test "the curtains provided can be chosen on a phone, where the setting sits by the name" {
   set_time_limit(2m)
   phone = Phone.all[each(0..6)]
-  tab = open_saved_draft("Four corners", four_corners(), has_touch_screen: true)
+  tab = open_four_corners(has_touch_screen: true)
   tab.resize(phone.width, phone.height)
   column = tab.bounding_boxes(css("hgroup, .provided, .slate > div"))
   expect column.size == 3 and column.all(it => it.x == column[0].x)

@@ -4,6 +4,8 @@ import test_tabs { BrowserTab, css, open_blank_tab, open_tab, role }
 
 import ./draft { Draft }
 import ./fish { Fish, Kind, mates_in }
+import ./helpers { four_corners, made }
+import ./link { link_to }
 import ./logbook { Bookmark }
 import ./puzzle { Puzzle }
 import ./stage { Wishes }
@@ -67,6 +69,13 @@ pub fn solve(tab: BrowserTab, puzzle: Puzzle) {
 
 pub fn press_at(tab: BrowserTab, x: Int, y: Int) { drag(tab, x, y, x, y) }
 
+// The keys have spaces between them, as in "n left ctrl+z".
+pub fn press_keys(tab: BrowserTab, keys: Str, times: Int = 1) {
+  for _ in 0..times {
+    for key in keys.words() { tab.press(key) }
+  }
+}
+
 // Makes a draft by the mouse, in water that's empty.
 pub fn make(tab: BrowserTab, name: Str, draft: Draft) {
   tab.type("The school's name", name)
@@ -101,6 +110,21 @@ pub fn open_saved_draft(name: Str, draft: Draft, has_touch_screen: Bool = false)
   tab.visit("/")
   tab.click("Make a school")
   tab
+}
+
+pub fn open_four_corners(has_touch_screen: Bool = false) -> BrowserTab {
+  open_saved_draft("Four corners", four_corners(), has_touch_screen: has_touch_screen)
+}
+
+// The address of a made school, which has Four corners' fish and curtains unless it's given others.
+pub fn address_of(name: Str, draft: Draft? = none) -> Text {
+  "/#{link_to(made(name, draft else four_corners()))}"
+}
+
+// Neither of these curtains is its maker's.
+pub fn win_four_corners(tab: BrowserTab) {
+  drag(tab, 400, 100, 600, 560)
+  drag(tab, 100, 300, 900, 360)
 }
 
 // Each fish that's drawn, as in "bream 200 500".

@@ -6,19 +6,17 @@ import ./helpers {
 }
 import ./link { Forgery, forged_link }
 import ./player {
-  choose_supply, conditions, curtain_count, described, drag, fish_shown, handles, is_solved,
-  numbers_in, open_round, open_saved_draft, open_school, press_at, says, share, solve, title,
+  address_of, choose_supply, conditions, curtain_count, described, drag, fish_shown, handles,
+  is_solved, numbers_in, open_four_corners, open_round, open_saved_draft, open_school, press_at,
+  says, share, solve, title, win_four_corners,
 }
 import ./rounds { Round }
 import ./stage { Wishes }
 
 with test_tabs
 
-fn corners_link() -> Text { "/#{link_to(made("Four corners", four_corners()))}" }
-
-fn win_four_corners(tab: BrowserTab) {
-  drag(tab, 400, 100, 600, 560)
-  drag(tab, 100, 300, 900, 360)
+fn win_and_see_the_result(tab: BrowserTab) {
+  win_four_corners(tab)
   wait(3s)
   expect tab.is_visible("All 8 counted!")
 }
@@ -56,7 +54,7 @@ test "Share refuses uneven groups until equal head counts are switched off" {
 }
 
 test "Share shows the whole link and copies it, with a move that the keys were still holding" {
-  tab = open_saved_draft("Four corners", four_corners())
+  tab = open_four_corners()
   tab.press("left")
   tab.press_in(role(:button, "Share"), "enter")
   link = tab.value("Link")
@@ -67,41 +65,42 @@ test "Share shows the whole link and copies it, with a move that the keys were s
 }
 
 test "a fresh browser gets Four corners, and any arrangement that parts it wins a pearl" {
-  tab = open_tab(share(open_saved_draft("Four corners", four_corners())), browser: "friend")
+  tab = open_tab(share(open_four_corners()), browser: "friend")
   expect title(tab) == "Four corners" and fish_shown(tab) == described(corner_fish)
   expect tab.count(css(".tie")) == 1 and tab.count(css(".condition")) == 3
   expect tab.count(css(".curtain, .hint")) == 0
   expect tab.texts(css(".supply")) == ["2 of 2 curtains left"]
-  win_four_corners(tab)
-  expect tab.is_visible("A pearl, for needing no hints") and share(tab) == corners_link()
+  win_and_see_the_result(tab)
+  expect tab.is_visible("A pearl, for needing no hints")
+    and share(tab) == address_of("Four corners")
   tab.click("On to the rounds")
   expect title(tab) == "Off the jetty"
 }
 
 test "a made school's hint is one of its maker's curtains, and costs the pearl" {
-  tab = open_tab(corners_link())
+  tab = open_tab(address_of("Four corners"))
   tab.click("Hint")
   expect numbers_in(tab, ".hint", "d") == [500.0, -1200.0, 500.0, 1400.0]
-  win_four_corners(tab)
+  win_and_see_the_result(tab)
   expect not tab.is_visible("A pearl, for needing no hints")
 }
 
 test "a third curtain makes a new link, and leaves the old one as it was" {
   set_time_limit(2m)
-  sender = open_saved_draft("Four corners", four_corners())
+  sender = open_four_corners()
   first = share(sender)
   sender.click("Curtain")
   drag(sender, 950, 100, 950, 560)
   tab = open_tab(share(sender), browser: "friend")
   expect tab.texts(css(".supply")) == ["3 of 3 curtains left"]
-  win_four_corners(tab)
+  win_and_see_the_result(tab)
   expect tab.is_visible("And with 1 curtain to spare.")
   tab.visit(first)
   expect tab.texts(css(".supply")) == ["2 of 2 curtains left"]
 }
 
 fn share_four_corners(choice: Str) -> Text {
-  sender = open_saved_draft("Four corners", four_corners())
+  sender = open_four_corners()
   choose_supply(sender, choice)
   share(sender)
 }
@@ -117,7 +116,7 @@ test "a school provides the number that was chosen, also when it's shared on" {
   set_time_limit(2m)
   tab = open_tab(share_four_corners("4"), browser: "friend")
   expect supply(tab) == "4 of 4 curtains left"
-  win_four_corners(tab)
+  win_and_see_the_result(tab)
   expect tab.is_visible("A pearl, for needing no hints")
   expect tab.is_visible("And with 2 curtains to spare.")
   expect supply(open_tab(share(tab), browser: "third")) == "4 of 4 curtains left"
@@ -160,7 +159,7 @@ test "a third curtain is a third hint, unless the school provides only two" {
 }
 
 test "Share says when too few curtains are provided, or laid" {
-  tab = open_saved_draft("Four corners", four_corners())
+  tab = open_four_corners()
   choose_supply(tab, "1")
   expect what_is_lacking(tab)
     == ["It takes 2 of your curtains to part this school, but it provides only 1."]
@@ -174,7 +173,7 @@ test "a link keeps the receiver's own progress, and a reload doesn't bring it ba
   tab = open_round(10)
   drag(tab, 100, 330, 800, 330)
   laid = handles(tab, 1)
-  tab.visit(corners_link())
+  tab.visit(address_of("Four corners"))
   expect tab.address() == "/" and curtain_count(tab) == 0
   drag(tab, 400, 100, 600, 560)
   tab.click("Hint")
@@ -183,7 +182,7 @@ test "a link keeps the receiver's own progress, and a reload doesn't bring it ba
   tab.click("Round 10")
   tab.reload()
   expect title(tab) == "The arch" and handles(tab, 1) == laid
-  again = open_tab(corners_link())
+  again = open_tab(address_of("Four corners"))
   expect handles(again, 1) == [400, 100, 600, 560] and again.count(css(".hint")) == 1
 }
 
@@ -214,7 +213,7 @@ fn all_that_is_saved(tab: BrowserTab) -> List<(Text, Text?)> {
 }
 
 test "a bad link gets a notice, and leaves the player and all that's saved as they were" {
-  good = corners_link()
+  good = address_of("Four corners")
   bad_links: List<Text> = [
     good[..good.size - 1],
     good[..1 + good.size / 2],
@@ -237,7 +236,7 @@ test "opening a link, good or bad, costs the draft nothing" {
   tab.visit("/#school=")
   expect says(tab, "link can't be opened") and tab.value("The school's name") == "Mine"
   tab.click(role(:button, "Share"))
-  tab.visit(corners_link())
+  tab.visit(address_of("Four corners"))
   expect title(tab) == "Four corners" and not tab.is_visible(role(:dialog))
   tab.click("Make a school")
   expect tab.value("The school's name") == "Mine" and tab.count(css("#water .fish")) == 40

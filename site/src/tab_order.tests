@@ -2,8 +2,7 @@
 // which parts of an SVG can have the focus.
 import test_tabs { BrowserTab, css, wait }
 
-import ./helpers { four_corners }
-import ./player { drag, handles, open_round, open_saved_draft, share, solve }
+import ./player { drag, handles, open_four_corners, open_round, press_keys, share, solve }
 import ./rounds { Round }
 
 with test_tabs
@@ -18,14 +17,14 @@ test "in play, Tab picks each curtain straight away, even after a visit to the d
   }
 
   for x in [20, 980] { drag(tab, x, 100, x, 500) }
-  for key in ["tab", "right"] { tab.press(key) }
+  press_keys(tab, "tab right")
   expect handles(tab, 1) == [28, 100, 28, 500]
-  for key in ["tab", "left"] { tab.press(key) }
+  press_keys(tab, "tab left")
   expect handles(tab, 2) == [972, 100, 972, 500]
 }
 
 test "in the draft, Tab picks each fish, and shows which" {
-  tab = open_saved_draft("Four corners", four_corners())
+  tab = open_four_corners()
   tab.focus("How to play")
   for number in 1..=8 {
     tab.press("tab")
@@ -51,7 +50,7 @@ fn expect_stops(tab: BrowserTab, in_the_water: Int) {
 
 test "every stop of Tab shows, in the draft, a made school, a round and a result" {
   set_time_limit(2m)
-  tab = open_saved_draft("Four corners", four_corners())
+  tab = open_four_corners()
   expect_stops(tab, 10)
   tab.visit(share(tab))
   expect_stops(tab, 0)

@@ -2,16 +2,15 @@
 import test_tabs { BrowserTab, css, open_tab, wait }
 
 import ./draft { Draft }
-import ./helpers { made, slant, tight }
-import ./link { link_to }
-import ./player { conditions, drag, handles, is_solved, open_on_phone, touch }
+import ./helpers { slant, tight }
+import ./player {
+  address_of, conditions, drag, handles, is_solved, open_on_phone, press_keys, touch,
+}
 
 with test_tabs
 
-fn address_of(draft: Draft) -> Text { "/#{link_to(made("Reef", draft))}" }
-
 fn open_on_desktop(draft: Draft) -> BrowserTab {
-  tab = open_tab(address_of(draft))
+  tab = open_tab(address_of("Reef", draft: draft))
   tab.resize(1400, 820)
   tab
 }
@@ -41,7 +40,7 @@ test "a drag that's clear of Tight's fish stays where it's let go" {
 
 test "a finger wins Tight, either way up" {
   (width, height) = each((844, 390), (390, 800))
-  tab = open_on_phone(address_of(tight()), width, height)
+  tab = open_on_phone(address_of("Reef", draft: tight()), width, height)
   touch(tab, [(500, 100), (500, 560)])
   expect is_solved(tab)
 }
@@ -67,7 +66,8 @@ test "a drag near Slant's hint wins, in either direction" {
 
 test "the keys can turn a curtain to Slant's hint, and slide it in" {
   tab = open_on_desktop(slant())
-  for key in "n {"q ".repeat(35)}".words() { tab.press(key) }
+  tab.press("n")
+  press_keys(tab, "q", times: 35)
   [x1, y1, x2, y2] = handles(tab, 1) else panic("a curtain has two floats")
 
   // The hint passes through (500, 325), and falls by 3 in 4.
