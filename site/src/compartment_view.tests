@@ -3,7 +3,8 @@ import test_tabs { css }
 import vectors { vec2 }
 
 import ./player { drag, hold, numbers_in, open_round, tags }
-import ./ruler { Area, Layout, Ruler }
+import ./ruler { Area, Ruler }
+import ./viewport { laptop, resize, upright_phone }
 
 with test_tabs
 
@@ -33,11 +34,11 @@ test "a tint fills its compartment, and is a blend that leans to the commonest k
 }
 
 test "the screen has each tint over its compartment, and each tag inside it and upright" {
-  layout = each(Layout.wide, Layout.tall)
+  window = each(laptop, upright_phone)
   tab = open_round(2)
   drag(tab, 470, 100, 470, 400)
   drag(tab, 100, 480, 300, 480)
-  tab.resize(layout.window_width, layout.window_height)
+  resize(tab, window)
   (washes, faces) = (Ruler(tab).areas(".wash"), Ruler(tab).areas(".tag rect"))
   for i, (label, corner) in [
     ("2 wrasse", vec2(0.0, 660.0)),
@@ -45,7 +46,7 @@ test "the screen has each tint over its compartment, and each tag inside it and 
     ("3 snapper, 3 bream", vec2(1000.0, 0.0)),
     ("3 snapper, 2 bream", vec2(0.0, 0.0)),
   ] {
-    quarter = Area.around([layout.turned(corner), layout.turned(vec2(470.0, 480.0))])
+    quarter = Area.around([window.turned(corner), window.turned(vec2(470.0, 480.0))])
     expect tags(tab)[i] == label and washes[i].matches(quarter)
     expect quarter.holds(faces[i].low) and quarter.holds(faces[i].high)
     size = faces[i].high - faces[i].low
@@ -54,11 +55,11 @@ test "the screen has each tint over its compartment, and each tag inside it and 
 }
 
 test "a tag doesn't hide the heart that shows two fish to be mates" {
-  layout = each(Layout.wide, Layout.tall)
+  window = each(laptop, upright_phone)
   tab = open_round(7)
   drag(tab, 721, 192, 218, 354)
   drag(tab, 475, 111, 695, 596)
-  tab.resize(layout.window_width, layout.window_height)
+  resize(tab, window)
   (halves, faces) = (Ruler(tab).middles(".heart"), Ruler(tab).areas(".tag rect"))
   expect halves.size == 6 and faces.size == 4
   expect not faces.any(face => halves.any(half => face.holds(half)))

@@ -1,10 +1,11 @@
-import test_tabs { css }
+import test_tabs
 import vectors { vec2 }
 
 import ./handling { Spot, spot_of }
 import ./helpers { line }
-import ./player { numbers_in }
-import ./ruler { Area, Layout, Ruler }
+import ./player { hold, numbers_in, open_round }
+import ./ruler { Area, Ruler }
+import ./viewport { laptop, upright_phone }
 
 with test_tabs
 
@@ -23,13 +24,11 @@ fn across_the_water(curtain: Curtain) -> List<Spot> {
 
 test "a curtain is drawn through its floats, and right across the water" {
   set_time_limit(2m)
-  layout = each(Layout.wide, Layout.tall)
-  tab = layout.open_round(2)
+  window = each(laptop, upright_phone)
+  tab = open_round(2, window: window)
   for curtain in samples {
-    (from, to) = (layout.turned(spot_of(curtain.from)), layout.turned(spot_of(curtain.to)))
-    tab.point_at(css("#water"), from.x, from.y)
-    tab.pointer_down()
-    tab.point_at(css("#water"), to.x, to.y)
+    (from, to) = (window.turned(spot_of(curtain.from)), window.turned(spot_of(curtain.to)))
+    hold(tab, curtain.from.x, curtain.from.y, curtain.to.x, curtain.to.y)
     ruler = Ruler(tab)
     expect ruler.places(".float") == [from, to]
 
@@ -37,7 +36,7 @@ test "a curtain is drawn through its floats, and right across the water" {
     layers = ruler.areas(".stream > *")
     expect layers.size == 4
     for layer in layers {
-      expect across_the_water(curtain).all(spot => layer.holds(layout.turned(spot)))
+      expect across_the_water(curtain).all(spot => layer.holds(window.turned(spot)))
       expect (to - from).normalize_or_zero().cross(layer.middle() - from).abs() < 0.5
     }
 

@@ -2,7 +2,8 @@ import test_tabs { BrowserTab, css }
 
 import ./player { drag, is_solved, numbers_in, open_round }
 import ./rounds { Round }
-import ./ruler { Area, Layout, Ruler }
+import ./ruler { Area, Ruler }
+import ./viewport { laptop, upright_phone }
 
 with test_tabs
 
@@ -28,11 +29,11 @@ test "following the hints wins the round" {
 }
 
 test "the screen has a hint along the hidden curtain, however the water stands" {
-  layout = each(Layout.wide, Layout.tall)
-  tab = layout.open_round(2)
+  window = each(laptop, upright_phone)
+  tab = open_round(2, window: window)
   tab.click("Hint")
   hidden = Round.sand_flats.puzzle().solution[0]
-  (from, to) = (layout.turned(spot_of(hidden.from)), layout.turned(spot_of(hidden.to)))
+  (from, to) = (window.turned(spot_of(hidden.from)), window.turned(spot_of(hidden.to)))
   beyond = (to - from).normalize_or_zero() * 1300.0
   expect Ruler(tab).areas(".hint")[0].matches(Area.around([from - beyond, from + beyond]))
 }

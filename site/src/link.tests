@@ -1,5 +1,5 @@
 import ./helpers {
-  corner_curtains, corner_fish, equal_draft, four_corners, full_house, line, made, providing,
+  corner_curtains, corner_fish, four_corners, full_house, line, made, providing,
 }
 
 // A well-formed link to Four corners, with one thing changed that no maker could have.

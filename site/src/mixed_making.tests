@@ -2,15 +2,16 @@
 // from `Draft`. After every step, the page has to show the model's draft and satisfy the referee.
 import random { Rng }
 import test_tabs { BrowserTab, css, wait }
-import vectors { vec2 }
 
 import ./conditions { HeadCounts }
 import ./curtain { Curtain, Point }
 import ./fish { Fish, Kind }
 import ./helpers { at, corner_curtains, corner_fish }
-import ./player { choose_supply, described, drag, fish_shown, open_four_corners, provided }
+import ./player {
+  choose_supply, described, drag, fish_shown, open_four_corners, press_at, provided,
+}
 import ./referee { Referee, touches }
-import ./ruler { Layout }
+import ./viewport { Viewport, laptop, upright_phone }
 
 with test_tabs
 
@@ -53,22 +54,14 @@ type Step =
 
 type Session {
   tab: BrowserTab,
-  layout: Layout,
+  window: Viewport,
   model: Model,
   past: List<Model> = [],
   future: List<Model> = [],
 }
 
-fn Session.stroke(self, from: Point, to: Point) {
-  [start, end] = [from, to].map(it => @layout.turned(vec2(F64(it.x), F64(it.y)))) else return
-  @tab.point_at(css("#water"), start.x, start.y)
-  @tab.pointer_down()
-  @tab.point_at(css("#water"), end.x, end.y)
-  @tab.pointer_up()
-}
-
 fn Session.referee(self) -> Referee {
-  Referee.of_draft(@tab, @layout, @model.school, @model.head_counts)
+  Referee.of_draft(@tab, @window, @model.school, @model.head_counts)
 }
 
 // Takes the step on the page, and gives what the draft should become.
@@ -77,17 +70,17 @@ fn Session.perform(edit self, step: Step) -> Model {
   match step {
     :place(kind, place) => {
       @tab.click(kind.title())
-      @stroke(place, place)
+      press_at(@tab, place.x, place.y)
       fish = Fish { kind, at: place }
       if next.has_room(fish, -1) { next.school.push(fish) }
     }
     :drag(i, to) => {
       @tab.click("Pair")
-      @stroke(next.school[i].at, to)
+      drag(@tab, next.school[i].at.x, next.school[i].at.y, to.x, to.y)
       if next.has_room(Fish { ..next.school[i], at: to }, i) { next.school[i].at = to }
     }
     :nudge(i) => {
-      @tab.press_in(css("#fish-{i + 1}"), if @layout == :tall { "down" } else { "right" })
+      @tab.press_in(css("#fish-{i + 1}"), if @window.is_tall() { "down" } else { "right" })
       wait(1300ms)
       to = at(next.school[i].at.x + 10, next.school[i].at.y)
       if next.has_room(Fish { ..next.school[i], at: to }, i) { next.school[i].at = to }
@@ -103,7 +96,7 @@ fn Session.perform(edit self, step: Step) -> Model {
     :pair(i, j) => {
       for button in ["Curtain", "Pair"] { @tab.click(button) }
       (a, b) = (copy next.school[i], copy next.school[j])
-      for fish in [a, b] { @stroke(fish.at, fish.at) }
+      for fish in [a, b] { press_at(@tab, fish.at.x, fish.at.y) }
       if i != j and a.pair is not none and a.pair == b.pair {
         next.unpair(i)
       } else if i != j and a.kind == b.kind and a.pair is none and b.pair is none {
@@ -113,7 +106,7 @@ fn Session.perform(edit self, step: Step) -> Model {
     }
     :drag_curtain(from, to) => {
       @tab.click("Curtain")
-      @stroke(from, to)
+      drag(@tab, from.x, from.y, to.x, to.y)
 
       // Where a curtain comes to rest is left to the page. The referee sees that it's off the fish.
       next.curtains = @referee().curtains
@@ -183,11 +176,10 @@ fn Session.any_steps(self, edit rng: Rng) -> List<Step> {
 
 test "the rules hold through mixed making, on a desktop and on a phone" {
   set_time_limit(5m)
-  (layout, seed) = each((Layout.wide, 1), (Layout.tall, 2))
-  tab = open_four_corners()
-  tab.resize(layout.window_width, layout.window_height)
+  (window, seed) = each((laptop, 1), (upright_phone, 2))
+  tab = open_four_corners(window: window)
   model = Model { school: corner_fish, head_counts: :equal, curtains: corner_curtains }
-  var session = Session { tab, layout, model }, rng = random.new(seed)
+  var session = Session { tab, window, model }, rng = random.new(seed)
   for _ in 0..50 {
     steps = session.any_steps(edit rng)
     for step in steps {

@@ -6,11 +6,11 @@ import vectors { vec2 }
 
 import ./curtain { Curtain }
 import ./handling { Spot, middle_of, settled, spot_of }
-import ./player { address_of, hold, press_keys }
+import ./player { address_of, open_round, press_keys }
 import ./puzzle { Puzzle }
 import ./referee { Referee, meets_conditions }
 import ./rounds { Round }
-import ./ruler { Layout }
+import ./viewport { Viewport, laptop, resize, upright_phone }
 
 with test_tabs
 
@@ -40,7 +40,7 @@ type Hand = empty | pointer | keys
 
 type Session {
   tab: BrowserTab,
-  layout: Layout,
+  window: Viewport,
   round: Round,
   puzzle: Puzzle,
   laid: List<Curtain> = [],
@@ -53,8 +53,8 @@ type Session {
   shown: List<Curtain> = [],
 }
 
-fn Session.new(layout: Layout, round: Round) -> Session {
-  Session { tab: layout.open_round(round.number()), layout, round, puzzle: round.puzzle() }
+fn Session.new(window: Viewport, round: Round) -> Session {
+  Session { tab: open_round(round.number(), window: window), window, round, puzzle: round.puzzle() }
 }
 
 fn Session.is_won(self) -> Bool { meets_conditions(@puzzle, @laid) }
@@ -63,7 +63,7 @@ fn Session.play(edit self, steps: [Step]) {
   for step in steps {
     Log.line("{step}")
     @perform(step)
-    referee = Referee(@tab, @layout, @puzzle)
+    referee = Referee(@tab, @window, @puzzle)
     @shown = referee.curtains
     if @hand == :empty { expect @shown == @laid } else { expect differ_by_one(@shown, @laid) }
     referee.expect_fair_play(@hand != :empty)
@@ -124,8 +124,8 @@ fn Session.perform(edit self, step: Step) {
     }
     :turn_the_window => {
       @release()
-      @layout = if @layout == :wide { :tall } else { :wide }
-      @tab.resize(@layout.window_width, @layout.window_height)
+      @window = if @window == laptop { upright_phone } else { laptop }
+      resize(@tab, @window)
     }
     :next_round => {
       @start(@round.next() else :jetty)
@@ -173,7 +173,7 @@ fn Session.hold(edit self, from: Spot, to: Spot) {
 
   // The result's card covers the water.
   if @tab.is_visible(css(".result")) { return }
-  (start, end) = (@layout.turned(from), @layout.turned(to))
+  (start, end) = (@window.turned(from), @window.turned(to))
   @tab.point_at(css("#water"), start.x, start.y)
   @tab.pointer_down()
   @tab.point_at(css("#water"), end.x, end.y)
@@ -206,7 +206,7 @@ fn Session.let_go(edit self) {
 
 // The page chooses which curtain comes or goes, and has to leave the others alone.
 fn Session.see_count_change(edit self, change: Int) {
-  next = Referee(@tab, @layout, @puzzle).curtains
+  next = Referee(@tab, @window, @puzzle).curtains
   expect next.size == @laid.size + change and differ_by_one(next, @laid)
   @change_to(next)
 }
@@ -288,8 +288,8 @@ fn Session.way_to_win(self) -> List<Step> {
   steps
 }
 
-fn play_at_random(layout: Layout, round: Round, seed: Int) {
-  var session = Session(layout, round), rng = random.new(seed)
+fn play_at_random(window: Viewport, round: Round, seed: Int) {
+  var session = Session(window, round), rng = random.new(seed)
   for _ in 0..40 {
     steps = session.any_move(edit rng)
     session.play(steps)
@@ -303,17 +303,17 @@ fn play_at_random(layout: Layout, round: Round, seed: Int) {
 
 test "the rules hold through mixed play in an early round" {
   set_time_limit(5m)
-  play_at_random(:wide, :sand_flats, 1)
+  play_at_random(laptop, :sand_flats, 1)
 }
 
 test "the rules hold through mixed play with mates, starting on a phone" {
   set_time_limit(5m)
-  play_at_random(:tall, :kelp, 2)
+  play_at_random(upright_phone, :kelp, 2)
 }
 
 test "the rules hold through mixed play with mates and equal head counts" {
   set_time_limit(5m)
-  play_at_random(:wide, :wreck, 3)
+  play_at_random(laptop, :wreck, 3)
 }
 
 const interruptions: List<Step> = [
@@ -327,27 +327,27 @@ test "no step leaves a held curtain resting on a fish" {
 
   // In round 2, Add lays a curtain down x = 500, and either of these takes it onto a fish.
   onto_a_fish = each(Step.hold(vec2(500.0, 330.0), vec2(540.0, 330.0)), Step.nudge("right", 5))
-  var session = Session(:wide, :sand_flats)
+  var session = Session(laptop, :sand_flats)
   for step in interruptions {
     session.play([:add, onto_a_fish])
     expect session.tab.is_visible(css(".startle"))
     session.play([step, :release, :pause, :clear])
-    if session.layout == :tall { session.play([:turn_the_window]) }
+    if session.window.is_tall() { session.play([:turn_the_window]) }
   }
 }
 
 test "no step loses a move by the keys, unless it's meant to take the move back" {
   set_time_limit(5m)
-  var session = Session(:wide, :sand_flats)
+  var session = Session(laptop, :sand_flats)
   for step in interruptions {
     session.play([:add, :nudge("left", 3), step, :pause, :clear])
-    if session.layout == :tall { session.play([:turn_the_window]) }
+    if session.window.is_tall() { session.play([:turn_the_window]) }
   }
 }
 
 test "no step leaves the focus on one curtain and the keys on another" {
   set_time_limit(5m)
-  var session = Session(:wide, :coral)
+  var session = Session(laptop, :coral)
   for step in interruptions {
     session.play([:add, :add, :focus_the_first])
     expect session.tab.count(css(".curtain.selected:focus")) == 1
@@ -357,7 +357,7 @@ test "no step leaves the focus on one curtain and the keys on another" {
 
 test "a reload straight after each kind of change keeps that change" {
   set_time_limit(5m)
-  var session = Session(:wide, :sand_flats)
+  var session = Session(laptop, :sand_flats)
   changes: List<List<Step>> = [
     [:add],
     [:hold(vec2(500.0, 330.0), vec2(720.0, 330.0)), :release],

@@ -6,6 +6,7 @@ import ./player {
   open_draft, open_four_corners, open_on_phone, open_saved_draft, press_at, press_keys, says, tags,
   touch,
 }
+import ./viewport { desktop, resize, sideways_phone, smallest_phone, upright_phone }
 
 with test_tabs
 
@@ -51,8 +52,7 @@ test "a new fish is refused one unit short of its room, and says why" {
 }
 
 test "in the smallest water, a finger takes a fish from 43 units off, and places one at 60" {
-  tab = open_four_corners(has_touch_screen: true)
-  tab.resize(320, 550)
+  tab = open_four_corners(window: smallest_phone, has_touch_screen: true)
   touch(tab, [(243, 150), (143, 150)])
   touch(tab, [(160, 150)])
   expect fish_shown(tab)[0] == "snapper 100 150" and fish_shown(tab)[8..] == ["snapper 160 150"]
@@ -227,8 +227,8 @@ test "the draft's keys do nothing in a round" {
 
 test "on a phone, the Curtain tool drags a fish that's beside a curtain, and still takes the curtain" {
   set_time_limit(2m)
-  (width, height) = each((390, 800), (844, 390))
-  tab = open_on_phone("/", width, height)
+  window = each(upright_phone, sideways_phone)
+  tab = open_on_phone("/", window)
   tab.tap("Make a school")
   for place in [(545, 100), (530, 330)] { touch(tab, [place]) }
   tab.tap("Curtain")
@@ -249,9 +249,10 @@ test "with any tool, a press anywhere in a fish's circle takes it, however near 
 
   // The first fish is as near as can be to a float, and the second to where the curtains cross.
   hemmed_in = [fish_at(:bream, 524, 100), fish_at(:wrasse, 476, 354)]
-  (width, height, is_phone) = each((1400, 820, false), (320, 550, true), (844, 390, true))
+  window = each(desktop, smallest_phone, sideways_phone)
+  is_phone = window != desktop
   tab = open_saved_draft("Reef", free_draft(hemmed_in, corner_curtains), has_touch_screen: is_phone)
-  tab.resize(width, height)
+  resize(tab, window)
   for tool in ["Snapper", "Pair", "Curtain"] {
     tab.click(tool)
     for i, fish in hemmed_in {

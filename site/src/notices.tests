@@ -1,19 +1,20 @@
 // On a phone, a notice keeps out of the puzzle's way. Sizes here are in pixels.
-import test_tabs { BoundingBox, BrowserTab, css, wait }
+import test_tabs { BrowserTab, css, wait }
 
 import ./player { fish_shown, open_four_corners, touch }
-import ./ruler { is_inside, window_of }
+import ./ruler { is_inside }
+import ./viewport { Viewport, sideways_phone, smallest_phone, upright_phone }
 
 with test_tabs
 
-fn expect_notice(tab: BrowserTab, window: BoundingBox, words: Str) {
+fn expect_notice(tab: BrowserTab, window: Viewport, words: Str) {
   puzzle = tab.bounding_boxes(css("#water, .toolbar, .conditions"))
   notices = tab.bounding_boxes(css(".toasts, .toast, #notices"))
   expect notices.filter(notice => puzzle.any(part => part.overlaps(notice))) == []
 
   text = css(".toast span, #notices span", showing: words)
   box = tab.bounding_box(text)
-  expect is_inside(box, window) and notices.any(notice => is_inside(box, notice))
+  expect is_inside(box, window.box()) and notices.any(notice => is_inside(box, notice))
   expect not tab.overflows_horizontally(text)
 
   // So no other can lie over it.
@@ -21,24 +22,22 @@ fn expect_notice(tab: BrowserTab, window: BoundingBox, words: Str) {
 }
 
 test "three quick refusals leave the puzzle in view, and the next touch places a fish" {
-  (width, height) = each((390, 800), (375, 553), (844, 390))
-  tab = open_four_corners(has_touch_screen: true)
-  tab.resize(width, height)
+  window = each(upright_phone, Viewport(375, 553), sideways_phone)
+  tab = open_four_corners(window: window, has_touch_screen: true)
   for place in [(900, 330), (970, 150), (700, 195)] {
     touch(tab, [place])
     wait(300ms)
   }
 
-  window = window_of(width, height)
   expect_notice(tab, window, "A fish can't be that near another.")
   in_view = tab.bounding_boxes(css("#water .fish, .toolbar, .condition"))
-  expect in_view.count(part => is_inside(part, window)) == 12
+  expect in_view.count(part => is_inside(part, window.box())) == 12
   touch(tab, [(150, 250)])
   expect fish_shown(tab)[8..] == ["snapper 150 250"]
 }
 
 // The page is scrolled to each side of where the notice changes ends, and then back to the top.
-fn expect_notice_at_any_scroll(tab: BrowserTab, window: BoundingBox, words: Str) {
+fn expect_notice_at_any_scroll(tab: BrowserTab, window: Viewport, words: Str) {
   for scroll in [22.0, 23.0, 35.0, 36.0, 100.0, 0.0] {
     tab.scroll_by(css("main"), 0.0, scroll + tab.bounding_box(css("main")).y)
     expect tab.bounding_box(css("main")).y == -scroll
@@ -48,9 +47,15 @@ fn expect_notice_at_any_scroll(tab: BrowserTab, window: BoundingBox, words: Str)
 
 test "the latest notice of any kind can be read, and is off the puzzle, on any phone at any scroll" {
   set_time_limit(2m)
-  (width, height) = each((320, 550), (390, 800), (600, 700), (568, 320), (844, 390), (960, 500))
-  (tab, window) = (open_four_corners(has_touch_screen: true), window_of(width, height))
-  tab.resize(width, height)
+  window = each(
+    smallest_phone,
+    upright_phone,
+    Viewport(600, 700),
+    Viewport(568, 320),
+    sideways_phone,
+    Viewport(960, 500),
+  )
+  tab = open_four_corners(window: window, has_touch_screen: true)
 
   // This is the longest, and outlasts those that follow.
   tab.visit("/#school=")
@@ -73,9 +78,8 @@ test "the latest notice of any kind can be read, and is off the puzzle, on any p
 }
 
 test "the header takes a touch through a notice, and the notice can be dismissed" {
-  (width, height) = each((390, 800), (844, 390))
-  tab = open_four_corners(has_touch_screen: true)
-  tab.resize(width, height)
+  window = each(upright_phone, sideways_phone)
+  tab = open_four_corners(window: window, has_touch_screen: true)
   touch(tab, [(970, 150)])
   tab.tap("Open water")
   tab.tap("Find a school")

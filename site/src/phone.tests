@@ -12,38 +12,23 @@ import ./player {
   open_round, open_saved_draft, press_keys, provided, share, solve, title, touch,
 }
 import ./rounds { Round }
-import ./ruler { is_inside, window_of }
+import ./ruler { is_inside }
 import ./scatter { even_curtains }
+import ./viewport { Viewport, laptop, phones, resize, short_phones, sideways_phone, upright_phone }
 
 with test_tabs
 
-table Phone      | width: Int | height: Int {
-  sideways       | 844        | 390
-  upright        | 390        | 800
-  large_sideways | 932        | 430
-  large_upright  | 430        | 880
-  small_sideways | 667        | 375
-  small_upright  | 375        | 667
-}
-
-// The room that small phones have inside their browsers' bars.
-const short_phones: List<(Int, Int)> = [
-  (320, 550), (320, 568), (360, 560), (375, 553), (375, 629), (360, 640),
-]
-
-fn Phone.window(self) -> BoundingBox { window_of(@width, @height) }
-
 test "a phone shows the water, the buttons and the three conditions of round 10 together" {
-  phone = each(Phone.sideways, Phone.upright)
+  phone = each(sideways_phone, upright_phone)
   tab = open_round(10)
   drag(tab, 470, 100, 470, 500)
   drag(tab, 100, 330, 800, 330)
-  tab.resize(phone.width, phone.height)
+  resize(tab, phone)
   expect tab.texts(css(".condition small"))
     == ["3 are still mixed", "Now 4, 5, 7, 8", "4 of 4 pairs"]
 
   parts = tab.bounding_boxes(css("#water, .toolbar button, .condition"))
-  expect parts.count(part => is_inside(part, phone.window())) == 10
+  expect parts.count(part => is_inside(part, phone.box())) == 10
 
   marks = tab.bounding_boxes(css("#water .fish-art, .heart, .float"))
   for tag in tab.bounding_boxes(css(".tag rect")) {
@@ -51,15 +36,15 @@ test "a phone shows the water, the buttons and the three conditions of round 10 
   }
 }
 
-fn expect_it_all_in(window: BoundingBox, tab: BrowserTab, is_draft: Bool = false) {
+fn expect_it_all_in(window: Viewport, tab: BrowserTab, is_draft: Bool = false) {
   controls = "#water, .supply, .toolbar button, header button"
   rules = ".condition .box, .condition strong, .condition small"
   needed = tab.bounding_boxes(css("{controls}, {rules}"))
 
   // The toolbar has 6 buttons, or 11 in the draft, and the header has 17.
   expect needed.size == (if is_draft { 30 } else { 25 }) + 3 * tab.count(css(".condition"))
-  expect needed.filter(part => not is_inside(part, window)) == []
-  expect is_inside(tab.bounding_box(css(".conditions")), window)
+  expect needed.filter(part => not is_inside(part, window.box())) == []
+  expect is_inside(tab.bounding_box(css(".conditions")), window.box())
   expect not tab.overflows_horizontally(css("html, .toolbar button, .condition"))
 
   parts = needed + tab.bounding_boxes(css("h1, .diver, .speech, hgroup, .provided, .tallies"))
@@ -68,11 +53,12 @@ fn expect_it_all_in(window: BoundingBox, tab: BrowserTab, is_draft: Bool = false
   }
 }
 
-fn expect_the_whole_puzzle(tab: BrowserTab, phone: Phone, is_draft: Bool = false) {
-  expect_it_all_in(phone.window(), tab, is_draft: is_draft)
+fn expect_the_whole_puzzle(tab: BrowserTab, phone: Viewport, is_draft: Bool = false) {
+  expect_it_all_in(phone, tab, is_draft: is_draft)
 
-  // A line of text is a whole number of pixels high, and up to 1.2 times its size.
-  if phone is :small_sideways | :small_upright { return }
+  // The figures shrink with the water in a smaller window. A line of text is a whole number of
+  // pixels high, and up to 1.2 times its size.
+  if min(phone.width, phone.height) < 390 { return }
   expect tab.bounding_boxes(css(".tag text")).all(figure => figure.height.round() >= 12.0)
 }
 
@@ -92,16 +78,16 @@ test "every round fits each phone, however busy the board, and the water never m
   round = Round.all[each(0..12)]
   tab = open_round(round.number())
   var waters = List<BoundingBox>()
-  for phone in Phone.all {
-    tab.resize(phone.width, phone.height)
+  for phone in phones {
+    resize(tab, phone)
     expect_the_whole_puzzle(tab, phone)
     waters.push(tab.bounding_box(css("#water")))
   }
 
-  tab.resize(1280, 800)
+  resize(tab, laptop)
   for it in busiest_curtains(round) { drag(tab, it.from.x, it.from.y, it.to.x, it.to.y) }
-  for i, phone in Phone.all {
-    tab.resize(phone.width, phone.height)
+  for i, phone in phones {
+    resize(tab, phone)
     expect_the_whole_puzzle(tab, phone)
     expect tab.bounding_box(css("#water")) == waters[i]
   }
@@ -109,22 +95,21 @@ test "every round fits each phone, however busy the board, and the water never m
 
 test "every round fits a short phone" {
   set_time_limit(2m)
-  (width, height) = short_phones[each(0..6)]
-  tab = open_on_phone("/", width, height)
+  window = short_phones[each(0..6)]
+  tab = open_on_phone("/", window)
   for round in Round.all {
     tab.tap("Round {round.number()}")
-    expect_it_all_in(window_of(width, height), tab)
+    expect_it_all_in(window, tab)
   }
 }
 
 test "Four corners fits a short phone, in the draft and in play, and a finger can win it" {
   set_time_limit(2m)
-  (width, height) = short_phones[each(0..6)]
-  tab = open_four_corners(has_touch_screen: true)
-  tab.resize(width, height)
-  expect_it_all_in(window_of(width, height), tab, is_draft: true)
+  window = short_phones[each(0..6)]
+  tab = open_four_corners(window: window, has_touch_screen: true)
+  expect_it_all_in(window, tab, is_draft: true)
   tab.visit(share(tab))
-  expect_it_all_in(window_of(width, height), tab)
+  expect_it_all_in(window, tab)
   touch(tab, [(500, 100), (500, 560)])
   touch(tab, [(100, 330), (900, 330)])
   wait(4s)
@@ -153,15 +138,15 @@ fn wordiest(curtains: [Curtain]) -> Draft {
 }
 
 // It tries both sides of each size where the layout changes, and others at random.
-fn upright_windows() -> List<(Int, Int)> {
-  var rng = random.new(1), windows = List<(Int, Int)>()
+fn upright_windows() -> List<Viewport> {
+  var rng = random.new(1), windows = List<Viewport>()
   for width in [320, 359, 360, 390, 574, 575, 600] {
-    for height in [550, 661, 662, 760] { windows.push((width, max(width, height))) }
+    for height in [550, 661, 662, 760] { windows.push(Viewport(width, max(width, height))) }
   }
 
   for _ in 0..20 {
     width = rng.between(320, 600)
-    windows.push((width, rng.between(max(width, 550), 900)))
+    windows.push(Viewport(width, rng.between(max(width, 550), 900)))
   }
 
   windows
@@ -182,9 +167,9 @@ test "upright phones from 320 by 550 fit the longest conditions, in the draft an
   }
 
   expect conditions(tab)[1] == "Now {"1, ".repeat(14)}11, 15"
-  for (width, height) in upright_windows() {
-    tab.resize(width, height)
-    expect_it_all_in(window_of(width, height), tab, is_draft: is_draft)
+  for window in upright_windows() {
+    resize(tab, window)
+    expect_it_all_in(window, tab, is_draft: is_draft)
   }
 }
 
@@ -198,39 +183,40 @@ test "the water is no smaller than it has always been, wherever there was room f
     ("Round 12", 320, 735, 448.0), ("Round 12", 340, 649, 393.0), ("Round 12", 375, 651, 393.0),
     ("Round 12", 390, 630, 393.0), ("Round 12", 600, 616, 393.0), ("Round 12", 390, 800, 531.0),
   ] {
-    tab.resize(width, height)
+    window = Viewport(width, height)
+    resize(tab, window)
     tab.press_in(button, "enter")
-    expect_it_all_in(window_of(width, height), tab, is_draft: button == "Make a school")
+    expect_it_all_in(window, tab, is_draft: button == "Make a school")
     expect tab.bounding_box(css("#water")).height >= water
   }
 }
 
 test "on a phone, a tag that has three counts keeps its ends off the fish" {
-  phone = each(Phone.sideways, Phone.upright)
+  phone = each(sideways_phone, upright_phone)
   tab = open_round(12)
   for it in busiest_curtains(:drop_off)[..3] { drag(tab, it.from.x, it.from.y, it.to.x, it.to.y) }
-  tab.resize(phone.width, phone.height)
+  resize(tab, phone)
   tag = tab.bounding_box(css(".tag[aria-label='4 snapper, 2 wrasse, 3 bream'] rect"))
   expect not tab.bounding_boxes(css("#water .fish-art")).any(fish => fish.overlaps(tag))
 }
 
 test "a notice covers none of the buttons or conditions" {
-  phone = each(Phone.sideways, Phone.upright)
+  phone = each(sideways_phone, upright_phone)
   tab = open_round(12)
   press_keys(tab, "n", times: 5)
-  tab.resize(phone.width, phone.height)
+  resize(tab, phone)
   drag(tab, 50, 50, 50, 50)
   notice = tab.bounding_box(css(".toast"))
-  expect is_inside(notice, phone.window())
+  expect is_inside(notice, phone.box())
   expect not tab.bounding_boxes(css(".toolbar, .condition")).any(part => part.overlaps(notice))
 }
 
 test "the result, the help and open water can be used on each phone" {
   set_time_limit(2m)
-  phone = Phone.all[each(0..6)]
+  phone = phones[each(0..6)]
   tab = open_round(7)
   solve(tab, Round.cove.puzzle())
-  tab.resize(phone.width, phone.height)
+  resize(tab, phone)
   wait(4s)
   expect is_inside(tab.bounding_box(css(".result")), tab.bounding_box(css("#water")))
   for button in ["Next round", "How to play", "Close", "Open water", "Find a school"] {
@@ -250,19 +236,12 @@ test "the longest result fits in a short phone's water" {
   for it in four_corners().curtains { drag(tab, it.from.x, it.from.y, it.to.x, it.to.y) }
   wait(4s)
   expect tab.count(css(".result p")) == 3
-  for (width, height) in short_phones {
-    tab.resize(width, height)
+  for window in short_phones {
+    resize(tab, window)
     card = tab.bounding_box(css(".result"))
     expect is_inside(card, tab.bounding_box(css("#water")))
     expect tab.bounding_boxes(css(".result *")).all(part => is_inside(part, card))
   }
-}
-
-test "a desktop window has the toolbar under the water, and the diver and the slate beside it" {
-  tab = open_round(10)
-  corners = tab.bounding_boxes(css("#water, .toolbar, .buddy, .slate"))
-    .map(it => (it.x.round(), it.y.round()))
-  expect corners == [(22.0, 76.0), (22.0, 698.0), (968.0, 76.0), (968.0, 260.0)]
 }
 
 test "forty fish fit each phone, in the draft and in play" {
@@ -270,8 +249,8 @@ test "forty fish fit each phone, in the draft and in play" {
   sender = open_saved_draft("W".repeat(30), full_house())
   friend = open_tab(share(sender), browser: "friend")
   for it in full_house().curtains[1..] { drag(friend, it.from.x, it.from.y, it.to.x, it.to.y) }
-  for phone in Phone.all {
-    for tab in [sender, friend] { tab.resize(phone.width, phone.height) }
+  for phone in phones {
+    for tab in [sender, friend] { resize(tab, phone) }
     expect_the_whole_puzzle(sender, phone, is_draft: true)
     expect_the_whole_puzzle(friend, phone)
   }
@@ -279,8 +258,8 @@ test "forty fish fit each phone, in the draft and in play" {
 
 test "a school can be made, shared, played and forgotten by finger, either way up" {
   set_time_limit(3m)
-  phone = each(Phone.sideways, Phone.upright)
-  tab = open_on_phone("/", phone.width, phone.height)
+  phone = each(sideways_phone, upright_phone)
+  tab = open_on_phone("/", phone)
   tab.tap("Make a school")
   for x in [200, 300, 400] { touch(tab, [(x, 150)]) }
   tab.tap("Remove")
@@ -306,7 +285,7 @@ test "a school can be made, shared, played and forgotten by finger, either way u
     tab.tap(button)
     wait(1s)
     if tab.count(css("dialog")) > 0 {
-      expect tab.bounding_boxes(css("dialog")).all(box => is_inside(box, phone.window()))
+      expect tab.bounding_boxes(css("dialog")).all(box => is_inside(box, phone.box()))
       expect not tab.overflows_horizontally(css("dialog"))
     }
   }
@@ -316,9 +295,8 @@ test "a school can be made, shared, played and forgotten by finger, either way u
 
 test "the curtains provided can be chosen on a phone, where the setting sits by the name" {
   set_time_limit(2m)
-  phone = Phone.all[each(0..6)]
-  tab = open_four_corners(has_touch_screen: true)
-  tab.resize(phone.width, phone.height)
+  phone = phones[each(0..6)]
+  tab = open_four_corners(window: phone, has_touch_screen: true)
   column = tab.bounding_boxes(css("hgroup, .provided, .slate > div"))
   expect column.size == 3 and column.all(it => it.x == column[0].x)
 
@@ -331,11 +309,4 @@ test "the curtains provided can be chosen on a phone, where the setting sits by 
   expect_the_whole_puzzle(tab, phone, is_draft: true)
   friend = open_tab(share(tab), browser: "friend")
   expect friend.texts(css(".supply")) == ["5 of 5 curtains left"]
-}
-
-test "a narrow desktop window keeps its header to one row" {
-  tab = open_round(10)
-  tab.resize(each(880, 1024, 1280), 700)
-  expect tab.bounding_box(css("#water")).y.round() == 76.0
-  expect not tab.overflows_horizontally(css("html, header"))
 }

@@ -9,10 +9,12 @@ import ./link { link_to }
 import ./logbook { Bookmark }
 import ./puzzle { Puzzle }
 import ./stage { Wishes }
+import ./viewport { Viewport, resize }
 
-pub fn open_round(number: Int) -> BrowserTab {
+pub fn open_round(number: Int, window: Viewport? = none) -> BrowserTab {
   tab = open_tab("/")
   tab.click("Round {number}")
+  if window is some(it) { resize(tab, it) }
   tab
 }
 
@@ -24,10 +26,10 @@ pub fn open_school(wishes: Wishes, number: Int) -> BrowserTab {
 }
 
 // Opens a page in a window of this size, which has a touch screen.
-pub fn open_on_phone(address: Str, width: Int, height: Int) -> BrowserTab {
+pub fn open_on_phone(address: Str, window: Viewport) -> BrowserTab {
   tab = open_blank_tab()
   tab.add_touch_screen()
-  tab.resize(width, height)
+  resize(tab, window)
   tab.visit(address)
   tab
 }
@@ -38,7 +40,16 @@ pub fn open_draft() -> BrowserTab {
   tab
 }
 
-pub fn point(tab: BrowserTab, x: Int, y: Int) { tab.point_at(css("#water"), F64(x), F64(y)) }
+// The mouse and the finger are given places in the puzzle, whichever way the water stands.
+fn on_screen(tab: BrowserTab, path: [(Int, Int)]) -> List<(F64, F64)> {
+  is_tall = tab.count(css(".tank.tall")) == 1
+  path.map(((x, y)) => if is_tall { (F64(y), F64(x)) } else { (F64(x), F64(y)) })
+}
+
+pub fn point(tab: BrowserTab, x: Int, y: Int) {
+  (right, down) = on_screen(tab, [(x, y)])[0]
+  tab.point_at(css("#water"), right, down)
+}
 
 // Drags from one place to another, and doesn't let go.
 pub fn hold(tab: BrowserTab, x1: Int, y1: Int, x2: Int, y2: Int) {
@@ -52,12 +63,10 @@ pub fn drag(tab: BrowserTab, x1: Int, y1: Int, x2: Int, y2: Int) {
   tab.pointer_up()
 }
 
-// The places are in the puzzle's units, whichever way the water stands.
 pub fn touch(tab: BrowserTab, path: [(Int, Int)]) {
-  is_tall = tab.count(css(".tank.tall")) == 1
-  on_screen = path.map(((x, y)) => if is_tall { (F64(y), F64(x)) } else { (F64(x), F64(y)) })
-  tab.finger_down(css("#water"), on_screen[0].0, on_screen[0].1)
-  for (x, y) in on_screen[1..] { tab.finger_move(css("#water"), x, y) }
+  places = on_screen(tab, path)
+  tab.finger_down(css("#water"), places[0].0, places[0].1)
+  for (right, down) in places[1..] { tab.finger_move(css("#water"), right, down) }
   tab.finger_up()
 }
 
@@ -112,8 +121,10 @@ pub fn open_saved_draft(name: Str, draft: Draft, has_touch_screen: Bool = false)
   tab
 }
 
-pub fn open_four_corners(has_touch_screen: Bool = false) -> BrowserTab {
-  open_saved_draft("Four corners", four_corners(), has_touch_screen: has_touch_screen)
+pub fn open_four_corners(window: Viewport? = none, has_touch_screen: Bool = false) -> BrowserTab {
+  tab = open_saved_draft("Four corners", four_corners(), has_touch_screen: has_touch_screen)
+  if window is some(it) { resize(tab, it) }
+  tab
 }
 
 // The address of a made school, which has Four corners' fish and curtains unless it's given others.

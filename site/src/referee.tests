@@ -11,11 +11,12 @@ import ./helpers { level, upright }
 import ./player { hold, numbers_in, open_round }
 import ./puzzle { Puzzle }
 import ./rounds { Round }
-import ./ruler { Area, Layout, Ruler, are_near }
+import ./ruler { Area, Ruler }
+import ./viewport { Viewport, laptop }
 
 pub type Referee {
   tab: BrowserTab,
-  layout: Layout,
+  window: Viewport,
   ruler: Ruler,
   school: List<Fish>,
   head_counts: HeadCounts,
@@ -25,25 +26,25 @@ pub type Referee {
   pub readonly curtains: List<Curtain>,
 }
 
-pub fn Referee.new(tab: BrowserTab, layout: Layout, puzzle: Puzzle) -> Referee {
-  Referee { ..Referee.of_draft(tab, layout, puzzle.school, puzzle.head_counts), puzzle }
+pub fn Referee.new(tab: BrowserTab, window: Viewport, puzzle: Puzzle) -> Referee {
+  Referee { ..Referee.of_draft(tab, window, puzzle.school, puzzle.head_counts), puzzle }
 }
 
 pub fn Referee.of_draft(
   tab: BrowserTab,
-  layout: Layout,
+  window: Viewport,
   school: [Fish],
   head_counts: HeadCounts,
 ) -> Referee {
   ruler = Ruler(tab)
   floats = ruler.places(".float").map(place => {
-    at = layout.turned(place)
+    at = window.turned(place)
     Point { x: at.x.to_int_clamped(), y: at.y.to_int_clamped() }
   })
 
   curtains =
     List.filled_by(floats.size / 2, i => Curtain { from: floats[2 * i], to: floats[2 * i + 1] })
-  Referee { tab, layout, ruler, school, head_counts, puzzle: none, curtains }
+  Referee { tab, window, ruler, school, head_counts, puzzle: none, curtains }
 }
 
 // A curtain that's held may be on a fish, and doesn't win yet.
@@ -89,7 +90,7 @@ fn Referee.expect_still_fish(self) {
 fn Referee.expect_tags(self) {
   groups = groups_of(@school, @curtains)
   tags = @ruler.middles(".tag rect")
-  expect tags.map(tag => sides(@curtains, @layout.turned(tag)))
+  expect tags.map(tag => sides(@curtains, @window.turned(tag)))
     == groups.map(group => sides(@curtains, spot(group[0].at)))
 
   var numbers = List<Text>(), marks = List<Text>()
@@ -114,7 +115,7 @@ fn Referee.expect_tints(self) {
   expect @tab.count(css(".tints.bare")) == if @curtains.is_empty() { 1 } else { 0 }
   for i, group in groups {
     corners = corners_round(@curtains, group[0])
-    expect washes[i].matches(Area.around(corners.map(corner => @layout.turned(corner))))
+    expect washes[i].matches(Area.around(corners.map(corner => @window.turned(corner))))
 
     (snapper, wrasse, bream) = (share(group, :snapper), share(group, :wrasse), share(group, :bream))
     dyes = [
@@ -171,7 +172,7 @@ fn Referee.expect_slate(self) {
     == kinds.map(kind => "{count(sorted, kind)} of {count(@school, kind)}")
 }
 
-fn Referee.on_screen(self, fish: Fish) -> Spot { @layout.turned(spot(fish.at)) }
+fn Referee.on_screen(self, fish: Fish) -> Spot { @window.turned(spot(fish.at)) }
 
 fn spot(point: Point) -> Spot { vec2(F64(point.x), F64(point.y)) }
 
@@ -246,9 +247,9 @@ test "the page is fair as each curtain of the last round is held and let go" wit
   (tab, puzzle) = (open_round(12), Round.drop_off.puzzle())
   for laid, curtain in puzzle.solution {
     hold(tab, curtain.from.x, curtain.from.y, curtain.to.x, curtain.to.y)
-    Referee(tab, :wide, puzzle).expect_fair_play(true)
+    Referee(tab, laptop, puzzle).expect_fair_play(true)
     tab.pointer_up()
-    referee = Referee(tab, :wide, puzzle)
+    referee = Referee(tab, laptop, puzzle)
     expect referee.curtains == puzzle.solution[..laid + 1]
     referee.expect_fair_play(false)
   }

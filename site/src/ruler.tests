@@ -3,27 +3,6 @@ import test_tabs { BoundingBox, BrowserTab, css }
 import vectors { vec2 }
 
 import ./handling { Spot }
-import ./player { open_round }
-
-pub table Layout | window_width: Int | window_height: Int {
-  wide           | 1280              | 800
-  tall           | 390               | 800
-}
-
-pub fn Layout.open_round(self, number: Int) -> BrowserTab {
-  tab = open_round(number)
-  tab.resize(@window_width, @window_height)
-  tab
-}
-
-// Takes a place in the puzzle to its place on the screen, or back again.
-pub fn Layout.turned(self, spot: Spot) -> Spot {
-  if self == :tall { vec2(spot.y, spot.x) } else { spot }
-}
-
-pub fn window_of(width: Int, height: Int) -> BoundingBox {
-  BoundingBox { x: 0.0, y: 0.0, width: F64(width), height: F64(height) }
-}
 
 pub fn is_inside(inner: BoundingBox, outer: BoundingBox) -> Bool {
   outer.x <= inner.x

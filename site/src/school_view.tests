@@ -5,7 +5,8 @@ import ./fish { Kind }
 import ./handling { Spot, spot_of }
 import ./player { numbers_in, open_round, solve }
 import ./rounds { Round }
-import ./ruler { Area, Layout, Ruler }
+import ./ruler { Area, Ruler }
+import ./viewport { Viewport, laptop, resize, upright_phone }
 
 with test_tabs
 
@@ -73,36 +74,36 @@ test "a fish's drawing fills the circle that curtains keep out of, and stays ins
 }
 
 test "the screen has each part of each fish in its place, at its own size and the right way up" {
-  layout = each(Layout.wide, Layout.tall)
-  tab = layout.open_round(4)
+  window = each(laptop, upright_phone)
+  tab = open_round(4, window: window)
   for kind in Kind.all {
     parts = parts_of(tab, kind).map(part => Area.around(part))
     school = Round.coral.puzzle().school.filter(fish => fish.kind == kind)
     drawn = Ruler(tab).areas(".{kind.name} > *")
     expect drawn.size == school.size * parts.size and drawn.size > 0
     for i, area in drawn {
-      expect area.matches(posed(parts[i % parts.size], school[i / parts.size], layout))
+      expect area.matches(posed(parts[i % parts.size], school[i / parts.size], window))
     }
   }
 }
 
 // The browser measures a tilted part by the corners of the box round it.
-fn posed(part: Area, fish: Fish, layout: Layout) -> Area {
+fn posed(part: Area, fish: Fish, window: Viewport) -> Area {
   corners = [part.low, part.high, vec2(part.low.x, part.high.y), vec2(part.high.x, part.low.y)]
   Area.around(corners.map(corner => {
     faced = vec2(if facing(fish) > 0 { corner.x } else { -corner.x }, corner.y)
-    layout.turned(spot_of(fish.at)) + faced.rotate(heading(F64(tilt(fish)).to_radians()))
+    window.turned(spot_of(fish.at)) + faced.rotate(heading(F64(tilt(fish)).to_radians()))
   }))
 }
 
 test "a solved school swims out of the sides of the screen, with each group together" {
-  layout = each(Layout.wide, Layout.tall)
+  window = each(laptop, upright_phone)
   (tab, puzzle) = (open_round(4), Round.coral.puzzle())
   solve(tab, puzzle)
-  tab.resize(layout.window_width, layout.window_height)
+  resize(tab, window)
   wait(5s)
   drawn = Ruler(tab).areas(".fish-art")
-  width = layout.turned(vec2(1000.0, 660.0)).x
+  width = window.turned(vec2(1000.0, 660.0)).x
   expect drawn.size == 21 and drawn.all(it => it.high.x < 0.0 or it.low.x > width)
   for compartment in take_census(puzzle.school, puzzle.solution) {
     members = compartment.fish.filter_map(fish => puzzle.school.find(fish))

@@ -1,9 +1,11 @@
-// Every place here is as the screen shows it. On end, the water is 660 across and 1000 down.
+// A drag is given places in the puzzle, but the floats are read back as the screen shows them. On
+// end, x and y are swapped, and the water is 660 across and 1000 down.
 import test_tabs { BrowserTab, css, wait }
 
-import ./player { drag, is_solved }
+import ./player { drag, is_solved, open_round, touch }
 import ./rounds { Round }
-import ./ruler { Layout, Ruler }
+import ./ruler { Ruler }
+import ./viewport { Viewport, laptop, resize, upright_phone }
 
 with test_tabs
 
@@ -11,15 +13,12 @@ fn floats(tab: BrowserTab) -> List<Int> {
   Ruler(tab).places(".float").flat_map(it => [it.x.to_int_clamped(), it.y.to_int_clamped()])
 }
 
-fn swipe(tab: BrowserTab, x1: Int, y1: Int, x2: Int, y2: Int) {
-  tab.finger_down(css("#water"), F64(x1), F64(y1))
-  tab.finger_move(css("#water"), F64(x2), F64(y2))
-  tab.finger_up()
-}
-
 test "each key moves a curtain the way that the help says, however the water stands" {
-  tab = each(Layout.wide, Layout.tall).open_round(2)
-  drag(tab, 30, 100, 30, 500)
+  window = each(laptop, upright_phone)
+  tab = open_round(2, window: window)
+
+  // Either way, this curtain runs down the left of the screen.
+  if window.is_tall() { drag(tab, 100, 30, 500, 30) } else { drag(tab, 30, 100, 30, 500) }
   for (key, expected) in [
     ("left", [22, 100, 22, 500]),
     ("right", [38, 100, 38, 500]),
@@ -35,20 +34,20 @@ test "each key moves a curtain the way that the help says, however the water sta
 }
 
 test "on a phone, a finger slides a curtain, swings it and takes it out" {
-  tab = Layout.tall.open_round(2)
-  swipe(tab, 100, 470, 500, 470)
+  tab = open_round(2, window: upright_phone)
+  touch(tab, [(470, 100), (470, 500)])
 
   // This is 15 pixels off the curtain, which is near enough for a finger but not for a mouse.
-  swipe(tab, 620, 497, 620, 747)
+  touch(tab, [(497, 620), (747, 620)])
   expect floats(tab) == [100, 720, 500, 720]
-  swipe(tab, 500, 720, 600, 750)
+  touch(tab, [(720, 500), (750, 600)])
   expect floats(tab) == [100, 720, 600, 750]
-  swipe(tab, 350, 735, 350, 1040)
+  touch(tab, [(735, 350), (1040, 350)])
   expect floats(tab).is_empty()
 }
 
 test "on a phone, the whole water and every tool are in the window, and the tools work" {
-  tab = Layout.tall.open_round(2)
+  tab = open_round(2, window: upright_phone)
   (water, tools) = (tab.bounding_box(css("#water")), tab.bounding_boxes(css(".toolbar button")))
   expect (water.width / water.height).is_near(0.66, 0.001) and water.width > 350.0
   expect tools.size == 6 and not tools.any(tool => tool.overlaps(water))
@@ -68,21 +67,24 @@ test "on a phone, the whole water and every tool are in the window, and the tool
 }
 
 test "turning a phone keeps the curtains, and a finger still lays one where it goes" {
-  tab = Layout.tall.open_round(2)
-  swipe(tab, 100, 470, 500, 470)
-  tab.resize(800, 390)
+  tab = open_round(2, window: upright_phone)
+  touch(tab, [(470, 100), (470, 500)])
+  resize(tab, Viewport(800, 390))
   expect floats(tab) == [470, 100, 470, 500]
-  swipe(tab, 720, 100, 720, 300)
+  touch(tab, [(720, 100), (720, 300)])
   expect floats(tab) == [470, 100, 470, 500, 720, 100, 720, 300]
-  tab.resize(390, 800)
+  resize(tab, upright_phone)
   expect floats(tab) == [100, 470, 500, 470, 100, 720, 300, 720]
   tab.reload()
   expect floats(tab) == [100, 470, 500, 470, 100, 720, 300, 720]
 }
 
 test "on a phone, a round can be won by finger, and its result fits in the water" {
-  tab = Layout.tall.open_round(7)
-  for it in Round.cove.puzzle().solution { swipe(tab, it.from.y, it.from.x, it.to.y, it.to.x) }
+  tab = open_round(7, window: upright_phone)
+  for it in Round.cove.puzzle().solution {
+    touch(tab, [(it.from.x, it.from.y), (it.to.x, it.to.y)])
+  }
+
   expect is_solved(tab)
   wait(3s)
   (water, card) = (tab.bounding_box(css("#water")), tab.bounding_box(css(".result")))

@@ -4,12 +4,13 @@ import test_tabs { BrowserTab, css, wait }
 
 import ./player { drag, handles, open_four_corners, open_round, press_keys, share, solve }
 import ./rounds { Round }
+import ./viewport { desktop, resize }
 
 with test_tabs
 
 test "in play, Tab picks each curtain straight away, even after a visit to the draft" {
   (tab, visits_the_draft) = (open_round(12), each(false, true))
-  tab.resize(1400, 820)
+  resize(tab, desktop)
   if visits_the_draft {
     tab.click("Make a school")
     tab.press("s")

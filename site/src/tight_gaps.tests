@@ -6,12 +6,13 @@ import ./helpers { slant, tight }
 import ./player {
   address_of, conditions, drag, handles, is_solved, open_on_phone, press_keys, touch,
 }
+import ./viewport { desktop, resize, sideways_phone, upright_phone }
 
 with test_tabs
 
 fn open_on_desktop(draft: Draft) -> BrowserTab {
   tab = open_tab(address_of("Reef", draft: draft))
-  tab.resize(1400, 820)
+  resize(tab, desktop)
   tab
 }
 
@@ -39,8 +40,8 @@ test "a drag that's clear of Tight's fish stays where it's let go" {
 }
 
 test "a finger wins Tight, either way up" {
-  (width, height) = each((844, 390), (390, 800))
-  tab = open_on_phone(address_of("Reef", draft: tight()), width, height)
+  window = each(sideways_phone, upright_phone)
+  tab = open_on_phone(address_of("Reef", draft: tight()), window)
   touch(tab, [(500, 100), (500, 560)])
   expect is_solved(tab)
 }
