@@ -1,7 +1,9 @@
 import random
 import test_tabs { BrowserTab, css, open_tab, role, wait }
 
-import ./player { curtain_count, drag, handles, hold, is_solved, open_round, press_keys, tags }
+import ./player {
+  curtain_count, drag, handles, hold, is_solved, leave_the_window, open_round, press_keys, tags,
+}
 
 with test_tabs
 
@@ -137,13 +139,7 @@ test "a move by the keys outlasts leaving the window, or a reload" {
   tab = open_round(2)
   tab.press("n")
   press_keys(tab, "left", times: 3)
-  if each(false, true) {
-    tab.reload()
-  } else {
-    tab.hide()
-    tab.show()
-  }
-
+  if each(false, true) { tab.reload() } else { leave_the_window(tab) }
   expect handles(tab, 1) == [476, 180, 476, 480]
 }
 

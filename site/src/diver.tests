@@ -1,6 +1,6 @@
 import test_tabs { BrowserTab, css }
 
-import ./player { choose_supply, open_four_corners, press_at }
+import ./player { choose_supply, open_four_corners, open_round, press_at }
 
 with test_tabs
 
@@ -33,4 +33,14 @@ test "the diver doesn't call a draft ready if it provides too few curtains" {
   expect speech(tab) == "Provide more curtains, or part your school with fewer."
   choose_supply(tab, "2")
   expect speech(tab) == ready
+}
+
+test "before any curtain, the diver gives the round's conditions" {
+  (round, briefing) = each(
+    (1, "I can't count this jumble! Drag across the water to part the kinds."),
+    (5, "This time, every group has to have the same number of fish."),
+    (7, "Fish that share a heart are mates. Don't come between them."),
+    (10, "I need equal groups this time, and no mates divided."),
+  )
+  expect speech(open_round(round)) == briefing
 }

@@ -1,7 +1,9 @@
 // These play round 2, which has clear lanes down x = 470 and x = 720, and along y = 480.
 import test_tabs { css }
 
-import ./player { curtain_count, drag, handles, hold, numbers_in, open_round, point }
+import ./player {
+  curtain_count, drag, handles, hold, leave_the_window, numbers_in, open_round, point,
+}
 
 with test_tabs
 
@@ -63,8 +65,7 @@ test "leaving the window puts back a curtain that's held on a fish" {
   drag(tab, 470, 100, 470, 500)
   hold(tab, 470, 300, 547, 300)
   expect handles(tab, 1) == [547, 100, 547, 500]
-  tab.hide()
-  tab.show()
+  leave_the_window(tab)
   expect handles(tab, 1) == [470, 100, 470, 500]
 }
 

@@ -1,4 +1,4 @@
-import test_tabs { BrowserTab, css }
+import test_tabs { BrowserTab, css, open_tab }
 
 import ./player { drag, is_solved, numbers_in, open_round }
 import ./rounds { Round }
@@ -36,4 +36,15 @@ test "the screen has a hint along the hidden curtain, however the water stands" 
   (from, to) = (window.turned(spot_of(hidden.from)), window.turned(spot_of(hidden.to)))
   beyond = (to - from).normalize_or_zero() * 1300.0
   expect Ruler(tab).areas(".hint")[0].matches(Area.around([from - beyond, from + beyond]))
+}
+
+test "round 1 alone demonstrates a drag, while it has no curtain and no hint" {
+  tab = open_tab("/")
+  expect tab.count(css(".demonstration")) == 1
+  for (button, shown) in [
+    ("Add", 0), ("Undo", 1), ("Make a school", 0), ("Round 5", 0), ("Round 1", 1), ("Hint", 0),
+  ] {
+    tab.click(button)
+    expect tab.count(css(".demonstration")) == shown
+  }
 }

@@ -1,6 +1,4 @@
-import ./helpers {
-  corner_curtains, corner_fish, four_corners, full_house, line, made, providing,
-}
+import ./helpers { corner_curtains, corner_fish, four_corners, full_house, line, made, providing }
 
 // A well-formed link to Four corners, with one thing changed that no maker could have.
 pub fn forged_link(forgery: Forgery) -> Text {

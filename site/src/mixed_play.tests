@@ -6,7 +6,7 @@ import vectors { vec2 }
 
 import ./curtain { Curtain }
 import ./handling { Spot, middle_of, settled, spot_of }
-import ./player { address_of, open_round, press_keys }
+import ./player { address_of, leave_the_window, open_round, press_keys }
 import ./puzzle { Puzzle }
 import ./referee { Referee, meets_conditions }
 import ./rounds { Round }
@@ -118,10 +118,7 @@ fn Session.perform(edit self, step: Step) {
       @tab.reload()
       if @is_won() { @start(@round.next() else @round) } else { @forget_moves() }
     }
-    :leave_the_window => {
-      @tab.hide()
-      @tab.show()
-    }
+    :leave_the_window => leave_the_window(@tab)
     :turn_the_window => {
       @release()
       @window = if @window == laptop { upright_phone } else { laptop }

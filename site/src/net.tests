@@ -2,9 +2,9 @@ import test_tabs { BrowserTab, css, open_tab, wait }
 
 import ./helpers { corner_curtains, corner_fish, fish_at, four_corners, free_draft, full_house }
 import ./player {
-  conditions, curtain_count, described, drag, fish_shown, handles, hold, is_solved, make,
-  open_draft, open_four_corners, open_on_phone, open_saved_draft, press_at, press_keys, says, tags,
-  touch,
+  conditions, curtain_count, described, drag, fish_shown, handles, hold, is_solved,
+  leave_the_window, make, open_draft, open_four_corners, open_on_phone, open_saved_draft, press_at,
+  press_keys, says, tags, touch,
 }
 import ./viewport { desktop, resize, sideways_phone, smallest_phone, upright_phone }
 
@@ -269,4 +269,59 @@ test "with any tool, a press anywhere in a fish's circle takes it, however near 
       }
     }
   }
+}
+
+test "a command straight after the keys keeps their move of a fish, as a step of its own" {
+  tab = open_four_corners(window: desktop)
+  tab.focus(css("#fish-1"))
+  press_keys(tab, "right right n")
+  expect fish_shown(tab)[0] == "snapper 220 150" and handles(tab, 3) == [460, 180, 460, 480]
+  tab.click("Undo")
+  expect fish_shown(tab)[0] == "snapper 220 150" and curtain_count(tab) == 2
+  tab.click("Undo")
+  expect_four_corners(tab)
+  expect tab.is_disabled("Undo")
+}
+
+test "leaving the window puts back a fish that's being dragged, but keeps a move by the keys" {
+  tab = open_four_corners(window: desktop)
+  hold(tab, 200, 150, 100, 100)
+  expect fish_shown(tab)[0] == "snapper 100 100"
+  leave_the_window(tab)
+  tab.pointer_up()
+  expect fish_shown(tab)[0] == "snapper 200 150" and tab.is_disabled("Undo")
+
+  tab.focus(css("#fish-1"))
+  press_keys(tab, "left left")
+  leave_the_window(tab)
+  expect fish_shown(tab)[0] == "snapper 180 150"
+  tab.press("escape")
+  expect fish_shown(tab)[0] == "snapper 180 150"
+}
+
+test "a finger that misses a fish by 50 units does something different with each tool" {
+  tab = open_four_corners(window: smallest_phone, has_touch_screen: true)
+  chosen = each("Snapper", "Pair", "Curtain")
+  tab.tap(chosen)
+  touch(tab, [(150, 150), (150, 250)])
+
+  var expected = described(corner_fish)
+  match chosen {
+    "Snapper" => expected.push("snapper 150 250")
+    "Pair" => expected[0] = "snapper 200 250"
+    else => expect handles(tab, 3) == [150, 150, 150, 270]
+  }
+
+  expect fish_shown(tab) == expected
+  expect curtain_count(tab) == if chosen == "Curtain" { 3 } else { 2 }
+}
+
+test "H lets go of a curtain that the keys hold, but not of a fish" {
+  tab = open_four_corners()
+  tab.focus(css("#fish-1"))
+  press_keys(tab, "left h escape")
+  expect fish_shown(tab)[0] == "snapper 200 150"
+  tab.focus(css("#curtain-1"))
+  press_keys(tab, "left h escape")
+  expect handles(tab, 1) == [492, 100, 492, 560]
 }

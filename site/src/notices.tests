@@ -3,7 +3,7 @@ import test_tabs { BrowserTab, css, wait }
 
 import ./player { fish_shown, open_four_corners, touch }
 import ./ruler { is_inside }
-import ./viewport { Viewport, sideways_phone, smallest_phone, upright_phone }
+import ./viewport { Viewport, desktop, sideways_phone, smallest_phone, upright_phone }
 
 with test_tabs
 
@@ -86,4 +86,27 @@ test "the header takes a touch through a notice, and the notice can be dismissed
   expect tab.is_visible("In open water") and tab.count(css(".toast")) == 1
   tab.tap("Dismiss")
   expect tab.count(css(".toast")) == 0
+}
+
+test "a phone shows only the latest notice, and any other window shows each of them once" {
+  set_time_limit(2m)
+  (window, is_phone) = each(
+    (desktop, false),
+    (Viewport(601, 900), false),
+    (Viewport(961, 500), false),
+    (Viewport(960, 501), false),
+    (Viewport(600, 900), true),
+    (Viewport(960, 500), true),
+  )
+  tab = open_four_corners(window: window, has_touch_screen: true)
+  for place in [(900, 330), (970, 150), (970, 150)] { touch(tab, [place]) }
+  edge = "A fish can't be that near the edge of the water."
+  var expected: List<Text> = [edge]
+  if not is_phone { expected.push("A fish can't touch a curtain.") }
+  expect tab.texts(css(".toast span")).sorted() == expected
+
+  wait(6s)
+  expect tab.count(css(".toast")) == 0
+  touch(tab, [(970, 150)])
+  expect tab.texts(css(".toast span")) == [edge]
 }

@@ -2,7 +2,7 @@
 import random
 import test_tabs { BrowserTab, css, wait }
 
-import ./player { drag, handles, is_solved, open_round, press_keys }
+import ./player { drag, handles, is_solved, leave_the_window, open_round, press_keys }
 
 with test_tabs
 
@@ -88,8 +88,7 @@ test "picking another curtain, or reloading, ends a run" {
 test "a run outlasts leaving the window, reading the help and picking the same curtain" {
   tab = paused_run()
   tab.press("right")
-  tab.hide()
-  tab.show()
+  leave_the_window(tab)
   for button in ["How to play", "Close"] { tab.click(button) }
   tab.press_in(css("#curtain-1"), "right")
   expect handles(tab, 1) == [548, 180, 548, 480]

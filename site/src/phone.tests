@@ -191,6 +191,26 @@ test "the water is no smaller than it has always been, wherever there was room f
   }
 }
 
+test "the water's height goes by the window, and on a short phone by the conditions too" {
+  set_time_limit(2m)
+  tab = open_four_corners(has_touch_screen: true)
+  for (window, expected) in [
+    (Viewport(320, 550), [268, 344, 324, 304]),
+    (Viewport(375, 553), [284, 360, 340, 320]),
+    (Viewport(375, 667), [363, 399, 399, 399]),
+    (Viewport(600, 900), [596, 632, 632, 632]),
+    (Viewport(601, 900), [650, 650, 650, 650]),
+    (Viewport(960, 500), [429, 429, 429, 429]),
+    (Viewport(961, 500), [370, 370, 370, 370]),
+  ] {
+    resize(tab, window)
+    for i, button in ["Make a school", "Round 1", "Round 5", "Round 12"] {
+      tab.press_in(button, "enter")
+      expect tab.bounding_box(css("#water")).height.round() == F64(expected[i])
+    }
+  }
+}
+
 test "on a phone, a tag that has three counts keeps its ends off the fish" {
   phone = each(sideways_phone, upright_phone)
   tab = open_round(12)

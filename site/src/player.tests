@@ -78,6 +78,11 @@ pub fn solve(tab: BrowserTab, puzzle: Puzzle) {
 
 pub fn press_at(tab: BrowserTab, x: Int, y: Int) { drag(tab, x, y, x, y) }
 
+pub fn leave_the_window(tab: BrowserTab) {
+  tab.hide()
+  tab.show()
+}
+
 // The keys have spaces between them, as in "n left ctrl+z".
 pub fn press_keys(tab: BrowserTab, keys: Str, times: Int = 1) {
   for _ in 0..times {

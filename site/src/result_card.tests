@@ -1,6 +1,8 @@
 import test_tabs { css, open_tab, wait }
 
-import ./player { curtain_count, drag, handles, hold, is_solved, open_round, solve }
+import ./player {
+  address_of, curtain_count, drag, handles, hold, is_solved, open_round, solve, win_four_corners,
+}
 import ./rounds { Round }
 
 with test_tabs
@@ -69,4 +71,16 @@ test "the snapper swim off to the left together, and the wrasse to the right" {
   solve(tab, Round.jetty.puzzle())
   expect tab.count(css(".swim-off[style*=' -1100px'] > [style*='scale: -1'] > .snapper")) == 9
   expect tab.count(css(".swim-off[style*=' 1100px'] > [style*='scale: 1'] > .wrasse")) == 9
+}
+
+test "a made school's result leads on to the first round that isn't solved" {
+  tab = open_round(3)
+  solve(tab, Round.seagrass.puzzle())
+  tab.click("Round 1")
+  solve(tab, Round.jetty.puzzle())
+  tab.visit(address_of("Four corners"))
+  win_four_corners(tab)
+  wait(3s)
+  tab.click("On to the rounds")
+  expect tab.texts(css(".slate hgroup > *")) == ["Round 2 of 12", "Sand flats"]
 }
