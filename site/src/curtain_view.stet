@@ -1,8 +1,8 @@
 import ./curtain { Curtain }
 import ./fish { is_clear }
 import ./game
+import ./geometry { direction_of }
 import ./hand
-import ./handling { direction_of }
 import ./net
 
 pub view Curtains() {

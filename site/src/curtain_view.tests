@@ -1,7 +1,7 @@
 import test_tabs
 import vectors { vec2 }
 
-import ./handling { Spot, spot_of }
+import ./geometry { Spot, spot_of }
 import ./helpers { line }
 import ./player { hold, numbers_in, open_round }
 import ./ruler { Area, Ruler }

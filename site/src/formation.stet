@@ -4,7 +4,7 @@ import vectors { vec2 }
 import ./census { Compartment }
 import ./curtain { water_height, water_width }
 import ./fish { Fish }
-import ./handling { Spot, spot_of }
+import ./geometry { Spot, spot_of }
 import ./outline { average }
 
 const rank_gap = 47.0

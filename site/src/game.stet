@@ -7,11 +7,11 @@ import ./board { Board }
 import ./curtain { Curtain }
 import ./design { Design }
 import ./draft { max_curtains }
-import ./handling { settled }
 import ./logbook { Attempt, Bookmark, Logbook }
 import ./maker
 import ./rounds { Round }
 import ./shelf
+import ./slip { settled }
 import ./stage { Stage }
 
 live saved_logbook = storage.slot("logbook", Logbook {})

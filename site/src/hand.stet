@@ -7,8 +7,11 @@ import widgets/toasts
 import ./census { take_census }
 import ./curtain { Curtain }
 import ./game
-import ./handling { Grip, Spot, curtain_through, fitted, grip_at, opening, rounded, slid, spot_of }
+import ./geometry { Spot, spot_of }
+import ./grip { Grip, grip_at }
+import ./handling { curtain_through, fitted, rounded, slid }
 import ./net
+import ./opening { opening }
 import ./screen
 
 // A shorter drag is taken for a click.

@@ -1,7 +1,7 @@
 import ./advice { is_found }
 import ./game
+import ./geometry { direction_of, spot_of }
 import ./hand
-import ./handling { direction_of, spot_of }
 
 // From anywhere in the water, this is past its edge.
 const far = 1300.0

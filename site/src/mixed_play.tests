@@ -5,11 +5,12 @@ import test_tabs { BrowserTab, css, role, wait }
 import vectors { vec2 }
 
 import ./curtain { Curtain }
-import ./handling { Spot, middle_of, settled, spot_of }
+import ./geometry { Spot, spot_of }
 import ./player { address_of, leave_the_window, open_round, press_keys }
 import ./puzzle { Puzzle }
 import ./referee { Referee, meets_conditions }
 import ./rounds { Round }
+import ./slip { settled }
 import ./viewport { Viewport, laptop, resize, upright_phone }
 
 with test_tabs
@@ -226,6 +227,8 @@ fn Session.forget_moves(edit self) {
   @future = []
   @hand = :empty
 }
+
+fn middle_of(curtain: Curtain) -> Spot { spot_of(curtain.from).mix(spot_of(curtain.to), 0.5) }
 
 // At most one curtain has been added, removed or moved.
 fn differ_by_one(a: [Curtain], b: [Curtain]) -> Bool {

@@ -4,8 +4,8 @@ import ./curtain { Point, fish_radius, water_height, water_width }
 import ./draft { Refusal }
 import ./fish { Fish, Kind }
 import ./game
+import ./geometry { Spot, nearest_point, spot_of }
 import ./hand
-import ./handling { Spot, nearest_point, spot_of }
 import ./maker
 
 // In the smallest water a finger's reach passes 60 units, and would take a fish from a press that

@@ -4,7 +4,7 @@ import vectors { vec2 }
 import ./census { Compartment }
 import ./curtain { Curtain, fish_radius, water_height, water_width }
 import ./fish { Fish, mates_in }
-import ./handling { Spot, signed_distance, spot_of }
+import ./geometry { Spot, signed_distance, spot_of }
 
 const width = F64(water_width)
 const height = F64(water_height)

@@ -3,9 +3,10 @@ import random
 import ./census { sides_of, take_census }
 import ./curtain { Point }
 import ./fish { Kind, mates_in }
-import ./handling { settled }
+import ./geometry { Spot, spot_of }
 import ./rounds { Round }
 import ./scatter { even_curtains }
+import ./slip { settled }
 
 // This is the arm of a tag that has one count.
 const short_arm = vec2(18.75, 0.0)

@@ -5,7 +5,6 @@ import test_tabs { BoundingBox, BrowserTab, css, open_tab, role, wait }
 import ./census { take_census }
 import ./curtain { Curtain }
 import ./draft { Draft }
-import ./handling { settled }
 import ./helpers { equal_draft, fish_at, four_corners, full_house, line, providing, upright }
 import ./player {
   address_of, choose_supply, conditions, drag, fish_shown, open_four_corners, open_on_phone,
@@ -14,6 +13,7 @@ import ./player {
 import ./rounds { Round }
 import ./ruler { is_inside }
 import ./scatter { even_curtains }
+import ./slip { settled }
 import ./viewport { Viewport, laptop, phones, resize, short_phones, sideways_phone, upright_phone }
 
 with test_tabs

@@ -6,7 +6,7 @@ import vectors { vec2 }
 import ./conditions { HeadCounts }
 import ./curtain { Curtain, Point }
 import ./fish { Fish, Kind }
-import ./handling { Spot }
+import ./geometry { Spot }
 import ./helpers { level, upright }
 import ./player { hold, numbers_in, open_round }
 import ./puzzle { Puzzle }

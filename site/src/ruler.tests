@@ -2,7 +2,7 @@
 import test_tabs { BoundingBox, BrowserTab, css }
 import vectors { vec2 }
 
-import ./handling { Spot }
+import ./geometry { Spot }
 
 pub fn is_inside(inner: BoundingBox, outer: BoundingBox) -> Bool {
   outer.x <= inner.x

@@ -2,7 +2,7 @@ import test_tabs { BrowserTab, css, wait }
 
 import ./census { take_census }
 import ./fish { Kind }
-import ./handling { Spot, spot_of }
+import ./geometry { Spot, spot_of }
 import ./player { numbers_in, open_round, solve }
 import ./rounds { Round }
 import ./ruler { Area, Ruler }

@@ -1,6 +1,7 @@
 import ./board { Board }
 import ./fish { mates_in }
-import ./handling { curtain_through, spot_of }
+import ./geometry { spot_of }
+import ./handling { curtain_through }
 
 test "every wish hatches a mixed school that can be won" {
   set_time_limit(2m)

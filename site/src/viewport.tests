@@ -2,7 +2,7 @@
 import test_tabs { BoundingBox, BrowserTab }
 import vectors { vec2 }
 
-import ./handling { Spot }
+import ./geometry { Spot }
 
 pub data Viewport { width: Int, height: Int }
 

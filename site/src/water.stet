@@ -5,8 +5,9 @@ import ./compartment_view { Tags, Tints }
 import ./curtain { water_height, water_width }
 import ./curtain_view { Curtains }
 import ./game
+import ./geometry { Spot }
+import ./grip { grip_at }
 import ./hand
-import ./handling { Spot, grip_at }
 import ./hint_view { Hints }
 import ./net
 import ./result_card { ResultCard }
