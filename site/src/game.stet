@@ -75,7 +75,7 @@ fn saved_hints() -> List<Curtain> {
 // Moves the curtain in this slot, or lays a new one if the slot is past the last. Returns false if
 // there's nowhere nearby for it to rest.
 pub fn put(slot: Size, curtain: Curtain) -> Bool {
-  rest = settled(@school, curtain, hints: @solution) else return false
+  rest = settled(@school, curtain, @solution) else return false
   if @is_making { return maker.put_curtain(slot, rest) }
   var next = @board
   is_accepted = if slot < next.curtains.size { next.move(slot, rest) } else { next.lay(rest) }

@@ -198,7 +198,7 @@ fn Session.empty_hand(edit self) {
 // Where a curtain slips to is the one answer that the model takes from the game.
 fn Session.let_go(edit self) {
   @hand = :empty
-  rests = @shown.filter_map(curtain => settled(@puzzle.school, curtain, hints: @puzzle.solution))
+  rests = @shown.filter_map(curtain => settled(@puzzle.school, curtain, @puzzle.solution))
   if rests.size == @shown.size { @change_to(rests) }
 }
 

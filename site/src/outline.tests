@@ -51,7 +51,7 @@ test "however the curtains lie, a tag is in its compartment and off the fish and
   marks = school.map(fish => spot_of(fish.at)) + hearts
   var rng = random.new(1)
   for _ in 0..200 {
-    curtains = even_curtains(edit rng, round.curtains).filter_map(it => settled(school, it))
+    curtains = even_curtains(edit rng, round.curtains).filter_map(it => settled(school, it, []))
     for compartment in take_census(school, curtains) {
       spot = tag_spot(school, curtains, compartment, short_arm)
       expect encloses(outline(curtains, compartment.sides), spot)
@@ -71,7 +71,7 @@ test "at a phone's size, fewer than one tag in a hundred reaches a fish" {
     places = school.map(fish => spot_of(fish.at))
     for i in 0..60 {
       drawn = even_curtains(edit rng, 1 + i % round.curtains)
-      curtains = drawn.filter_map(it => settled(school, it))
+      curtains = drawn.filter_map(it => settled(school, it, []))
       for compartment in take_census(school, curtains) {
         counts = Kind.all.count(kind => compartment.count_of(kind) > 0)
         arm = across * [18.75, 26.25, 43.75][counts - 1]

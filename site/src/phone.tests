@@ -67,7 +67,7 @@ fn busiest_curtains(round: Round) -> List<Curtain> {
   school = round.puzzle().school
   var rng = random.new(1)
   tries = List.filled_by(200, _ => {
-    even_curtains(edit rng, round.curtains).filter_map(it => settled(school, it))
+    even_curtains(edit rng, round.curtains).filter_map(it => settled(school, it, []))
   })
 
   tries.max_by(curtains => take_census(school, curtains).size) else panic("there are tries")

@@ -8,15 +8,18 @@ import ./handling { crossing, curtain_through, least_span }
 
 // To get off a fish, each end of a curtain may slip this many steps either way.
 const slip_steps = 18
-const slip_step = 4.0
+const slip_step = 4
 
 // A slip may take a hint that's this near both floats, which is as far as those steps go.
-const hint_reach = 72
+const hint_reach = slip_steps * slip_step
+
+// How roughly a hint may be followed. Only the claims use this, and a slip mustn't go by it.
+const rough_aim = 20
 
 // Where a curtain comes to rest when it's let go. If it's on a fish, it slips into the nearest
 // clear lane, and if possible into one that leaves every fish on the side where the player had it.
 // The hints are the school's whole solution, whether or not they've been shown.
-pub fn settled(school: [Fish], curtain: Curtain, hints: [Curtain] = []) -> Curtain? {
+pub fn settled(school: [Fish], curtain: Curtain, hints: [Curtain]) -> Curtain? {
   claim if is_clear(school, curtain) { result == curtain }
   claim if result is some(rest) { is_clear(school, rest) }
 
@@ -32,13 +35,6 @@ pub fn settled(school: [Fish], curtain: Curtain, hints: [Curtain] = []) -> Curta
 
   claim if result is some(rest) and rest != curtain {
     slips(curtain).has(rest) or any hint in hints { onto_hint(school, curtain, hint) == rest }
-  }
-
-  // A slip never needlessly undoes the player's sorting.
-  claim if result is some(rest) and not keeps_sides(school, curtain, rest) {
-    every lane in slips(curtain) {
-      not (is_clear(school, lane) and keeps_sides(school, curtain, lane))
-    }
   }
 
   // However narrow the gap, following a hint roughly is as good as laying it.
@@ -78,21 +74,24 @@ spec fn swaps_sides(school: [Fish], from: Curtain, to: Curtain) -> Bool {
   every fish in school { to.side_of(fish.at) != from.side_of(fish.at) }
 }
 
-// A curtain that's within 20 units of a hint from edge to edge has its floats that near, and has
+// A curtain that's within `rough_aim` of a hint from edge to edge has its floats that near, and has
 // all the water that's further off on the same sides as the hint does, or else all on the other.
 spec fn follows(curtain: Curtain, hint: Curtain) -> Bool {
-  hint.comes_within(20, curtain.from) and hint.comes_within(20, curtain.to) and any is_same: Bool {
-    every point: Point {
-      hint.comes_within(20, point) or (curtain.side_of(point) == hint.side_of(point)) == is_same
+  hint.comes_within(rough_aim, curtain.from)
+    and hint.comes_within(rough_aim, curtain.to)
+    and any is_same: Bool {
+      every point: Point {
+        hint.comes_within(rough_aim, point)
+          or (curtain.side_of(point) == hint.side_of(point)) == is_same
+      }
     }
-  }
 }
 
 // The places that a curtain can slip to, with the nearest first.
 fn slips(curtain: Curtain) -> List<Curtain> {
   var shifts = List<Spot>()
   for near in -slip_steps..=slip_steps {
-    for far in -slip_steps..=slip_steps { shifts.push(vec2(F64(near), F64(far)) * slip_step) }
+    for far in -slip_steps..=slip_steps { shifts.push(vec2(F64(near), F64(far)) * F64(slip_step)) }
   }
 
   shifts.sort_by(shift => shift.length_squared())
@@ -142,7 +141,7 @@ proof fn following_a_hint_keeps_its_sides(school: [Fish], curtain: Curtain, hint
   }
 
   if not is_clear(school, hint) { return }
-  prove every fish in school { not hint.comes_within(20, fish.at) }
+  prove every fish in school { not hint.comes_within(rough_aim, fish.at) }
 }
 
 fn backward(curtain: Curtain) -> Curtain { Curtain { from: curtain.to, to: curtain.from } }

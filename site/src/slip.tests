@@ -7,8 +7,8 @@ import ./rounds { Round }
 
 test "a curtain slips off a fish by the shorter way" {
   school = [fish_at(:bream, 500, 330)]
-  expect settled(school, upright(508)) == upright(524)
-  expect settled(school, upright(492)) == upright(476)
+  expect settled(school, upright(508), []) == upright(524)
+  expect settled(school, upright(492), []) == upright(476)
 }
 
 test "a curtain slips further, if that leaves each fish on the side where the player had it" {
@@ -16,17 +16,17 @@ test "a curtain slips further, if that leaves each fish on the side where the pl
 
   // The lane down x = 532 is nearer, but has both fish on its left.
   expect slips(upright(500)).has(upright(532)) and is_clear([right, left], upright(532))
-  rest = settled([right, left], upright(500)) else panic("there's a lane between them")
+  rest = settled([right, left], upright(500), []) else panic("there's a lane between them")
   expect x_at(rest, 230.0) < 505.0 - 23.0 and x_at(rest, 430.0) > 490.0 + 23.0
 }
 
 test "a curtain crosses a fish only if it must, and then as few as it can" {
   row = [fish_at(:bream, 450, 330), fish_at(:bream, 490, 330), fish_at(:wrasse, 530, 330)]
-  expect settled(row, upright(494)) == upright(554)
+  expect settled(row, upright(494), []) == upright(554)
 
   // Here the way past two fish is shorter than the way past one.
   huddle = [fish_at(:bream, 495, 300), fish_at(:bream, 495, 360), fish_at(:wrasse, 532, 330)]
-  expect settled(huddle, upright(500)) == upright(556)
+  expect settled(huddle, upright(500), []) == upright(556)
 }
 
 test "a slip moves neither end of a curtain more than 72 units, and never turns it round" {
@@ -43,19 +43,19 @@ fn x_at(curtain: Curtain, y: F64) -> F64 {
 
 test "a curtain that has no lane nearby doesn't settle" {
   wall = List.filled_by(9, i => fish_at(:bream, 340 + 40 * i, 330))
-  expect settled(wall, upright(500)) is none
+  expect settled(wall, upright(500), []) is none
 }
 
 test "a slip takes a hint only if it's near, keeps every fish's side, and nothing nearer does" {
   (school, hints) = (tight().school, tight().curtains)
-  expect settled(school, upright(502), hints: hints) == upright(503)
-  expect settled(school, line(502, 400, 502, 200), hints: hints) == line(503, 400, 503, 200)
+  expect settled(school, upright(502), hints) == upright(503)
+  expect settled(school, line(502, 400, 502, 200), hints) == line(503, 400, 503, 200)
 
   // This has the snapper on the wrong side.
-  expect settled(school, upright(478), hints: hints) == upright(454)
+  expect settled(school, upright(478), hints) == upright(454)
 
   // Here the steps of a slip find a gap that's nearer than the hint.
-  expect settled([fish_at(:bream, 500, 330)], upright(508), hints: [upright(527)]) == upright(524)
+  expect settled([fish_at(:bream, 500, 330)], upright(508), [upright(527)]) == upright(524)
 
   pair = [fish_at(:snapper, 479, 330), fish_at(:bream, 527, 330)]
   expect onto_hint(pair, line(431, 14, 570, 646), hints[0]) == line(503, 14, 503, 646)
@@ -97,7 +97,7 @@ fn expect_rough_drags_to_do(edit rng: Rng, school: [Fish], hints: [Curtain]) {
   for hint in hints {
     for _ in 0..10 {
       drag = any_drag_along(edit rng, hint)
-      rest = settled(school, drag, hints: hints) else panic("{drag} found no rest by {hint}")
+      rest = settled(school, drag, hints) else panic("{drag} found no rest by {hint}")
       agreeing = school.count(fish => rest.side_of(fish.at) == hint.side_of(fish.at))
       expect agreeing == 0 or agreeing == school.size
     }
