@@ -1,7 +1,6 @@
 import icons { Icon }
 import widgets/dialog
 import widgets/shortcuts
-import widgets/toasts
 import widgets/tooltips
 
 import ./commands
@@ -10,9 +9,9 @@ import ./game
 import ./header_button { HeaderButton }
 import ./help { Help }
 import ./my_schools { MySchools }
+import ./notice { Notices }
 import ./open_water { OpenWater }
 import ./round_picker { RoundPicker }
-import ./screen
 import ./sharing { Share }
 import ./slate { Slate }
 import ./toolbar { Toolbar }
@@ -24,7 +23,6 @@ view Page() {
 
   <main
     class="dark"
-    class.scrolled={screen.is_scrolled}
     on.keydown={
       if @listener.press(event, commands.keys_in_use) is some(command) { commands.run(command) }
     }
@@ -62,7 +60,7 @@ view Page() {
     </aside>
     if @shows_help { <Help on.close={@shows_help = false}/> }
     <dialog.ConfirmDialog/>
-    <toasts.ToastList/>
+    <Notices/>
     <tooltips.Tooltips/>
   </main>
 }

@@ -1,8 +1,6 @@
 // The curtain that the player is holding. It may pass over fish, since it isn't on the board until
 // it's let go.
-import notices
 import vectors { vec2 }
-import widgets/toasts
 
 import ./census { take_census }
 import ./curtain { Curtain }
@@ -11,8 +9,8 @@ import ./geometry { Spot, spot_of }
 import ./grip { Grip, grip_at }
 import ./handling { curtain_through, fitted, rounded, slid }
 import ./net
+import ./notice
 import ./opening { opening }
-import ./screen
 
 // A shorter drag is taken for a click.
 const shortest_stroke = 24.0
@@ -22,8 +20,6 @@ const tremor = 2.0
 
 // The keys let go this long after the last press.
 pub const key_pause = 1200ms
-
-const notice_time = 4s
 
 data Drag { pointer: Int, start: Spot, grip: Grip, has_moved: Bool = false }
 
@@ -84,7 +80,7 @@ pub fn press(pointer: Int, start: Spot, reach: F64) {
     stroke = Drag { pointer, start, grip: :swing(start, start) }
     @hold = Hold { slot: laid.size, draft: none, holder: :pointer(stroke) }
   } else {
-    tell("All your curtains are in the water. Drag one to move it.")
+    notice.tell("All your curtains are in the water. Drag one to move it.")
   }
 }
 
@@ -116,7 +112,7 @@ pub fn interrupt(pointer: Int) {
 pub fn add() {
   slot = game.curtains.size
   curtain = opening(game.school, game.curtains) else {
-    tell("Add can't find a free place for a curtain. Drag one in.")
+    notice.tell("Add can't find a free place for a curtain. Drag one in.")
     return
   }
 
@@ -173,31 +169,11 @@ fn let_go() {
   if held.draft is some(draft) {
     select(held.slot)
     if not game.put(held.slot, draft) {
-      tell("A curtain can't rest on a fish, and there's no gap there.")
+      notice.tell("A curtain can't rest on a fish, and there's no gap there.")
     }
   } else {
     game.remove(held.slot)
   }
-}
-
-// A phone shows only the latest notice, so there one that has given way has to come again.
-pub fn tell(notice: Text) {
-  if screen.is_phone { toasts.show(notice, duration: notice_time) } else { tell_once(notice) }
-}
-
-// The same notice isn't shown twice at once.
-action tell_once(notice: Text) {
-  skip if running for notice
-
-  toasts.show(notice, duration: notice_time)
-  await sleep(notice_time)
-}
-
-// On a phone, Stet's own notices wait behind the toasts, so a new one has to be a toast at first.
-task tell_stets_notices {
-  restart on notices.all
-
-  if screen.is_phone and notices.all.last() is some(notice) { tell(notice.text) }
 }
 
 // A button that's let go in another window is never reported, and a page that's closing can't wait

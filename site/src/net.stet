@@ -7,6 +7,7 @@ import ./game
 import ./geometry { Spot, nearest_point, spot_of }
 import ./hand
 import ./maker
+import ./notice
 
 // In the smallest water a finger's reach passes 60 units, and would take a fish from a press that
 // was meant to place another beside it.
@@ -175,7 +176,7 @@ pub action nudge(step: Spot) {
   var caught = @held else @run else Catch { index, fish: game.school[index] }
   next = nearest_point(spot_of(caught.fish.at) + step)
   if maker.draft.obstacle(next) == :near_the_edge {
-    hand.tell(Refusal.near_the_edge.reason)
+    notice.tell(Refusal.near_the_edge.reason)
   } else {
     caught.fish.at = next
   }
@@ -202,7 +203,7 @@ pub fn pick_for_pairing() {
 
   @first_pick = none
   if first != index {
-    maker.pair_or_unpair(first, index) catch e { hand.tell(e.reason) }
+    maker.pair_or_unpair(first, index) catch e { notice.tell(e.reason) }
   }
 }
 
@@ -216,6 +217,6 @@ pub fn cancel() { @held = none }
 
 fn let_go() {
   caught = @held.take() else return
-  maker.put_fish(caught.index, caught.fish) catch e { return hand.tell(e.reason) }
+  maker.put_fish(caught.index, caught.fish) catch e { return notice.tell(e.reason) }
   @last_touched = caught.index
 }

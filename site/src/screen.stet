@@ -1,5 +1,3 @@
-import browser
-
 // On a tall, narrow screen the water is drawn with x and y swapped, so that it can be larger. The
 // puzzle is the same, and anything in the class `upright` is swapped back.
 pub var is_tall = measure()
@@ -21,18 +19,5 @@ task follow_the_window {
     await Window.wait_for(["resize"])
     @is_tall = measure()
     @is_phone = fits_a_phone()
-  }
-}
-
-// Whether half of a phone's header has gone, which leaves too little of it for a notice.
-pub var is_scrolled = false
-
-task follow_the_scroll {
-  run while @is_phone
-  restart on @is_tall
-
-  loop {
-    @is_scrolled = window.scroll_y > if @is_tall { 35.0 } else { 22.0 }
-    await Window.wait_for(["scroll"])
   }
 }

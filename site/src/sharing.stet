@@ -3,7 +3,6 @@ import browser
 import icons { Icon }
 import router
 import widgets/dialog
-import widgets/toasts
 
 import ./commands
 import ./design { Design, Lack, lacks, name_from }
@@ -12,6 +11,7 @@ import ./hand
 import ./header_button { HeaderButton }
 import ./link { link_to, stage_in }
 import ./maker
+import ./notice
 import ./shelf
 import ./stage { Stage }
 
@@ -25,11 +25,7 @@ task open_links {
   if stage_in(link) is some(stage) {
     commands.go_to(listed(stage))
   } else {
-    toasts.show(
-      "That link can't be opened. It may have been cut short, so ask for it again.",
-      kind: :error,
-      duration: 10s,
-    )
+    notice.warn("That link can't be opened. It may have been cut short, so ask for it again.")
   }
 }
 

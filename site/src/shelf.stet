@@ -3,8 +3,8 @@
 import json { Json }
 
 import ./design { Design }
-import ./hand
 import ./link { a_link_gives_the_school_that_was_sent, link_to, stage_in }
+import ./notice
 import ./stage { Stage }
 
 pub const prefix = "made/"
@@ -79,6 +79,6 @@ fn standing_of(design: Design) -> Standing? {
 
 fn write(design: Design, standing: Standing) {
   if not Storage.set(:local, key_of(design), json.encode(standing)) {
-    hand.tell("This browser couldn't save that in My schools.")
+    notice.tell("This browser couldn't save that in My schools.")
   }
 }

@@ -110,3 +110,11 @@ test "a phone shows only the latest notice, and any other window shows each of t
   touch(tab, [(970, 150)])
   expect tab.texts(css(".toast span")) == [edge]
 }
+
+test "the heights that decide when a notice goes to the foot are those of the smallest phones" {
+  (phone, size) = each((Phone.upright, smallest_phone), (Phone.sideways, Viewport(568, 320)))
+  tab = open_four_corners(window: size, has_touch_screen: true)
+  touch(tab, [(970, 150)])
+  expect tab.bounding_box(css(".toast")).height == phone.strip_height
+  expect tab.bounding_box(css("#water")).y.round() == phone.header_height
+}
