@@ -4,12 +4,14 @@ import widgets/shortcuts
 
 import ./advice { next_hint }
 import ./design { Design }
-import ./draft { Draft, Supply }
+import ./draft { Supply }
 import ./fish { Kind }
 import ./game
 import ./hand
 import ./maker
 import ./net
+import ./play
+import ./progress
 import ./screen
 import ./stage { Stage, Wishes, schools_in_open_water }
 
@@ -69,11 +71,10 @@ pub fn is_available(command: Command) -> Bool {
     :turn(_) => hand.selected is not none
     :pair => net.selected is not none
     :put_back => hand.is_holding or net.is_holding
-    :hint => not game.is_making and next_hint(game.board, game.hints) is not none
+    :hint => not game.is_making and next_hint(play.board, play.hints) is not none
     :undo => game.can_undo
     :redo => game.can_redo
-    :clear if game.is_making => maker.draft != Draft()
-    :clear => not game.curtains.is_empty()
+    :clear => game.can_clear
     :switch_head_counts | :provide(_) | :choose(_) | :add_fish(_) => game.is_making
   }
 }
@@ -110,11 +111,11 @@ pub fn run(command: Command) {
       net.cancel()
     }
     :remove if net.selected is some(index) => maker.remove_fish(index)
-    :remove => if hand.selected is some(slot) { game.remove(slot) }
-    :hint => game.show_hint()
-    :undo => game.go_back()
-    :redo => game.go_forward()
-    :clear => game.clear()
+    :remove => if hand.selected is some(slot) { game.apply(:remove_curtain(slot)) }
+    :hint => play.show_hint()
+    :undo => game.apply(:undo)
+    :redo => game.apply(:redo)
+    :clear => game.apply(:clear)
     :switch_head_counts => maker.switch_head_counts()
     :provide(supply) => maker.provide(supply)
     :choose(tool) => net.choose(tool)
@@ -154,8 +155,8 @@ pub fn go_to_draft() {
 }
 
 pub fn forget(design: Design) {
-  if game.playing == :made(design) { go_to(game.first_unsolved) }
-  game.forget(design)
+  if game.playing == :made(design) { go_to(progress.first_unsolved) }
+  progress.forget(design)
 }
 
 pub fn find_school(wishes: Wishes) {

@@ -3,12 +3,13 @@ import ./design { lacks }
 import ./game
 import ./maker
 import ./net
+import ./play
 
 pub view Diver() {
   <div class="buddy">
     <Portrait/>
     <p class="speech" role="status">
-      if game.is_making { {guidance()} } else { {advice(game.board, game.hints)} }
+      if game.is_making { {guidance()} } else { {advice(play.board, play.hints)} }
     </p>
   </div>
 }

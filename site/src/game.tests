@@ -2,6 +2,7 @@ import json
 import test_tabs { css, open_blank_tab, open_tab, wait }
 
 import ./helpers { upright }
+import ./logbook { Bookmark }
 import ./player { curtain_count, drag, handles, hold, open_round, solve }
 import ./rounds { Round }
 

@@ -50,7 +50,7 @@ pub live selected: Size? = if game.curtains.is_empty() or net.selected is not no
 }
 
 // Each of the round's curtains as the player sees it, or none if it isn't in the water.
-pub live slots = List.filled_by(game.provided, slot => shown_in(slot))
+pub live slots = List.filled_by(game.curtain_limit, slot => shown_in(slot))
 pub live curtains = @slots.filter_map(curtain => curtain)
 pub live compartments = take_census(net.school, @curtains)
 
@@ -172,7 +172,7 @@ fn let_go() {
       notice.tell("A curtain can't rest on a fish, and there's no gap there.")
     }
   } else {
-    game.remove(held.slot)
+    game.apply(:remove_curtain(held.slot))
   }
 }
 

@@ -1,17 +1,17 @@
 import ./advice { is_found }
-import ./game
 import ./geometry { direction_of, spot_of }
 import ./hand
+import ./play
 
 // From anywhere in the water, this is past its edge.
 const far = 1300.0
 
 pub view Hints() {
-  if game.stage == :round(:jetty) and hand.curtains.is_empty() and game.hints.is_empty() {
+  if play.stage == :round(:jetty) and hand.curtains.is_empty() and play.hints.is_empty() {
     <Demonstration/>
   }
-  for i, hint in game.hints key i {
-    if is_found(game.board, hint) { continue }
+  for i, hint in play.hints key i {
+    if is_found(play.board, hint) { continue }
     (from, to) =
       (spot_of(hint.from) - direction_of(hint) * far, spot_of(hint.from) + direction_of(hint) * far)
     <path class="hint" d="M {from.x} {from.y} L {to.x} {to.y}"/>

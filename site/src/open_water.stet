@@ -4,6 +4,7 @@ import widgets/dialog
 import ./commands
 import ./game
 import ./header_button { HeaderButton }
+import ./progress
 import ./stage { Stage, Wishes }
 
 pub view OpenWater() {
@@ -61,7 +62,7 @@ pub view OpenWater() {
 
 view UnfinishedSchools(on.choose: Stage) {
   live schools =
-    game.unfinished.filter(stage => stage is :open_water(_, _) and game.playing != stage)
+    progress.unfinished.filter(stage => stage is :open_water(_, _) and game.playing != stage)
 
   if not @schools.is_empty() {
     <p>"Or go back to one that you haven't finished:"</p>

@@ -3,6 +3,8 @@ import icons { Icon }
 import ./commands
 import ./fish { Kind }
 import ./game
+import ./play
+import ./progress
 import ./stage { Wishes }
 
 // The card waits until the fish are on their way.
@@ -18,14 +20,14 @@ pub view ResultCard() {
     <section class="result" aria-label="Result">
       <h2>"All {game.school.size} counted!"</h2>
       <p>{count_in_words()}</p>
-      if game.board.curtains_left() > 0 {
-        <p>"And with {game.board.curtains_left().with_noun("curtain")} to spare."</p>
+      if play.board.curtains_left() > 0 {
+        <p>"And with {play.board.curtains_left().with_noun("curtain")} to spare."</p>
       }
-      if game.stage is not :open_water(_, _) and game.hints.is_empty() {
+      if play.stage is not :open_water(_, _) and play.hints.is_empty() {
         <p class="prize"><span class="pearl"></span>"A pearl, for needing no hints"</p>
       }
       <div class="choices">
-        <button on.click={commands.go_to(game.stage)}>"Play again"</button>
+        <button on.click={commands.go_to(play.stage)}>"Play again"</button>
         <WayOn/>
       </div>
     </section>
@@ -33,9 +35,9 @@ pub view ResultCard() {
 }
 
 view WayOn() {
-  match game.stage {
+  match play.stage {
     :open_water(wishes, _) => <Onward label="Another school" on.go={commands.find_school(wishes)}/>
-    :made(_) => <Onward label="On to the rounds" on.go={commands.go_to(game.first_unsolved)}/>
+    :made(_) => <Onward label="On to the rounds" on.go={commands.go_to(progress.first_unsolved)}/>
     :round(round) => if round.next() is some(next) {
       <Onward label="Next round" on.go={commands.go_to(:round(next))}/>
     } else {

@@ -1,5 +1,6 @@
 import ./commands
 import ./game
+import ./progress
 import ./rounds { Round }
 
 pub view RoundPicker() {
@@ -7,20 +8,20 @@ pub view RoundPicker() {
     for round in Round.all {
       <button
         class="plain round"
-        class.solved={game.logbook.solved.has(round)}
+        class.solved={progress.logbook.solved.has(round)}
         aria-label="Round {round.number()}{standing(round)}"
         aria-current={if game.playing == :round(round) { "step" } else { "false" }}
         data-tip={round.title}
         on.click={if game.playing != :round(round) { commands.go_to(:round(round)) }}
       >
         "{round.number()}"
-        if game.logbook.pearls.has(round) { <span class="pearl"></span> }
+        if progress.logbook.pearls.has(round) { <span class="pearl"></span> }
       </button>
     }
   </nav>
 }
 
 fn standing(round: Round) -> Literal {
-  if game.logbook.pearls.has(round) { return ", solved with a pearl" }
-  if game.logbook.solved.has(round) { ", solved" } else { "" }
+  if progress.logbook.pearls.has(round) { return ", solved with a pearl" }
+  if progress.logbook.solved.has(round) { ", solved" } else { "" }
 }
