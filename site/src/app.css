@@ -47,7 +47,7 @@ h1 em { color: var(--mist); font-weight: 400 }
   (max-width: 359px) and (orientation: portrait) {
   main { gap: 4px }
   .play { gap: 2px }
-  main :global(.toolbar .supply) { line-height: 16px }
+  main :global(.toolbar .curtains-left) { line-height: 16px }
   main :global(.slate .conditions) { padding: 4px 8px }
 }
 

@@ -12,7 +12,7 @@ const max_pairs = max_fish / 2
 // A fish's middle is at least this far from every other's, and from the water's edges.
 const spacing = 60
 
-// How many curtains a maker may choose to provide.
+// A number that the maker may choose for "Curtains provided".
 pub type Supply = Int where 1 <= it <= max_curtains
 
 pub table Refusal | reason: Str {

@@ -2,8 +2,8 @@ import test_tabs { css, open_tab, wait }
 
 import ./helpers { corner_fish }
 import ./player {
-  choose_supply, curtain_count, described, fish_shown, handles, open_draft, open_four_corners,
-  open_round, press_keys, provided, solve,
+  choose_supply, curtain_count, curtains_left, described, fish_shown, handles, open_draft,
+  open_four_corners, open_round, press_keys, provided, solve,
 }
 import ./rounds { Round }
 
@@ -16,7 +16,7 @@ test "a draft starts as empty water, with five curtains and no hints" {
   for button in ["Hint", "Make a school"] { tab.click(button) }
   tab.press("h")
   expect tab.count(css(".fish, .hint, .tag, .round[aria-current=step]")) == 0
-  expect tab.texts(css(".supply")) == ["5 of 5 curtains left"] and not tab.is_visible("Hint")
+  expect curtains_left(tab) == "5 of 5 curtains left" and not tab.is_visible("Hint")
   expect tab.is_disabled("Start over") and tab.is_disabled("Undo")
   press_keys(tab, "n", times: 6)
   expect curtain_count(tab) == 5 and tab.is_disabled("Add")

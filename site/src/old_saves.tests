@@ -2,7 +2,7 @@
 // program's types can change it too.
 import test_tabs { BrowserTab, css, open_blank_tab, role }
 
-import ./player { conditions, fish_shown, handles, provided, share, title }
+import ./player { conditions, curtains_left, fish_shown, handles, provided, share, title }
 
 with test_tabs
 
@@ -51,7 +51,7 @@ test "an old link opens, and its school keeps its pearl, curtains and hints" {
   tab.visit("/#{link}")
   expect handles(tab, 1) == [400, 100, 600, 560] and tab.count(css(".hint")) == 1
   tab.click("Clear")
-  expect tab.texts(css(".supply")) == ["2 of 2 curtains left"]
+  expect curtains_left(tab) == "2 of 2 curtains left"
   expect_one_school_with_a_pearl(tab)
 }
 

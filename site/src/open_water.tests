@@ -1,6 +1,6 @@
 import test_tabs { BrowserTab, css, open_tab, wait }
 
-import ./player { drag, handles, is_solved, open_school, solve, title }
+import ./player { curtains_left, drag, handles, is_solved, open_school, solve, title }
 import ./stage { Stage }
 
 with test_tabs
@@ -20,7 +20,7 @@ test "open water gives the school that was asked for, and then another like it" 
   wait(3s)
   tab.click("Another school")
   expect school_number(tab) != first and not is_solved(tab)
-  expect tab.texts(css(".supply")) == ["2 of 2 curtains left"]
+  expect curtains_left(tab) == "2 of 2 curtains left"
   expect tab.texts(css(".condition strong")) == ["One kind per compartment", "Mates stay together"]
 }
 
@@ -52,7 +52,7 @@ test "each school that was begun and left is offered again, until it's won" {
   tab.click("Open water")
   expect tab.texts(css(".unfinished button")) == ["No. {numbers[1]}", "No. {numbers[0]}"]
   tab.click("No. {numbers[0]}")
-  expect school_number(tab) == numbers[0] and tab.texts(css(".supply")) == ["2 of 3 curtains left"]
+  expect school_number(tab) == numbers[0] and curtains_left(tab) == "2 of 3 curtains left"
   tab.click("Clear")
   solve(tab, Stage.open_water(Wishes {}, numbers[0]).puzzle())
   for button in ["Round 2", "Open water"] { tab.click(button) }
@@ -65,7 +65,7 @@ test "canceling the form leaves the round as it was" {
   tab.click("Open water")
   tab.click("Equal groups")
   tab.click("Cancel")
-  expect tab.is_visible("Off the jetty") and tab.texts(css(".supply")) == ["0 of 1 curtain left"]
+  expect tab.is_visible("Off the jetty") and curtains_left(tab) == "0 of 1 curtain left"
 }
 
 test "a school that can be parted with fewer curtains is won with fewer" {

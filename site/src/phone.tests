@@ -7,8 +7,8 @@ import ./curtain { Curtain }
 import ./draft { Draft }
 import ./helpers { equal_draft, fish_at, four_corners, full_house, line, providing, upright }
 import ./player {
-  address_of, choose_supply, conditions, drag, fish_shown, open_four_corners, open_on_phone,
-  open_round, open_saved_draft, press_keys, provided, share, solve, title, touch,
+  address_of, choose_supply, conditions, curtains_left, drag, fish_shown, open_four_corners,
+  open_on_phone, open_round, open_saved_draft, press_keys, provided, share, solve, title, touch,
 }
 import ./rounds { Round }
 import ./ruler { is_inside }
@@ -37,7 +37,7 @@ test "a phone shows the water, the buttons and the three conditions of round 10 
 }
 
 fn expect_it_all_in(window: Viewport, tab: BrowserTab, is_draft: Bool = false) {
-  controls = "#water, .supply, .toolbar button, header button"
+  controls = "#water, .curtains-left, .toolbar button, header button"
   rules = ".condition .box, .condition strong, .condition small"
   needed = tab.bounding_boxes(css("{controls}, {rules}"))
 
@@ -328,5 +328,5 @@ test "the curtains provided can be chosen on a phone, where the setting sits by 
   tab.scroll_by(css("main"), 0.0, -1000.0)
   expect_the_whole_puzzle(tab, phone, is_draft: true)
   friend = open_tab(share(tab), browser: "friend")
-  expect friend.texts(css(".supply")) == ["5 of 5 curtains left"]
+  expect curtains_left(friend) == "5 of 5 curtains left"
 }

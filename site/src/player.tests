@@ -181,6 +181,12 @@ pub fn handles(tab: BrowserTab, number: Int) -> List<Int> {
 
 pub fn curtain_count(tab: BrowserTab) -> Int { tab.count(css(".curtain")) }
 
+// What the toolbar says, as in "1 of 2 curtains left".
+pub fn curtains_left(tab: BrowserTab) -> Text {
+  [words] = tab.texts(css(".curtains-left")) else panic("the toolbar says it once")
+  words
+}
+
 pub fn tags(tab: BrowserTab) -> List<Text> {
   List.filled_by(tab.count(css(".tag")), i => tab.name_of(css(".tag:nth-child({i + 1})")))
 }

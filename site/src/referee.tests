@@ -8,7 +8,7 @@ import ./curtain { Curtain, Point }
 import ./fish { Fish, Kind }
 import ./geometry { Spot }
 import ./helpers { level, upright }
-import ./player { hold, numbers_in, open_round }
+import ./player { curtains_left, hold, numbers_in, open_round }
 import ./puzzle { Puzzle }
 import ./rounds { Round }
 import ./ruler { Area, Ruler }
@@ -51,8 +51,8 @@ pub fn Referee.of_draft(
 pub fn Referee.expect_fair_play(self, is_holding: Bool) {
   provided = @puzzle?.solution.size else 5
   expect @curtains.size <= provided
-  expect @tab.texts(css(".supply"))
-    == ["{provided - @curtains.size} of {provided.with_noun("curtain")} left"]
+  expect curtains_left(@tab)
+    == "{provided - @curtains.size} of {provided.with_noun("curtain")} left"
 
   touched = @school.filter(fish => @curtains.any(curtain => touches(curtain, fish)))
   expect is_holding or touched.is_empty()

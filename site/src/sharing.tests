@@ -6,9 +6,9 @@ import ./helpers {
 }
 import ./link { Forgery, forged_link }
 import ./player {
-  address_of, choose_supply, conditions, curtain_count, described, drag, fish_shown, handles,
-  is_solved, numbers_in, open_four_corners, open_round, open_saved_draft, open_school, press_at,
-  says, share, solve, title, win_four_corners,
+  address_of, choose_supply, conditions, curtain_count, curtains_left, described, drag, fish_shown,
+  handles, is_solved, numbers_in, open_four_corners, open_round, open_saved_draft, open_school,
+  press_at, says, share, solve, title, win_four_corners,
 }
 import ./rounds { Round }
 import ./stage { Wishes }
@@ -69,7 +69,7 @@ test "a fresh browser gets Four corners, and any arrangement that parts it wins 
   expect title(tab) == "Four corners" and fish_shown(tab) == described(corner_fish)
   expect tab.count(css(".tie")) == 1 and tab.count(css(".condition")) == 3
   expect tab.count(css(".curtain, .hint")) == 0
-  expect tab.texts(css(".supply")) == ["2 of 2 curtains left"]
+  expect curtains_left(tab) == "2 of 2 curtains left"
   win_and_see_the_result(tab)
   expect tab.is_visible("A pearl, for needing no hints")
     and share(tab) == address_of("Four corners")
@@ -92,11 +92,11 @@ test "a third curtain makes a new link, and leaves the old one as it was" {
   sender.click("Curtain")
   drag(sender, 950, 100, 950, 560)
   tab = open_tab(share(sender), browser: "friend")
-  expect tab.texts(css(".supply")) == ["3 of 3 curtains left"]
+  expect curtains_left(tab) == "3 of 3 curtains left"
   win_and_see_the_result(tab)
   expect tab.is_visible("And with 1 curtain to spare.")
   tab.visit(first)
-  expect tab.texts(css(".supply")) == ["2 of 2 curtains left"]
+  expect curtains_left(tab) == "2 of 2 curtains left"
 }
 
 fn share_four_corners(choice: Str) -> Text {
@@ -104,8 +104,6 @@ fn share_four_corners(choice: Str) -> Text {
   choose_supply(sender, choice)
   share(sender)
 }
-
-fn supply(tab: BrowserTab) -> Text { tab.texts(css(".supply"))[0] }
 
 fn show_every_hint(tab: BrowserTab) -> Int {
   while not tab.is_disabled("Hint") { tab.click("Hint") }
@@ -115,11 +113,11 @@ fn show_every_hint(tab: BrowserTab) -> Int {
 test "a school provides the number that was chosen, also when it's shared on" {
   set_time_limit(2m)
   tab = open_tab(share_four_corners("4"), browser: "friend")
-  expect supply(tab) == "4 of 4 curtains left"
+  expect curtains_left(tab) == "4 of 4 curtains left"
   win_and_see_the_result(tab)
   expect tab.is_visible("A pearl, for needing no hints")
   expect tab.is_visible("And with 2 curtains to spare.")
-  expect supply(open_tab(share(tab), browser: "third")) == "4 of 4 curtains left"
+  expect curtains_left(open_tab(share(tab), browser: "third")) == "4 of 4 curtains left"
 }
 
 test "all the curtains provided can be laid and kept, but only the maker's are hints" {
@@ -129,7 +127,7 @@ test "all the curtains provided can be laid and kept, but only the maker's are h
   expect numbers_in(tab, ".hint:nth-of-type(1)", "d") == [500.0, -1200.0, 500.0, 1400.0]
   expect numbers_in(tab, ".hint:nth-of-type(2)", "d") == [-1200.0, 330.0, 1400.0, 330.0]
   for x in [60, 950, 400, 600] { drag(tab, x, 100, x, 560) }
-  expect supply(tab) == "0 of 4 curtains left" and tab.is_disabled("Add")
+  expect curtains_left(tab) == "0 of 4 curtains left" and tab.is_disabled("Add")
   expect conditions(tab)[0] == "2 are still mixed"
 
   tab.reload()
@@ -151,11 +149,12 @@ test "a third curtain is a third hint, unless the school provides only two" {
   for (choice, provided, hints) in [("As laid", 3, 3), ("5", 5, 3), ("2", 2, 2)] {
     choose_supply(sender, choice)
     tab = open_tab(share(sender), browser: "friend")
-    expect supply(tab) == "{provided} of {provided} curtains left" and show_every_hint(tab) == hints
+    expect curtains_left(tab) == "{provided} of {provided} curtains left"
+      and show_every_hint(tab) == hints
     tab.close()
   }
 
-  expect supply(open_tab(first, browser: "friend")) == "4 of 4 curtains left"
+  expect curtains_left(open_tab(first, browser: "friend")) == "4 of 4 curtains left"
 }
 
 test "Share says when too few curtains are provided, or laid" {

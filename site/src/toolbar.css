@@ -1,7 +1,7 @@
 .toolbar { display: flex; flex-wrap: wrap; align-items: center; container-type: inline-size }
 .toolbar button:hover:enabled { background: #9fe3ff1f }
 
-.supply { display: flex; align-items: center; gap: 10px; margin: 0 auto 0 4px; font-weight: 600 }
+.curtains-left { display: flex; align-items: center; gap: 10px; margin: 0 auto 0 4px; font-weight: 600 }
 .spares { display: flex; gap: 5px }
 
 .spare {
@@ -19,7 +19,7 @@
 }
 
 @container (max-width: 550px) {
-  .supply { justify-content: center; width: 100%; margin: 0; font-size: 0.88rem }
+  .curtains-left { justify-content: center; width: 100%; margin: 0; font-size: 0.88rem }
 }
 
 /* The draft has twice the buttons, which take two rows if one won't do. */
@@ -32,12 +32,12 @@
 .sample { flex: none; width: 24px; height: 20px; margin-block: -2px }
 
 @container (max-width: 800px) {
-  .making .supply { font-size: 0.8rem }
+  .making .curtains-left { font-size: 0.8rem }
   .tools { margin-inline: 4px }
 }
 
 @container (max-width: 745px) {
-  .making .supply { justify-content: center; width: 100%; margin: 0 }
+  .making .curtains-left { justify-content: center; width: 100%; margin: 0 }
 }
 
 @container (max-width: 640px) {

@@ -11,7 +11,7 @@ pub view Toolbar() {
   live left = hand.slots.size - hand.curtains.size
 
   <div class="toolbar" class.making={game.is_making}>
-    <p class="supply">
+    <p class="curtains-left">
       <span class="spares" aria-hidden="true">
         for i in 0..hand.slots.size { <span class="spare" class.used={i >= @left}></span> }
       </span>

@@ -1,6 +1,8 @@
 import test_tabs { BrowserTab, css }
 
-import ./player { curtain_count, drag, handles, hold, open_round, open_school, solve }
+import ./player {
+  curtain_count, curtains_left, drag, handles, hold, open_round, open_school, solve,
+}
 import ./rounds { Round }
 import ./stage { Wishes }
 
@@ -8,14 +10,14 @@ with test_tabs
 
 test "Remove takes out the curtain that was touched last, and gives it back to the supply" {
   tab = open_round(2)
-  expect tab.is_disabled("Remove") and tab.texts(css(".supply")) == ["2 of 2 curtains left"]
+  expect tab.is_disabled("Remove") and curtains_left(tab) == "2 of 2 curtains left"
   drag(tab, 470, 100, 470, 500)
   drag(tab, 720, 100, 720, 500)
-  expect tab.texts(css(".supply")) == ["0 of 2 curtains left"] and tab.count(css(".used")) == 2
+  expect curtains_left(tab) == "0 of 2 curtains left" and tab.count(css(".used")) == 2
   drag(tab, 470, 300, 470, 300)
   tab.click("Remove")
   expect curtain_count(tab) == 1 and handles(tab, 1) == [720, 100, 720, 500]
-  expect tab.texts(css(".supply")) == ["1 of 2 curtains left"]
+  expect curtains_left(tab) == "1 of 2 curtains left"
 }
 
 test "each drag or Clear is one step to undo, and a mere click is none" {
