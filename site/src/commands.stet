@@ -9,15 +9,11 @@ import ./fish { Kind }
 import ./game
 import ./hand
 import ./maker
-import ./net
 import ./play
 import ./progress
 import ./screen
 import ./stage { Stage, Wishes, schools_in_open_water }
-
-const slide_step = 8.0
-const fish_step = 10.0
-const turn_degrees = 1.5
+import ./tools { Tool }
 
 pub type Command =
   | add
@@ -31,7 +27,7 @@ pub type Command =
   | hint
   | switch_head_counts
   | provide(Supply?)
-  | choose(net.Tool)
+  | choose(Tool)
   | add_fish(Kind)
   | pair
 
@@ -67,10 +63,10 @@ pub fn is_available(command: Command) -> Bool {
 
   match command {
     :add => game.has_curtains_left
-    :remove | :slide(_, _) => hand.selected is not none or net.selected is not none
-    :turn(_) => hand.selected is not none
-    :pair => net.selected is not none
-    :put_back => hand.is_holding or net.is_holding
+    :remove | :slide(_, _) => hand.selected_curtain is not none or hand.selected_fish is not none
+    :turn(_) => hand.selected_curtain is not none
+    :pair => hand.selected_fish is not none
+    :put_back => hand.is_holding
     :hint => not game.is_making and next_hint(play.board, play.hints) is not none
     :undo => game.can_undo
     :redo => game.can_redo
@@ -83,74 +79,67 @@ pub fn run(command: Command) {
   if @last_command != command { hand.end_run() }
   @last_command = command
 
-  // A curtain that settles back where it was makes no step, and then Undo's work is already done.
-  if command == :undo and (hand.is_nudging or net.is_nudging) {
+  // What settles back where it was makes no step, and then Undo's work is already done.
+  if command == :undo and hand.is_nudging {
     before = (game.school, game.curtains)
     hand.empty()
     if (game.school, game.curtains) == before { return }
   }
 
-  // The board must never change under a curtain that's being held.
+  // The school must never change under what's being held.
   if command is :add | :remove | :undo | :redo | :clear | :switch_head_counts | :provide(_) {
     hand.empty()
   }
 
-  // A hint goes by the board, which the keys may have just won.
-  if command == :hint { hand.finish_nudging() }
+  // A hint goes by the board, which a curtain that the keys hold may be about to win.
+  if command == :hint and hand.held_curtain is not none { hand.finish_nudging() }
   if not is_available(command) { return }
 
   match command {
     :add => {
-      if game.is_making { net.choose(:curtain) }
-      hand.add()
+      if game.is_making { hand.take_tool(:curtain) }
+      hand.add_curtain()
     }
     :slide(x, y) => slide(F64(x), F64(y))
     :turn(way) => turn(F64(way))
-    :put_back => {
-      hand.cancel()
-      net.cancel()
-    }
-    :remove if net.selected is some(index) => maker.remove_fish(index)
-    :remove => if hand.selected is some(slot) { game.apply(:remove_curtain(slot)) }
+    :put_back => hand.cancel()
+    :remove if hand.selected_fish is some(index) => maker.remove_fish(index)
+    :remove => if hand.selected_curtain is some(slot) { game.apply(:remove_curtain(slot)) }
     :hint => play.show_hint()
     :undo => game.apply(:undo)
     :redo => game.apply(:redo)
     :clear => game.apply(:clear)
     :switch_head_counts => maker.switch_head_counts()
     :provide(supply) => maker.provide(supply)
-    :choose(tool) => net.choose(tool)
+    :choose(tool) => hand.take_tool(tool)
     :add_fish(kind) => {
-      net.choose(:fish(kind))
-      net.add(kind)
+      hand.take_tool(:fish(kind))
+      hand.add_fish(kind)
     }
     :pair => {
-      net.choose(:pair)
-      net.pick_for_pairing()
+      hand.take_tool(:pair)
+      hand.pick_for_pairing()
     }
   }
 }
 
 // The keys go by the screen, where the water may have x and y swapped.
 fn slide(right: F64, down: F64) {
-  way = if screen.is_tall { vec2(down, right) } else { vec2(right, down) }
-  if net.selected is none { hand.nudge(way * slide_step, 0.0) } else { net.nudge(way * fish_step) }
+  hand.nudge(if screen.is_tall { vec2(down, right) } else { vec2(right, down) }, 0.0)
 }
 
 // That swap is a mirror, so it reverses a turn too.
 fn turn(clockwise: F64) {
-  way = if screen.is_tall { -clockwise } else { clockwise }
-  hand.nudge(vec2(0.0, 0.0), way * turn_degrees)
+  hand.nudge(vec2(0.0, 0.0), if screen.is_tall { -clockwise } else { clockwise })
 }
 
 pub fn go_to(next: Stage) {
-  hand.empty()
-  hand.end_run()
+  hand.start_afresh()
   game.start(next)
 }
 
 pub fn go_to_draft() {
-  hand.empty()
-  hand.end_run()
+  hand.start_afresh()
   game.start_making()
 }
 

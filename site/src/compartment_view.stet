@@ -2,10 +2,9 @@ import vectors { vec2 }
 
 import ./census { Compartment }
 import ./fish { Kind }
-import ./hand
-import ./net
 import ./outline { outline, tag_spot }
 import ./screen
+import ./shown
 
 // A tag is given room for the largest size that the style sheet draws it at.
 const largest_tag_scale = 1.25
@@ -39,8 +38,8 @@ fn tint(compartment: Compartment) -> (Int, Int, Int) {
 }
 
 pub view Tints() {
-  <g class="tints" class.bare={hand.curtains.is_empty()}>
-    for i, compartment in hand.compartments key i { <Tint number={i} compartment={compartment}/> }
+  <g class="tints" class.bare={shown.curtains.is_empty()}>
+    for i, compartment in shown.compartments key i { <Tint number={i} compartment={compartment}/> }
   </g>
 }
 
@@ -49,7 +48,7 @@ pub view Tints() {
 view Tint(number: Int, compartment: Compartment) {
   (red, green, blue) = tint(compartment)
   leaders = commonest(compartment)
-  corners = outline(hand.curtains, compartment.sides)
+  corners = outline(shown.curtains, compartment.sides)
   points = corners.map(it => "{it.x.to_fixed(1)},{it.y.to_fixed(1)}").join(" ")
 
   <g class="tint" class.mixed={compartment.is_mixed()} fill="rgb({red} {green} {blue})">
@@ -88,7 +87,7 @@ view Streaks(number: Int, kinds: List<Kind>, points: Str) {
 
 pub view Tags() {
   <g class="tags">
-    for i, compartment in hand.compartments key i { <Tag compartment={compartment}/> }
+    for i, compartment in shown.compartments key i { <Tag compartment={compartment}/> }
   </g>
 }
 
@@ -99,7 +98,7 @@ view Tag(compartment: Compartment) {
   live width = @kinds.size * @pitch + if compartment.is_mixed() { 10 } else { 26 }
   live across = if screen.is_tall { vec2(0.0, 1.0) } else { vec2(1.0, 0.0) }
   live arm = @across * F64(@width / 2 - 12) * largest_tag_scale
-  live spot = tag_spot(net.school, hand.curtains, compartment, @arm)
+  live spot = tag_spot(shown.school, shown.curtains, compartment, @arm)
 
   <g
     class="tag"

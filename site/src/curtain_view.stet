@@ -3,14 +3,14 @@ import ./fish { is_clear }
 import ./game
 import ./geometry { direction_of }
 import ./hand
-import ./net
+import ./shown
 
 pub view Curtains() {
   // The focus is only taken from another curtain or a fish, so that a button can be pressed again.
   task move_the_focus {
-    restart on hand.selected
+    restart on hand.selected_curtain
 
-    slot = hand.selected else return
+    slot = hand.selected_curtain else return
     if not Window.find("#water :focus", "id").is_empty() { Window.focus("curtain-{slot + 1}") }
   }
 
@@ -41,8 +41,8 @@ pub view Curtains() {
       }
     </pattern>
   </defs>
-  for slot, shown in hand.slots key slot {
-    if shown is some(curtain) { <BubbleCurtain slot={slot} curtain={curtain}/> }
+  for slot, it in shown.slots key slot {
+    if it is some(curtain) { <BubbleCurtain slot={slot} curtain={curtain}/> }
   }
 }
 
@@ -53,9 +53,9 @@ view BubbleCurtain(slot: Size, curtain: Curtain) {
     tabindex={if game.is_won { -1 } else { 0 }}
     role="group"
     aria-label="Curtain {slot + 1}"
-    on.focus={hand.select(slot)}
-    class.selected={hand.selected == slot}
-    class.blocked={not is_clear(net.school, curtain)}
+    on.focus={hand.select_curtain(slot)}
+    class.selected={hand.selected_curtain == slot}
+    class.blocked={not is_clear(shown.school, curtain)}
   >
     <g class="stream" transform={along(curtain)}>
       <path class="glow" d="M -1300 0 H 1300"/>

@@ -2,8 +2,8 @@ import ./advice { advice }
 import ./design { lacks }
 import ./game
 import ./maker
-import ./net
 import ./play
+import ./tools
 
 pub view Diver() {
   <div class="buddy">
@@ -15,9 +15,9 @@ pub view Diver() {
 }
 
 fn guidance() -> Text {
-  match net.tool {
+  match tools.chosen {
     :fish(kind) => "Press the water to place a {kind.name}, and drag any fish to move it."
-    :pair if net.suitor is not none => "Now pick its new mate, or the one that it has."
+    :pair if tools.suitor is not none => "Now pick its new mate, or the one that it has."
     :pair => "Pick two fish of a kind to pair them, or two mates to unpair them."
     :curtain => match lacks(maker.draft).first() {
       none => "Your school is parted, and it's ready to share."

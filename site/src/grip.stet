@@ -3,7 +3,8 @@ import ./curtain { Curtain }
 import ./geometry { Spot, signed_distance, spot_of }
 
 // A curtain is held by one handle, and swings about the other, or else it's held by its bubbles.
-pub type Grip = swing(pivot: Spot, handle: Spot) | slide(Curtain)
+// The keys hold both handles, which they keep unrounded so that many small turns don't drift.
+pub type Grip = swing(pivot: Spot, handle: Spot) | slide(Curtain) | keys(from: Spot, to: Spot)
 
 // Finds which curtain a press takes hold of, and how. Handles come first, and then the nearest.
 pub fn grip_at(curtains: [Curtain], spot: Spot, reach: F64) -> (Size, Grip)? {

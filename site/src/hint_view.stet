@@ -1,13 +1,13 @@
 import ./advice { is_found }
 import ./geometry { direction_of, spot_of }
-import ./hand
 import ./play
+import ./shown
 
 // From anywhere in the water, this is past its edge.
 const far = 1300.0
 
 pub view Hints() {
-  if play.stage == :round(:jetty) and hand.curtains.is_empty() and play.hints.is_empty() {
+  if play.stage == :round(:jetty) and shown.curtains.is_empty() and play.hints.is_empty() {
     <Demonstration/>
   }
   for i, hint in play.hints key i {

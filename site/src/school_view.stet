@@ -8,8 +8,9 @@ import ./fish_art { FishArt }
 import ./formation { departure }
 import ./game
 import ./hand
-import ./net
 import ./screen
+import ./shown
+import ./tools
 
 // This takes any fish out of sight.
 const swimming_distance = 1100
@@ -17,21 +18,21 @@ const swimming_distance = 1100
 pub view School() {
   // The keys' focus follows a fish that's added, as it does a curtain.
   task move_the_focus {
-    restart on net.selected
+    restart on hand.selected_fish
 
-    index = net.selected else return
+    index = hand.selected_fish else return
     if not Window.find("#water :focus", "id").is_empty() { Window.focus("fish-{index + 1}") }
   }
 
   <g class="school">
-    for i, fish in net.school key i { <Swimmer index={i} fish={fish}/> }
+    for i, fish in shown.school key i { <Swimmer index={i} fish={fish}/> }
   </g>
 }
 
 // A fish holds still until the round is won. The style sheet then times its leaving.
 view Swimmer(index: Size, fish: Fish) {
   live leaving = if game.is_won {
-    departure(hand.compartments, fish, is_tall: screen.is_tall)
+    departure(shown.compartments, fish, is_tall: screen.is_tall)
   } else {
     none
   }
@@ -39,7 +40,7 @@ view Swimmer(index: Size, fish: Fish) {
   live step = @leaving?.step else vec2(0.0, 0.0)
 
   // Its pose would flicker if it followed a fish that's being carried.
-  live is_carried = net.carried == index
+  live is_carried = shown.carried == index
 
   <g
     id="fish-{index + 1}"
@@ -50,13 +51,13 @@ view Swimmer(index: Size, fish: Fish) {
     tabindex={if game.is_making { 0 } else { -1 }}
     role={if game.is_making { "img" }}
     aria-label={if game.is_making { description(fish) }}
-    on.focus={if game.is_making { net.select(index) }}
-    on.keydown.enter={if net.tool == :pair { commands.run(:pair) }}
+    on.focus={if game.is_making { hand.select_fish(index) }}
+    on.keydown.enter={if tools.chosen == :pair { commands.run(:pair) }}
   >
-    if net.selected == index or net.suitor == index {
-      <circle class="halo" class.courting={net.suitor == index} r={fish_radius + 5}/>
+    if hand.selected_fish == index or tools.suitor == index {
+      <circle class="halo" class.courting={tools.suitor == index} r={fish_radius + 5}/>
     }
-    if (@is_carried and net.is_blocked) or hand.curtains.any(it => it.touches_fish_at(fish.at)) {
+    if (@is_carried and shown.is_blocked) or shown.curtains.any(it => it.touches_fish_at(fish.at)) {
       <circle class="startle" r={fish_radius}/>
     }
     <g class="upright">
@@ -75,8 +76,8 @@ view Swimmer(index: Size, fish: Fish) {
 }
 
 pub view Ties() {
-  for i, (a, b) in mates_in(net.school) key i {
-    <g class="tie" class.cut={are_divided(hand.curtains, a, b)}>
+  for i, (a, b) in mates_in(shown.school) key i {
+    <g class="tie" class.cut={are_divided(shown.curtains, a, b)}>
       <path class="cord" d="M {a.at.x} {a.at.y} L {b.at.x} {b.at.y}"/>
       <g transform="translate({(a.at.x + b.at.x) / 2} {(a.at.y + b.at.y) / 2})">
         <g class="upright">

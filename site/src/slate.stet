@@ -8,10 +8,9 @@ import ./draft { max_curtains }
 import ./fish { Kind, mates_in }
 import ./fish_art { FishArt }
 import ./game
-import ./hand
 import ./maker
-import ./net
 import ./rounds { Round }
+import ./shown
 
 pub view Slate() {
   <section class="slate" aria-label="The diver's slate">
@@ -38,11 +37,11 @@ pub view Slate() {
     </hgroup>
     if game.is_making { <CurtainsProvided/> }
     <Conditions/>
-    <div hidden={net.school.is_empty()}>
+    <div hidden={shown.school.is_empty()}>
       <h3>"Sorted so far"</h3>
       <ul class="tallies">
         for kind in Kind.all {
-          if net.school.any(fish => fish.kind == kind) { <Tally kind={kind}/> }
+          if shown.school.any(fish => fish.kind == kind) { <Tally kind={kind}/> }
         }
       </ul>
     </div>
@@ -60,17 +59,20 @@ view CurtainsProvided() {
 }
 
 view Conditions() {
-  live mixed = hand.compartments.count(compartment => compartment.is_mixed())
-  live sizes = hand.compartments.map(compartment => compartment.fish.size).sorted()
-  live pairs = mates_in(net.school)
-  live together = @pairs.count(((a, b)) => not are_divided(hand.curtains, a, b))
+  live mixed = shown.compartments.count(compartment => compartment.is_mixed())
+  live sizes = shown.compartments.map(compartment => compartment.fish.size).sorted()
+  live pairs = mates_in(shown.school)
+  live together = @pairs.count(((a, b)) => not are_divided(shown.curtains, a, b))
 
   <ul class="conditions">
-    <Condition rule="One kind per compartment" is_met={has_kinds_apart(net.school, hand.curtains)}>
+    <Condition
+      rule="One kind per compartment"
+      is_met={has_kinds_apart(shown.school, shown.curtains)}
+    >
       if @mixed == 0 { "None is mixed" } else { "{@mixed.with_noun("is", "are")} still mixed" }
     </Condition>
     if game.head_counts == :equal {
-      <Condition rule="Equal head counts" is_met={has_equal_groups(net.school, hand.curtains)}>
+      <Condition rule="Equal head counts" is_met={has_equal_groups(shown.school, shown.curtains)}>
         if @sizes.is_empty() {
           "No fish yet"
         } else {
@@ -79,7 +81,10 @@ view Conditions() {
       </Condition>
     }
     if not @pairs.is_empty() {
-      <Condition rule="Mates stay together" is_met={has_mates_together(net.school, hand.curtains)}>
+      <Condition
+        rule="Mates stay together"
+        is_met={has_mates_together(shown.school, shown.curtains)}
+      >
         "{@together} of {@pairs.size} pairs"
       </Condition>
     }
@@ -97,8 +102,8 @@ view Condition(rule: Str, is_met: Bool, children: view()) {
 
 // A fish is sorted once it shares its compartment with no other kind.
 view Tally(kind: Kind) {
-  live total = net.school.count(fish => fish.kind == kind)
-  live sorted = hand.compartments.filter(it => not it.is_mixed()).sum(it => it.count_of(kind))
+  live total = shown.school.count(fish => fish.kind == kind)
+  live sorted = shown.compartments.filter(it => not it.is_mixed()).sum(it => it.count_of(kind))
 
   <li class="tally {kind.name}">
     <svg viewBox="-30 -30 60 60" aria-hidden="true"><FishArt kind={kind}/></svg>

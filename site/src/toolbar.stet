@@ -4,29 +4,29 @@ import ./commands { Command }
 import ./fish { Kind }
 import ./fish_art { FishArt }
 import ./game
-import ./hand
-import ./net
+import ./shown
+import ./tools
 
 pub view Toolbar() {
-  live left = hand.slots.size - hand.curtains.size
+  live left = shown.slots.size - shown.curtains.size
 
   <div class="toolbar" class.making={game.is_making}>
     <p class="curtains-left">
       <span class="spares" aria-hidden="true">
-        for i in 0..hand.slots.size { <span class="spare" class.used={i >= @left}></span> }
+        for i in 0..shown.slots.size { <span class="spare" class.used={i >= @left}></span> }
       </span>
-      "{@left} of {hand.slots.size.with_noun("curtain")} left"
+      "{@left} of {shown.slots.size.with_noun("curtain")} left"
     </p>
     if game.is_making { <MakingTools/> }
-    <Tool command={:add} label="Add"><Icon name={icons.plus}/></Tool>
-    <Tool command={:remove} label="Remove"><Icon name={icons.minus}/></Tool>
-    <Tool command={:undo} label="Undo"><Icon name={icons.undo_2}/></Tool>
-    <Tool command={:redo} label="Redo"><Icon name={icons.redo_2}/></Tool>
+    <CommandButton command={:add} label="Add"><Icon name={icons.plus}/></CommandButton>
+    <CommandButton command={:remove} label="Remove"><Icon name={icons.minus}/></CommandButton>
+    <CommandButton command={:undo} label="Undo"><Icon name={icons.undo_2}/></CommandButton>
+    <CommandButton command={:redo} label="Redo"><Icon name={icons.redo_2}/></CommandButton>
     if game.is_making {
-      <Tool command={:clear} label="Start over"><Icon name={icons.eraser}/></Tool>
+      <CommandButton command={:clear} label="Start over"><Icon name={icons.eraser}/></CommandButton>
     } else {
-      <Tool command={:clear} label="Clear"><Icon name={icons.eraser}/></Tool>
-      <Tool command={:hint} label="Hint"><Icon name={icons.lightbulb}/></Tool>
+      <CommandButton command={:clear} label="Clear"><Icon name={icons.eraser}/></CommandButton>
+      <CommandButton command={:hint} label="Hint"><Icon name={icons.lightbulb}/></CommandButton>
     }
   </div>
 }
@@ -53,10 +53,10 @@ view MakingTools() {
   </div>
 }
 
-view Choice(tool: net.Tool, label: Str, children: view()) {
+view Choice(tool: tools.Tool, label: Str, children: view()) {
   <button
     class="ghost"
-    aria-pressed={net.tool == tool}
+    aria-pressed={tools.chosen == tool}
     on.click={
       // The keys have no pointer to place a fish with, so they add one straight away.
       if tool is :fish(kind) and event.click_count == 0 {
@@ -71,7 +71,7 @@ view Choice(tool: net.Tool, label: Str, children: view()) {
   </button>
 }
 
-view Tool(command: Command, label: Str, children: view()) {
+view CommandButton(command: Command, label: Str, children: view()) {
   <button
     class="ghost"
     disabled={not commands.is_available(command)}

@@ -6,10 +6,8 @@ import ./curtain { water_height, water_width }
 import ./curtain_view { Curtains }
 import ./game
 import ./geometry { Spot }
-import ./grip { grip_at }
 import ./hand
 import ./hint_view { Hints }
-import ./net
 import ./result_card { ResultCard }
 import ./scenery { Scenery }
 import ./school_view { School, Ties }
@@ -29,21 +27,16 @@ pub view Water() {
       aria-label="The water"
       class.can-grab={@can_grab}
       class.won={game.is_won}
-      class.holding={hand.is_dragging or net.is_dragging}
-      on.pointerdown={if event.button == 0 { press(event) }}
+      class.holding={hand.is_dragging}
+      on.pointerdown={
+        if event.button == 0 { hand.press(event.id, spot_under(event), reach(event)) }
+      }
       on.pointermove={
         hand.move(event.id, spot_under(event))
-        net.move(event.id, spot_under(event))
-        @can_grab = is_over_something(event)
+        @can_grab = hand.can_grab(spot_under(event), reach(event))
       }
-      on.pointerup={
-        hand.release(event.id)
-        net.release(event.id)
-      }
-      on.pointercancel={
-        hand.interrupt(event.id)
-        net.interrupt(event.id)
-      }
+      on.pointerup={hand.release(event.id)}
+      on.pointercancel={hand.interrupt(event.id)}
     >
       // The tints are behind the scenery, so they never dull its light or its weed.
       <g class="field"><Tints/></g>
@@ -72,16 +65,4 @@ fn spot_under(event: PointerEvent) -> Spot {
 // A finger is less exact than a mouse.
 fn reach(event: PointerEvent) -> F64 {
   (if event.touch { 18.0 } else { 13.0 }) * units_per_pixel(event)
-}
-
-fn press(event: PointerEvent) {
-  spot = spot_under(event)
-  if not net.press(event.id, spot, reach(event)) { hand.press(event.id, spot, reach(event)) }
-}
-
-fn is_over_something(event: PointerEvent) -> Bool {
-  spot = spot_under(event)
-  if net.fish_under(spot, reach(event)) is not none { return true }
-  if game.is_making and net.tool != :curtain { return false }
-  grip_at(game.curtains, spot, reach(event)) is not none
 }

@@ -1,3 +1,4 @@
+// Placing, moving and pairing a draft's fish with each tool, by mouse, finger and keys.
 import test_tabs { BrowserTab, css, open_tab, wait }
 
 import ./helpers { corner_curtains, corner_fish, fish_at, four_corners, free_draft, full_house }
@@ -301,19 +302,19 @@ test "leaving the window puts back a fish that's being dragged, but keeps a move
 
 test "a finger that misses a fish by 50 units does something different with each tool" {
   tab = open_four_corners(window: smallest_phone, has_touch_screen: true)
-  chosen = each("Snapper", "Pair", "Curtain")
-  tab.tap(chosen)
+  tool = each("Snapper", "Pair", "Curtain")
+  tab.tap(tool)
   touch(tab, [(150, 150), (150, 250)])
 
   var expected = described(corner_fish)
-  match chosen {
+  match tool {
     "Snapper" => expected.push("snapper 150 250")
     "Pair" => expected[0] = "snapper 200 250"
     else => expect handles(tab, 3) == [150, 150, 150, 270]
   }
 
   expect fish_shown(tab) == expected
-  expect curtain_count(tab) == if chosen == "Curtain" { 3 } else { 2 }
+  expect curtain_count(tab) == if tool == "Curtain" { 3 } else { 2 }
 }
 
 test "H lets go of a curtain that the keys hold, but not of a fish" {
