@@ -33,39 +33,26 @@ h1 em { color: var(--mist); font-weight: 400 }
 }
 
 /* The title takes two lines if it must, so that the buttons beside it never need a second row. */
-@media (max-width: 600px) and (orientation: portrait) {
-  h1 { flex: 1 1 0; min-width: 0; line-height: 1; white-space: normal }
+.upright-phone h1 { flex: 1 1 0; min-width: 0; line-height: 1; white-space: normal }
+
+@media (max-width: 389px) {
+  .upright-phone h1 { font-size: 4.6vw }
+  .upright-phone header > .icon { min-width: 0; width: 34px }
 }
 
-@media (max-width: 389px) and (orientation: portrait) {
-  h1 { font-size: 4.6vw }
-  header > .icon { min-width: 0; width: 34px }
-}
-
-/* A short or narrow phone closes up its gaps before its water has to shrink. */
-@media (max-width: 600px) and (max-height: 661px) and (orientation: portrait),
-  (max-width: 359px) and (orientation: portrait) {
-  main { gap: 4px }
-  .play { gap: 2px }
-  main :global(.toolbar .curtains-left) { line-height: 16px }
-  main :global(.slate .conditions) { padding: 4px 8px }
-}
+.short-phone, .narrow-phone { gap: 4px }
+.short-phone .play, .narrow-phone .play { gap: 2px }
 
 /* A phone that's held sideways has the water on the left, and all the rest beside it. */
-@media (max-width: 960px) and (max-height: 500px) and (orientation: landscape) {
-  main {
-    grid-template-columns: minmax(0, calc((100svh - 52px) * 1000 / 660)) minmax(276px, 1fr);
-    gap: 6px 10px;
-    padding: 6px 12px;
-  }
-
-  header { flex-wrap: nowrap; order: -2; gap: 2px }
-  h1 { width: 3.8em; font-size: 0.95rem; line-height: 1.1; white-space: normal }
-  .play, aside { display: contents }
+.sideways-phone {
+  grid-template-columns: minmax(0, calc((100svh - 52px) * 1000 / 660)) minmax(276px, 1fr);
+  gap: 6px 10px;
+  padding: 6px 12px;
 }
+
+.sideways-phone header { flex-wrap: nowrap; order: -2; gap: 2px }
+.sideways-phone h1 { width: 3.8em; font-size: 0.95rem; line-height: 1.1; white-space: normal }
+.sideways-phone .play, .sideways-phone aside { display: contents }
 
 /* A touch screen would make the ? button taller than the rest, and push the puzzle off a phone. */
-@media (max-width: 600px) and (orientation: portrait),
-  (max-width: 960px) and (max-height: 500px) and (orientation: landscape) {
-  header > .icon { min-height: 0; max-height: 34px }
-}
+.phone header > .icon { min-height: 0; max-height: 34px }

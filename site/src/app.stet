@@ -12,6 +12,7 @@ import ./my_schools { MySchools }
 import ./notice { Notices }
 import ./open_water { OpenWater }
 import ./round_picker { RoundPicker }
+import ./screen
 import ./sharing { Share }
 import ./slate { Slate }
 import ./toolbar { Toolbar }
@@ -23,6 +24,11 @@ view Page() {
 
   <main
     class="dark"
+    class.phone={screen.is_phone}
+    class.upright-phone={screen.is_upright_phone}
+    class.sideways-phone={screen.is_sideways_phone}
+    class.short-phone={screen.is_short_phone}
+    class.narrow-phone={screen.is_narrow_phone}
     on.keydown={
       if @listener.press(event, commands.keys_in_use) is some(command) { commands.run(command) }
     }

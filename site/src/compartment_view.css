@@ -22,8 +22,5 @@
 .dot-bream { fill: var(--bream) }
 
 /* A phone draws the water at about half size, so these figures come to nearly 11 pixels. */
-@media (max-width: 600px),
-  (max-width: 960px) and (max-height: 500px) and (orientation: landscape) {
-  .face { scale: 1.25 }
-  .tag text { font-size: 17px; translate: 0 1px }
-}
+.enlarged .face { scale: 1.25 }
+.enlarged .tag text { font-size: 17px; translate: 0 1px }

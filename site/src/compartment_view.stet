@@ -86,7 +86,7 @@ view Streaks(number: Int, kinds: List<Kind>, points: Str) {
 }
 
 pub view Tags() {
-  <g class="tags">
+  <g class="tags" class.enlarged={screen.is_small}>
     for i, compartment in shown.compartments key i { <Tag compartment={compartment}/> }
   </g>
 }

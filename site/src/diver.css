@@ -43,15 +43,9 @@ path { fill: none; stroke-linecap: round; stroke-linejoin: round }
 .tablet { fill: #f3f1e7 }
 .tally { stroke: #3a5163; stroke-width: 1.4 }
 
-@media (max-width: 860px),
-  (max-width: 960px) and (max-height: 500px) and (orientation: landscape) {
-  .buddy { display: grid; grid-template-columns: 88px 1fr; order: -1; align-items: center; gap: 8px }
-  .speech { min-height: 3.9em; margin: 0; padding: 0 12px; font-size: 0.84rem }
-  .speech::before { inset: calc(50% - 7px) auto auto -5px }
-}
+.compact { display: grid; grid-template-columns: 88px 1fr; order: -1; align-items: center; gap: 8px }
+.compact .speech { min-height: 3.9em; margin: 0; padding: 0 12px; font-size: 0.84rem }
+.compact .speech::before { inset: calc(50% - 7px) auto auto -5px }
 
-@media (max-width: 600px) and (orientation: portrait),
-  (max-width: 960px) and (max-height: 500px) and (orientation: landscape) {
-  .buddy { grid-template-columns: 64px 1fr; order: 1 }
-  .speech { padding-block: 4px }
-}
+:global(.phone) .buddy { grid-template-columns: 64px 1fr; order: 1 }
+:global(.phone) .speech { padding-block: 4px }

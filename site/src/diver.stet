@@ -3,10 +3,11 @@ import ./design { lacks }
 import ./game
 import ./maker
 import ./play
+import ./screen
 import ./tools
 
 pub view Diver() {
-  <div class="buddy">
+  <div class="buddy" class.compact={screen.is_compact}>
     <Portrait/>
     <p class="speech" role="status">
       if game.is_making { {guidance()} } else { {advice(play.board, play.hints)} }

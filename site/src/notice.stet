@@ -21,9 +21,9 @@ var is_at_foot = false
 
 task follow_the_scroll {
   run while screen.is_phone
-  restart on screen.is_tall
+  restart on screen.is_upright_phone
 
-  phone = if screen.is_tall { Phone.upright } else { Phone.sideways }
+  phone = if screen.is_upright_phone { Phone.upright } else { Phone.sideways }
   loop {
     @is_at_foot = window.scroll_y > phone.header_height - phone.strip_height - 1.0
     await Window.wait_for(["scroll"])

@@ -28,12 +28,10 @@ p { margin: 0; color: var(--mist) }
 }
 
 /* The water may be only 200 pixels wide here, and it cuts off whatever is outside it. */
-@media (max-width: 600px) and (max-height: 661px) and (orientation: portrait) {
-  .result { gap: 4px; padding: 10px 8px; font-size: 0.8rem; line-height: 1.3 }
-  h2 { font-size: 1.3rem }
-  .choices { gap: 6px; margin-top: 4px }
-  .choices button { padding-inline: 10px; font-size: inherit }
-}
+:global(.short-phone) .result { gap: 4px; padding: 10px 8px; font-size: 0.8rem; line-height: 1.3 }
+:global(.short-phone) h2 { font-size: 1.3rem }
+:global(.short-phone) .choices { gap: 6px; margin-top: 4px }
+:global(.short-phone) .choices button { padding-inline: 10px; font-size: inherit }
 
 @keyframes surface {
   from { opacity: 0 }

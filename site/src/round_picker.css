@@ -28,6 +28,4 @@ nav { display: flex; flex: 0 1 474px; align-items: center; gap: 6px; min-width: 
   .round { font-size: 0.78rem }
 }
 
-@media (max-width: 960px) and (max-height: 500px) and (orientation: landscape) {
-  nav { order: 0; flex: 1; justify-content: center; gap: 3px }
-}
+:global(.sideways-phone) nav { order: 0; flex: 1; justify-content: center; gap: 3px }

@@ -58,26 +58,27 @@ li { margin: 0 }
 .bream { --ink: #dd9c0b }
 
 /* On a phone the conditions come straight after the toolbar, and the rest follows the diver. */
-@media (max-width: 600px) and (orientation: portrait),
-  (max-width: 960px) and (max-height: 500px) and (orientation: landscape) {
-  .slate { display: contents }
-  .slate > * { padding: 7px 12px; border-radius: 14px; background: var(--paper) }
-  .slate > :not(.conditions) { order: 2 }
+:global(.phone) .slate { display: contents }
+:global(.phone) .slate > * { padding: 7px 12px; border-radius: 14px; background: var(--paper) }
+:global(.phone) .slate > :not(.conditions) { order: 2 }
 
-  h2 { font-size: 1.3rem }
-  h3 { padding: 0; border: none }
+:global(.phone) h2 { font-size: 1.3rem }
+:global(.phone) h3 { padding: 0; border: none }
 
-  .conditions { gap: 2px }
-  .condition { gap: 8px; font-size: 0.85rem; line-height: 18px }
-  .condition small { font-size: 0.8rem; line-height: inherit }
-  .box { width: 18px; height: 18px; border-radius: 5px }
+:global(.phone) .conditions { gap: 2px }
+:global(.phone) .condition { gap: 8px; font-size: 0.85rem; line-height: 18px }
+:global(.phone) .condition small { font-size: 0.8rem; line-height: inherit }
+:global(.phone) .box { width: 18px; height: 18px; border-radius: 5px }
+
+:global(.upright-phone) .condition div {
+  display: flex;
+  flex: 1;
+  flex-wrap: wrap;
+  justify-content: space-between;
+  gap: 0 8px;
 }
 
-@media (max-width: 600px) and (orientation: portrait) {
-  .condition div { display: flex; flex: 1; flex-wrap: wrap; justify-content: space-between; gap: 0 8px }
-}
+:global(.short-phone) .conditions, :global(.narrow-phone) .conditions { padding: 4px 8px }
 
 /* The longest list of head counts still fits on one line. */
-@media (max-width: 359px) and (orientation: portrait) {
-  .condition small { font-size: 0.74rem }
-}
+:global(.narrow-phone) .condition small { font-size: 0.74rem }

@@ -22,6 +22,8 @@
   .curtains-left { justify-content: center; width: 100%; margin: 0; font-size: 0.88rem }
 }
 
+:global(.short-phone) .curtains-left, :global(.narrow-phone) .curtains-left { line-height: 16px }
+
 /* The draft has twice the buttons, which take two rows if one won't do. */
 .tools { display: flex; flex: 6 0 312px; margin-inline: 10px }
 .making button { flex: 1 0 44px; flex-direction: column; gap: 2px; height: 50px; padding: 0; font-size: 0.75rem }

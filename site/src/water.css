@@ -33,39 +33,33 @@
 
 /* A phone leaves room for the conditions too, with their longest words, so the water never moves.
    These are the other parts' heights, with their gaps, once app.css has closed those up. */
-@media (max-width: 600px) and (orientation: portrait) {
-  .tall {
-    --header: calc(48px + min(34px, (100vw - 57px) / 12));
-    --toolbar: 74px;
-    --conditions: 26px;
-    --wrapped-lines: 18px;
-    --room: calc(100svh - var(--header) - var(--toolbar) - var(--conditions) - var(--wrapped-lines));
-    --ideal-width: max(260px, (100svh - 268px) * 660 / 1000);
-    width: min(100%, var(--ideal-width), var(--room) * 660 / 1000);
-  }
-
-  :global(main:has(.condition:nth-child(2))) .tall:not(.making) { --conditions: 46px }
-  :global(main:has(.condition:nth-child(3))) .tall:not(.making) { --conditions: 66px }
-
-  /* The draft's toolbar has a second row, and its conditions come and go. */
-  .tall.making {
-    --toolbar: 110px;
-    --conditions: 66px;
-    --ideal-width: max(220px, (100svh - 304px) * 660 / 1000);
-  }
+:global(.upright-phone) .tank {
+  --header: calc(48px + min(34px, (100vw - 57px) / 12));
+  --toolbar: 74px;
+  --conditions: 26px;
+  --wrapped-lines: 18px;
+  --room: calc(100svh - var(--header) - var(--toolbar) - var(--conditions) - var(--wrapped-lines));
+  --ideal-width: max(260px, (100svh - 268px) * 660 / 1000);
+  width: min(100%, var(--ideal-width), var(--room) * 660 / 1000);
 }
 
-@media (max-width: 359px) {
-  .tall { --wrapped-lines: 36px }
+:global(.upright-phone:has(.condition:nth-child(2))) .tank:not(.making) { --conditions: 46px }
+:global(.upright-phone:has(.condition:nth-child(3))) .tank:not(.making) { --conditions: 66px }
+
+/* The draft's toolbar has a second row, and its conditions come and go. */
+:global(.upright-phone) .tank.making {
+  --toolbar: 110px;
+  --conditions: 66px;
+  --ideal-width: max(220px, (100svh - 304px) * 660 / 1000);
 }
+
+:global(.narrow-phone) .tank { --wrapped-lines: 36px }
 
 @media (min-width: 575px) {
-  .tall { --wrapped-lines: 0px }
+  :global(.upright-phone) .tank { --wrapped-lines: 0px }
 }
 
-@media (max-width: 960px) and (max-height: 500px) and (orientation: landscape) {
-  .tank { grid-area: 2 / 1 / span 5; align-self: start; width: 100% }
+:global(.sideways-phone) .tank { grid-area: 2 / 1 / span 5; align-self: start; width: 100% }
 
-  /* The draft has one more row beside it, for the curtains provided. */
-  .tank.making { grid-row-end: span 6 }
-}
+/* The draft has one more row beside it, for the curtains provided. */
+:global(.sideways-phone) .tank.making { grid-row-end: span 6 }
