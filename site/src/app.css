@@ -25,11 +25,32 @@ h1 em { color: var(--mist); font-weight: 400 }
 .play, aside { display: grid; align-content: start; gap: 12px }
 
 @media (max-width: 860px) {
-  main { grid-template-columns: minmax(0, 1fr); gap: 8px; padding: 6px 12px 20px }
-  header { flex-wrap: wrap; order: -2; gap: 4px 1px }
+  main {
+    --top-margin: 6px;
+    --side-margin: 12px;
+    --header-row-gap: 4px;
+    --closed-gap: 4px;
+    --closed-toolbar-gap: 2px;
+    grid-template-columns: minmax(0, 1fr);
+    gap: 8px;
+    padding: var(--top-margin) var(--side-margin) 20px;
+  }
+
+  header { flex-wrap: wrap; order: -2; gap: var(--header-row-gap) 1px }
   h1 { font-size: clamp(1rem, 4.8vw, 1.9rem) }
   aside { display: contents }
   .play { gap: 6px }
+}
+
+/* What water.css leaves for the rest of an upright phone's page, besides the toolbar. The usual
+   allowance is for the header and the three longest conditions, with open gaps and a little to
+   spare. The tight one is for the header and the closed gaps, and leaves out the conditions. */
+.upright-phone {
+  --header-height: calc(
+    var(--top-margin) + var(--header-button-height) + var(--header-row-gap) + var(--rounds-height)
+  );
+  --usual-surround: 200px;
+  --tight-surround: calc(var(--header-height) + 2 * var(--closed-gap) + var(--closed-toolbar-gap));
 }
 
 /* The title takes two lines if it must, so that the buttons beside it never need a second row. */
@@ -40,8 +61,8 @@ h1 em { color: var(--mist); font-weight: 400 }
   .upright-phone header > .icon { min-width: 0; width: 34px }
 }
 
-.short-phone, .narrow-phone { gap: 4px }
-.short-phone .play, .narrow-phone .play { gap: 2px }
+.short-phone, .narrow-phone { gap: var(--closed-gap) }
+.short-phone .play, .narrow-phone .play { gap: var(--closed-toolbar-gap) }
 
 /* A phone that's held sideways has the water on the left, and all the rest beside it. */
 .sideways-phone {
@@ -55,4 +76,4 @@ h1 em { color: var(--mist); font-weight: 400 }
 .sideways-phone .play, .sideways-phone aside { display: contents }
 
 /* A touch screen would make the ? button taller than the rest, and push the puzzle off a phone. */
-.phone header > .icon { min-height: 0; max-height: 34px }
+.phone header > .icon { min-height: 0; max-height: var(--header-button-height) }

@@ -1,9 +1,11 @@
+:global(:root) { --header-button-height: 34px }
+
 .pill {
   display: flex;
   flex: none;
   align-items: center;
   gap: 6px;
-  height: 34px;
+  height: var(--header-button-height);
   padding: 0 13px;
   border: 1px solid #9fe3ff3d;
   border-radius: 17px;

@@ -58,6 +58,7 @@ li { margin: 0 }
 .bream { --ink: #dd9c0b }
 
 /* On a phone the conditions come straight after the toolbar, and the rest follows the diver. */
+:global(.phone) { --condition-line: 18px; --condition-gap: 2px; --closed-conditions-padding: 4px }
 :global(.phone) .slate { display: contents }
 :global(.phone) .slate > * { padding: 7px 12px; border-radius: 14px; background: var(--paper) }
 :global(.phone) .slate > :not(.conditions) { order: 2 }
@@ -65,8 +66,8 @@ li { margin: 0 }
 :global(.phone) h2 { font-size: 1.3rem }
 :global(.phone) h3 { padding: 0; border: none }
 
-:global(.phone) .conditions { gap: 2px }
-:global(.phone) .condition { gap: 8px; font-size: 0.85rem; line-height: 18px }
+:global(.phone) .conditions { gap: var(--condition-gap) }
+:global(.phone) .condition { gap: 8px; font-size: 0.85rem; line-height: var(--condition-line) }
 :global(.phone) .condition small { font-size: 0.8rem; line-height: inherit }
 :global(.phone) .box { width: 18px; height: 18px; border-radius: 5px }
 
@@ -78,7 +79,26 @@ li { margin: 0 }
   gap: 0 8px;
 }
 
-:global(.short-phone) .conditions, :global(.narrow-phone) .conditions { padding: 4px 8px }
+:global(.short-phone) .conditions, :global(.narrow-phone) .conditions {
+  padding: var(--closed-conditions-padding) 8px;
+}
 
 /* The longest list of head counts still fits on one line. */
 :global(.narrow-phone) .condition small { font-size: 0.74rem }
+
+/* For water.css, the conditions take a base height and then so much for each. The base allows for
+   the lines that their longest words wrap onto, so that the water never moves during play. */
+:global(.upright-phone) {
+  --wrapped-lines: 1;
+  --condition-height: calc(var(--condition-line) + var(--condition-gap));
+  --conditions-base: calc(
+    2 * var(--closed-conditions-padding) - var(--condition-gap)
+      + var(--wrapped-lines) * var(--condition-line)
+  );
+}
+
+:global(.narrow-phone) { --wrapped-lines: 2 }
+
+@media (min-width: 575px) {
+  :global(.upright-phone) { --wrapped-lines: 0 }
+}

@@ -12,6 +12,16 @@ import ./maker
 import ./rounds { Round }
 import ./shown
 
+live wants_equal_counts = game.head_counts == :equal
+live has_mates = not mates_in(game.school).is_empty()
+
+// How many conditions a phone leaves room for. A draft's come and go, so it allows for all three.
+pub live most_conditions = if game.is_making {
+  3
+} else {
+  1 + [@wants_equal_counts, @has_mates].count(is_asked => is_asked)
+}
+
 pub view Slate() {
   <section class="slate" aria-label="The diver's slate">
     <hgroup>
@@ -71,7 +81,7 @@ view Conditions() {
     >
       if @mixed == 0 { "None is mixed" } else { "{@mixed.with_noun("is", "are")} still mixed" }
     </Condition>
-    if game.head_counts == :equal {
+    if @wants_equal_counts {
       <Condition rule="Equal head counts" is_met={has_equal_groups(shown.school, shown.curtains)}>
         if @sizes.is_empty() {
           "No fish yet"
@@ -80,7 +90,7 @@ view Conditions() {
         }
       </Condition>
     }
-    if not @pairs.is_empty() {
+    if @has_mates {
       <Condition
         rule="Mates stay together"
         is_met={has_mates_together(shown.school, shown.curtains)}

@@ -31,33 +31,27 @@
   .tall { width: min(100%, max(290px, (100svh - 250px) * 660 / 1000)) }
 }
 
-/* A phone leaves room for the conditions too, with their longest words, so the water never moves.
-   These are the other parts' heights, with their gaps, once app.css has closed those up. */
+/* An upright phone shows the header, the toolbar and the conditions with the water. Each of their
+   style sheets gives its own height, and the water is as wide as the least of these allows.
+
+   The usual width leaves room for any school with the page's gaps open, so the water is one size in
+   every round. It has a floor, which a round reaches just where a phone counts as short.
+
+   The tight width is all that's left for this school once the gaps have closed up. It takes over
+   where even the floor wouldn't fit. */
 :global(.upright-phone) .tank {
-  --header: calc(48px + min(34px, (100vw - 57px) / 12));
-  --toolbar: 74px;
-  --conditions: 26px;
-  --wrapped-lines: 18px;
-  --room: calc(100svh - var(--header) - var(--toolbar) - var(--conditions) - var(--wrapped-lines));
-  --ideal-width: max(260px, (100svh - 268px) * 660 / 1000);
-  width: min(100%, var(--ideal-width), var(--room) * 660 / 1000);
+  --floor: 260px;
+  --toolbar: var(--toolbar-height);
+  --conditions: calc(var(--conditions-base) + var(--condition-count) * var(--condition-height));
+  --usual-height: calc(100svh - var(--toolbar) - var(--usual-surround));
+  --tight-height: calc(100svh - var(--toolbar) - var(--tight-surround) - var(--conditions));
+  --usual-width: max(var(--floor), var(--usual-height) * 660 / 1000);
+  --tight-width: calc(var(--tight-height) * 660 / 1000);
+  width: min(100%, var(--usual-width), var(--tight-width));
 }
 
-:global(.upright-phone:has(.condition:nth-child(2))) .tank:not(.making) { --conditions: 46px }
-:global(.upright-phone:has(.condition:nth-child(3))) .tank:not(.making) { --conditions: 66px }
-
-/* The draft's toolbar has a second row, and its conditions come and go. */
-:global(.upright-phone) .tank.making {
-  --toolbar: 110px;
-  --conditions: 66px;
-  --ideal-width: max(220px, (100svh - 304px) * 660 / 1000);
-}
-
-:global(.narrow-phone) .tank { --wrapped-lines: 36px }
-
-@media (min-width: 575px) {
-  :global(.upright-phone) .tank { --wrapped-lines: 0px }
-}
+/* The draft's toolbar has a second row, which comes out of the floor too. */
+:global(.upright-phone) .tank.making { --floor: 220px; --toolbar: var(--making-toolbar-height) }
 
 :global(.sideways-phone) .tank { grid-area: 2 / 1 / span 5; align-self: start; width: 100% }
 

@@ -12,6 +12,7 @@ import ./result_card { ResultCard }
 import ./scenery { Scenery }
 import ./school_view { School, Ties }
 import ./screen
+import ./slate
 
 live width = if screen.is_tall { water_height } else { water_width }
 live height = if screen.is_tall { water_width } else { water_height }
@@ -19,7 +20,12 @@ live height = if screen.is_tall { water_width } else { water_height }
 pub view Water() {
   var can_grab = false
 
-  <div class="tank" class.tall={screen.is_tall} class.making={game.is_making}>
+  <div
+    class="tank"
+    class.tall={screen.is_tall}
+    class.making={game.is_making}
+    style.--condition-count={slate.most_conditions}
+  >
     <svg
       id="water"
       viewBox="0 0 {@width} {@height}"
